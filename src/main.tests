@@ -1,0 +1,70 @@
+// These tests run the real main on a simulated machine.
+import server/scenarios {
+  CommandResult, check_all_or_nothing, read_file, run_command, start_command, write_file,
+}
+
+// Two clean rows of two 8-bit pixels. They're letters so that the tests can compare text.
+const tiny_scan = "abczdefzghizjklz"
+
+fn with_tool(scene: fn()) {
+  scenarios.run(main, autostart: false, files: [("scan", tiny_scan)], scene)
+}
+
+fn refusal(exit_code: Int, message: Str) -> CommandResult {
+  CommandResult { exit_code, stderr: "liftdust: {message}\n" }
+}
+
+test "a clean scan comes out as it went in" with scenarios {
+  layout = each("-w 2 --bits 8", "-w 4 --bits 8 --height 1", "-w 1", "-w 2 --big-endian")
+  with_tool(() => {
+    expect run_command("scan {layout}") == CommandResult { stdout: tiny_scan }
+    expect run_command("{layout}", input: tiny_scan) == CommandResult { stdout: tiny_scan }
+    expect run_command("- -o - {layout}", input: tiny_scan) == CommandResult { stdout: tiny_scan }
+    expect run_command("scan -o out {layout}") == CommandResult {}
+    expect read_file("out") == tiny_scan
+  })
+}
+
+test "a scan of the wrong size is refused, and the old output is kept" with scenarios {
+  with_tool(() => {
+    write_file("out", "old")
+    expect run_command("-o out -w 2") == refusal(1, "the scan is empty")
+    expect run_command("scan -o out -w 3 --bits 8")
+      == refusal(1, "the scan ends 4 bytes into row 1. Check --width and --bits")
+    expect run_command("scan -o out -w 1000000000")
+      == refusal(1, "the scan ends 16 bytes into row 0. Check --width and --bits")
+    expect run_command("scan -o out -w 1 --height 3")
+      == refusal(1, "the scan has only 2 rows, fewer than --height")
+    expect run_command("scan -o out -w 1 --height 1")
+      == refusal(1, "the scan has more rows than --height")
+    expect read_file("out") == "old"
+  })
+}
+
+test "the scan isn't overwritten" with scenarios {
+  with_tool(() => {
+    expect run_command("scan -o ./scan -w 1") == refusal(2, "--out is the scan itself")
+    expect read_file("scan") == tiny_scan
+  })
+}
+
+test "a missing file or a wrong option exits with 2" with scenarios {
+  with_tool(() => {
+    expect run_command("x -w 1") == refusal(2, "\"x\": no such file or folder")
+    for arguments in ["scan", "scan -w 0", "scan -w 1 --bits 12", "scan -w 1 --height 0"] {
+      expect run_command(arguments).exit_code == 2
+    }
+  })
+}
+
+test "whatever fails, the output is whole or absent" with scenarios {
+  with_tool(() => check_all_or_nothing("scan -o out -w 1"))
+}
+
+test "a reader that goes away ends the tool with 141" with scenarios {
+  with_tool(() => {
+    process = start_command("scan -w 1")
+    process.close_output()
+    expect process.wait_for_exit(1m) == 141
+  })
+}

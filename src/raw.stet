@@ -1,0 +1,49 @@
+// Pixels, and the bytes that a raw scan stores them in.
+
+// Red, green, blue and infrared, in that order.
+pub type Pixel = [u16; 4]
+
+pub table Format | sample_bytes: Int | brightest: u16 {
+  one_byte       | 1                 | 255
+  little_endian  | 2                 | 65535
+  big_endian     | 2                 | 65535
+}
+
+pub fn Format.pixel_bytes(self) -> Int { 4 * @sample_bytes }
+
+fn Format.load(self, bytes: [u8], index: Int) -> u16 {
+  match self {
+    :one_byte => bytes[index]
+    :little_endian => u16(bytes[2 * index]) + 256 * u16(bytes[2 * index + 1])
+    :big_endian => 256 * u16(bytes[2 * index]) + u16(bytes[2 * index + 1])
+  }
+}
+
+fn Format.store(self, edit bytes: [u8], index: Int, sample: u16) {
+  match self {
+    :one_byte => bytes[index] = u8(sample)
+    :little_endian =>
+      (bytes[2 * index], bytes[2 * index + 1]) = (u8(sample % 256), u8(sample / 256))
+    :big_endian => (bytes[2 * index], bytes[2 * index + 1]) = (u8(sample / 256), u8(sample % 256))
+  }
+}
+
+pub fn Format.decode(self, bytes: [u8]) -> List<Pixel> {
+  require bytes.size % @pixel_bytes() == 0
+
+  List.filled_by(bytes.size / @pixel_bytes(), x => [
+    @load(bytes, 4 * x),
+    @load(bytes, 4 * x + 1),
+    @load(bytes, 4 * x + 2),
+    @load(bytes, 4 * x + 3),
+  ])
+}
+
+pub fn Format.encode(self, pixels: [Pixel]) -> List<u8> {
+  var bytes = List.filled(pixels.size * @pixel_bytes(), u8(0))
+  for x, pixel in pixels {
+    for channel in 0..4 { @store(edit bytes, 4 * x + channel, pixel[channel]) }
+  }
+
+  bytes
+}
