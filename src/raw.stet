@@ -30,6 +30,8 @@ fn Format.store(self, edit bytes: [u8], index: Int, sample: u16) {
 
 pub fn Format.decode(self, bytes: [u8]) -> List<Pixel> {
   require bytes.size % @pixel_bytes() == 0
+  claim result.size * @pixel_bytes() == bytes.size
+  claim every index in 0..4 * result.size { @load(bytes, index) == result[index / 4][index % 4] }
 
   List.filled_by(bytes.size / @pixel_bytes(), x => [
     @load(bytes, 4 * x),
@@ -40,10 +42,24 @@ pub fn Format.decode(self, bytes: [u8]) -> List<Pixel> {
 }
 
 pub fn Format.encode(self, pixels: [Pixel]) -> List<u8> {
+  claim result.size == pixels.size * @pixel_bytes()
+  claim every index in 0..4 * pixels.size { @load(result, index) == pixels[index / 4][index % 4] }
+
   var bytes = List.filled(pixels.size * @pixel_bytes(), u8(0))
-  for x, pixel in pixels {
-    for channel in 0..4 { @store(edit bytes, 4 * x + channel, pixel[channel]) }
+  for index in 0..4 * pixels.size {
+    invariant every done in 0..index { @load(bytes, done) == pixels[done / 4][done % 4] }
+
+    @store(edit bytes, index, pixels[index / 4][index % 4])
   }
 
   bytes
+}
+
+// A sample has only one spelling. With the claims on decode and encode, this means that a sample
+// that wasn't changed is written with the bytes that it was read from.
+pub proof fn same_sample_has_same_bytes(format: Format, before: [u8], after: [u8], at: Size) {
+  require before.size == after.size, before.size % format.pixel_bytes() == 0, at < before.size
+  require format.load(before, at / format.sample_bytes)
+    == format.load(after, at / format.sample_bytes)
+  claim before[at] == after[at]
 }
