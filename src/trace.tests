@@ -1,0 +1,176 @@
+import random
+
+// Traces a drawing in which # is dirt. In the answer, t is a thin flaw and W is a wide one.
+fn traced(settings: Settings, drawing: Str) -> Text {
+  lines = drawing.lines()
+  var tracer = Tracer(settings), rows = List<List<Patch>>()
+  for line in lines {
+    var dirt = List<Span>()
+    for x, cell in line.bytes {
+      if cell == '#' { spans.add(edit dirt, Span { start: x, end: x + 1 }) }
+    }
+
+    if tracer.push(dirt) is some(patches) { rows.push(patches) }
+  }
+
+  rows.append(tracer.finish())
+  drawn(lines[0].size, rows.size, (x, y) => {
+    patch = rows[y].first_where(each => each.span.start <= x < each.span.end) else return "."
+    if patch.is_wide { "W" } else { "t" }
+  })
+}
+
+fn drawn(width: Int, height: Int, cell_at: fn(Int, Int) -> Text) -> Text {
+  List.filled_by(height, y => List.filled_by(width, x => cell_at(x, y)).join("")).join("\n")
+}
+
+test "dirt gets its margin, even at the edges" {
+  expect traced(Settings { max_width: 2, margin: 1, look_ahead: 0 }, """
+    #......
+    .......
+    ....#..
+    .......
+    #......
+    """)
+    == """
+      tt.....
+      tt.ttt.
+      ...ttt.
+      tt.ttt.
+      tt.....
+      """
+}
+
+// The disc is a cross of five pixels here, which first fits in rows 3 to 5. The middle tail only
+// joins in row 7, when its top has left the band.
+test "a wide flaw's tails are wide too, from as far up as the look-ahead" {
+  expect traced(Settings { max_width: 2, margin: 0, look_ahead: 2 }, """
+    .#......##
+    .#......##
+    .#...#..##
+    .#...#..##
+    ###..#..##
+    ###..#..##
+    ###..#..##
+    ...##...##
+    """)
+    == """
+      .t......tt
+      .W......tt
+      .W...t..tt
+      .W...W..tt
+      WWW..W..tt
+      WWW..W..tt
+      WWW..W..tt
+      ...WW...tt
+      """
+}
+
+test "a flaw as wide as the limit is thin, and one pixel more makes it wide" {
+  (max_width, margin, extra) = (each(1..8), each(0..3), each(0, 1))
+  (width, height) = each((max_width + extra, 20), (20, max_width + extra))
+  offset = each(0, 3)
+  drawing = drawn(width + 2 * offset, height + 2 * offset, (x, y) => {
+    if 0 <= x - offset < width and 0 <= y - offset < height { "#" } else { "." }
+  })
+
+  answer = traced(Settings { max_width, margin, look_ahead: max_width }, drawing)
+  expect answer.has('W') == (extra == 1) and answer.has('t') == (extra == 0)
+}
+
+// Each row of these is about 1.41 times as long as the scratch is wide.
+fn slanted_scratch(row_length: Int) -> Text {
+  drawn(80, 50, (x, y) => if 0 <= x - y < row_length { "#" } else { "." })
+}
+
+test "a slanted scratch is measured square across" {
+  settings = Settings { max_width: 16, margin: 2, look_ahead: 64 }
+  expect not traced(settings, slanted_scratch(22)).has('W')
+  expect not traced(settings, slanted_scratch(23)).has('t')
+}
+
+test "a crowd of specks with no clean film between them is wide" {
+  crowd = drawn(13, 13, (x, y) => if x % 3 == 0 and y % 3 == 0 { "#" } else { "." })
+  expect not traced(Settings { max_width: 4, margin: 0, look_ahead: 9 }, crowd).has('W')
+  expect not traced(Settings { max_width: 4, margin: 1, look_ahead: 9 }, crowd).has('t')
+}
+
+type Place = (Int, Int)
+
+fn within(distance: Int, places: Set<Place>) -> Set<Place> {
+  var near = Set<Place>()
+  for (x, y) in places {
+    for dy in -distance..=distance {
+      for dx in -distance..=distance { near.add((x + dx, y + dy)) }
+    }
+  }
+
+  near
+}
+
+// The model sees the whole drawing at once, and works on single pixels.
+fn model(settings: Settings, drawing: Str) -> Text {
+  lines = drawing.lines()
+  (width, height, limit) = (lines[0].size, lines.size, settings.max_width)
+  var dirt = Set<Place>(), round = Set<Place>()
+  for y, line in lines {
+    for x, cell in line.bytes {
+      if cell == '#' { dirt.add((x, y)) }
+    }
+  }
+
+  for y in 0..=limit {
+    for x in 0..=limit {
+      if (2 * x - limit).pow(2) + (2 * y - limit).pow(2) <= limit * limit + 1 { round.add((x, y)) }
+    }
+  }
+
+  flawed = within(settings.margin, dirt)
+  shape = within(settings.margin, round).keys()
+  var wide = Set<Place>()
+  for y in 0..height {
+    for x in 0..width {
+      moved = shape.map(((dx, dy)) => (x + dx, y + dy))
+      if moved.all(place => flawed.has(place)) { wide.extend(moved) }
+    }
+  }
+
+  loop {
+    grown = within(1, wide).intersection(flawed)
+    if grown.size == wide.size { break }
+    wide = grown
+  }
+
+  drawn(width, height, (x, y) => {
+    if wide.has((x, y)) { "W" } else if flawed.has((x, y)) { "t" } else { "." }
+  })
+}
+
+type SmallWidth = Int where 1 <= it <= 5
+type SmallMargin = Int where 0 <= it <= 2
+
+test "tracing agrees with a model that sees the whole scan" (
+  seed: u32,
+  max_width: SmallWidth,
+  margin: SmallMargin,
+  short_look: SmallMargin,
+) {
+  var rng = random.new(seed)
+  density = rng.float() / F64(1 + 5 * margin)
+  drawing = drawn(rng.between(1, 18), rng.between(1, 18), (_, _) => if rng.chance(density) {
+    "#"
+  } else {
+    "."
+  })
+
+  settings = Settings { max_width, margin, look_ahead: 30 }
+  expected = model(settings, drawing)
+  expect traced(settings, drawing) == expected
+
+  // A short band may see a wide flaw's tail as thin, and nothing else may differ.
+  short = traced(Settings { ..settings, look_ahead: short_look }, drawing)
+  expect short.size == expected.size and short.has('W') == expected.has('W')
+  for i, cell in short.bytes {
+    expect cell == expected[i] or (cell == 't' and expected[i] == 'W')
+  }
+}
