@@ -1,0 +1,56 @@
+import ./pictures { Picture, differences, draw, gray, is_in_disc }
+
+const dirt: Pixel = [1, 60000, 2, 3]
+
+// Spoils the pixels that aren't marked clean, and repairs every row.
+fn repair(film: Picture, mark_at: fn(Int, Int) -> Mark) -> List<Repaired> {
+  var band = List<Row>()
+  for y, row in film {
+    marks = List.filled_by(row.size, x => mark_at(x, y))
+    pixels = List.filled_by(row.size, x => if marks[x] == :clean { row[x] } else { dirt })
+    band.push(Row { pixels, marks })
+  }
+
+  List.filled_by(band.size, y => repair_row(band, y, 30))
+}
+
+fn refilled(film: Picture, is_flawed: fn(Int, Int) -> Bool) -> Picture {
+  repair(film, (x, y) => if is_flawed(x, y) { :thin } else { :clean }).map(row => row.pixels)
+}
+
+fn worst_error(a: Picture, b: Picture) -> Int {
+  var worst = 0
+  for (x, y) in differences(a, b) {
+    for channel in 0..4 {
+      worst = max(worst, (Int(a[y][x][channel]) - b[y][x][channel]).abs())
+    }
+  }
+
+  worst
+}
+
+test "an even color is restored exactly, even at the edges and corners" {
+  film = draw(20, 20, (_, _) => [100, 2000, 30000, 65535])
+  expect refilled(film, (x, y) => x < 3 or y > 16 or is_in_disc(x, y, (10, 8), 4)) == film
+}
+
+test "a gradient carries on through a speck or a scratch" {
+  film = draw(40, 40, (x, y) => gray(1000 + 100 * x + 50 * y))
+  speck = refilled(film, (x, y) => is_in_disc(x, y, (20, 20), 7))
+  scratch = refilled(film, (x, _) => 10 <= x < 15)
+
+  // The axes between the diagonals can be off by half a pixel.
+  expect worst_error(film, speck) <= 25 and worst_error(film, scratch) <= 25
+}
+
+test "a wide flaw is left alone, and isn't drawn on" {
+  film = draw(5, 1, (_, _) => gray(500))
+  rows = repair(film, (x, _) => [Mark.clean, :thin, :wide, :wide, :clean][x])
+  expect rows[0].pixels == [gray(500), gray(500), dirt, dirt, gray(500)]
+  expect rows[0].outcomes == [:kept, :filled, :left_alone, :left_alone, :kept]
+}
+
+test "a thin flaw with no clean pixel in sight is left alone" {
+  rows = repair(draw(2, 1, (_, _) => gray(500)), (_, _) => :thin)
+  expect rows == [Repaired { pixels: [dirt, dirt], outcomes: [:left_alone, :left_alone] }]
+}
