@@ -25,6 +25,23 @@ test "a clean scan comes out as it went in" with scenarios {
   })
 }
 
+// One row of 8-bit pixels. The fourth blocks about half of the infrared.
+const dusty_row = "aaazbbbzxxxz###Axxxzfffzgggz"
+
+test "a speck is lifted, as the options say" with scenarios {
+  with_tool(() => {
+    for (options, expected) in [
+      ("", "aaazbbbzccczdddzeeezfffzgggz"),
+      ("--margin 0", "aaazbbbzxxxzxxxzxxxzfffzgggz"),
+      ("--threshold 60", dusty_row),
+      ("--leak 50", dusty_row),
+    ] {
+      expect run_command("-w 7 --bits 8 {options}", input: dusty_row)
+        == CommandResult { stdout: expected }
+    }
+  })
+}
+
 test "a scan of the wrong size is refused, and the old output is kept" with scenarios {
   with_tool(() => {
     write_file("out", "old")

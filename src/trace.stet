@@ -89,7 +89,7 @@ pub fn Tracer.push(edit self, take dirt: List<Span>) -> List<Patch>? {
 }
 
 // Returns the patches of the remaining rows, once the scan has ended.
-pub fn Tracer.finish(take self) -> List<List<Patch>> {
+pub fn Tracer.finish(edit self) -> List<List<Patch>> {
   // The last row's margin goes below the scan, where it counts for the gauge but isn't returned.
   margin = @settings.margin
   var rows = List<List<Patch>>()

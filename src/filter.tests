@@ -1,0 +1,115 @@
+import random
+import ./pictures { Picture, differences, draw, gray, is_in_disc, places, soiled }
+
+const detection = detect.Settings { brightest: 65535, threshold: 0.15, leak: 0.1 }
+const usual = trace.Settings { max_width: 16, margin: 2, look_ahead: 64 }
+
+fn filter_rows(scan: Picture, tracing: trace.Settings) -> List<Repaired> {
+  var filter = Filter(detection, tracing), rows = List<Repaired>()
+  for pixels in scan { rows.append(filter.push(pixels)) }
+  rows + filter.finish()
+}
+
+fn filtered(scan: Picture, tracing: trace.Settings = usual) -> Picture {
+  filter_rows(scan, tracing).map(row => row.pixels)
+}
+
+test "specks and a scratch that's longer than the band are lifted" {
+  film = draw(60, 400, (_, _) => gray(30000))
+  scan = soiled(film, 0.5, (x, y) => 0 <= x - y / 20 < 3 or is_in_disc(x, y % 100, (45, 50), 7))
+  expect differences(filtered(scan), film) == []
+}
+
+test "wide damage is left alone, with its tail, while a speck beside it is lifted" {
+  film = draw(80, 300, (_, _) => gray(30000))
+  damaged = soiled(film, 0.3, (x, y) => is_in_disc(x, y, (30, 100), 8) or (x == 30 and y > 40))
+  scan = soiled(damaged, 0.3, (x, y) => is_in_disc(x, y, (50, 100), 3))
+  expect differences(filtered(scan), damaged) == []
+}
+
+data Case { scan: Picture, dirt: Set<(Int, Int)>, tracing: trace.Settings }
+
+// Makes a scan of random colors with a few opaque rectangles, so it's known which pixels are dirty.
+fn random_case(seed: u32) -> Case {
+  var rng = random.new(seed), dirt = Set<(Int, Int)>()
+  (width, height) = (rng.between(1, 14), rng.between(1, if rng.chance(0.3) { 170 } else { 14 }))
+  for _ in 0..rng.below(3 + height / 5) {
+    (left, top, right) = (rng.below(width), rng.below(height), rng.between(1, 5))
+    for y in top..min(top + rng.between(1, 5), height) {
+      for x in left..min(left + right, width) { dirt.add((x, y)) }
+    }
+  }
+
+  scan = draw(width, height, (x, y) => {
+    infrared = if dirt.has((x, y)) { 0 } else { rng.between(48000, 50000) }
+    [u16(rng.below(65536)), u16(rng.below(65536)), u16(rng.below(65536)), u16(infrared)]
+  })
+
+  Case {
+    scan,
+    dirt,
+    tracing: trace.Settings {
+      max_width: rng.between(1, 5),
+      margin: rng.between(0, 2),
+      look_ahead: rng.between(0, 9),
+    },
+  }
+}
+
+fn Case.is_flawed(self, x: Int, y: Int) -> Bool {
+  margin = @tracing.margin
+  for dy in -margin..=margin {
+    for dx in -margin..=margin {
+      if @dirt.has((x + dx, y + dy)) { return true }
+    }
+  }
+
+  false
+}
+
+test "the size is kept, and so is each pixel that isn't dirt or margin" (seed: u32) {
+  case = random_case(seed)
+  rows = filter_rows(case.scan, case.tracing)
+  expect rows.map(row => row.pixels.size) == case.scan.map(row => row.size)
+  expect places(case.scan, (x, y) => rows[y].outcomes[x] != :kept)
+    == places(case.scan, (x, y) => case.is_flawed(x, y))
+  for (x, y) in differences(case.scan, rows.map(row => row.pixels)) {
+    expect rows[y].outcomes[x] == :filled
+  }
+}
+
+test "the colors of dirt and its margin make no difference to a fill" (seed: u32) {
+  case = random_case(seed)
+  recolored = draw(case.scan[0].size, case.scan.size, (x, y) => {
+    if case.is_flawed(x, y) { [9, 9, 9, case.scan[y][x][3]] } else { case.scan[y][x] }
+  })
+
+  rows = filter_rows(case.scan, case.tracing)
+  for (x, y) in differences(rows.map(row => row.pixels), filtered(recolored, case.tracing)) {
+    expect rows[y].outcomes[x] == :left_alone
+  }
+}
+
+test "the moving band gives the same fills as the whole scan would" (seed: u32) {
+  case = random_case(seed)
+  rows = filter_rows(case.scan, case.tracing)
+  whole = List.filled_by(rows.size, y => fill.Row {
+    pixels: case.scan[y],
+    marks: rows[y].outcomes.map(outcome => match outcome {
+      :kept => Mark.clean
+      :filled => Mark.thin
+      :left_alone => Mark.wide
+    }),
+  })
+
+  reach = Filter(detection, case.tracing).reach
+  for y, row in rows { expect row == fill.repair_row(whole, y, reach) }
+}
+
+test "rows come out while the scan is still going in" {
+  var filter = Filter(detection, usual), finished = 0
+  for rows_in in 1..=1000 {
+    finished += filter.push([gray(30000), [0, 0, 0, 0]]).size
+    expect rows_in - finished <= 221 and filter.band.size <= 80
+  }
+}
