@@ -1,8 +1,9 @@
 // Fills thin flaws from the clean pixels around them.
 //
-// From each flawed pixel, we look both ways along eight axes for the nearest clean pixels. Each
+// From each flawed pixel, we look both ways along sixteen axes for the nearest clean pixels. Each
 // axis gives an estimate by interpolating between its two ends, and the fill is their weighted
 // mean.
+// The axis along which the picture changes least counts the most, so an edge carries on through.
 import ./raw { Pixel }
 
 pub type Mark = clean | thin | wide
@@ -16,27 +17,39 @@ fn clean_pixel(band: [Row], x: Int, y: Int) -> Pixel? {
   if row.marks.get(x) == :clean { row.pixels[x] } else { none }
 }
 
-// Two steps along an axis.
+// The smallest step along an axis that lands on a pixel.
 data Axis { dx: Int, dy: Int }
 
 const axes = [
-  Axis { dx: 2, dy: 0 },
+  Axis { dx: 1, dy: 0 },
+  Axis { dx: 4, dy: 1 },
   Axis { dx: 2, dy: 1 },
-  Axis { dx: 2, dy: 2 },
+  Axis { dx: 3, dy: 2 },
+  Axis { dx: 1, dy: 1 },
+  Axis { dx: 2, dy: 3 },
   Axis { dx: 1, dy: 2 },
-  Axis { dx: 0, dy: 2 },
+  Axis { dx: 1, dy: 4 },
+  Axis { dx: 0, dy: 1 },
+  Axis { dx: -1, dy: 4 },
   Axis { dx: -1, dy: 2 },
-  Axis { dx: -2, dy: 2 },
+  Axis { dx: -2, dy: 3 },
+  Axis { dx: -1, dy: 1 },
+  Axis { dx: -3, dy: 2 },
   Axis { dx: -2, dy: 1 },
+  Axis { dx: -4, dy: 1 },
 ]
 
 // The first clean pixel in one direction.
 data End { x: Int, y: Int, pixel: Pixel, distance: F64 }
 
+// The ends of axis i are at 2 * i and 2 * i + 1.
+type Ends = [End?; 32]
+type Weights = [F64; 32]
+
 // Looks along the axis if `sign` is 1, and back along it if it's -1.
 fn find_end(band: [Row], x: Int, y: Int, axis: Axis, sign: Int, reach: Int) -> End? {
-  for step in 1..=reach {
-    (dx, dy) = (sign * step * axis.dx / 2, sign * step * axis.dy / 2)
+  for step in 1..=reach / max(axis.dx.abs(), axis.dy) {
+    (dx, dy) = (sign * step * axis.dx, sign * step * axis.dy)
     if clean_pixel(band, x + dx, y + dy) is some(pixel) {
       return End { x: x + dx, y: y + dy, pixel, distance: F64(dx * dx + dy * dy).sqrt() }
     }
@@ -45,33 +58,87 @@ fn find_end(band: [Row], x: Int, y: Int, axis: Axis, sign: Int, reach: Int) -> E
   none
 }
 
-// Returns the ends of the axes, with those of axis i at 2 * i and 2 * i + 1.
-fn find_ends(band: [Row], x: Int, y: Int, reach: Int) -> [End?; 16] {
-  var ends: [End?; 16] = [none; 16]
-  for i in 0..16 {
+fn find_ends(band: [Row], x: Int, y: Int, reach: Int) -> Ends {
+  var ends: Ends = [none; 32]
+  for i in 0..32 {
     ends[i] = find_end(band, x, y, axes[i / 2], 1 - 2 * (i % 2), reach)
   }
 
   ends
 }
 
+// How far from an end the picture's slope is measured, so this far beyond a fill's reach.
+pub const slope_reach = 2
+
+// The mean products of the picture's slopes across and down, which say which way its edges run.
+// This is usually called a structure tensor.
+data Slopes { xx: F64 = 0.0, xy: F64 = 0.0, yy: F64 = 0.0 }
+
+// Measures the slope in each square that has an end at one corner, and is clean at all four.
+fn slopes_around(band: [Row], ends: Ends) -> Slopes {
+  var sum = Slopes {}, count = 0.0
+  for found in ends {
+    end = found else continue
+    for (sign_x, sign_y) in [(1, 1), (1, -1), (-1, 1), (-1, -1)] {
+      (x, y) = (end.x + sign_x * slope_reach, end.y + sign_y * slope_reach)
+      beside = clean_pixel(band, x, end.y) else continue
+      below = clean_pixel(band, end.x, y) else continue
+      opposite = clean_pixel(band, x, y) else continue
+      for channel in 0..3 {
+        diagonal = Int(opposite[channel]) - end.pixel[channel]
+        other_diagonal = Int(beside[channel]) - below[channel]
+        across = F64(sign_x * (diagonal + other_diagonal)) / 2.0
+        down = F64(sign_y * (diagonal - other_diagonal)) / 2.0
+        sum.xx += across * across
+        sum.xy += across * down
+        sum.yy += down * down
+      }
+
+      count += 1.0
+    }
+  }
+
+  if count == 0.0 {
+    sum
+  } else {
+    Slopes { xx: sum.xx / count, xy: sum.xy / count, yy: sum.yy / count }
+  }
+}
+
+fn Slopes.squared_change_along(self, axis: Axis) -> F64 {
+  (dx, dy) = (F64(axis.dx), F64(axis.dy))
+  (@xx * dx * dx + 2.0 * @xy * dx * dy + @yy * dy * dy) / (dx * dx + dy * dy)
+}
+
+fn squared_difference(a: Pixel, b: Pixel) -> F64 {
+  var sum = 0.0
+  for channel in 0..3 { sum += F64(Int(a[channel]) - b[channel]).powi(2) }
+  sum
+}
+
 // Says how much each end counts. Only the proportions matter.
-fn weigh(ends: [End?; 16]) -> [F64; 16] {
-  var weights = [0.0; 16], has_pair = false
-  for i in 0..8 {
+fn weigh(ends: Ends, slopes: Slopes) -> Weights {
+  var weights = [0.0; 32], has_pair = false
+  for i, axis in axes {
     (some(ahead), some(behind)) = (ends[2 * i], ends[2 * i + 1]) else continue
     has_pair = true
 
+    // Matching ends aren't enough. Where a speck hides part of a wire, the sky matches across it as
+    // well as the wire does along it, and only the slopes tell the two apart. The 8 and the cube
+    // were chosen by trial: a larger divisor smears edges, and a smaller one breaks wires.
+    change =
+      1.0 + slopes.squared_change_along(axis) + squared_difference(ahead.pixel, behind.pixel) / 8.0
+
     // A short crossing counts for more, and so does its nearer end.
     length = ahead.distance + behind.distance
-    trust = 1.0 / (length * length)
+    trust = 1.0 / (length * length * change.powi(3))
     weights[2 * i] = trust * behind.distance / length
     weights[2 * i + 1] = trust * ahead.distance / length
   }
 
   // At the scan's edge, there may be clean film on one side only.
   if not has_pair {
-    for i in 0..16 {
+    for i in 0..32 {
       if ends[i] is some(end) { weights[i] = 1.0 / end.distance.powi(4) }
     }
   }
@@ -80,9 +147,9 @@ fn weigh(ends: [End?; 16]) -> [F64; 16] {
 }
 
 // Returns the weighted mean of one channel, or none if there are no ends.
-fn mean(ends: [End?; 16], weights: [F64; 16], channel: Int) -> u16? {
+fn mean(ends: Ends, weights: Weights, channel: Int) -> u16? {
   var sum = 0.0, total = 0.0, low: u16 = 65535, high: u16 = 0
-  for i in 0..16 {
+  for i in 0..32 {
     end = ends[i] else continue
     sample = end.pixel[channel]
     sum += weights[i] * F64(sample)
@@ -99,7 +166,7 @@ fn mean(ends: [End?; 16], weights: [F64; 16], channel: Int) -> u16? {
 // Returns none if there's no clean pixel in sight.
 fn fill_pixel(band: [Row], x: Int, y: Int, reach: Int) -> Pixel? {
   ends = find_ends(band, x, y, reach)
-  weights = weigh(ends)
+  weights = weigh(ends, slopes_around(band, ends))
   [
     try mean(ends, weights, 0),
     try mean(ends, weights, 1),

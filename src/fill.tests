@@ -38,9 +38,7 @@ test "a gradient carries on through a speck or a scratch" {
   film = draw(40, 40, (x, y) => gray(1000 + 100 * x + 50 * y))
   speck = refilled(film, (x, y) => is_in_disc(x, y, (20, 20), 7))
   scratch = refilled(film, (x, _) => 10 <= x < 15)
-
-  // The axes between the diagonals can be off by half a pixel.
-  expect worst_error(film, speck) <= 25 and worst_error(film, scratch) <= 25
+  expect worst_error(film, speck) == 0 and worst_error(film, scratch) == 0
 }
 
 test "a wide flaw is left alone, and isn't drawn on" {
@@ -53,4 +51,33 @@ test "a wide flaw is left alone, and isn't drawn on" {
 test "a thin flaw with no clean pixel in sight is left alone" {
   rows = repair(draw(2, 1, (_, _) => gray(500)), (_, _) => :thin)
   expect rows == [Repaired { pixels: [dirt, dirt], outcomes: [:left_alone, :left_alone] }]
+}
+
+// Returns how far (x, y) lies to one side of a line through (20, 20) that runs along the axis.
+fn offset(axis: Axis, x: Int, y: Int) -> Int { (x - 20) * axis.dy - (y - 20) * axis.dx }
+
+test "a sharp edge carries on through a speck" {
+  axis = axes[each(0, 4, 8, 12)]
+  film = draw(41, 41, (x, y) => gray(if offset(axis, x, y) < 0 { 5000 } else { 40000 }))
+  expect worst_error(film, refilled(film, (x, y) => is_in_disc(x, y, (21, 20), 7))) <= 35
+}
+
+test "an edge at any angle strays by less than two pixels" {
+  angle = F64(each(0..36) * 5).to_radians()
+  distance = List.filled_by(
+    41,
+    y => List.filled_by(41, x => F64(x - 20) * angle.sin() - F64(y - 20) * angle.cos()),
+  )
+  film = draw(41, 41, (x, y) => gray(if distance[y][x] < 0.0 { 5000 } else { 40000 }))
+  result = refilled(film, (x, y) => is_in_disc(x, y, (21, 20), 7))
+  for (x, y) in differences(film, result) {
+    expect distance[y][x].abs() < 2.0 or (Int(result[y][x][0]) - film[y][x][0]).abs() <= 350
+  }
+}
+
+test "a thin wire carries on through a speck or a scratch" {
+  axis = axes[each(0, 4, 12)]
+  film = draw(41, 41, (x, y) => gray(if offset(axis, x, y).abs() <= 1 { 5000 } else { 40000 }))
+  expect worst_error(film, refilled(film, (x, y) => is_in_disc(x, y, (21, 20), 7))) <= 350
+  expect worst_error(film, refilled(film, (x, _) => 18 <= x < 24)) <= 350
 }

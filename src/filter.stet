@@ -20,10 +20,13 @@ pub fn Filter.new(detection: detect.Settings, tracing: trace.Settings) -> Filter
   Filter { detector: Detector(detection), tracer: Tracer(tracing), reach }
 }
 
+// How many rows above and below a fill can affect it.
+fn Filter.context_rows(self) -> Int { @reach + fill.slope_reach }
+
 // Takes the scan's next row, and returns any earlier rows that are now finished.
 pub fn Filter.push(edit self, take pixels: List<Pixel>) -> List<Repaired> {
   @trace_rows(@detector.push(pixels))
-  @repair_rows(@band.size - @reach)
+  @repair_rows(@band.size - @context_rows())
 }
 
 // Returns the remaining rows, once the scan has ended.
@@ -66,7 +69,7 @@ fn Filter.repair_rows(edit self, end: Int) -> List<Repaired> {
     @next += 1
   }
 
-  out_of_reach = max(@next - @reach, 0)
+  out_of_reach = max(@next - @context_rows(), 0)
   @band.remove_range(0, out_of_reach)
   @next -= out_of_reach
   rows

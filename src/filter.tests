@@ -110,6 +110,6 @@ test "rows come out while the scan is still going in" {
   var filter = Filter(detection, usual), finished = 0
   for rows_in in 1..=1000 {
     finished += filter.push([gray(30000), [0, 0, 0, 0]]).size
-    expect rows_in - finished <= 221 and filter.band.size <= 80
+    expect rows_in - finished <= 223 and filter.band.size <= 84
   }
 }
