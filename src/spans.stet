@@ -12,3 +12,12 @@ pub fn add(edit spans: List<Span>, span: Span) {
     spans.push(span)
   }
 }
+
+// Returns the range of indexes of the items whose spans touch `span`, which is in the row above or
+// below them. Touching at a corner counts.
+pub fn touching<T>(items: [T], span: Span, span_of: fn(T) -> Span) -> (Int, Int) {
+  (
+    items.partition_point(item => span_of(item).end < span.start),
+    items.partition_point(item => span_of(item).start <= span.end),
+  )
+}

@@ -56,14 +56,6 @@ fn covers(patches: [Patch], start: Int, end: Int) -> Bool {
   patches.get(at) is some(patch) and patch.span.start <= start
 }
 
-// Returns the range of indexes of the patches that touch a span in the next row, even at a corner.
-fn touching(patches: [Patch], span: Span) -> (Int, Int) {
-  (
-    patches.partition_point(patch => patch.span.end < span.start),
-    patches.partition_point(patch => patch.span.start <= span.end),
-  )
-}
-
 pub type Tracer {
   settings: Settings,
   gauge: List<Span>,
@@ -123,7 +115,7 @@ fn Tracer.extend_band(edit self, take dirt: List<Span>) {
 }
 
 fn Tracer.touches_wide(self, row: Int, span: Span) -> Bool {
-  (first, end) = touching(@band[row], span)
+  (first, end) = spans.touching(@band[row], span, patch => patch.span)
   @band[row][first..end].any(patch => patch.is_wide)
 }
 
@@ -152,7 +144,7 @@ fn Tracer.mark_wide(edit self, first_row: Int, first_index: Int) {
     @band[row][index].is_wide = true
     for next_row in [row - 1, row + 1] {
       patches = @band.get(next_row) else continue
-      (first, end) = touching(patches, @band[row][index].span)
+      (first, end) = spans.touching(patches, @band[row][index].span, patch => patch.span)
       for i in first..end { pending.push((next_row, i)) }
     }
   }
