@@ -5,6 +5,10 @@ import ./spans { Span }
 // The box around an area, and how many pixels it has. `right` and `bottom` are just outside it.
 pub data Area { left: Int, top: Int, right: Int, bottom: Int, pixels: Int }
 
+pub fn Area.description(self) -> Text {
+  "retouch x={@left} y={@top} width={@right - @left} height={@bottom - @top} pixels={@pixels}"
+}
+
 fn Area.joined(self, other: Area) -> Area {
   Area {
     left: min(@left, other.left),

@@ -2,7 +2,10 @@
 import cli
 import io
 import system
+import unix { Stderr }
+import ./damage { Area, Survey }
 import ./detect
+import ./fill { Repaired }
 import ./filter { Filter }
 import ./raw { Format }
 import ./trace
@@ -11,6 +14,7 @@ import ./trace
 data Options {
   scan: cli.FileOrDash?,  // the scan, or standard input if there's none
   out: cli.FileOrDash?,  // where to save the result, in place of standard output
+  list: cli.File?,  // where to list the damage that's left, in place of standard error
   width: Length,  // pixels in each row
   height: Length?,  // rows in the scan, so that missing rows are noticed
   bits: Bits = 16,  // bits in each sample, 8 or 16
@@ -29,7 +33,7 @@ type Threshold = Int where 1 <= it <= 99
 type Leak = Int where 0 <= it <= 50
 
 Options is cli.Cli {
-  scan as "SCAN", out as "-o --out FILE", width as "-w --width"
+  scan as "SCAN", out as "-o --out FILE", list as "--list FILE", width as "-w --width"
 }
 
 fn Options.format(self) -> Format {
@@ -76,29 +80,82 @@ fn each_row<E>(edit scan: io.Reader, options: Options, handle: fn([u8]) fails E)
   if options.height is some(height) and rows < height { fail BadScan.too_few_rows(rows) }
 }
 
-fn restore(edit scan: io.Reader, options: Options, write: fn([u8]) fails io.Error) {
-  format = options.format()
+fn each_finished_row<E>(edit scan: io.Reader, options: Options, handle: fn(Repaired) fails E) {
   var filter = options.filter()
   each_row(edit scan, options, bytes => {
-    for row in filter.push(format.decode(bytes)) { write(format.encode(row.pixels)) }
+    for row in filter.push(options.format().decode(bytes)) { handle(row) }
   })
 
-  for row in filter.finish() { write(format.encode(row.pixels)) }
+  for row in filter.finish() { handle(row) }
+}
+
+data Totals { rows: Int = 0, filled_pixels: Int = 0, areas_left: Int = 0 }
+
+fn Totals.summary(self) -> Text {
+  rows = @rows.with_noun("row", "rows")
+  pixels = @filled_pixels.with_noun("pixel", "pixels")
+  areas = @areas_left.with_noun("area", "areas")
+  "{rows} read, {pixels} filled, {areas} left to retouch"
+}
+
+// Writes the restored picture by `write`, and the list of damage by `list`.
+fn restore(
+  edit scan: io.Reader,
+  options: Options,
+  write: fn([u8]) fails io.Error,
+  list: fn([u8]) fails io.Error,
+) -> Totals {
+  format = options.format()
+  var survey = Survey(), totals = Totals {}
+  each_finished_row(edit scan, options, row => {
+    write(format.encode(row.pixels))
+    totals.rows += 1
+    totals.filled_pixels += row.outcomes.count(outcome => outcome == :filled)
+    list_areas(survey.push(row.outcomes), edit totals, list)
+  })
+
+  list_areas(survey.finish(), edit totals, list)
+  totals
+}
+
+fn list_areas(areas: [Area], edit totals: Totals, list: fn([u8]) fails io.Error) {
+  for area in areas { list("{area.description()}\n") }
+  totals.areas_left += areas.size
+}
+
+// Unlike an ordinary message, the list mustn't be lost without the run failing.
+fn list_on_stderr(line: [u8]) {
+  if Stderr.write(line) is :failed(reason) { fail io.Error { path: "standard error", reason } }
 }
 
 type SameFile { message: Text }
 
+// The second test covers names that don't exist yet.
 fn are_same_file(first: Path?, second: Path?) -> Bool {
-  first is some(a) and second is some(b) and io.is_same_file(a, b)
+  first is some(a)
+    and second is some(b)
+    and (io.is_same_file(a, b) or (io.is_within(a, b) and io.is_within(b, a)))
 }
 
-fn run(options: Options) {
+fn run(options: Options) -> Totals {
   scan_path = options.scan?.path()
   out_path = options.out?.path()
+  list_path = options.list?.path()
   if are_same_file(scan_path, out_path) { fail SameFile { message: "--out is the scan itself" } }
+  if are_same_file(scan_path, list_path) { fail SameFile { message: "--list is the scan itself" } }
+  if are_same_file(out_path, list_path) { fail SameFile { message: "--list is the same as --out" } }
 
-  var scan = io.reader_or_stdin(scan_path)
-  io.save_or_print(out_path, write => restore(edit scan, options, write))
+  // The list is saved first, so that a new picture never appears without it.
+  var scan = io.reader_or_stdin(scan_path), totals = Totals {}
+  io.save_or_print(out_path, write => {
+    if list_path is none {
+      totals = restore(edit scan, options, write, list_on_stderr)
+    } else {
+      io.save_or_print(list_path, list => { totals = restore(edit scan, options, write, list) })
+    }
+  })
+
+  totals
 }
 
 fn report(exit_code: u8, message: Str) -> u8 {
@@ -107,7 +164,7 @@ fn report(exit_code: u8, message: Str) -> u8 {
 
 fn main() -> u8 {
   options = cli.read<Options>("liftdust") catch e { return cli.report(e) }
-  run(options) catch e {
+  totals = run(options) catch e {
     return match e {
       BadScan(problem) => report(1, problem.message())
       SameFile(clash) => report(2, clash.message)
@@ -115,5 +172,5 @@ fn main() -> u8 {
     }
   }
 
-  0
+  report(0, totals.summary())
 }

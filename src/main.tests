@@ -14,13 +14,24 @@ fn refusal(exit_code: Int, message: Str) -> CommandResult {
   CommandResult { exit_code, stderr: "liftdust: {message}\n" }
 }
 
+fn success(stdout: Str, summary: Str, list: Str = "") -> CommandResult {
+  CommandResult { stdout, stderr: "{list}liftdust: {summary} left to retouch\n" }
+}
+
 test "a clean scan comes out as it went in" with scenarios {
-  layout = each("-w 2 --bits 8", "-w 4 --bits 8 --height 1", "-w 1", "-w 2 --big-endian")
+  (layout, rows) = each(
+    ("-w 2 --bits 8", "2 rows"),
+    ("-w 4 --bits 8 --height 1", "1 row"),
+    ("-w 1", "2 rows"),
+    ("-w 2 --big-endian", "1 row"),
+  )
+
+  summary = "{rows} read, 0 pixels filled, 0 areas"
   with_tool(() => {
-    expect run_command("scan {layout}") == CommandResult { stdout: tiny_scan }
-    expect run_command("{layout}", input: tiny_scan) == CommandResult { stdout: tiny_scan }
-    expect run_command("- -o - {layout}", input: tiny_scan) == CommandResult { stdout: tiny_scan }
-    expect run_command("scan -o out {layout}") == CommandResult {}
+    expect run_command("scan {layout}") == success(tiny_scan, summary)
+    expect run_command("{layout}", input: tiny_scan) == success(tiny_scan, summary)
+    expect run_command("- -o - {layout}", input: tiny_scan) == success(tiny_scan, summary)
+    expect run_command("scan -o out {layout}") == success("", summary)
     expect read_file("out") == tiny_scan
   })
 }
@@ -30,15 +41,47 @@ const dusty_row = "aaazbbbzxxxz###Axxxzfffzgggz"
 
 test "a speck is lifted, as the options say" with scenarios {
   with_tool(() => {
-    for (options, expected) in [
-      ("", "aaazbbbzccczdddzeeezfffzgggz"),
-      ("--margin 0", "aaazbbbzxxxzxxxzxxxzfffzgggz"),
-      ("--threshold 60", dusty_row),
-      ("--leak 50", dusty_row),
+    for (options, expected, filled) in [
+      ("", "aaazbbbzccczdddzeeezfffzgggz", "5 pixels"),
+      ("--margin 0", "aaazbbbzxxxzxxxzxxxzfffzgggz", "1 pixel"),
+      ("--threshold 60", dusty_row, "0 pixels"),
+      ("--leak 50", dusty_row, "0 pixels"),
     ] {
       expect run_command("-w 7 --bits 8 {options}", input: dusty_row)
-        == CommandResult { stdout: expected }
+        == success(expected, "1 row read, {filled} filled, 0 areas")
     }
+  })
+}
+
+// Five rows of six 8-bit pixels, with a blot that's three wide and two tall.
+const clean_row = "aaaz".repeat(6)
+const blotted_row = "aaazaaaz###!###!###!aaaz"
+const blotted_scan = clean_row + blotted_row + blotted_row + clean_row + clean_row
+
+test "damage that's wider than the limit is left alone and listed" with scenarios {
+  with_tool(() => {
+    line = "retouch x=2 y=1 width=3 height=2 pixels=6\n"
+    summary = "5 rows read, 0 pixels filled, 1 area"
+    command = "-w 6 --bits 8 --margin 0"
+    expect run_command("{command} --max-width 1", input: blotted_scan)
+      == success(blotted_scan, summary, line)
+    expect run_command("{command} --max-width 1 --list list", input: blotted_scan)
+      == success(blotted_scan, summary)
+    expect read_file("list") == line
+
+    expect run_command("{command} --max-width 2 --list list", input: blotted_scan)
+      == success(clean_row.repeat(5), "5 rows read, 6 pixels filled, 0 areas")
+    expect read_file("list") == ""
+  })
+}
+
+test "a thin flaw that has no clean pixel to draw on is listed too" with scenarios {
+  with_tool(() => {
+    expect run_command("-w 2 --bits 8", input: "aaaz###!") == success(
+      "aaaz###!",
+      "1 row read, 0 pixels filled, 1 area",
+      "retouch x=0 y=0 width=2 height=1 pixels=2\n",
+    )
   })
 }
 
@@ -61,6 +104,8 @@ test "a scan of the wrong size is refused, and the old output is kept" with scen
 test "the scan isn't overwritten" with scenarios {
   with_tool(() => {
     expect run_command("scan -o ./scan -w 1") == refusal(2, "--out is the scan itself")
+    expect run_command("scan --list scan -w 1") == refusal(2, "--list is the scan itself")
+    expect run_command("scan -o new --list ./new -w 1") == refusal(2, "--list is the same as --out")
     expect read_file("scan") == tiny_scan
   })
 }
