@@ -137,16 +137,30 @@ fn are_same_file(first: Path?, second: Path?) -> Bool {
     and (io.is_same_file(a, b) or (io.is_within(a, b) and io.is_within(b, a)))
 }
 
+// Opens the scan, unless saving an output would replace it.
+fn open_scan(path: Path?, out: Path?, list: Path?) -> io.Reader {
+  redirected = if path is none { io.open_stdin() } else { none }
+  scan_stat = if path is some(named) { io.stat(named) } else { redirected?.stat() }
+  if is_file(out, scan_stat) { fail SameFile { message: "--out is the scan itself" } }
+  if is_file(list, scan_stat) { fail SameFile { message: "--list is the scan itself" } }
+
+  if take redirected is some(file) { file.into_reader() } else { io.reader_or_stdin(path) }
+}
+
+fn is_file(path: Path?, stat: io.Stat?) -> Bool {
+  path is some(named)
+    and stat is some(file)
+    and io.stat(named) is some(found)
+    and found.is_same_file(file)
+}
+
 fn run(options: Options) -> Totals {
-  scan_path = options.scan?.path()
   out_path = options.out?.path()
   list_path = options.list?.path()
-  if are_same_file(scan_path, out_path) { fail SameFile { message: "--out is the scan itself" } }
-  if are_same_file(scan_path, list_path) { fail SameFile { message: "--list is the scan itself" } }
   if are_same_file(out_path, list_path) { fail SameFile { message: "--list is the same as --out" } }
 
   // The list is saved first, so that a new picture never appears without it.
-  var scan = io.reader_or_stdin(scan_path), totals = Totals {}
+  var scan = open_scan(options.scan?.path(), out_path, list_path), totals = Totals {}
   io.save_or_print(out_path, write => {
     if list_path is none {
       totals = restore(edit scan, options, write, list_on_stderr)

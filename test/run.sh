@@ -30,5 +30,15 @@ ln -s scan link
 expect_exit 2 "$PROGRAM" scan --width 1 --out link
 expect_text err 'the scan itself'
 
+expect_exit 2 "$PROGRAM" --width 1 --out scan < scan
+expect_text err 'the scan itself'
+
+expect_exit 0 "$PROGRAM" --width 1 --out copy < scan
+cmp scan copy
+
+# The list of damage isn't lost silently.
+if printf 'aaaz###!' | "$PROGRAM" --width 2 --bits 8 --out unlisted 2> /dev/full; then exit 1; fi
+test ! -e unlisted
+
 expect_exit 0 "$PROGRAM" --help
 expect_text out usage
