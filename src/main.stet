@@ -7,7 +7,8 @@ import ./damage { Area, Survey }
 import ./detect
 import ./fill { Repaired }
 import ./filter { Filter }
-import ./raw { Format }
+import ./ppm
+import ./raw { Format, Pixel }
 import ./trace
 
 // Lifts dust and scratches from a raw film scan, whose pixels are red, green, blue and infrared.
@@ -19,13 +20,14 @@ data Options {
   height: Length?,  // rows in the scan, so that missing rows are noticed
   bits: Bits = 16,  // bits in each sample, 8 or 16
   big_endian: Bool,  // 16-bit samples have their high byte first
+  ppm: Bool,  // write a PPM picture without the infrared, in place of raw rows
   max_width: trace.MaxWidth = 16,  // leave a flaw alone if it's wider than this many pixels
   margin: trace.Margin = 2,  // also fill this many pixels around dirt
   threshold: Threshold = 15,  // the percentage of the infrared that dirt has to block
   leak: Leak = 10,  // how strongly the picture may show in the infrared, as a percentage
   // leave a wide flaw's thin parts alone from this many rows above it
   look_ahead: trace.LookAhead = 64,
-}
+} where not ppm or height is not none, "--ppm needs --height"
 
 type Length = Int where 1 <= it <= 1_000_000_000
 type Bits = Int where it == 8 or it == 16, "has to be 8 or 16"
@@ -38,6 +40,14 @@ Options is cli.Cli {
 
 fn Options.format(self) -> Format {
   if @bits == 8 { :one_byte } else if @big_endian { :big_endian } else { :little_endian }
+}
+
+fn Options.header(self) -> Text {
+  if @ppm and @height is some(height) { ppm.header(@format(), @width, height) } else { "" }
+}
+
+fn Options.encode(self, pixels: [Pixel]) -> List<u8> {
+  if @ppm { ppm.encode(@format(), pixels) } else { @format().encode(pixels) }
 }
 
 fn Options.filter(self) -> Filter {
@@ -105,10 +115,10 @@ fn restore(
   write: fn([u8]) fails io.Error,
   list: fn([u8]) fails io.Error,
 ) -> Totals {
-  format = options.format()
+  write(options.header())
   var survey = Survey(), totals = Totals {}
   each_finished_row(edit scan, options, row => {
-    write(format.encode(row.pixels))
+    write(options.encode(row.pixels))
     totals.rows += 1
     totals.filled_pixels += row.outcomes.count(outcome => outcome == :filled)
     list_areas(survey.push(row.outcomes), edit totals, list)

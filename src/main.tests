@@ -85,6 +85,16 @@ test "a thin flaw that has no clean pixel to draw on is listed too" with scenari
   })
 }
 
+test "--ppm writes the colors after a header, with their high bytes first" with scenarios {
+  with_tool(() => {
+    expect run_command("scan --ppm -w 2 --height 2 --bits 8").stdout == "P6\n2 2\n255\nabcdefghijkl"
+    expect run_command("scan --ppm -w 1 --height 2").stdout == "P6\n1 2\n65535\nbazcedhgzikj"
+    expect run_command("scan --ppm -w 2 --height 1 --big-endian").stdout
+      == "P6\n2 1\n65535\nabczdeghizjk"
+    expect run_command("scan --ppm -w 2").stderr.contains("--ppm needs --height")
+  })
+}
+
 test "a scan of the wrong size is refused, and the old output is kept" with scenarios {
   with_tool(() => {
     write_file("out", "old")
