@@ -59,6 +59,10 @@ fn find_end(band: [Row], x: Int, y: Int, axis: Axis, sign: Int, reach: Int) -> E
 }
 
 fn find_ends(band: [Row], x: Int, y: Int, reach: Int) -> Ends {
+  claim every i in 0..32 {
+    identical(result[i], find_end(band, x, y, axes[i / 2], 1 - 2 * (i % 2), reach))
+  }
+
   var ends: Ends = [none; 32]
   for i in 0..32 {
     ends[i] = find_end(band, x, y, axes[i / 2], 1 - 2 * (i % 2), reach)
@@ -148,6 +152,12 @@ fn weigh(ends: Ends, slopes: Slopes) -> Weights {
 
 // Returns the weighted mean of one channel, or none if there are no ends.
 fn mean(ends: Ends, weights: Weights, channel: Int) -> u16? {
+  claim (result is none) == every i in 0..32 { ends[i] is none }
+  claim if result is some(value) {
+    (any i in 0..32 { ends[i] is some(end) and end.pixel[channel] <= value })
+      and (any i in 0..32 { ends[i] is some(end) and end.pixel[channel] >= value })
+  }
+
   var sum = 0.0, total = 0.0, low: u16 = 65535, high: u16 = 0
   for i in 0..32 {
     end = ends[i] else continue
@@ -179,9 +189,30 @@ pub type Outcome = kept | filled | left_alone
 
 pub data Repaired { pixels: List<Pixel>, outcomes: List<Outcome> }
 
+// Only a thin flaw is ever filled, and no flaw is passed over as if it were clean.
+spec fn is_fair(mark: Mark, outcome: Outcome) -> Bool {
+  match mark {
+    :clean => outcome == :kept
+    :thin => outcome != :kept
+    :wide => outcome == :left_alone
+  }
+}
+
 // Repairs row y of the band, from pixels that are at most `reach` rows and columns away.
 pub fn repair_row(band: [Row], y: Int, reach: Int) -> Repaired {
   require 0 <= y < band.size
+  claim result.pixels.size == band[y].pixels.size and result.outcomes.size == band[y].pixels.size
+  claim every x, mark in band[y].marks { is_fair(mark, result.outcomes[x]) }
+  claim every x, pixel in band[y].pixels {
+    if result.outcomes[x] != :filled { result.pixels[x] == pixel }
+  }
+
+  claim every x, mark in band[y].marks {
+    if mark == :thin {
+      fill_pixel(band, x, y, reach)
+        == if result.outcomes[x] == :filled { some(result.pixels[x]) } else { none }
+    }
+  }
 
   row = band[y]
   var pixels = row.pixels, outcomes = List.filled(row.marks.size, Outcome.kept)
@@ -196,4 +227,41 @@ pub fn repair_row(band: [Row], y: Int, reach: Int) -> Repaired {
   }
 
   Repaired { pixels, outcomes }
+}
+
+spec fn differ_only_under_flaws(a: [Row], b: [Row]) -> Bool {
+  a.size == b.size and every y in 0..a.size {
+    a[y].marks == b[y].marks and every x, mark in a[y].marks {
+      if mark == :clean { a[y].pixels[x] == b[y].pixels[x] }
+    }
+  }
+}
+
+// A fill draws only on clean pixels: whatever the others hold, it comes out the same.
+pub proof fn fills_ignore_flawed_pixels(a: [Row], b: [Row], x: Int, y: Int, reach: Int) {
+  require differ_only_under_flaws(a, b)
+  claim fill_pixel(a, x, y, reach) == fill_pixel(b, x, y, reach)
+
+  same_ends(a, b, x, y, reach)
+  same_slopes(a, b, find_ends(a, x, y, reach))
+}
+
+proof fn same_end(a: [Row], b: [Row], x: Int, y: Int, axis: Axis, sign: Int, reach: Int) {
+  require differ_only_under_flaws(a, b)
+  claim identical(find_end(a, x, y, axis, sign, reach), find_end(b, x, y, axis, sign, reach))
+}
+
+proof fn same_ends(a: [Row], b: [Row], x: Int, y: Int, reach: Int) {
+  require differ_only_under_flaws(a, b)
+  claim identical(find_ends(a, x, y, reach), find_ends(b, x, y, reach))
+  prove every i in 0..32 {
+    identical(find_ends(a, x, y, reach)[i], find_ends(b, x, y, reach)[i])
+  } by {
+    same_end(a, b, x, y, axes[i / 2], 1 - 2 * (i % 2), reach)
+  }
+}
+
+proof fn same_slopes(a: [Row], b: [Row], ends: Ends) {
+  require differ_only_under_flaws(a, b)
+  claim identical(slopes_around(a, ends), slopes_around(b, ends))
 }
