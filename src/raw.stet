@@ -46,11 +46,7 @@ pub fn Format.encode(self, pixels: [Pixel]) -> List<u8> {
   claim every index in 0..4 * pixels.size { @load(result, index) == pixels[index / 4][index % 4] }
 
   var bytes = List.filled(pixels.size * @pixel_bytes(), u8(0))
-  for index in 0..4 * pixels.size {
-    invariant every done in 0..index { @load(bytes, done) == pixels[done / 4][done % 4] }
-
-    @store(edit bytes, index, pixels[index / 4][index % 4])
-  }
+  for index in 0..4 * pixels.size { @store(edit bytes, index, pixels[index / 4][index % 4]) }
 
   bytes
 }
