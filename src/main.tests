@@ -1,6 +1,7 @@
 // These tests run the real main on a simulated machine.
 import server/scenarios {
-  CommandResult, check_all_or_nothing, read_file, run_command, start_command, write_file,
+  CommandResult, check_all_or_nothing, read_file, read_file_bytes, run_command, start_command,
+  write_file,
 }
 
 // Two clean rows of two 8-bit pixels. They're letters so that the tests can compare text.
@@ -72,6 +73,39 @@ test "damage that's wider than the limit is left alone and listed" with scenario
     expect run_command("{command} --max-width 2 --list list", input: blotted_scan)
       == success(clean_row.repeat(5), "5 rows read, 6 pixels filled, 0 areas")
     expect read_file("list") == ""
+  })
+}
+
+test "--look-ahead decides how much of a wide flaw's tail is left alone" with scenarios {
+  tail_row = "aaazaaaz###!aaazaaazaaaz"
+  scan = tail_row.repeat(3) + blotted_row.repeat(2)
+  kept_rows = each(0..=3)
+  with_tool(() => {
+    result =
+      run_command("-w 6 --bits 8 --margin 0 --max-width 1 --look-ahead {kept_rows}", input: scan)
+    expect result.stdout
+      == clean_row.repeat(3 - kept_rows) + tail_row.repeat(kept_rows) + blotted_row.repeat(2)
+  })
+}
+
+type SmallWidth = Int where 1 <= it <= 5
+
+test "any whole rows are accepted, and give as many bytes back" (
+  pixels: List<[u8; 8]>,
+  width: SmallWidth,
+  bits: Bits,
+  max_width: trace.MaxWidth,
+  margin: trace.Margin,
+  threshold: Threshold,
+  leak: Leak,
+) with scenarios {
+  var scan = List<u8>()
+  for pixel in pixels { scan.extend(pixel) }
+  scan.grow_to((scan.size + 1).round_up(8 * width), 200)
+  limits = "--max-width {max_width} --margin {margin} --threshold {threshold} --leak {leak}"
+  with_tool(() => {
+    expect run_command("-o out -w {width} --bits {bits} {limits}", input: scan).exit_code == 0
+    expect read_file_bytes("out")?.size == scan.size
   })
 }
 
