@@ -5,13 +5,33 @@
   blue and infrared for each pixel, as linear 8-bit or 16-bit samples.
 - **What about a thin scratch that runs into wide damage?** We count them as one flaw, and leave it
   alone. But a moving band can't see far ahead, so a part of the scratch that's well above the wide
-  spot has already been repaired by then, as a scratch of its own.
+  spot has already been repaired by then, as a scratch of its own. The film holder
+  counts as wide damage, so a scratch that reaches it is left alone too, unless the holder is cropped
+  out when scanning. Would the owner rather have such scratches repaired?
 
 ## Rules that must always hold
 1. A pixel outside a detected flaw and its margin keeps its exact value.
 2. The picture that comes out is as wide and as tall as the one that went in.
 3. A fill draws only on clean pixels: never on dirt, a margin or another fill.
-4. A flaw that's wider than the limit is left alone, so nobody's face gets invented.
+4. A flaw that's wider than the limit is left alone, so nobody's face gets invented. The one exception
+   is a thin part that's further above the wide spot than the band can see.
 5. Every flaw that's found and left alone is listed for retouching.
 6. A taller scan takes no more memory.
-7. The original scan is never overwritten, and a scan that's cut short never passes for a whole one.
+7. The original scan is never overwritten, and one that ends mid-row or short of its stated height
+   never passes for a whole one.
+
+## Other rules
+- A flaw's width is that of the largest disc that fits inside it, so a slanted scratch is measured
+  square across, to within a pixel.
+- A margin is square: it reaches as far across as it does down.
+- Dirt whose margins touch, even at a corner, is one flaw. So a crowd of specks can be too wide.
+- A thin flaw's pixel is left alone and listed if there's no clean pixel in sight of it, within twice
+  the width of the widest thin flaw and its margins.
+- A fill replaces the infrared too, and adds no grain.
+- A pixel with under 1/64 of full infrared is always dirt.
+- Clean film's infrared is learned from the scan so far, starting with its first 96 rows. Damage that
+  lets some infrared through, and covers over three quarters of those rows, is taken for film.
+- Infrared that fades gradually is taken for an uneven lamp, and not for damage.
+- A listed box includes the margin, and areas are listed in the order that they end.
+- A successful run ends with a line of totals on standard error.
+- After a failure, standard output may hold part of the picture, but `--out` keeps its old contents.
