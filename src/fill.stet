@@ -150,13 +150,15 @@ fn weigh(ends: Ends, slopes: Slopes) -> Weights {
   weights
 }
 
+spec fn is_in_range(ends: Ends, channel: Int, value: u16) -> Bool {
+  (any i in 0..32 { ends[i] is some(end) and end.pixel[channel] <= value })
+    and (any i in 0..32 { ends[i] is some(end) and end.pixel[channel] >= value })
+}
+
 // Returns the weighted mean of one channel, or none if there are no ends.
 fn mean(ends: Ends, weights: Weights, channel: Int) -> u16? {
   claim (result is none) == every i in 0..32 { ends[i] is none }
-  claim if result is some(value) {
-    (any i in 0..32 { ends[i] is some(end) and end.pixel[channel] <= value })
-      and (any i in 0..32 { ends[i] is some(end) and end.pixel[channel] >= value })
-  }
+  claim if result is some(value) { is_in_range(ends, channel, value) }
 
   var sum = 0.0, total = 0.0, low: u16 = 65535, high: u16 = 0
   for i in 0..32 {
@@ -175,6 +177,13 @@ fn mean(ends: Ends, weights: Weights, channel: Int) -> u16? {
 
 // Returns none if there's no clean pixel in sight.
 fn fill_pixel(band: [Row], x: Int, y: Int, reach: Int) -> Pixel? {
+  // A fill is never brighter or darker than all that's around it.
+  claim if result is some(pixel) {
+    every channel in 0..4 {
+      is_in_range(find_ends(band, x, y, reach), channel, pixel[channel])
+    }
+  }
+
   ends = find_ends(band, x, y, reach)
   weights = weigh(ends, slopes_around(band, ends))
   [
