@@ -3,6 +3,7 @@ import cli
 import io
 import system
 import unix { Stderr }
+import ./clashes { Clash }
 import ./damage { Area, Survey }
 import ./detect
 import ./fill { Repaired }
@@ -10,6 +11,15 @@ import ./filter { Filter }
 import ./ppm
 import ./raw { Format, Pixel }
 import ./trace
+
+// Nothing is saved or printed to a place that wasn't checked against the scan that's read.
+claim never uses files except [files.read, io.save_or_print]
+
+claim before io.save_or_print(path, _) {
+  any clashes.refuse(checked, out, list) returned _ {
+    (path == out or path == list) and any io.reader_or_stdin(scan) returned _ { scan == checked }
+  }
+}
 
 // Lifts dust and scratches from a raw film scan, whose pixels are red, green, blue and infrared.
 data Options {
@@ -138,39 +148,14 @@ fn list_on_stderr(line: [u8]) {
   if Stderr.write(line) is :failed(reason) { fail io.Error { path: "standard error", reason } }
 }
 
-type SameFile { message: Text }
-
-// The second test covers names that don't exist yet.
-fn are_same_file(first: Path?, second: Path?) -> Bool {
-  first is some(a)
-    and second is some(b)
-    and (io.is_same_file(a, b) or (io.is_within(a, b) and io.is_within(b, a)))
-}
-
-// Opens the scan, unless saving an output would replace it.
-fn open_scan(path: Path?, out: Path?, list: Path?) -> io.Reader {
-  redirected = if path is none { io.open_stdin() } else { none }
-  scan_stat = if path is some(named) { io.stat(named) } else { redirected?.stat() }
-  if is_file(out, scan_stat) { fail SameFile { message: "--out is the scan itself" } }
-  if is_file(list, scan_stat) { fail SameFile { message: "--list is the scan itself" } }
-
-  if take redirected is some(file) { file.into_reader() } else { io.reader_or_stdin(path) }
-}
-
-fn is_file(path: Path?, stat: io.Stat?) -> Bool {
-  path is some(named)
-    and stat is some(file)
-    and io.stat(named) is some(found)
-    and found.is_same_file(file)
-}
-
 fn run(options: Options) -> Totals {
+  scan_path = options.scan?.path()
   out_path = options.out?.path()
   list_path = options.list?.path()
-  if are_same_file(out_path, list_path) { fail SameFile { message: "--list is the same as --out" } }
+  clashes.refuse(scan_path, out_path, list_path)
 
   // The list is saved first, so that a new picture never appears without it.
-  var scan = open_scan(options.scan?.path(), out_path, list_path), totals = Totals {}
+  var scan = io.reader_or_stdin(scan_path), totals = Totals {}
   io.save_or_print(out_path, write => {
     if list_path is none {
       totals = restore(edit scan, options, write, list_on_stderr)
@@ -191,7 +176,7 @@ fn main() -> u8 {
   totals = run(options) catch e {
     return match e {
       BadScan(problem) => report(1, problem.message())
-      SameFile(clash) => report(2, clash.message)
+      Clash(clash) => if clash.message() is some(message) { report(2, message) } else { 2 }
       io.Error(problem) => report(2, "{problem}")
     }
   }

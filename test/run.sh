@@ -33,6 +33,31 @@ expect_text err 'the scan itself'
 expect_exit 2 "$PROGRAM" --width 1 --out scan < scan
 expect_text err 'the scan itself'
 
+# However the shell connects the scan to an output, the run is refused and the scan stays as it was.
+cp scan original
+ln scan hard_link
+for input in 'scan' 'link' '< scan' '<> scan' '- < hard_link'; do
+  for output in '1<> scan' '>> scan' '>> hard_link' '--out /dev/stdout >> scan' '--out scan' \
+    '--list scan' '--list /dev/stdout --out new >> scan' '2<> scan' '2>> scan' '>> scan 2>&1'; do
+    expect_exit 2 sh -c "\"\$PROGRAM\" --width 1 $input $output"
+    cmp scan original
+    case $output in
+      *2*) ;;
+      *) expect_text err 'the scan itself' ;;
+    esac
+  done
+done
+
+# Nor may the list or a message replace the picture, or get mixed into it.
+for outputs in '--list both > both' '--out both 2> both' '> both 2>&1'; do
+  expect_exit 2 sh -c "\"\$PROGRAM\" scan --width 1 $outputs"
+done
+
+# Sharing a log or a device does no harm.
+expect_exit 0 sh -c '"$PROGRAM" scan --width 1 --out new > log 2>&1'
+expect_exit 0 sh -c '"$PROGRAM" scan --width 1 > /dev/null 2>&1'
+expect_exit 1 sh -c '"$PROGRAM" --width 1 < /dev/null > /dev/null'
+
 expect_exit 0 "$PROGRAM" --width 1 --out copy < scan
 cmp scan copy
 
