@@ -8,6 +8,10 @@
   spot has already been repaired by then, as a scratch of its own. The film holder
   counts as wide damage, so a scratch that reaches it is left alone too, unless the holder is cropped
   out when scanning. Would the owner rather have such scratches repaired?
+- **What does the scanner's bare light look like?** Infrared alone can't tell film beside bare light
+  from wide damage beside film. We take bare light to be white: its red, green and blue each reach
+  four fifths of its infrared, or 95% of full scale. Bare light with a stronger cast, or film that's
+  as white all over, can still make the film look dirty. Cropping when scanning avoids that.
 
 ## Rules that must always hold
 1. A pixel outside a detected flaw and its margin keeps its exact value.
@@ -31,6 +35,10 @@
 - A pixel with under 1/64 of full infrared is always dirt.
 - Clean film's infrared is learned from the scan so far, starting with its first 96 rows. Damage that
   lets some infrared through, and covers over three quarters of those rows, is taken for film.
+- Film is told from bare light once colored pixels, with over a third of its infrared, make up an
+  eighth of the lit pixels in 96 rows. Its infrared is then learned afresh, from colored pixels alone.
+  So on film that's white all over, a colored stain of that size is taken for film.
+- Dirt on bare light is only found if it's darker than clean film, once film has been seen.
 - Infrared that fades gradually is taken for an uneven lamp, and not for damage.
 - A listed box includes the margin, and areas are listed in the order that they end.
 - A successful run ends with a line of totals on standard error.

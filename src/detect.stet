@@ -3,6 +3,9 @@
 // The scan is cut into square tiles, and each has a reference: a pixel that stands for its clean
 // film. That's usually one of its own, so that an uneven lamp doesn't look like dirt. A tile in
 // the middle of large damage has no clean pixel, and borrows a reference.
+//
+// Bare light beside the film would make a reference that all the film falls short of. Its infrared
+// alone can't tell it from clean film beside wide damage, so it's known by its lack of color.
 import ./raw { Pixel }
 import ./spans { Span }
 
@@ -24,8 +27,12 @@ pub data Settings {
 fn Settings.is_opaque(self, pixel: Pixel) -> Bool { pixel[infrared] <= @brightest / 64 }
 
 fn Settings.is_dirty(self, pixel: Pixel, reference: Pixel) -> Bool {
-  if @is_opaque(pixel) { return true }
-  cutoff = F64(reference[infrared]) * (1.0 - @threshold)
+  @is_opaque(pixel) or @is_darker(pixel, reference, @threshold)
+}
+
+// Returns true if more than this share of the infrared is missing, beyond what dyes explain.
+fn Settings.is_darker(self, pixel: Pixel, reference: Pixel, share: F64) -> Bool {
+  cutoff = F64(reference[infrared]) * (1.0 - share)
   if F64(pixel[infrared]) >= cutoff { return false }
 
   // Cyan dye blocks a little infrared, so detail that's much darker in red gets an allowance. Dirt
@@ -34,6 +41,21 @@ fn Settings.is_dirty(self, pixel: Pixel, reference: Pixel) -> Bool {
   red_share = (F64(pixel[red]) + offset) / (F64(reference[red]) + offset)
   F64(pixel[infrared]) < cutoff * min(red_share, 1.0).pow(@leak)
 }
+
+// How much an uneven lamp may fade from one tile to the next.
+fn Settings.fade(self) -> F64 { @threshold / 3.0 }
+
+// From the most like film to the most like bare light. Dyes block far more color than infrared,
+// while dirt and a dim lamp take about as much of each, and so don't make a pale pixel look dyed.
+type Tint = dyed | pale | glaring
+
+fn Settings.tint(self, pixel: Pixel) -> Tint {
+  dimmest = Int(min(pixel[0], min(pixel[1], pixel[2])))
+  if 20 * dimmest >= 19 * Int(@brightest) { return :glaring }
+  if 5 * dimmest >= 4 * Int(pixel[infrared]) { :pale } else { :dyed }
+}
+
+fn Settings.is_paler(self, pixel: Pixel, tint: Tint) -> Bool { Int(@tint(pixel)) > Int(tint) }
 
 fn is_as_bright(pixel: Pixel, other: Pixel, tolerance: F64) -> Bool {
   F64(pixel[infrared]) >= F64(other[infrared]) * (1.0 - tolerance)
@@ -53,6 +75,12 @@ fn Histogram.add(edit self, pixel: Pixel) {
   @total += 1
 }
 
+fn Histogram.add_row(edit self, pixels: [Pixel], settings: Settings, film_tint: Tint) {
+  for pixel in pixels {
+    if not settings.is_opaque(pixel) and not settings.is_paler(pixel, film_tint) { @add(pixel) }
+  }
+}
+
 // Returns none if it's empty.
 fn Histogram.upper_quartile(self) -> Pixel? {
   var brighter = 0
@@ -64,17 +92,19 @@ fn Histogram.upper_quartile(self) -> Pixel? {
   none
 }
 
-// Returns the pixel at the upper quartile of a tile's infrared, which is clean unless dirt covers
-// most of the tile. About a hundred pixels are enough to find it.
-fn tile_quartile(strip: [List<Pixel>], left: Int) -> Pixel {
+// Returns about a hundred of a tile's pixels, from the darkest in infrared to the brightest.
+fn tile_samples(strip: [List<Pixel>], left: Int) -> List<Pixel> {
   width = min(tile_size, strip[0].size - left)
   area = width * strip.size
   step = (area / 96) | 1  // An odd step visits every column of a whole tile.
   var samples =
     List.filled_by(area.ceil_div(step), i => strip[i * step / width][left + i * step % width])
   samples.sort_by(pixel => pixel[infrared])
-  samples[samples.size * 3 / 4]
+  samples
 }
+
+// This is clean unless dirt covers most of the samples.
+fn upper_quartile(samples: [Pixel]) -> Pixel { samples[samples.size * 3 / 4] }
 
 // Chooses a reference for each tile of a strip. `film` stands for the whole scan so far, and
 // `above` has the references of the strip above, if there's one.
@@ -82,13 +112,13 @@ fn choose_references(
   quartiles: [Pixel],
   film: Pixel,
   above: [Pixel],
-  threshold: F64,
+  settings: Settings,
 ) -> List<Pixel> {
   // A tile that's much darker than the film may be damaged, or just badly lit. A lamp fades
   // gradually, so the tile is trusted if it's nearly as bright as a trusted neighbor.
-  fade = threshold / 3.0
+  fade = settings.fade()
   var is_trusted = List.filled_by(quartiles.size, i => {
-    is_as_bright(quartiles[i], film, threshold)
+    is_as_bright(quartiles[i], film, settings.threshold)
       or (above.get(i) is some(upper) and is_as_bright(quartiles[i], upper, fade))
   })
 
@@ -115,7 +145,8 @@ pub data Row { pixels: List<Pixel>, dirt: List<Span> }
 
 pub type Detector {
   settings: Settings,
-  film: Histogram,  // Every pixel so far that isn't opaque.
+  film_tint: Tint = :glaring,  // A pixel that's paler than this may be bare light.
+  film: Histogram,  // The pixels since that was last changed, unless they're paler or opaque.
   waiting: List<List<Pixel>> = [],
   references: List<Pixel> = [],  // Those of the strip that was judged last.
 }
@@ -126,10 +157,7 @@ pub fn Detector.new(settings: Settings) -> Detector {
 
 // Takes the scan's next row, and returns any earlier rows that can now be judged.
 pub fn Detector.push(edit self, take pixels: List<Pixel>) -> List<Row> {
-  for pixel in pixels {
-    if not @settings.is_opaque(pixel) { @film.add(pixel) }
-  }
-
+  @film.add_row(pixels, @settings, @film_tint)
   @waiting.push(pixels)
   if @waiting.size == strips_held * tile_size { @judge_strip() } else { [] }
 }
@@ -141,15 +169,56 @@ pub fn Detector.finish(edit self) -> List<Row> {
   rows
 }
 
+// Returns true if an eighth of the lit pixels that are waiting could be film that's no paler than
+// `tint`. That's more than dust covers. Film passes over a third of the infrared that reaches it.
+fn Detector.shows_film(self, tint: Tint) -> Bool {
+  light = @film.upper_quartile() else return false
+  lit = @waiting.sum(row => row.count(pixel => not @settings.is_opaque(pixel)))
+  tinted = @waiting.sum(row => row.count(pixel => {
+    not @settings.is_opaque(pixel)
+      and pixel[infrared] > light[infrared] / 3
+      and not @settings.is_paler(pixel, tint)
+  }))
+
+  8 * tinted > lit
+}
+
+// If what's waiting looks more like film than what came before, starts learning afresh from it.
+fn Detector.notice_film(edit self) {
+  tint = Tint.all[..Int(@film_tint)].first_where(tint => @shows_film(tint)) else return
+  @film_tint = tint
+  @film = Histogram(@settings.brightest)
+  for pixels in @waiting { @film.add_row(pixels, @settings, tint) }
+  @references.clear()
+}
+
+// Returns the pixel that stands for a tile's clean film, unless the tile is mostly damage.
+fn Detector.tile_quartile(self, samples: [Pixel], film: Pixel) -> Pixel {
+  overall = upper_quartile(samples)
+  tinted = samples.filter(pixel => not @settings.is_paler(pixel, @film_tint))
+  if tinted.size == samples.size { return overall }
+
+  // A sliver of film may be mostly its soft edge, so it can't be brighter than film elsewhere.
+  own = if tinted.is_empty() { film } else { upper_quartile(tinted) }
+  is_sliver = 2 * tinted.size < samples.size
+  local = if is_sliver and film[infrared] < own[infrared] { film } else { own }
+
+  // The paler pixels are only bare light if the film looks dark beside them.
+  if @settings.is_darker(local, overall, @settings.fade()) { local } else { overall }
+}
+
 fn Detector.judge_strip(edit self) -> List<Row> {
+  @notice_film()
   later = @waiting.split_off(min(tile_size, @waiting.size))
   strip = replace(edit @waiting, later)
-  quartiles =
-    List.filled_by(strip[0].size.ceil_div(tile_size), i => tile_quartile(strip, i * tile_size))
 
   // Until some film has been seen, every pixel is opaque and no reference is needed.
   if @film.upper_quartile() is some(film) {
-    @references = choose_references(quartiles, film, @references, @settings.threshold)
+    quartiles = List.filled_by(strip[0].size.ceil_div(tile_size), i => {
+      @tile_quartile(tile_samples(strip, i * tile_size), film)
+    })
+
+    @references = choose_references(quartiles, film, @references, @settings)
   }
 
   var rows = List<Row>()

@@ -1,5 +1,5 @@
 import random
-import ./pictures { Picture, differences, dimmed, draw, gray, is_in_disc, soiled }
+import ./pictures { Picture, differences, dimmed, draw, gray, is_in_disc, places, soiled }
 
 fn dirty_places(picture: Picture) -> List<(Int, Int)> {
   var detector = Detector(Settings { brightest: 65535, threshold: 0.15, leak: 0.1 })
@@ -87,4 +87,92 @@ test "bare light beside the film doesn't make the film look dirty" {
   })
 
   expect_found(film, 0.5, (x, y) => is_in_disc(x, y, (25, 75), 2))
+}
+
+type Surround = left | right | above | far_above | below | sprocket_holes | all_around
+
+// The scans that use this are 200 by 400.
+fn Surround.is_bare(self, x: Int, y: Int) -> Bool {
+  match self {
+    :left => x < 20
+    :right => x >= 97
+    :above => y < 100
+    :far_above => y < 351
+    :below => y >= 90
+    :sprocket_holes => 10 <= x < 70 and y % 100 >= 50
+    :all_around => x < 63 or x >= 129 or y < 127 or y >= 390
+  }
+}
+
+const specks = [(23, 103), (90, 40), (90, 135), (150, 20), (90, 380)]
+
+// Expects that the specks on the film are found, and nothing else.
+fn expect_specks_found(film: Picture, surround: Surround) {
+  on_film = specks.filter(((x, y)) => not surround.is_bare(x, y))
+  expect_found(film, 0.7, (x, y) => on_film.any(speck => is_in_disc(x, y, speck, 2)))
+}
+
+test "film isn't dirt, however much brighter the bare light is, and wherever it lies" {
+  set_time_limit(120s)
+  surround = each(Surround.all)
+  (light, share) = each((65535, 0.65), (65535, 0.4), (45000, 0.65), (45000, 0.84))
+  infrared = u16((F64(light) * share).to_int_clamped(0, 65535))
+  film = draw(200, 400, (x, y) => {
+    if surround.is_bare(x, y) { [u16(light); 4] } else { [20000, 12000, 8000, infrared] }
+  })
+
+  expect_specks_found(film, surround)
+}
+
+test "pale film isn't dirt beside bare light that's overexposed" {
+  surround = each(Surround.left, :above)
+  film = draw(200, 400, (x, y) => {
+    if surround.is_bare(x, y) { [65535; 4] } else { [50000, 50000, 50000, 42600] }
+  })
+
+  expect_specks_found(film, surround)
+}
+
+test "bare light is told from film under an uneven lamp and noise" {
+  surround = each(Surround.all)
+  var rng = random.new(1)
+  film = draw(200, 400, (x, y) => {
+    pixel: Pixel = if surround.is_bare(x, y) { [60000; 4] } else { [20000, 12000, 8000, 39000] }
+    dimmed(pixel, 1.0 - F64((x - 100).abs()) / 700.0 + 0.01 * rng.normal())
+  })
+
+  expect_specks_found(film, surround)
+}
+
+test "a soft edge between bare light and film doesn't make the film look dirty" {
+  edge = each(0..33)
+  film = draw(100, 40, (x, _) => {
+    light = (edge + 3 - x).clamp(0, 4)
+    color = u16(20000 + 11000 * light)
+    [color, color, color, u16(41600 + 5600 * light)]
+  })
+
+  expect dirty_places(film) == []
+}
+
+test "wide damage is still found beside bare light" {
+  surround = each(Surround.left, :above)
+  film = draw(200, 400, (x, y) => {
+    if surround.is_bare(x, y) { [65535; 4] } else { [20000, 12000, 8000, 42600] }
+  })
+
+  expect_found(film, 0.75, (x, y) => is_in_disc(x, y, (100, 200), 75))
+}
+
+test "film that's as pale as bare light still shows its dirt" {
+  dyed_columns = each(0, 10, 100)
+  film = draw(200, 200, (x, _) => gray(if x < dyed_columns { 20000 } else { 60000 }))
+  expect_found(film, 0.8, (x, y) => x % 50 == 25 and y % 50 == 25)
+  expect_found(film, 0.75, (_, y) => y >= 70)
+}
+
+test "a dark stain on pale film isn't taken for the film" {
+  film = draw(100, 100, (_, _) => gray(60000))
+  scan = draw(100, 100, (x, y) => if x < 40 { [9000, 6000, 3000, 15000] } else { film[y][x] })
+  expect dirty_places(scan) == places(scan, (x, _) => x < 40)
 }
