@@ -5,7 +5,8 @@
   blue and infrared for each pixel, as linear 8-bit or 16-bit samples.
 - **What about a thin scratch that runs into wide damage?** We count them as one flaw, and leave it
   alone. But a moving band can't see far ahead, so a part of the scratch that's well above the wide
-  spot has already been repaired by then, as a scratch of its own. The film holder
+  spot has already been repaired by then, as a scratch of its own. The same goes for a hair that
+  arches out of the band's sight and comes back down, or that only joins far below. The film holder
   counts as wide damage, so a scratch that reaches it is left alone too, unless the holder is cropped
   out when scanning. Would the owner rather have such scratches repaired?
 - **What does the scanner's bare light look like?** Infrared alone can't tell film beside bare light
@@ -18,7 +19,8 @@
 2. The picture that comes out is as wide and as tall as the one that went in.
 3. A fill draws only on clean pixels: never on dirt, a margin or another fill.
 4. A flaw that's wider than the limit is left alone, so nobody's face gets invented. The one exception
-   is a thin part that's further above the wide spot than the band can see.
+   is a thin part that only joins the wide spot by way of rows that the band can't see at once: the
+   way from the spot climbs over --look-ahead rows above it, or over a band's height in all.
 5. Every flaw that's found and left alone is listed for retouching.
 6. A taller scan takes no more memory.
 7. The original scan is never overwritten, and one that ends mid-row or short of its stated height

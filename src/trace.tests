@@ -67,8 +67,9 @@ test "a wide flaw's tails are wide too, from as far up as the look-ahead" {
 }
 
 test "a flaw as wide as the limit is thin, and one pixel more makes it wide" {
-  (max_width, margin, extra) = (each(1..8), each(0..3), each(0, 1))
-  (width, height) = each((max_width + extra, 20), (20, max_width + extra))
+  (max_width, margin, extra) = (each(1, 2, 3, 4, 5, 6, 7, 15, 16, 17, 40), each(0..3), each(0, 1))
+  length = max(20, max_width + 5)
+  (width, height) = each((max_width + extra, length), (length, max_width + extra))
   offset = each(0, 3)
   drawing = drawn(width + 2 * offset, height + 2 * offset, (x, y) => {
     if 0 <= x - offset < width and 0 <= y - offset < height { "#" } else { "." }
@@ -130,15 +131,21 @@ fn model(settings: Settings, drawing: Str) -> Text {
   var wide = Set<Place>()
   for y in 0..height {
     for x in 0..width {
-      moved = shape.map(((dx, dy)) => (x + dx, y + dy))
-      if moved.all(place => flawed.has(place)) { wide.extend(moved) }
+      if shape.all(((dx, dy)) => flawed.has((x + dx, y + dy))) {
+        wide.extend(shape.map(((dx, dy)) => (x + dx, y + dy)))
+      }
     }
   }
 
-  loop {
-    grown = within(1, wide).intersection(flawed)
-    if grown.size == wide.size { break }
-    wide = grown
+  var pending = wide.keys()
+  while pending.pop() is some((x, y)) {
+    for i in 0..9 {
+      next = (x + i % 3 - 1, y + i / 3 - 1)
+      if flawed.has(next) and not wide.has(next) {
+        wide.add(next)
+        pending.push(next)
+      }
+    }
   }
 
   drawn(width, height, (x, y) => {
@@ -173,4 +180,71 @@ test "tracing agrees with a model that sees the whole scan" (
   for i, cell in short.bytes {
     expect cell == expected[i] or (cell == 't' and expected[i] == 'W')
   }
+}
+
+// A scratch with round ends, which is a speck if they're at the same place.
+data Stroke { x: F64, y: F64, angle: F64, length: F64, width: F64 }
+
+fn Stroke.covers(self, x: Int, y: Int) -> Bool {
+  (dx, dy) = (F64(x) - @x, F64(y) - @y)
+  along = dx * @angle.cos() + dy * @angle.sin()
+  across = dy * @angle.cos() - dx * @angle.sin()
+  (along - along.clamp(0.0, @length)).powi(2) + across.powi(2) <= (@width / 2.0).powi(2)
+}
+
+// Draws specks and scratches within two pixels of the limit, among fine dust and hairs.
+fn flaws_near(limit: Int, seed: u32) -> Text {
+  var rng = random.new(seed)
+  (width, height) = (rng.between(2 * limit, 4 * limit), rng.between(2 * limit, 6 * limit))
+  strokes = List.filled_by(rng.between(2, 8), i => Stroke {
+    x: rng.float() * F64(width),
+    y: rng.float() * F64(height),
+    angle: F64(rng.below(360)).to_radians(),
+    length: if rng.chance(0.5) { 0.0 } else { rng.float() * F64(3 * limit) },
+    width: if i < 2 { F64(limit - 2) + 4.0 * rng.float() } else { 1.0 + 2.0 * rng.float() },
+  })
+
+  drawn(width, height, (x, y) => if strokes.any(stroke => stroke.covers(x, y)) { "#" } else { "." })
+}
+
+test "tracing agrees with the model on flaws that are about as wide as a real limit" {
+  set_time_limit(120s)
+  (max_width, margin) = each((16, 2), (16, 0), (9, 4), (25, 1))
+  settings = Settings { max_width, margin, look_ahead: 6 * max_width }
+  var with_wide = 0, all_thin = 0
+  for seed in 0..30 {
+    drawing = flaws_near(max_width, u32(seed))
+    expected = model(settings, drawing)
+    expect traced(settings, drawing) == expected
+    if expected.has('W') { with_wide += 1 } else { all_thin += 1 }
+  }
+
+  expect with_wide >= 3 and all_thin >= 3
+}
+
+test "tracing agrees with the model at the default limit and margin" (seed: u32) {
+  set_time_limit(120s)
+  settings = Settings { max_width: 16, margin: 2, look_ahead: 96 }
+  drawing = flaws_near(16, seed)
+  expect traced(settings, drawing) == model(settings, drawing)
+}
+
+// The right leg only joins the wide spot by way of the top, so it's wide if the band still has
+// that.
+test "a flaw that arches out of the band's sight counts as two" {
+  arch = """
+    .####.
+    .#...#
+    .#...#
+    ##...#
+    ##...#
+    """
+  expect traced(Settings { max_width: 1, margin: 0, look_ahead: 3 }, arch) == arch.replace("#", "W")
+  expect traced(Settings { max_width: 1, margin: 0, look_ahead: 2 }, arch) == """
+    .tttt.
+    .W...t
+    .W...t
+    WW...t
+    WW...t
+    """
 }
