@@ -149,21 +149,34 @@ pub type Detector {
   film: Histogram,  // The pixels since that was last changed, unless they're paler or opaque.
   waiting: List<List<Pixel>> = [],
   references: List<Pixel> = [],  // Those of the strip that was judged last.
+  pub readonly scan: ProofOnly<List<List<Pixel>>> = proof_only([]),  // Every row that came in.
+  pub readonly judged: ProofOnly<List<Row>> = proof_only([]),  // Every row that went out.
 }
+  // Rows go out unchanged and in order, and the rest are still waiting.
+  claim @scan.size == @judged.size + @waiting.size
+  claim every y, row in @judged { row.pixels == @scan[y] }
+  claim every i, pixels in @waiting { pixels == @scan[@judged.size + i] }
 
 pub fn Detector.new(settings: Settings) -> Detector {
+  claim result.scan.is_empty() and result.judged.is_empty()
+
   Detector { settings, film: Histogram(settings.brightest) }
 }
 
 // Takes the scan's next row, and returns any earlier rows that can now be judged.
 pub fn Detector.push(edit self, take pixels: List<Pixel>) -> List<Row> {
+  claim @scan == old @scan + [old pixels] and @judged == old @judged + result
+
   @film.add_row(pixels, @settings, @film_tint)
+  @scan = proof_only(@scan + [pixels])
   @waiting.push(pixels)
   if @waiting.size == strips_held * tile_size { @judge_strip() } else { [] }
 }
 
 // Returns the remaining rows, once the scan has ended.
 pub fn Detector.finish(edit self) -> List<Row> {
+  claim @scan == old @scan and @judged == old @judged + result and @judged.size == @scan.size
+
   var rows = List<Row>()
   while not @waiting.is_empty() { rows.append(@judge_strip()) }
   rows
@@ -208,34 +221,53 @@ fn Detector.tile_quartile(self, samples: [Pixel], film: Pixel) -> Pixel {
 }
 
 fn Detector.judge_strip(edit self) -> List<Row> {
+  claim @scan == old @scan and @judged == old @judged + result
+
   @notice_film()
-  later = @waiting.split_off(min(tile_size, @waiting.size))
-  strip = replace(edit @waiting, later)
+  height = min(tile_size, @waiting.size)
 
   // Until some film has been seen, every pixel is opaque and no reference is needed.
   if @film.upper_quartile() is some(film) {
-    quartiles = List.filled_by(strip[0].size.ceil_div(tile_size), i => {
-      @tile_quartile(tile_samples(strip, i * tile_size), film)
+    quartiles = List.filled_by(@waiting[0].size.ceil_div(tile_size), i => {
+      @tile_quartile(tile_samples(@waiting[..height], i * tile_size), film)
     })
 
     @references = choose_references(quartiles, film, @references, @settings)
   }
 
+  later = @waiting.split_off(height)
+  rows = judge_rows(replace(edit @waiting, later), @references, @settings)
+  @judged = proof_only(@judged + rows)
+  rows
+}
+
+fn judge_rows(take strip: List<List<Pixel>>, references: [Pixel], settings: Settings) -> List<Row> {
+  claim result.size == (old strip).size and every i, row in result { row.pixels == (old strip)[i] }
+
   var rows = List<Row>()
   for pixels in take strip {
-    dirt = @find_dirt(pixels)
+    dirt = find_dirt(pixels, references, settings)
     rows.push(Row { pixels, dirt })
   }
 
   rows
 }
 
-fn Detector.find_dirt(self, pixels: [Pixel]) -> List<Span> {
-  if @references.is_empty() { return [Span { start: 0, end: pixels.size }] }
+fn find_dirt(pixels: [Pixel], references: [Pixel], settings: Settings) -> List<Span> {
+  // The spans have just the pixels that were judged to be dirty.
+  claim every x: Int {
+    spans.has_column(result, x)
+      == (0 <= x < pixels.size
+        and (references.is_empty() or settings.is_dirty(pixels[x], references[x / tile_size])))
+  }
+
+  if references.is_empty() { return [Span { start: 0, end: pixels.size }] }
 
   var dirt = List<Span>()
   for x, pixel in pixels {
-    if @settings.is_dirty(pixel, @references[x / tile_size]) {
+    invariant spans.are_apart(dirt) and every span in dirt { span.start < x }
+
+    if settings.is_dirty(pixel, references[x / tile_size]) {
       spans.add(edit dirt, Span { start: x, end: x + 1 })
     }
   }
