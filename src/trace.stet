@@ -7,6 +7,7 @@
 // Nothing here knows the scan's edges. A margin simply goes past them.
 part trace_proofs
 
+import ./flaws { in_disc, in_gauge, is_flawed, is_near }
 import ./spans { Span }
 
 pub type MaxWidth = Int where 1 <= it <= 1000
@@ -21,18 +22,6 @@ pub data Settings {
 
 // Where one flaw crosses one row.
 pub data Patch { span: Span, is_wide: Bool }
-
-pub spec fn is_near(spans: [Span], margin: Int, x: Int) -> Bool {
-  any span in spans { span.start - margin <= x < span.end + margin }
-}
-
-// Whether a pixel is dirt or margin, given the dirt in each of the scan's rows.
-pub spec fn is_flawed(dirt: [List<Span>], margin: Int, x: Int, y: Int) -> Bool {
-  opaque
-  any row in 0..dirt.size {
-    y - margin <= row <= y + margin and is_near(dirt[row], margin, x)
-  }
-}
 
 pub spec fn in_patch(patches: [Patch], x: Int) -> Bool {
   any patch in patches { patch.span.start <= x < patch.span.end }
@@ -55,15 +44,29 @@ pub spec fn Settings.gauge_size(self) -> Int { @max_width + 1 + 2 * @margin }
 // How many rows the band can see at once.
 pub spec fn Settings.depth(self) -> Int { @gauge_size() + @look_ahead }
 
-// Returns the rows of a disc that's `size` pixels across and down.
-fn disc(size: Int) -> List<Span> {
+// Returns row y of a disc that's `size` pixels across and down.
+fn disc_row(size: Int, y: Int) -> Span {
+  require 0 <= y < size
+  claim every x: Int { (result.start <= x < result.end) == in_disc(size, x, y) }
+  claim result.start <= size / 2 < result.end
+  claim if y == size / 2 { result.start == 0 and result.end == size }
+
   // This counts in half pixels, since the center may lie between two.
   squared_radius = (size - 1).pow(2) + (size - 1) % 2
-  List.filled_by(size, y => {
-    half_chord = (squared_radius - (2 * y + 1 - size).pow(2)).isqrt()
-    inset = (size - half_chord) / 2
-    Span { start: inset, end: size - inset }
-  })
+  squared_chord = squared_radius - (2 * y + 1 - size).pow(2)
+  half_chord = squared_chord.isqrt()
+  inset = (size - half_chord) / 2
+  prove half_chord <= size
+  prove if y == size / 2 { half_chord == size - 1 } by {
+    root_bounds(half_chord, squared_chord, size - 1)
+    root_bounds(half_chord, squared_chord, size)
+  }
+
+  prove every x: Int { (inset <= x < size - inset) == in_disc(size, x, y) } by {
+    root_bounds(half_chord, squared_chord, 2 * x + 1 - size)
+  }
+
+  Span { start: inset, end: size - inset }
 }
 
 // Returns all the columns that are within `margin` of a span in any of the rows.
@@ -83,14 +86,46 @@ fn widened(rows: [List<Span>], margin: Margin) -> List<Span> {
 
 // Returns the smallest shape that's too wide to repair: a disc with its margin, from column 0.
 fn gauge(settings: Settings) -> List<Span> {
-  claim result.size == settings.gauge_size()
+  claim is_gauge(result, settings)
 
-  margin = settings.margin
-  rows = disc(settings.max_width + 1).map(span => [span].list())
-  List.filled_by(rows.size + 2 * margin, y => {
-    span = widened(rows[max(y - 2 * margin, 0)..min(y + 1, rows.size)], margin)[0]
-    Span { start: span.start + margin, end: span.end + margin }
-  })
+  List.filled_by(settings.max_width + 1 + 2 * settings.margin, y => gauge_row(settings, y))
+}
+
+// A disc's rows are nested, so the one nearest its middle has the columns of all the others.
+fn gauge_row(settings: Settings, y: Int) -> Span {
+  proved require 0 <= y < settings.gauge_size()
+  claim is_gauge_row(result, settings, y)
+
+  (size, reach) = (settings.max_width + 1, 2 * settings.margin)
+  nearest = (size / 2).clamp(y - reach, y)
+  widest = disc_row(size, nearest)
+  span = Span { start: widest.start, end: widest.end + reach }
+  prove every x: Int { (span.start <= x < span.end) == in_gauge(settings, x, y) } by {
+    prove if span.start <= x < span.end { in_gauge(settings, x, y) } by {
+      prove in_disc(size, min(x, widest.end - 1), nearest)
+    }
+
+    prove every disc_y in y - reach..y + 1 {
+      every disc_x in x - reach..x + 1 {
+        if in_disc(size, disc_x, disc_y) { widest.start <= disc_x < widest.end }
+      }
+    } by {
+      disc_rows_are_nested(size, disc_x, disc_y, nearest)
+    }
+  }
+
+  span
+}
+
+spec fn is_gauge_row(span: Span, settings: Settings, y: Int) -> Bool {
+  size = settings.gauge_size()
+  (every x: Int { (span.start <= x < span.end) == in_gauge(settings, x, y) })
+    and span.start <= size / 2 < span.end
+    and (y != size / 2 or (span.start == 0 and span.end == size))
+}
+
+spec fn is_gauge(rows: [Span], settings: Settings) -> Bool {
+  rows.size == settings.gauge_size() and every y, span in rows { is_gauge_row(span, settings, y) }
 }
 
 fn covers(patches: [Patch], start: Int, end: Int) -> Bool {
@@ -106,7 +141,7 @@ pub type Tracer {
   rows_above_scan: Int,  // How many of the band's rows are just margin, above row 0.
   pub readonly dirt: ProofOnly<List<List<Span>>> = proof_only([]),  // Every row that came in.
 }
-  claim @gauge.size == @settings.gauge_size()
+  claim is_gauge(@gauge, @settings)
   claim @recent_dirt == @dirt[max(@dirt.size - 2 * @settings.margin - 1, 0)..]
   claim @band.rows.size == min(@dirt.size, @settings.depth() - 1)
   claim @rows_above_scan == max(@settings.margin - (@dirt.size - @band.rows.size), 0)
@@ -134,15 +169,15 @@ pub fn Tracer.push(edit self, take dirt: List<Span>) -> List<Patch>? {
   @dirt = proof_only(@dirt + [dirt])
   @recent_dirt.push(dirt)
   if @recent_dirt.size > 2 * @settings.margin + 1 { @recent_dirt.remove(0) }
-  flaws = widened(@recent_dirt, @settings.margin)
-  @band.add(flaws, @gauge)
+  flawed = widened(@recent_dirt, @settings.margin)
+  @band.add(flawed, @gauge)
   proof band_shows_next_row(
     old @band,
     @band,
     old @dirt,
     @dirt,
     @recent_dirt,
-    flaws,
+    flawed,
     @settings.margin,
   )
   if @band.rows.size < @gauge.size + @settings.look_ahead { return none }
@@ -207,18 +242,18 @@ spec fn Band.is_marked_from(self, before: Band) -> Bool {
     and every y in 0..@rows.size { same_spans(@rows[y], before.rows[y]) }
 }
 
-spec fn Band.is_extended_from(self, before: Band, flaws: [Span]) -> Bool {
+spec fn Band.is_extended_from(self, before: Band, flawed: [Span]) -> Bool {
   last = before.rows.size
   @rows.size == last + 1
     and (every y in 0..last { same_spans(@rows[y], before.rows[y]) })
-    and @rows[last].size == flaws.size
-    and every i, span in flaws { @rows[last][i].span == span }
+    and @rows[last].size == flawed.size
+    and every i, span in flawed { @rows[last][i].span == span }
 }
 
-fn Band.add(edit self, flaws: [Span], gauge: [Span]) {
-  claim @is_extended_from(old self, flaws)
+fn Band.add(edit self, flawed: [Span], gauge: [Span]) {
+  claim @is_extended_from(old self, flawed)
 
-  @rows.push_back(flaws.map(span => Patch { span, is_wide: false }))
+  @rows.push_back(flawed.map(span => Patch { span, is_wide: false }))
   @spread_to_last_row()
   @mark_wide_spots(gauge)
 }

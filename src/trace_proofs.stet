@@ -1,21 +1,16 @@
 // Lemmas for the claims in trace.stet.
 part of trace
 
-// `longer` goes on from `dirt`, and has no new dirt until after row `last`.
-pub spec fn adds_no_dirt_until(dirt: [List<Span>], longer: [List<Span>], last: Int) -> Bool {
-  dirt.is_prefix_of(longer)
-    and every y in dirt.size..longer.size { y > last or longer[y].is_empty() }
+proof fn root_bounds(root: Int, square: Int, n: Int) {
+  require 0 <= root, root * root <= square < (root + 1) * (root + 1)
+  claim (n * n <= square) == (-root <= n <= root)
 }
 
-pub proof fn flaw_is_settled(
-  dirt: [List<Span>],
-  longer: [List<Span>],
-  margin: Int,
-  x: Int,
-  y: Int,
-) {
-  require adds_no_dirt_until(dirt, longer, y + margin)
-  claim is_flawed(longer, margin, x, y) == is_flawed(dirt, margin, x, y)
+proof fn disc_rows_are_nested(size: Int, x: Int, y: Int, nearer: Int) {
+  require in_disc(size, x, y), y <= nearer <= size / 2 or size / 2 <= nearer <= y
+  claim in_disc(size, x, nearer)
+
+  prove (2 * nearer + 1 - size) * (2 * nearer + 1 - size) <= (2 * y + 1 - size) * (2 * y + 1 - size)
 }
 
 proof fn match_is_settled(
@@ -25,13 +20,13 @@ proof fn match_is_settled(
   margin: Int,
   y: Int,
 ) {
-  require adds_no_dirt_until(dirt, longer, y + margin)
+  require flaws.adds_no_dirt_until(dirt, longer, y + margin)
   claim match_flaws(patches, longer, margin, y) == match_flaws(patches, dirt, margin, y)
 
   prove every x: Int {
     is_flawed(longer, margin, x, y) == is_flawed(dirt, margin, x, y)
   } by {
-    flaw_is_settled(dirt, longer, margin, x, y)
+    flaws.flaw_is_settled(dirt, longer, margin, x, y)
   }
 }
 
@@ -57,17 +52,17 @@ proof fn band_shows_next_row(
   dirt: [List<Span>],
   longer: [List<Span>],
   recent: [List<Span>],
-  flaws: [Span],
+  flawed: [Span],
   margin: Margin,
 ) {
   require dirt.is_prefix_of(longer), longer.size == dirt.size + 1
   require recent == longer[max(longer.size - 2 * margin - 1, 0)..]
-  require spans.are_apart(flaws)
+  require spans.are_apart(flawed)
   require every x: Int {
-    spans.has_column(flaws, x) == any row in recent { is_near(row, margin, x) }
+    spans.has_column(flawed, x) == any row in recent { is_near(row, margin, x) }
   }
 
-  require before.shows(dirt, margin), band.is_extended_from(before, flaws)
+  require before.shows(dirt, margin), band.is_extended_from(before, flawed)
   claim band.shows(longer, margin)
 
   spec last = before.rows.size
@@ -80,7 +75,7 @@ proof fn band_shows_next_row(
   prove every x: Int {
     in_patch(band.rows[last], x) == is_flawed(longer, margin, x, top + last)
   } by {
-    prove in_patch(band.rows[last], x) == spans.has_column(flaws, x)
+    prove in_patch(band.rows[last], x) == spans.has_column(flawed, x)
     recent_dirt_decides(longer, recent, margin, x)
   }
 

@@ -1,0 +1,171 @@
+// What it means for a pixel to be flawed, or part of a wide flaw. These definitions are for claims.
+// They look at the whole scan a pixel at a time, and share no code with the tracer.
+import ./spans { Span }
+import ./trace { Settings }
+
+pub spec fn is_near(spans: [Span], margin: Int, x: Int) -> Bool {
+  any span in spans { span.start - margin <= x < span.end + margin }
+}
+
+// Whether a pixel is dirt or margin, given the dirt in each of the scan's rows.
+pub spec fn is_flawed(dirt: [List<Span>], margin: Int, x: Int, y: Int) -> Bool {
+  opaque
+  any row in 0..dirt.size {
+    y - margin <= row <= y + margin and is_near(dirt[row], margin, x)
+  }
+}
+
+// Whether a pixel is in the disc that's `size` pixels across, and fills a box at the origin.
+pub spec fn in_disc(size: Int, x: Int, y: Int) -> Bool {
+  opaque
+  (across, down) = (2 * x + 1 - size, 2 * y + 1 - size)
+  0 <= x < size
+    and 0 <= y < size
+    and across * across + down * down <= (size - 1) * (size - 1) + (size - 1) % 2
+}
+
+// The same for the smallest shape that's too wide: a disc that's over the limit, with its margin.
+pub spec fn in_gauge(settings: Settings, x: Int, y: Int) -> Bool {
+  opaque
+  any disc_y in y - 2 * settings.margin..y + 1 {
+    any disc_x in x - 2 * settings.margin..x + 1 { in_disc(settings.max_width + 1, disc_x, disc_y) }
+  }
+}
+
+// This is far more than a list can hold.
+pub type Coordinate = Int where -(1 << 60) <= it <= 1 << 60
+pub data Place { x: Coordinate, y: Coordinate }
+
+// Whether flawed pixels cover that shape, when its box is moved to `corner`.
+pub spec fn is_wide_spot(dirt: [List<Span>], settings: Settings, corner: Place) -> Bool {
+  opaque
+  every y in 0..settings.gauge_size() {
+    every x in 0..settings.gauge_size() {
+      if in_gauge(settings, x, y) { is_flawed(dirt, settings.margin, corner.x + x, corner.y + y) }
+    }
+  }
+}
+
+// A way from any pixel of a wide spot to another part of the same flaw.
+pub spec type Trail = start(corner: Place, end: Place) | step(before: Trail, end: Place)
+
+pub spec fn Trail.end(self) -> Place {
+  match self {
+    :start(_, end) => end
+    :step(_, end) => end
+  }
+}
+
+pub spec fn Trail.lowest_row(self, settings: Settings) -> Int {
+  match self {
+    :start(corner, _) => corner.y + settings.gauge_size() - 1
+    :step(before, end) => max(before.lowest_row(settings), end.y)
+  }
+}
+
+// Whether it starts in a wide spot, and goes from each flawed pixel to one that touches it. It may
+// go any distance down or sideways, but not climb a band's height above the lowest row so far.
+pub spec fn Trail.can_be_followed(self, dirt: [List<Span>], settings: Settings) -> Bool {
+  match self {
+    :start(corner, end) => is_wide_spot(dirt, settings, corner)
+      and in_gauge(settings, end.x - corner.x, end.y - corner.y)
+    :step(before, end) => before.can_be_followed(dirt, settings)
+      and is_flawed(dirt, settings.margin, end.x, end.y)
+      and -1 <= end.x - before.end().x <= 1
+      and -1 <= end.y - before.end().y <= 1
+      and end.y > before.lowest_row(settings) - settings.depth()
+  }
+}
+
+// Whether a pixel is part of a flaw that's wider than the limit, as far as a moving band can tell.
+pub spec fn is_too_wide(dirt: [List<Span>], settings: Settings, x: Int, y: Int) -> Bool {
+  opaque
+  any trail: Trail {
+    trail.can_be_followed(dirt, settings) and trail.end().x == x and trail.end().y == y
+  }
+}
+
+// `longer` goes on from `dirt`, and has no new dirt until after row `last`.
+pub spec fn adds_no_dirt_until(dirt: [List<Span>], longer: [List<Span>], last: Int) -> Bool {
+  dirt.is_prefix_of(longer)
+    and every y in dirt.size..longer.size { y > last or longer[y].is_empty() }
+}
+
+pub proof fn flaw_is_settled(
+  dirt: [List<Span>],
+  longer: [List<Span>],
+  margin: Int,
+  x: Int,
+  y: Int,
+) {
+  require adds_no_dirt_until(dirt, longer, y + margin)
+  claim is_flawed(longer, margin, x, y) == is_flawed(dirt, margin, x, y)
+}
+
+pub proof fn gauge_is_in_its_box(settings: Settings, x: Int, y: Int) {
+  require in_gauge(settings, x, y)
+  claim 0 <= x < settings.gauge_size() and 0 <= y < settings.gauge_size()
+}
+
+pub proof fn trail_ends_in_sight(trail: Trail, dirt: [List<Span>], settings: Settings) {
+  require trail.can_be_followed(dirt, settings)
+  claim is_flawed(dirt, settings.margin, trail.end().x, trail.end().y)
+  claim 0 <= trail.lowest_row(settings) - trail.end().y < settings.depth()
+
+  if trail is :start(corner, end) {
+    gauge_is_in_its_box(settings, end.x - corner.x, end.y - corner.y)
+  }
+}
+
+pub proof fn trail_is_settled(
+  trail: Trail,
+  dirt: [List<Span>],
+  longer: [List<Span>],
+  settings: Settings,
+) {
+  require adds_no_dirt_until(dirt, longer, trail.lowest_row(settings) + settings.margin)
+  claim trail.can_be_followed(longer, settings) == trail.can_be_followed(dirt, settings)
+
+  match trail {
+    :start(corner, _) => {
+      prove every y in 0..settings.gauge_size() {
+        every x in 0..settings.gauge_size() {
+          is_flawed(longer, settings.margin, corner.x + x, corner.y + y)
+            == is_flawed(dirt, settings.margin, corner.x + x, corner.y + y)
+        }
+      } by {
+        flaw_is_settled(dirt, longer, settings.margin, corner.x + x, corner.y + y)
+      }
+    }
+    :step(before, end) => {
+      trail_is_settled(before, dirt, longer, settings)
+      flaw_is_settled(dirt, longer, settings.margin, end.x, end.y)
+    }
+  }
+}
+
+pub proof fn width_is_settled(
+  dirt: [List<Span>],
+  longer: [List<Span>],
+  settings: Settings,
+  x: Int,
+  y: Int,
+) {
+  require adds_no_dirt_until(dirt, longer, y + settings.depth() - 1 + settings.margin)
+  claim is_too_wide(longer, settings, x, y) == is_too_wide(dirt, settings, x, y)
+
+  prove every trail: Trail {
+    if trail.end().y == y
+        and (trail.can_be_followed(longer, settings) or trail.can_be_followed(dirt, settings)) {
+      trail.can_be_followed(longer, settings) and trail.can_be_followed(dirt, settings)
+    }
+  } by {
+    if trail.can_be_followed(dirt, settings) {
+      trail_ends_in_sight(trail, dirt, settings)
+    } else {
+      trail_ends_in_sight(trail, longer, settings)
+    }
+
+    trail_is_settled(trail, dirt, longer, settings)
+  }
+}
