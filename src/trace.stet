@@ -5,9 +5,9 @@
 // crowd of specks with no clean film between them is as wide as the crowd.
 //
 // Nothing here knows the scan's edges. A margin simply goes past them.
-part trace_proofs
+part trace_band, trace_proofs
 
-import ./flaws { in_disc, in_gauge, is_flawed, is_near }
+import ./flaws { Place, Trail, in_disc, in_gauge, is_flawed, is_near, is_too_wide }
 import ./spans { Span }
 
 pub type MaxWidth = Int where 1 <= it <= 1000
@@ -37,6 +37,18 @@ pub spec fn are_apart(patches: [Patch]) -> Bool {
 pub spec fn match_flaws(patches: [Patch], dirt: [List<Span>], margin: Int, y: Int) -> Bool {
   opaque
   are_apart(patches) and every x: Int { in_patch(patches, x) == is_flawed(dirt, margin, x, y) }
+}
+
+pub spec fn in_wide_patch(patches: [Patch], x: Int) -> Bool {
+  any patch in patches { patch.is_wide and patch.span.start <= x < patch.span.end }
+}
+
+// The patches have just the flawed pixels of row y, and none of a wide flaw's is marked thin.
+pub spec fn is_traced(patches: [Patch], dirt: [List<Span>], settings: Settings, y: Int) -> Bool {
+  opaque
+  match_flaws(patches, dirt, settings.margin, y) and every x: Int {
+    if is_too_wide(dirt, settings, x, y) { in_wide_patch(patches, x) }
+  }
 }
 
 pub spec fn Settings.gauge_size(self) -> Int { @max_width + 1 + 2 * @margin }
@@ -128,11 +140,6 @@ spec fn is_gauge(rows: [Span], settings: Settings) -> Bool {
   rows.size == settings.gauge_size() and every y, span in rows { is_gauge_row(span, settings, y) }
 }
 
-fn covers(patches: [Patch], start: Int, end: Int) -> Bool {
-  at = patches.partition_point(patch => patch.span.end < end)
-  patches.get(at) is some(patch) and patch.span.start <= start
-}
-
 pub type Tracer {
   pub readonly settings: Settings,
   gauge: List<Span>,
@@ -145,7 +152,7 @@ pub type Tracer {
   claim @recent_dirt == @dirt[max(@dirt.size - 2 * @settings.margin - 1, 0)..]
   claim @band.rows.size == min(@dirt.size, @settings.depth() - 1)
   claim @rows_above_scan == max(@settings.margin - (@dirt.size - @band.rows.size), 0)
-  claim @band.shows(@dirt, @settings.margin)
+  claim @band.is_even() and @band.shows(@dirt, @settings.margin) and @band.follows(@dirt, @settings)
 
 // How many rows have been returned, once this many have come in.
 pub spec fn Settings.rows_out(self, rows_in: Int) -> Int {
@@ -164,7 +171,7 @@ pub fn Tracer.push(edit self, take dirt: List<Span>) -> List<Patch>? {
   spec y = (old @settings).rows_out(old @dirt.size)
   claim @settings == old @settings and @dirt == old @dirt + [old dirt]
   claim (result is not none) == (@settings.rows_out(@dirt.size) > y)
-  claim if result is some(patches) { match_flaws(patches, @dirt, @settings.margin, y) }
+  claim if result is some(patches) { is_traced(patches, @dirt, @settings, y) }
 
   @dirt = proof_only(@dirt + [dirt])
   @recent_dirt.push(dirt)
@@ -180,9 +187,12 @@ pub fn Tracer.push(edit self, take dirt: List<Span>) -> List<Patch>? {
     flawed,
     @settings.margin,
   )
+  proof band_follows_next_row(old @band, @band, old @dirt, @dirt, @settings, @gauge, flawed)
   if @band.rows.size < @gauge.size + @settings.look_ahead { return none }
 
+  spec full = @band
   oldest = @band.rows.pop_front()
+  proof first_row_can_leave(full, @band, @dirt, @settings)
   if @rows_above_scan == 0 { return oldest }
   @rows_above_scan -= 1
   none
@@ -193,7 +203,7 @@ pub fn Tracer.finish(edit self) -> List<List<Patch>> {
   spec dirt = old @dirt
   spec first = (old @settings).rows_out(dirt.size)
   claim @settings == old @settings and first + result.size == dirt.size
-  claim every i, patches in result { match_flaws(patches, dirt, @settings.margin, first + i) }
+  claim every i, patches in result { is_traced(patches, dirt, @settings, first + i) }
 
   // The last row's margin goes below the scan, where it counts for the gauge but isn't returned.
   margin = @settings.margin
@@ -202,16 +212,16 @@ pub fn Tracer.finish(edit self) -> List<List<Patch>> {
     invariant @settings == old @settings and @dirt.size == dirt.size + blank_rows
     invariant is_padded(@dirt, dirt)
     invariant first + rows.size == @settings.rows_out(@dirt.size)
-    invariant every i, patches in rows { match_flaws(patches, dirt, margin, first + i) }
+    invariant every i, patches in rows { is_traced(patches, dirt, @settings, first + i) }
 
     if @push([]) is some(patches) {
-      proof match_is_settled(patches, dirt, @dirt, margin, first + rows.size)
+      proof tracing_is_settled(patches, dirt, @dirt, @settings, first + rows.size)
       rows.push(patches)
     }
   }
 
   for i in @rows_above_scan..@band.rows.size - margin {
-    proof match_is_settled(@band.rows[i], dirt, @dirt, margin, first + rows.size)
+    proof last_rows_are_traced(@band, dirt, @dirt, @settings, i)
     rows.push(@band.rows[i])
   }
 
@@ -220,107 +230,4 @@ pub fn Tracer.finish(edit self) -> List<List<Patch>> {
 
 spec fn is_padded(padded: [List<Span>], dirt: [List<Span>]) -> Bool {
   dirt.is_prefix_of(padded) and every y in dirt.size..padded.size { padded[y].is_empty() }
-}
-
-// The rows that could still turn out to be wide.
-data Band { rows: Deque<List<Patch>> = Deque() }
-
-// Its last row is the last one whose flaws are known.
-spec fn Band.shows(self, dirt: [List<Span>], margin: Int) -> Bool {
-  every i in 0..@rows.size {
-    match_flaws(@rows[i], dirt, margin, dirt.size - margin - @rows.size + i)
-  }
-}
-
-spec fn same_spans(a: [Patch], b: [Patch]) -> Bool {
-  a.size == b.size and every i in 0..a.size { a[i].span == b[i].span }
-}
-
-// Nothing has changed, except that some patches may have become wide.
-spec fn Band.is_marked_from(self, before: Band) -> Bool {
-  @rows.size == before.rows.size
-    and every y in 0..@rows.size { same_spans(@rows[y], before.rows[y]) }
-}
-
-spec fn Band.is_extended_from(self, before: Band, flawed: [Span]) -> Bool {
-  last = before.rows.size
-  @rows.size == last + 1
-    and (every y in 0..last { same_spans(@rows[y], before.rows[y]) })
-    and @rows[last].size == flawed.size
-    and every i, span in flawed { @rows[last][i].span == span }
-}
-
-fn Band.add(edit self, flawed: [Span], gauge: [Span]) {
-  claim @is_extended_from(old self, flawed)
-
-  @rows.push_back(flawed.map(span => Patch { span, is_wide: false }))
-  @spread_to_last_row()
-  @mark_wide_spots(gauge)
-}
-
-fn Band.spread_to_last_row(edit self) {
-  claim @is_marked_from(old self)
-
-  last = @rows.size - 1
-  for i in 0..@rows[last].size {
-    invariant @is_marked_from(old self)
-
-    if last > 0 and @touches_wide(last - 1, @rows[last][i].span) { @mark_wide(last, i) }
-  }
-}
-
-// Marks each flaw that covers the gauge, where that ends in the last row.
-fn Band.mark_wide_spots(edit self, gauge: [Span]) {
-  claim @is_marked_from(old self)
-
-  // Wherever the gauge fits, it passes through a patch in its middle row.
-  top = @rows.size - gauge.size
-  if top < 0 { return }
-  middle = top + gauge.size / 2
-  for i in 0..@rows[middle].size {
-    invariant @is_marked_from(old self)
-
-    patch = @rows[middle][i]
-    if not patch.is_wide and @gauge_fits(gauge, top, patch.span) { @mark_wide(middle, i) }
-  }
-}
-
-fn Band.touches_wide(self, row: Int, span: Span) -> Bool {
-  (first, end) = spans.touching(@rows[row], span, patch => patch.span)
-  @rows[row][first..end].any(patch => patch.is_wide)
-}
-
-// Returns true if a flaw covers the gauge, with its first row at `top` and its middle in `middle`.
-fn Band.gauge_fits(self, gauge: [Span], top: Int, middle: Span) -> Bool {
-  for left in middle.start..=middle.end - gauge.size {
-    if @gauge_fits_at(gauge, top, left) { return true }
-  }
-
-  false
-}
-
-fn Band.gauge_fits_at(self, gauge: [Span], top: Int, left: Int) -> Bool {
-  for y, span in gauge {
-    if not covers(@rows[top + y], left + span.start, left + span.end) { return false }
-  }
-
-  true
-}
-
-// Marks a patch, and all that's connected to it within the band.
-fn Band.mark_wide(edit self, first_row: Int, first_index: Int) {
-  claim @is_marked_from(old self)
-
-  var pending: List<(Int, Int)> = [(first_row, first_index)]
-  while pending.pop() is some((row, index)) {
-    invariant @is_marked_from(old self)
-
-    if @rows[row][index].is_wide { continue }
-    @rows[row][index].is_wide = true
-    for next_row in [row - 1, row + 1] {
-      patches = @rows.get(next_row) else continue
-      (first, end) = spans.touching(patches, @rows[row][index].span, patch => patch.span)
-      for i in first..end { pending.push((next_row, i)) }
-    }
-  }
 }

@@ -96,10 +96,10 @@ test "a crowd of specks with no clean film between them is wide" {
   expect not traced(Settings { max_width: 4, margin: 1, look_ahead: 9 }, crowd).has('t')
 }
 
-type Place = (Int, Int)
+type Point = (Int, Int)
 
-fn within(distance: Int, places: Set<Place>) -> Set<Place> {
-  var near = Set<Place>()
+fn within(distance: Int, places: Set<Point>) -> Set<Point> {
+  var near = Set<Point>()
   for (x, y) in places {
     for dy in -distance..=distance {
       for dx in -distance..=distance { near.add((x + dx, y + dy)) }
@@ -113,7 +113,7 @@ fn within(distance: Int, places: Set<Place>) -> Set<Place> {
 fn model(settings: Settings, drawing: Str) -> Text {
   lines = drawing.lines()
   (width, height, limit) = (lines[0].size, lines.size, settings.max_width)
-  var dirt = Set<Place>(), round = Set<Place>()
+  var dirt = Set<Point>(), round = Set<Point>()
   for y, line in lines {
     for x, cell in line.bytes {
       if cell == '#' { dirt.add((x, y)) }
@@ -128,7 +128,7 @@ fn model(settings: Settings, drawing: Str) -> Text {
 
   flawed = within(settings.margin, dirt)
   shape = within(settings.margin, round).keys()
-  var wide = Set<Place>()
+  var wide = Set<Point>()
   for y in 0..height {
     for x in 0..width {
       if shape.all(((dx, dy)) => flawed.has((x + dx, y + dy))) {

@@ -1,6 +1,34 @@
 // Lemmas for the claims in trace.stet.
 part of trace
 
+// The band's last row is the last one whose flaws are known. This is the scan's row for its first.
+spec fn Band.first_row(self, dirt: [List<Span>], margin: Int) -> Int {
+  dirt.size - margin - @rows.size
+}
+
+spec fn Band.shows(self, dirt: [List<Span>], margin: Int) -> Bool {
+  every i in 0..@rows.size {
+    match_flaws(@rows[i], dirt, margin, @first_row(dirt, margin) + i)
+  }
+}
+
+// If the band has seen all of a trail, and still holds its end, then that's marked wide.
+spec fn Band.has_followed(self, trail: Trail, dirt: [List<Span>], settings: Settings) -> Bool {
+  row = trail.end().y - @first_row(dirt, settings.margin)
+  if trail.can_be_followed(dirt, settings)
+      and trail.lowest_row(settings) < dirt.size - settings.margin
+      and 0 <= row < @rows.size {
+    in_wide_patch(@rows[row], trail.end().x)
+  } else {
+    true
+  }
+}
+
+spec fn Band.follows(self, dirt: [List<Span>], settings: Settings) -> Bool {
+  opaque
+  every trail: Trail { @has_followed(trail, dirt, settings) }
+}
+
 proof fn root_bounds(root: Int, square: Int, n: Int) {
   require 0 <= root, root * root <= square < (root + 1) * (root + 1)
   claim (n * n <= square) == (-root <= n <= root)
@@ -31,7 +59,7 @@ proof fn match_is_settled(
 }
 
 proof fn match_ignores_marks(a: [Patch], b: [Patch], dirt: [List<Span>], margin: Int, y: Int) {
-  require same_spans(a, b), match_flaws(b, dirt, margin, y)
+  require is_marked_from(a, b), match_flaws(b, dirt, margin, y)
   claim match_flaws(a, dirt, margin, y)
 
   prove every x: Int { in_patch(a, x) == in_patch(b, x) }
@@ -80,4 +108,288 @@ proof fn band_shows_next_row(
   }
 
   prove match_flaws(band.rows[last], longer, margin, top + last)
+}
+
+proof fn gauge_ignores_marks(before: Band, band: Band, gauge: [Span], top: Int) {
+  require band.is_marked_from(before)
+  claim every left: Int {
+    band.holds_gauge(gauge, top, left) == before.holds_gauge(gauge, top, left)
+  }
+}
+
+proof fn one_patch_has_run(patches: [Patch], start: Int, end: Int) {
+  require are_apart(patches), start < end, every x in start..end { in_patch(patches, x) }
+  claim has_run(patches, start, end)
+
+  prove in_patch(patches, start)
+
+  if patches.first_where(patch => patch.span.start <= start < patch.span.end) is some(patch) {
+    prove not in_patch(patches, patch.span.end)
+  }
+}
+
+proof fn width_spreads(band: Band, x: Int, y: Int, next_x: Int, next_y: Int) {
+  require band.is_in_order(), band.is_even()
+  require 0 <= y < band.rows.size, 0 <= next_y < band.rows.size
+  require -1 <= next_x - x <= 1, -1 <= next_y - y <= 1
+  require in_wide_patch(band.rows[y], x), in_patch(band.rows[next_y], next_x)
+  claim in_wide_patch(band.rows[next_y], next_x)
+
+  if band.rows[y].find_where(patch => patch.is_wide and patch.span.start <= x < patch.span.end)
+        is some(i)
+      and band.rows[next_y].find_where(patch => patch.span.start <= next_x < patch.span.end)
+        is some(j) {
+    prove not band.has_seam(Slot { row: y, index: i }, Slot { row: next_y, index: j })
+    prove band.rows[next_y][j].is_wide
+  }
+}
+
+// Each of the gauge's pixels is joined to its center, by way of its middle column.
+proof fn whole_spot_is_wide(band: Band, gauge: [Span], top: Int, left: Int, x: Int, y: Int) {
+  spec center = gauge.size / 2
+
+  require band.is_in_order(), band.is_even(), band.holds_gauge(gauge, top, left)
+  require every span in gauge { span.start <= center < span.end }
+  require 0 <= y < gauge.size, gauge[y].start <= x < gauge[y].end
+  require 0 <= top <= band.rows.size - gauge.size,
+    in_wide_patch(band.rows[top + center], left + center)
+  decreases max(x - center, center - x) + max(y - center, center - y)
+
+  claim in_wide_patch(band.rows[top + y], left + x)
+
+  prove has_run(band.rows[top + y], left + gauge[y].start, left + gauge[y].end)
+  if x != center {
+    nearer = if x < center { x + 1 } else { x - 1 }
+    whole_spot_is_wide(band, gauge, top, left, nearer, y)
+    width_spreads(band, left + nearer, top + y, left + x, top + y)
+  } else if y != center {
+    nearer = if y < center { y + 1 } else { y - 1 }
+    whole_spot_is_wide(band, gauge, top, left, x, nearer)
+    width_spreads(band, left + x, top + nearer, left + x, top + y)
+  }
+}
+
+proof fn newest_spot_is_wide(
+  band: Band,
+  dirt: [List<Span>],
+  settings: Settings,
+  gauge: [Span],
+  corner: Place,
+  end: Place,
+) {
+  spec first = band.first_row(dirt, settings.margin)
+
+  require is_gauge(gauge, settings), band.rows.size == min(dirt.size, settings.depth())
+  require band.shows(dirt, settings.margin),
+    band.is_in_order(),
+    band.is_even(),
+    band.has_spots_marked(gauge)
+  require flaws.is_wide_spot(dirt, settings, corner),
+    corner.y + gauge.size == dirt.size - settings.margin
+  require in_gauge(settings, end.x - corner.x, end.y - corner.y)
+
+  claim 0 <= end.y - first < band.rows.size and in_wide_patch(band.rows[end.y - first], end.x)
+
+  spec (top, center) = (corner.y - first, gauge.size / 2)
+  flaws.gauge_is_in_its_box(settings, end.x - corner.x, end.y - corner.y)
+  prove is_gauge_row(gauge[0], settings, 0) and in_gauge(settings, center, 0)
+  prove is_flawed(dirt, settings.margin, corner.x + center, corner.y)
+  prove top >= 0
+  prove every y, span in gauge {
+    has_run(band.rows[top + y], corner.x + span.start, corner.x + span.end)
+  } by {
+    prove is_gauge_row(span, settings, y)
+    prove match_flaws(band.rows[top + y], dirt, settings.margin, corner.y + y)
+    prove every x in corner.x + span.start..corner.x + span.end {
+      in_patch(band.rows[top + y], x)
+    } by {
+      prove in_gauge(settings, x - corner.x, y)
+      flaws.gauge_is_in_its_box(settings, x - corner.x, y)
+      prove is_flawed(dirt, settings.margin, x, corner.y + y)
+    }
+
+    one_patch_has_run(band.rows[top + y], corner.x + span.start, corner.x + span.end)
+  }
+
+  prove band.holds_gauge(gauge, top, corner.x)
+  prove is_gauge_row(gauge[center], settings, center)
+  prove has_run(band.rows[top + center], corner.x, corner.x + gauge.size)
+  prove in_wide_patch(band.rows[top + center], corner.x + center)
+  prove is_gauge_row(gauge[end.y - corner.y], settings, end.y - corner.y)
+  whole_spot_is_wide(band, gauge, top, corner.x, end.x - corner.x, end.y - corner.y)
+}
+
+// `band` is what `before` became, when one more row of dirt came in.
+spec fn is_next_band(
+  before: Band,
+  band: Band,
+  dirt: [List<Span>],
+  longer: [List<Span>],
+  settings: Settings,
+  gauge: [Span],
+  flawed: [Span],
+) -> Bool {
+  dirt.is_prefix_of(longer)
+    and longer.size == dirt.size + 1
+    and is_gauge(gauge, settings)
+    and before.follows(dirt, settings)
+    and band.is_extended_from(before, flawed)
+    and band.rows.size == min(longer.size, settings.depth())
+    and band.shows(longer, settings.margin)
+    and band.is_even()
+    and band.has_spots_marked(gauge)
+}
+
+proof fn trail_is_followed(
+  before: Band,
+  band: Band,
+  dirt: [List<Span>],
+  longer: [List<Span>],
+  settings: Settings,
+  gauge: [Span],
+  flawed: [Span],
+  trail: Trail,
+) {
+  require is_next_band(before, band, dirt, longer, settings, gauge, flawed), band.is_in_order()
+  claim band.has_followed(trail, longer, settings)
+
+  spec (first, newest) = (band.first_row(longer, settings.margin), dirt.size - settings.margin)
+  spec row = trail.end().y - first
+  if not trail.can_be_followed(longer, settings) or trail.lowest_row(settings) > newest or row < 0 {
+    return
+  }
+
+  flaws.trail_ends_in_sight(trail, longer, settings)
+  if trail.lowest_row(settings) < newest {
+    flaws.trail_is_settled(trail, dirt, longer, settings)
+    prove before.has_followed(trail, dirt, settings)
+    prove in_wide_patch(before.rows[row], trail.end().x)
+    prove is_marked_from(band.rows[row], before.rows[row])
+    return
+  }
+
+  match trail {
+    :start(corner, end) => newest_spot_is_wide(band, longer, settings, gauge, corner, end)
+    :step(earlier, end) => {
+      trail_is_followed(before, band, dirt, longer, settings, gauge, flawed, earlier)
+      flaws.trail_ends_in_sight(earlier, longer, settings)
+      prove earlier.end().y >= -settings.margin
+      prove earlier.end().y >= first
+      prove match_flaws(band.rows[row], longer, settings.margin, end.y)
+      width_spreads(band, earlier.end().x, earlier.end().y - first, end.x, row)
+    }
+  }
+}
+
+proof fn band_follows_next_row(
+  before: Band,
+  band: Band,
+  dirt: [List<Span>],
+  longer: [List<Span>],
+  settings: Settings,
+  gauge: [Span],
+  flawed: [Span],
+) {
+  require is_next_band(before, band, dirt, longer, settings, gauge, flawed)
+  claim band.follows(longer, settings)
+
+  prove band.is_in_order()
+  prove every trail: Trail { band.has_followed(trail, longer, settings) } by {
+    trail_is_followed(before, band, dirt, longer, settings, gauge, flawed, trail)
+  }
+}
+
+proof fn first_row_can_leave(full: Band, band: Band, dirt: [List<Span>], settings: Settings) {
+  spec first = full.first_row(dirt, settings.margin)
+
+  require full.rows.size == settings.depth(), band.rows.size == full.rows.size - 1
+  require every i in 0..band.rows.size { band.rows[i] == full.rows[i + 1] }
+  require full.is_even(), full.shows(dirt, settings.margin), full.follows(dirt, settings)
+
+  claim band.is_even() and band.shows(dirt, settings.margin) and band.follows(dirt, settings)
+  claim is_traced(full.rows[0], dirt, settings, first)
+
+  prove every wide: Slot, thin: Slot { not band.has_seam(wide, thin) } by {
+    if band.has(wide) and band.has(thin) {
+      prove not full.has_seam(
+        Slot { ..wide, row: wide.row + 1 },
+        Slot { ..thin, row: thin.row + 1 },
+      )
+    }
+  }
+
+  prove every trail: Trail { band.has_followed(trail, dirt, settings) } by {
+    prove full.has_followed(trail, dirt, settings)
+  }
+
+  prove every trail: Trail {
+    if trail.can_be_followed(dirt, settings) and trail.end().y == first {
+      in_wide_patch(full.rows[0], trail.end().x)
+    }
+  } by {
+    flaws.trail_ends_in_sight(trail, dirt, settings)
+    prove full.has_followed(trail, dirt, settings)
+  }
+}
+
+pub proof fn tracing_is_settled(
+  patches: [Patch],
+  dirt: [List<Span>],
+  longer: [List<Span>],
+  settings: Settings,
+  y: Int,
+) {
+  require flaws.adds_no_dirt_until(dirt, longer, y + settings.depth() - 1 + settings.margin)
+  claim is_traced(patches, longer, settings, y) == is_traced(patches, dirt, settings, y)
+
+  match_is_settled(patches, dirt, longer, settings.margin, y)
+  prove every x: Int {
+    is_too_wide(longer, settings, x, y) == is_too_wide(dirt, settings, x, y)
+  } by {
+    flaws.width_is_settled(dirt, longer, settings, x, y)
+  }
+}
+
+proof fn trail_stays_near_scan(trail: Trail, dirt: [List<Span>], settings: Settings) {
+  require trail.can_be_followed(dirt, settings)
+  claim trail.lowest_row(settings) < dirt.size + settings.margin
+
+  match trail {
+    :start(corner, _) => {
+      spec (size, reach) = (settings.max_width + 1, 2 * settings.margin)
+      prove in_disc(size, size / 2, size - 1)
+      prove in_gauge(settings, size / 2, size - 1 + reach)
+      prove is_flawed(dirt, settings.margin, corner.x + size / 2, corner.y + size - 1 + reach)
+    }
+    :step(before, _) => trail_stays_near_scan(before, dirt, settings)
+  }
+}
+
+// Once the last row's margin is in, the band has seen all of every trail.
+proof fn last_rows_are_traced(
+  band: Band,
+  dirt: [List<Span>],
+  padded: [List<Span>],
+  settings: Settings,
+  i: Int,
+) {
+  spec y = band.first_row(padded, settings.margin) + i
+
+  require is_padded(padded, dirt), padded.size == dirt.size + 2 * settings.margin
+  require band.shows(padded, settings.margin),
+    band.follows(padded, settings),
+    0 <= i < band.rows.size
+
+  claim is_traced(band.rows[i], dirt, settings, y)
+
+  match_is_settled(band.rows[i], dirt, padded, settings.margin, y)
+  prove every trail: Trail {
+    if trail.can_be_followed(dirt, settings) and trail.end().y == y {
+      in_wide_patch(band.rows[i], trail.end().x)
+    }
+  } by {
+    trail_stays_near_scan(trail, dirt, settings)
+    flaws.trail_is_settled(trail, dirt, padded, settings)
+    prove band.has_followed(trail, padded, settings)
+  }
 }
