@@ -96,9 +96,9 @@ test "the moving band gives the same fills as the whole scan would" (seed: u32) 
   whole = List.filled_by(rows.size, y => fill.Row {
     pixels: case.scan[y],
     marks: rows[y].outcomes.map(outcome => match outcome {
-      :kept => Mark.clean
-      :filled => Mark.thin
-      :left_alone => Mark.wide
+      :kept => fill.Mark.clean
+      :filled => fill.Mark.thin
+      :left_alone => fill.Mark.wide
     }),
   })
 

@@ -1,0 +1,167 @@
+// Holds each row's pixels while its dirt is traced, and then puts the two together.
+import ./detect
+import ./fill { Mark }
+import ./flaws { is_flawed, is_too_wide }
+import ./raw { Pixel }
+import ./spans { Span }
+import ./trace { Patch, Tracer }
+
+// A pixel is marked clean unless it's dirt or margin, and a wide flaw's are all marked wide.
+pub spec fn are_right(marks: [Mark], dirt: [List<Span>], settings: trace.Settings, y: Int) -> Bool {
+  opaque
+  every x, mark in marks {
+    (mark != :clean) == is_flawed(dirt, settings.margin, x, y)
+      and (mark == :wide or not is_too_wide(dirt, settings, x, y))
+  }
+}
+
+pub type Marker {
+  pub readonly settings: trace.Settings,
+  tracer: Tracer,
+  untraced: Deque<List<Pixel>> = Deque(),  // The rows whose dirt the tracer is holding.
+  pub readonly judged: ProofOnly<List<detect.Row>> = proof_only([]),  // Every row that came in.
+  pub readonly dirt: ProofOnly<List<List<Span>>> = proof_only([]),  // The dirt in each of those.
+  pub readonly marked: ProofOnly<List<fill.Row>> = proof_only([]),  // Every row that went out.
+  pub readonly has_ended: ProofOnly<Bool> = proof_only(false),
+}
+  claim @judged.size == @dirt.size == @marked.size + @untraced.size
+  claim every y, row in @judged { @dirt[y] == row.dirt }
+  // Rows go out unchanged and in order, each with its own marks.
+  claim every y, row in @marked { row.pixels == @judged[y].pixels }
+  claim every y, row in @marked { are_right(row.marks, @dirt, @settings, y) }
+  claim every i in 0..@untraced.size { @untraced[i] == @judged[@marked.size + i].pixels }
+  claim @tracer.settings == @settings
+  claim @has_ended or (@tracer.dirt == @dirt and @marked.size == @settings.rows_out(@dirt.size))
+
+pub fn Marker.new(settings: trace.Settings) -> Marker {
+  claim result.settings == settings and result.judged.is_empty() and not result.has_ended
+
+  Marker { settings, tracer: Tracer(settings) }
+}
+
+// Takes the scan's next rows, and returns any earlier ones whose marks are now known.
+pub fn Marker.push(edit self, take rows: List<detect.Row>) -> List<fill.Row> {
+  proved require not @has_ended
+  claim @settings == old @settings and not @has_ended
+  claim @judged == old @judged + old rows and @marked == old @marked + result
+
+  var marked = List<fill.Row>()
+  for at, row in take rows {
+    invariant @settings == old @settings and not @has_ended
+    invariant @judged == old @judged + (old rows)[..at] and @marked == old @marked + marked
+
+    if @push_row(row) is some(ready) { marked.push(ready) }
+  }
+
+  marked
+}
+
+fn Marker.push_row(edit self, take row: detect.Row) -> fill.Row? {
+  proved require not @has_ended
+  claim @settings == old @settings and not @has_ended and @judged == old @judged + [old row]
+  claim @marked == if result is some(ready) { old @marked + [ready] } else { old @marked }
+
+  @judged = proof_only(@judged + [row])
+  @dirt = proof_only(@dirt + [row.dirt])
+  prove every y, earlier in @marked { are_right(earlier.marks, @dirt, @settings, y) } by {
+    marks_are_settled(earlier.marks, old @dirt, @dirt, @settings, y)
+  }
+
+  @untraced.push_back(take row.pixels)
+  patches = try @tracer.push(take row.dirt)
+  ready = mark_first(edit @untraced, patches)
+  proof tracing_gives_right_marks(ready.marks, patches, @dirt, @settings, @marked.size)
+  @marked = proof_only(@marked + [ready])
+  ready
+}
+
+// Returns the remaining rows, once the scan has ended.
+pub fn Marker.finish(edit self) -> List<fill.Row> {
+  proved require not @has_ended
+  claim @settings == old @settings and @judged == old @judged
+  claim @marked == old @marked + result and @marked.size == @judged.size
+
+  @has_ended = proof_only(true)
+  var rows = List<fill.Row>()
+  for at, patches in @tracer.finish() {
+    invariant rows.size == at and @untraced.size == old @untraced.size - at
+    invariant every i in 0..@untraced.size { @untraced[i] == (old @untraced)[at + i] }
+    invariant every i, row in rows {
+      row.pixels == (old @untraced)[i] and are_right(row.marks, @dirt, @settings, @marked.size + i)
+    }
+
+    row = mark_first(edit @untraced, patches)
+    proof tracing_gives_right_marks(row.marks, patches, @dirt, @settings, @marked.size + at)
+    rows.push(row)
+  }
+
+  @marked = proof_only(@marked + rows)
+  rows
+}
+
+fn mark_first(edit untraced: Deque<List<Pixel>>, patches: [Patch]) -> fill.Row {
+  pixels = untraced.pop_front() else panic("the tracer returned more rows than it was given")
+  marks = marks_of(patches, pixels.size)
+  fill.Row { pixels, marks }
+}
+
+spec fn show(marks: [Mark], patches: [Patch]) -> Bool {
+  every x, mark in marks {
+    (mark != :clean) == trace.in_patch(patches, x)
+      and (mark == :wide) == trace.in_wide_patch(patches, x)
+  }
+}
+
+// Leaves out any margin that goes past the scan's sides.
+fn marks_of(patches: [Patch], width: Size) -> List<Mark> {
+  claim result.size == width
+  claim if trace.are_apart(patches) { show(result, patches) }
+
+  var marks = List.filled(width, Mark.clean)
+  for at, patch in patches {
+    invariant marks.size == width and (not trace.are_apart(patches) or show(marks, patches[..at]))
+
+    spec before = marks
+    mark = if patch.is_wide { Mark.wide } else { Mark.thin }
+    for x in max(patch.span.start, 0)..min(patch.span.end, width) { marks[x] = mark }
+    prove every x in 0..width {
+      marks[x] == if patch.span.start <= x < patch.span.end { mark } else { before[x] }
+    }
+  }
+
+  marks
+}
+
+proof fn tracing_gives_right_marks(
+  marks: [Mark],
+  patches: [Patch],
+  dirt: [List<Span>],
+  settings: trace.Settings,
+  y: Int,
+) {
+  require trace.is_traced(patches, dirt, settings, y)
+  require not trace.are_apart(patches) or show(marks, patches)
+  claim are_right(marks, dirt, settings, y)
+
+  prove trace.match_flaws(patches, dirt, settings.margin, y)
+}
+
+proof fn marks_are_settled(
+  marks: [Mark],
+  dirt: [List<Span>],
+  longer: [List<Span>],
+  settings: trace.Settings,
+  y: Int,
+) {
+  require are_right(marks, dirt, settings, y)
+  require dirt.is_prefix_of(longer), 0 <= y < settings.rows_out(dirt.size)
+  claim are_right(marks, longer, settings, y)
+
+  prove every x in 0..marks.size {
+    is_flawed(longer, settings.margin, x, y) == is_flawed(dirt, settings.margin, x, y)
+      and is_too_wide(longer, settings, x, y) == is_too_wide(dirt, settings, x, y)
+  } by {
+    flaws.flaw_is_settled(dirt, longer, settings.margin, x, y)
+    flaws.width_is_settled(dirt, longer, settings, x, y)
+  }
+}
