@@ -46,6 +46,15 @@ data End { x: Int, y: Int, pixel: Pixel, distance: F64 }
 type Ends = [End?; 32]
 type Weights = [F64; 32]
 
+spec fn End.is_source(self, band: [Row], x: Int, y: Int, reach: Int) -> Bool {
+  0 <= @y < band.size
+    and 0 <= @x < band[@y].pixels.size
+    and band[@y].marks[@x] == :clean
+    and band[@y].pixels[@x] == @pixel
+    and -reach <= @x - x <= reach
+    and -reach <= @y - y <= reach
+}
+
 // Looks along the axis if `sign` is 1, and back along it if it's -1.
 fn find_end(band: [Row], x: Int, y: Int, axis: Axis, sign: Int, reach: Int) -> End? {
   for step in 1..=reach / max(axis.dx.abs(), axis.dy) {
@@ -61,6 +70,10 @@ fn find_end(band: [Row], x: Int, y: Int, axis: Axis, sign: Int, reach: Int) -> E
 fn find_ends(band: [Row], x: Int, y: Int, reach: Int) -> Ends {
   claim every i in 0..32 {
     identical(result[i], find_end(band, x, y, axes[i / 2], 1 - 2 * (i % 2), reach))
+  }
+
+  claim every i in 0..32 {
+    if result[i] is some(end) { end.is_source(band, x, y, reach) }
   }
 
   var ends: Ends = [none; 32]
@@ -175,6 +188,34 @@ fn mean(ends: Ends, weights: Weights, channel: Int) -> u16? {
   u16((sum / total).round().to_int_clamped(low, high))
 }
 
+// Whether some clean pixel within reach of (x, y) has from `low` to `high` in this channel.
+pub spec fn has_source(
+  rows: [Row],
+  x: Int,
+  y: Int,
+  reach: Int,
+  channel: Int,
+  low: Int,
+  high: Int,
+) -> Bool {
+  opaque
+  any from_y, row in rows {
+    any from_x, pixel in row.pixels {
+      row.marks[from_x] == :clean
+        and -reach <= from_x - x <= reach
+        and -reach <= from_y - y <= reach
+        and low <= pixel[channel] <= high
+    }
+  }
+}
+
+pub spec fn is_between_sources(pixel: Pixel, rows: [Row], x: Int, y: Int, reach: Int) -> Bool {
+  every channel in 0..4 {
+    has_source(rows, x, y, reach, channel, 0, pixel[channel])
+      and has_source(rows, x, y, reach, channel, pixel[channel], 65535)
+  }
+}
+
 // Returns none if there's no clean pixel in sight.
 fn fill_pixel(band: [Row], x: Int, y: Int, reach: Int) -> Pixel? {
   // A fill is never brighter or darker than all that's around it.
@@ -184,7 +225,18 @@ fn fill_pixel(band: [Row], x: Int, y: Int, reach: Int) -> Pixel? {
     }
   }
 
+  claim if result is some(pixel) { is_between_sources(pixel, band, x, y, reach) }
+
   ends = find_ends(band, x, y, reach)
+  prove every channel in 0..4 {
+    every value: u16 {
+      if is_in_range(ends, channel, value) {
+        has_source(band, x, y, reach, channel, 0, value)
+          and has_source(band, x, y, reach, channel, value, 65535)
+      }
+    }
+  }
+
   weights = weigh(ends, slopes_around(band, ends))
   [
     try mean(ends, weights, 0),
@@ -199,7 +251,7 @@ pub type Outcome = kept | filled | left_alone
 pub data Repaired { pixels: List<Pixel>, outcomes: List<Outcome> }
 
 // Only a thin flaw is ever filled, and no flaw is passed over as if it were clean.
-spec fn is_fair(mark: Mark, outcome: Outcome) -> Bool {
+pub spec fn is_fair(mark: Mark, outcome: Outcome) -> Bool {
   match mark {
     :clean => outcome == :kept
     :thin => outcome != :kept
@@ -207,9 +259,25 @@ spec fn is_fair(mark: Mark, outcome: Outcome) -> Bool {
   }
 }
 
+// Only the thin flaws of row y have changed, and each to a value between those of clean pixels.
+pub spec fn is_repair_of(repaired: Repaired, rows: [Row], y: Int, reach: Int) -> Bool {
+  opaque
+  0 <= y < rows.size
+    and repaired.pixels.size == repaired.outcomes.size == rows[y].pixels.size
+    and every x, pixel in repaired.pixels {
+      is_fair(rows[y].marks[x], repaired.outcomes[x])
+        and if repaired.outcomes[x] == :filled {
+          is_between_sources(pixel, rows, x, y, reach)
+        } else {
+          pixel == rows[y].pixels[x]
+        }
+    }
+}
+
 // Repairs row y of the band, from pixels that are at most `reach` rows and columns away.
 pub fn repair_row(band: [Row], y: Int, reach: Int) -> Repaired {
   require 0 <= y < band.size
+  claim is_repair_of(result, band, y, reach)
   claim result.pixels.size == band[y].pixels.size and result.outcomes.size == band[y].pixels.size
   claim every x, mark in band[y].marks { is_fair(mark, result.outcomes[x]) }
   claim every x, pixel in band[y].pixels {

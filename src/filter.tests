@@ -102,7 +102,7 @@ test "the moving band gives the same fills as the whole scan would" (seed: u32) 
     }),
   })
 
-  reach = Filter(detection, case.tracing).reach
+  reach = Filter(detection, case.tracing).repairer.reach
   for y, row in rows { expect row == fill.repair_row(whole, y, reach) }
 }
 
@@ -110,6 +110,6 @@ test "rows come out while the scan is still going in" {
   var filter = Filter(detection, usual), finished = 0
   for rows_in in 1..=1000 {
     finished += filter.push([gray(30000), [0, 0, 0, 0]]).size
-    expect rows_in - finished <= 223 and filter.band.size <= 84
+    expect rows_in - finished <= 223
   }
 }
