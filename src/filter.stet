@@ -2,17 +2,27 @@
 // for context, so a row comes out a fixed distance behind the input.
 import ./detect { Detector }
 import ./fill { Repaired }
+import ./flaws { is_flawed, is_too_wide }
 import ./marks { Marker }
 import ./raw { Pixel }
 import ./repair { Repairer }
+import ./spans { Span }
 import ./trace
 
 pub type Filter { detector: Detector, marker: Marker, repairer: Repairer }
+  // Each stage gets just what the one before it gave out.
+  claim @marker.judged == @detector.judged and @repairer.marked == @marker.marked
 
+// All the rows that have come in, the dirt that's been found in them, and all that have gone out.
+pub spec fn Filter.scan(self) -> [List<Pixel>] { @detector.scan }
+pub spec fn Filter.dirt(self) -> [List<Span>] { @marker.dirt }
+pub spec fn Filter.finished(self) -> [Repaired] { @repairer.repaired }
+pub spec fn Filter.settings(self) -> trace.Settings { @marker.settings }
 pub spec fn Filter.has_ended(self) -> Bool { @marker.has_ended }
 
 pub fn Filter.new(detection: detect.Settings, tracing: trace.Settings) -> Filter {
-  claim not result.has_ended()
+  claim result.settings() == tracing and not result.has_ended()
+  claim result.scan().is_empty() and result.finished().is_empty()
 
   // This is far enough to cross the widest thin flaw at a slant.
   reach = 2 * (tracing.max_width + 2 * tracing.margin)
@@ -22,7 +32,9 @@ pub fn Filter.new(detection: detect.Settings, tracing: trace.Settings) -> Filter
 // Takes the scan's next row, and returns any earlier rows that are now finished.
 pub fn Filter.push(edit self, take pixels: List<Pixel>) -> List<Repaired> {
   proved require not @has_ended()
-  claim not @has_ended()
+  claim @settings() == (old self).settings() and not @has_ended()
+  claim @scan() == (old self).scan() + [old pixels]
+    and @finished() == (old self).finished() + result
 
   @repairer.push(@marker.push(@detector.push(pixels)))
 }
@@ -30,7 +42,91 @@ pub fn Filter.push(edit self, take pixels: List<Pixel>) -> List<Repaired> {
 // Returns the remaining rows, once the scan has ended.
 pub fn Filter.finish(edit self) -> List<Repaired> {
   proved require not @has_ended()
+  claim @settings() == (old self).settings() and @scan() == (old self).scan()
+  claim @finished() == (old self).finished() + result and @finished().size == @scan().size
 
   marked = @marker.push(@detector.finish()) + @marker.finish()
   @repairer.push(marked) + @repairer.finish()
+}
+
+// Whether some pixel that isn't dirt or margin has from `low` to `high` in this channel, and is
+// within a fill's reach of (x, y).
+pub spec fn Filter.has_clean_source(
+  self,
+  x: Int,
+  y: Int,
+  channel: Int,
+  low: Int,
+  high: Int,
+) -> Bool {
+  reach = @repairer.reach
+  any from_y, row in @scan() {
+    any from_x, pixel in row {
+      not is_flawed(@dirt(), @settings().margin, from_x, from_y)
+        and -reach <= from_x - x <= reach
+        and -reach <= from_y - y <= reach
+        and low <= pixel[channel] <= high
+    }
+  }
+}
+
+// The rules for one pixel of a finished row, in terms of the scan and the dirt that was found in
+// it.
+pub proof fn pixel_keeps_the_rules(filter: Filter, x: Size, y: Size) {
+  require y < filter.finished().size, y < filter.scan().size, x < filter.scan()[y].size
+
+  spec row = filter.finished()[y]
+  spec is_unchanged = row.pixels[x] == filter.scan()[y][x]
+
+  // The row is as wide as it was.
+  claim row.pixels.size == row.outcomes.size == filter.scan()[y].size
+
+  // A pixel that's outside the dirt and its margin keeps its exact value.
+  claim if not is_flawed(filter.dirt(), filter.settings().margin, x, y) {
+    is_unchanged and row.outcomes[x] == :kept
+  }
+
+  // Every other pixel is either filled, or unchanged and reported as left alone.
+  claim if is_flawed(filter.dirt(), filter.settings().margin, x, y) {
+    row.outcomes[x] == :filled or (is_unchanged and row.outcomes[x] == :left_alone)
+  }
+
+  // A flaw that's wider than the limit is left alone.
+  claim if is_too_wide(filter.dirt(), filter.settings(), x, y) {
+    is_unchanged and row.outcomes[x] == :left_alone
+  }
+
+  // A fill is never brighter or darker than all the clean pixels around it.
+  claim if row.outcomes[x] == :filled {
+    every channel in 0..4 {
+      filter.has_clean_source(x, y, channel, 0, row.pixels[x][channel])
+        and filter.has_clean_source(x, y, channel, row.pixels[x][channel], 65535)
+    }
+  }
+
+  prove fill.is_repair_of(row, filter.marker.marked, y, filter.repairer.reach)
+  prove marks.are_right(filter.marker.marked[y].marks, filter.dirt(), filter.settings(), y)
+  if row.outcomes[x] == :filled {
+    prove every channel in 0..4 {
+      filter.has_clean_source(x, y, channel, 0, row.pixels[x][channel])
+        and filter.has_clean_source(x, y, channel, row.pixels[x][channel], 65535)
+    } by {
+      source_is_clean(filter, x, y, channel, 0, row.pixels[x][channel])
+      source_is_clean(filter, x, y, channel, row.pixels[x][channel], 65535)
+    }
+  }
+}
+
+proof fn source_is_clean(filter: Filter, x: Int, y: Int, channel: Int, low: Int, high: Int) {
+  require 0 <= channel < 4
+  require fill.has_source(filter.marker.marked, x, y, filter.repairer.reach, channel, low, high)
+  claim filter.has_clean_source(x, y, channel, low, high)
+}
+
+// The dirt in those rules is what the detector found in that row of the scan.
+pub proof fn dirt_is_the_detectors(filter: Filter, y: Size) {
+  require y < filter.finished().size
+  claim y < filter.scan().size and y < filter.dirt().size
+  claim filter.detector.judged[y].pixels == filter.scan()[y]
+    and filter.detector.judged[y].dirt == filter.dirt()[y]
 }

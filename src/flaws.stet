@@ -85,6 +85,37 @@ pub spec fn is_too_wide(dirt: [List<Span>], settings: Settings, x: Int, y: Int) 
   }
 }
 
+// So that isn't an empty rule: dirt that covers a disc over the limit is too wide, with its margin.
+pub proof fn disc_of_dirt_is_too_wide(
+  dirt: [List<Span>],
+  settings: Settings,
+  corner: Place,
+  pixel: Place,
+) {
+  spec margin = settings.margin
+
+  require every y in 0..settings.max_width + 1 {
+    every x in 0..settings.max_width + 1 {
+      if in_disc(settings.max_width + 1, x, y) {
+        0 <= corner.y + margin + y < dirt.size
+          and spans.has_column(dirt[corner.y + margin + y], corner.x + margin + x)
+      }
+    }
+  }
+
+  require in_gauge(settings, pixel.x - corner.x, pixel.y - corner.y)
+
+  claim is_too_wide(dirt, settings, pixel.x, pixel.y)
+
+  prove every y in 0..settings.gauge_size() {
+    every x in 0..settings.gauge_size() {
+      if in_gauge(settings, x, y) { is_flawed(dirt, margin, corner.x + x, corner.y + y) }
+    }
+  }
+
+  prove Trail.start(corner, pixel).can_be_followed(dirt, settings)
+}
+
 // `longer` goes on from `dirt`, and has no new dirt until after row `last`.
 pub spec fn adds_no_dirt_until(dirt: [List<Span>], longer: [List<Span>], last: Int) -> Bool {
   dirt.is_prefix_of(longer)
