@@ -9,6 +9,12 @@ pub fn Area.description(self) -> Text {
   "retouch x={@left} y={@top} width={@right - @left} height={@bottom - @top} pixels={@pixels}"
 }
 
+spec fn Area.has(self, x: Int, y: Int) -> Bool { @left <= x < @right and @top <= y < @bottom }
+
+pub spec fn any_has(areas: [Area], x: Int, y: Int) -> Bool {
+  any area in areas { area.has(x, y) }
+}
+
 fn Area.joined(self, other: Area) -> Area {
   Area {
     left: min(@left, other.left),
@@ -21,14 +27,29 @@ fn Area.joined(self, other: Area) -> Area {
 
 // Sets of connected spans, in which each set's root has the area of the whole set.
 type Groups { parents: List<Int> = [], areas: List<Area> = [] }
+  claim @parents.size == @areas.size
+
+// Whether a pixel is in the box of some whole set.
+spec fn Groups.has(self, x: Int, y: Int) -> Bool {
+  any member, area in @areas { @parents[member] == member and area.has(x, y) }
+}
 
 fn Groups.add(edit self, area: Area) -> Int {
+  claim every x: Int, y: Int {
+    if (old self).has(x, y) or area.has(x, y) { @has(x, y) }
+  }
+
   @parents.push(@parents.size)
   @areas.push(area)
   @parents.size - 1
 }
 
 fn Groups.root(edit self, member: Int) -> Int {
+  claim @areas == old @areas and 0 <= result < @parents.size and @parents[result] == result
+  claim every i, parent in old @parents {
+    if parent == i { @parents[i] == i }
+  }
+
   var at = member
   while @parents[at] != at {
     @parents[at] = @parents[@parents[at]]
@@ -39,6 +60,10 @@ fn Groups.root(edit self, member: Int) -> Int {
 }
 
 fn Groups.join(edit self, a: Int, b: Int) {
+  claim every x: Int, y: Int {
+    if (old self).has(x, y) { @has(x, y) }
+  }
+
   (first, second) = (@root(a), @root(b))
   if first == second { return }
   @parents[second] = first
@@ -48,56 +73,136 @@ fn Groups.join(edit self, a: Int, b: Int) {
 data Piece { span: Span, area_index: Int }
 
 // It only remembers the areas that reach the latest row.
-pub type Survey { rows: Int = 0, pieces: List<Piece> = [], open_areas: List<Area> = [] }
+pub type Survey {
+  rows: Int = 0,
+  pieces: List<Piece> = [],
+  open_areas: List<Area> = [],
+  // Every row that came in.
+  pub readonly outcomes: ProofOnly<List<List<Outcome>>> = proof_only([]),
+  pub readonly ended: ProofOnly<List<Area>> = proof_only([]),  // Every area that went out.
+}
+  claim @rows == @outcomes.size
+  claim every y, row in @outcomes {
+    every x, outcome in row {
+      if outcome == :left_alone { any_has(@ended, x, y) or any_has(@open_areas, x, y) }
+    }
+  }
 
-pub fn Survey.new() -> Survey { Survey {} }
+// Every pixel that was left alone is in the box of one of the areas.
+pub spec fn are_all_listed(outcomes: [List<Outcome>], areas: [Area]) -> Bool {
+  every y, row in outcomes {
+    every x, outcome in row {
+      if outcome == :left_alone { any_has(areas, x, y) }
+    }
+  }
+}
+
+pub fn Survey.new() -> Survey {
+  claim result.outcomes.is_empty() and result.ended.is_empty()
+
+  Survey {}
+}
 
 // Takes what happened to the next row, and returns the areas that ended just above it.
 pub fn Survey.push(edit self, outcomes: [Outcome]) -> List<Area> {
+  claim @outcomes == old @outcomes + [outcomes] and @ended == old @ended + result
+
   y = @rows
-  @rows += 1
-
-  var groups = Groups {}, pieces = List<Piece>()
-  for area in @open_areas { _ = groups.add(area) }
-  for span in spans_left_alone(outcomes) {
-    member = groups.add(Area {
-      left: span.start,
-      top: y,
-      right: span.end,
-      bottom: y + 1,
-      pixels: span.end - span.start,
-    })
-
-    (first, end) = spans.touching(@pieces, span, piece => piece.span)
-    for above in @pieces[first..end] { groups.join(above.area_index, member) }
-    pieces.push(Piece { span, area_index: member })
-  }
+  var (groups, pieces) = @grouped_with(spans_left_alone(outcomes))
 
   // Number the areas that go on afresh, so that those that ended take no room.
-  var ended = List<Area>(), new_indexes = Map<Int, Int>()
-  @open_areas.clear()
+  var ended = List<Area>(), open = List<Area>(), new_indexes = Map<Int, Int>()
   for member, area in groups.areas {
+    invariant every i in 0..member {
+      if groups.parents[i] == i { ended.has(groups.areas[i]) or open.has(groups.areas[i]) }
+    }
+
     if groups.parents[member] != member { continue }
     if area.bottom <= y {
       ended.push(area)
     } else {
-      new_indexes[member] = @open_areas.size
-      @open_areas.push(area)
+      new_indexes[member] = open.size
+      open.push(area)
     }
+  }
+
+  prove every x: Int, row: Int {
+    if groups.has(x, row) { any_has(ended, x, row) or any_has(open, x, row) }
   }
 
   for edit piece in pieces {
     piece.area_index = new_indexes[groups.root(piece.area_index)]
   }
 
-  @pieces = pieces
+  (@rows, @pieces, @open_areas) = (y + 1, pieces, open)
+  (@outcomes, @ended) = (proof_only(@outcomes + [outcomes]), proof_only(@ended + ended))
   ended
 }
 
+// Joins the next row's spans to the open areas that they touch. Each piece has its span's member.
+fn Survey.grouped_with(self, row: [Span]) -> (Groups, List<Piece>) {
+  claim every x: Int, y: Int {
+    if any_has(@open_areas, x, y) { result.0.has(x, y) }
+  }
+
+  claim every x: Int {
+    if spans.has_column(row, x) { result.0.has(x, @rows) }
+  }
+
+  var groups = Groups {}, pieces = List<Piece>()
+  for at, area in @open_areas {
+    invariant every x: Int, y: Int {
+      if any_has(@open_areas[..at], x, y) { groups.has(x, y) }
+    }
+
+    _ = groups.add(area)
+  }
+
+  for at, span in row {
+    invariant every x: Int, y: Int {
+      if any_has(@open_areas, x, y) { groups.has(x, y) }
+    }
+
+    invariant every x: Int {
+      if spans.has_column(row[..at], x) { groups.has(x, @rows) }
+    }
+
+    member = groups.add(Area {
+      left: span.start,
+      top: @rows,
+      right: span.end,
+      bottom: @rows + 1,
+      pixels: span.end - span.start,
+    })
+
+    spec before = groups
+    (first, end) = spans.touching(@pieces, span, piece => piece.span)
+    for above in @pieces[first..end] {
+      invariant every x: Int, y: Int {
+        if before.has(x, y) { groups.has(x, y) }
+      }
+
+      groups.join(above.area_index, member)
+    }
+
+    pieces.push(Piece { span, area_index: member })
+  }
+
+  (groups, pieces)
+}
+
 // Returns the areas that reach the last row.
-pub fn Survey.finish(take self) -> List<Area> { @open_areas }
+pub fn Survey.finish(take self) -> List<Area> {
+  claim are_all_listed(old @outcomes, old @ended + result)
+
+  @open_areas
+}
 
 fn spans_left_alone(outcomes: [Outcome]) -> List<Span> {
+  claim every x: Int {
+    spans.has_column(result, x) == (outcomes.get(x) == :left_alone)
+  }
+
   var found = List<Span>()
   for x, outcome in outcomes {
     if outcome == :left_alone { spans.add(edit found, Span { start: x, end: x + 1 }) }
