@@ -1,4 +1,6 @@
-// The command: reads the options, and moves rows from the scan to the output.
+// The command: reads the options, opens the files and reports how it went.
+part main_input, main_restore
+
 import cli
 import io
 import system
@@ -60,6 +62,10 @@ fn Options.encode(self, pixels: [Pixel]) -> List<u8> {
   if @ppm { ppm.encode(@format(), pixels) } else { @format().encode(pixels) }
 }
 
+fn Options.tracing(self) -> trace.Settings {
+  trace.Settings { max_width: @max_width, margin: @margin, look_ahead: @look_ahead }
+}
+
 fn Options.filter(self) -> Filter {
   Filter(
     detect.Settings {
@@ -67,80 +73,8 @@ fn Options.filter(self) -> Filter {
       threshold: F64(@threshold) / 100.0,
       leak: F64(@leak) / 100.0,
     },
-    trace.Settings { max_width: @max_width, margin: @margin, look_ahead: @look_ahead },
+    @tracing(),
   )
-}
-
-// The ways that a scan can differ from what the options say.
-type BadScan = empty | partial_row(rows: Int, bytes: Int) | too_few_rows(Int) | too_many_rows
-
-fn BadScan.message(self) -> Text {
-  match self {
-    :empty => "the scan is empty"
-    :partial_row(rows, bytes) =>
-      "the scan ends {bytes.with_noun("byte", "bytes")} into row {rows}. Check --width and --bits"
-    :too_few_rows(rows) => "the scan has only {rows.with_noun("row", "rows")}, fewer than --height"
-    :too_many_rows => "the scan has more rows than --height"
-  }
-}
-
-// Passes each row's bytes to `handle`, and fails unless they make a whole scan.
-fn each_row<E>(edit scan: io.Reader, options: Options, handle: fn([u8]) fails E) {
-  row_bytes = options.width * options.format().pixel_bytes()
-  var rows = 0
-  while scan.fill(row_bytes) >= row_bytes {
-    if options.height == rows { fail BadScan.too_many_rows }
-    handle(scan.buffered()[..row_bytes])
-    scan.skip(row_bytes)
-    rows += 1
-  }
-
-  if scan.buffered().size > 0 { fail BadScan.partial_row(rows, scan.buffered().size) }
-  if rows == 0 { fail BadScan.empty }
-  if options.height is some(height) and rows < height { fail BadScan.too_few_rows(rows) }
-}
-
-fn each_finished_row<E>(edit scan: io.Reader, options: Options, handle: fn(Repaired) fails E) {
-  var filter = options.filter()
-  each_row(edit scan, options, bytes => {
-    for row in filter.push(options.format().decode(bytes)) { handle(row) }
-  })
-
-  for row in filter.finish() { handle(row) }
-}
-
-data Totals { rows: Int = 0, filled_pixels: Int = 0, areas_left: Int = 0 }
-
-fn Totals.summary(self) -> Text {
-  rows = @rows.with_noun("row", "rows")
-  pixels = @filled_pixels.with_noun("pixel", "pixels")
-  areas = @areas_left.with_noun("area", "areas")
-  "{rows} read, {pixels} filled, {areas} left to retouch"
-}
-
-// Writes the restored picture by `write`, and the list of damage by `list`.
-fn restore(
-  edit scan: io.Reader,
-  options: Options,
-  write: fn([u8]) fails io.Error,
-  list: fn([u8]) fails io.Error,
-) -> Totals {
-  write(options.header())
-  var survey = Survey(), totals = Totals {}
-  each_finished_row(edit scan, options, row => {
-    write(options.encode(row.pixels))
-    totals.rows += 1
-    totals.filled_pixels += row.outcomes.count(outcome => outcome == :filled)
-    list_areas(survey.push(row.outcomes), edit totals, list)
-  })
-
-  list_areas(survey.finish(), edit totals, list)
-  totals
-}
-
-fn list_areas(areas: [Area], edit totals: Totals, list: fn([u8]) fails io.Error) {
-  for area in areas { list("{area.description()}\n") }
-  totals.areas_left += areas.size
 }
 
 // Unlike an ordinary message, the list mustn't be lost without the run failing.
@@ -158,9 +92,11 @@ fn run(options: Options) -> Totals {
   var scan = io.reader_or_stdin(scan_path), totals = Totals {}
   io.save_or_print(out_path, write => {
     if list_path is none {
-      totals = restore(edit scan, options, write, list_on_stderr)
+      totals = restore(edit scan, options, write, list_on_stderr).output.totals
     } else {
-      io.save_or_print(list_path, list => { totals = restore(edit scan, options, write, list) })
+      io.save_or_print(list_path, list => {
+        totals = restore(edit scan, options, write, list).output.totals
+      })
     }
   })
 

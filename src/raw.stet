@@ -28,10 +28,22 @@ fn Format.store(self, edit bytes: [u8], index: Int, sample: u16) {
   }
 }
 
+// Whether the bytes stand for just these pixels. This shares no code with `load` or `store`.
+pub spec fn Format.spells(self, bytes: [u8], pixels: [Pixel]) -> Bool {
+  bytes.size == 4 * pixels.size * @sample_bytes and every i in 0..4 * pixels.size {
+    pixels[i / 4][i % 4] == match self {
+      :one_byte => Int(bytes[i])
+      :little_endian => Int(bytes[2 * i]) + 256 * bytes[2 * i + 1]
+      :big_endian => 256 * Int(bytes[2 * i]) + bytes[2 * i + 1]
+    }
+  }
+}
+
 pub fn Format.decode(self, bytes: [u8]) -> List<Pixel> {
   require bytes.size % @pixel_bytes() == 0
   claim result.size * @pixel_bytes() == bytes.size
   claim every index in 0..4 * result.size { @load(bytes, index) == result[index / 4][index % 4] }
+  claim @spells(bytes, result)
 
   List.filled_by(bytes.size / @pixel_bytes(), x => [
     @load(bytes, 4 * x),
@@ -44,6 +56,7 @@ pub fn Format.decode(self, bytes: [u8]) -> List<Pixel> {
 pub fn Format.encode(self, pixels: [Pixel]) -> List<u8> {
   claim result.size == pixels.size * @pixel_bytes()
   claim every index in 0..4 * pixels.size { @load(result, index) == pixels[index / 4][index % 4] }
+  claim @spells(result, pixels)
 
   var bytes = List.filled(pixels.size * @pixel_bytes(), u8(0))
   for index in 0..4 * pixels.size { @store(edit bytes, index, pixels[index / 4][index % 4]) }

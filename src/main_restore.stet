@@ -1,0 +1,118 @@
+// Moves rows from the scan through the filter to the output, and lists what's left alone.
+part of main
+
+data Totals { rows: Int = 0, filled_pixels: Int = 0, areas_left: Int = 0 }
+
+fn Totals.summary(self) -> Text {
+  rows = @rows.with_noun("row", "rows")
+  pixels = @filled_pixels.with_noun("pixel", "pixels")
+  areas = @areas_left.with_noun("area", "areas")
+  "{rows} read, {pixels} filled, {areas} left to retouch"
+}
+
+// Writes rows, and lists the damage in them. `written` and `listed` record that for proofs, and
+// nothing proves that they agree with the calls, so keep each update beside its call.
+type Output {
+  survey: Survey = Survey(),
+  totals: Totals = Totals {},
+  written: ProofOnly<List<Repaired>> = proof_only([]),
+  listed: ProofOnly<List<Area>> = proof_only([]),
+}
+
+spec fn Output.is_in_step(self) -> Bool {
+  @survey.outcomes == @written.map(row => row.outcomes) and @listed == @survey.ended
+}
+
+fn Output.add_rows(
+  edit self,
+  rows: [Repaired],
+  options: Options,
+  write: fn([u8]) fails io.Error,
+  list: fn([u8]) fails io.Error,
+) {
+  claim if succeeds and (old self).is_in_step() { @is_in_step() }
+  claim if succeeds { @written == old @written + rows }
+
+  for row in rows {
+    write(options.encode(row.pixels))
+    @written = proof_only(@written + [row])
+    @totals.rows += 1
+    @totals.filled_pixels += row.outcomes.count(outcome => outcome == :filled)
+    @list_areas(@survey.push(row.outcomes), list)
+  }
+}
+
+fn Output.list_areas(edit self, areas: [Area], list: fn([u8]) fails io.Error) {
+  for area in areas {
+    list("{area.description()}\n")
+    @listed = proof_only(@listed + [area])
+  }
+
+  @totals.areas_left += areas.size
+}
+
+spec fn are_rows_of(rows: [List<Pixel>], contents: [u8], start: Int, options: Options) -> Bool {
+  every y, row in rows {
+    is_row_at(row, contents, start + y * options.row_bytes(), options)
+  }
+}
+
+data Restored { output: Output, filter: ProofOnly<Filter> }
+
+// Writes the restored picture by `write`, and the list of damage by `list`.
+fn restore(
+  edit scan: io.Reader,
+  options: Options,
+  write: fn([u8]) fails io.Error,
+  list: fn([u8]) fails io.Error,
+) -> Restored {
+  // What's written is all that the filter finished, which is a row for each row that was read.
+  claim if succeeds {
+    result.output.written == result.filter.finished()
+      and result.output.written.size == result.filter.scan().size
+      and result.filter.settings() == options.tracing()
+  }
+
+  // All that's left alone is listed.
+  claim if succeeds {
+    damage.are_all_listed(result.output.written.map(row => row.outcomes), result.output.listed)
+  }
+
+  // It only succeeds on a scan that has the size that the options give.
+  claim if succeeds {
+    result.filter.scan().size == (options.height else result.filter.scan().size)
+      and every row in result.filter.scan() { row.size == options.width }
+  }
+
+  // Those rows are the scan's bytes, in order and with none left over.
+  claim every contents: List<u8> {
+    if succeeds and io.holds(scan.name, contents) and is_reading(old scan, contents) {
+      contents.size - (old scan).position() == result.filter.scan().size * options.row_bytes() > 0
+        and are_rows_of(result.filter.scan(), contents, (old scan).position(), options)
+    }
+  }
+
+  write(options.header())
+  var filter = options.filter(), output = Output {}, rows_read = 0
+  while read_row(edit scan, options, rows_read) is some(pixels) {
+    invariant not filter.has_ended() and filter.settings() == options.tracing()
+    invariant output.is_in_step() and output.written == filter.finished()
+    invariant rows_read == filter.scan().size and rows_read <= (options.height else rows_read)
+    invariant every row in filter.scan() { row.size == options.width }
+    invariant scan.name == old scan.name
+    invariant scan.position() == (old scan).position() + rows_read * options.row_bytes()
+    invariant every contents: List<u8> {
+      if io.holds(scan.name, contents) and is_reading(old scan, contents) {
+        is_reading(scan, contents)
+          and are_rows_of(filter.scan(), contents, (old scan).position(), options)
+      }
+    }
+
+    rows_read += 1
+    output.add_rows(filter.push(pixels), options, write, list)
+  }
+
+  output.add_rows(filter.finish(), options, write, list)
+  output.list_areas(replace(edit output.survey, Survey()).finish(), list)
+  Restored { output, filter: proof_only(filter) }
+}
