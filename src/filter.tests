@@ -90,8 +90,7 @@ test "the colors of dirt and its margin make no difference to a fill" (seed: u32
   }
 }
 
-test "the moving band gives the same fills as the whole scan would" (seed: u32) {
-  case = random_case(seed)
+fn expect_fills_of_whole_scan(case: Case) {
   rows = filter_rows(case.scan, case.tracing)
   whole = List.filled_by(rows.size, y => fill.Row {
     pixels: case.scan[y],
@@ -104,6 +103,22 @@ test "the moving band gives the same fills as the whole scan would" (seed: u32) 
 
   reach = Filter(detection, case.tracing).repairer.reach
   for y, row in rows { expect row == fill.repair_row(whole, y, reach) }
+}
+
+test "the moving band gives the same fills as the whole scan would" (seed: u32) {
+  expect_fills_of_whole_scan(random_case(seed))
+}
+
+// From one end of the shorter scratches, the clean film at the other is just in or out of reach.
+test "the band is deep enough for a fill's whole reach, at the default limit" {
+  length = each(35, 36, 37, 38, 120)
+  var rng = random.new(1), dirt = Set<(Int, Int)>()
+  scan = draw(30, 400, (x, y) => {
+    if 10 <= x < 14 and 150 <= y < 150 + length { dirt.add((x, y)) }
+    [u16(rng.below(30000)), 9000, 9000, if dirt.has((x, y)) { 0 } else { 50000 }]
+  })
+
+  expect_fills_of_whole_scan(Case { scan, dirt, tracing: usual })
 }
 
 test "rows come out while the scan is still going in" {

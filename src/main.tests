@@ -1,8 +1,10 @@
 // These tests run the real main on a simulated machine.
+import random
 import server/scenarios {
   CommandResult, check_all_or_nothing, read_file, read_file_bytes, run_command, start_command,
   write_file,
 }
+import ./pictures { Picture, differences, dimmed, draw, places }
 
 // Two clean rows of two 8-bit pixels. They're letters so that the tests can compare text.
 const tiny_scan = "abczdefzghizjklz"
@@ -163,6 +165,21 @@ test "a missing file or a wrong option exits with 2" with scenarios {
   })
 }
 
+test "a picture never appears without its list" with scenarios {
+  with_tool(() => {
+    expect run_command("scan -o out --list missing/list -w 1").exit_code == 2
+    expect read_file("out") is none
+  })
+}
+
+test "a scan of the wrong size leaves the old list, too" with scenarios {
+  with_tool(() => {
+    write_file("list", "old")
+    expect run_command("scan --list list -w 3 --bits 8").exit_code == 1
+    expect read_file("list") == "old"
+  })
+}
+
 test "whatever fails, the output is whole or absent" with scenarios {
   with_tool(() => check_all_or_nothing("scan -o out -w 1"))
 }
@@ -172,5 +189,61 @@ test "a reader that goes away ends the tool with 141" with scenarios {
     process = start_command("scan -w 1")
     process.close_output()
     expect process.wait_for_exit(1m) == 141
+  })
+}
+
+data Square { left: Int, top: Int, size: Int }
+
+fn Square.has(self, x: Int, y: Int) -> Bool { 0 <= x - @left < @size and 0 <= y - @top < @size }
+
+fn Square.with_margin(self) -> Square { Square { left: @left - 2, top: @top - 2, size: @size + 4 } }
+
+fn Square.line(self) -> Text {
+  "retouch x={@left} y={@top} width={@size} height={@size} pixels={@size * @size}\n"
+}
+
+// Film with bare light above and beside it. It's taller than all the stages hold, and no two of the
+// film's pixels are alike.
+fn dusty_scan(squares: [Square], seed: u32) -> Picture {
+  var rng = random.new(seed)
+  draw(80, 400, (x, y) => {
+    if x < 20 or y < 100 { return [65535; 4] }
+    film: Pixel = [
+      u16(rng.between(20000, 24000)),
+      u16(100 * x),
+      u16(50 * y),
+      u16(rng.between(42000, 43000)),
+    ]
+    if squares.any(square => square.has(x, y)) { dimmed(film, 0.4) } else { film }
+  })
+}
+
+test "with the default options, thin flaws are filled, wide ones are listed, and the rest is kept" (
+  seed: u32,
+) with scenarios {
+  set_time_limit(120s)
+  var rng = random.new(seed)
+  sizes = [1, 16, 17, rng.between(2, 15), rng.between(18, 30), 17]
+  specks = List.filled_by(6, i => Square {
+    left: rng.between(23, 47),
+    top: 103 + 50 * i + rng.below(10),
+    size: sizes[i],
+  })
+
+  thin = specks.filter(speck => speck.size <= 16).map(speck => speck.with_margin())
+  wide = specks.filter(speck => speck.size > 16).map(speck => speck.with_margin())
+  scan = dusty_scan(specks, seed)
+  with_tool(() => {
+    input = Format.little_endian.encode(scan.flatten())
+    expect run_command("-w 80 -o out --list list", input: input).exit_code == 0
+    expect read_file("list") == wide.map(square => square.line()).join("")
+
+    pixels = Format.little_endian.decode(read_file_bytes("out") else [])
+    expect pixels.size == 80 * 400
+    picture = draw(80, 400, (x, y) => pixels[80 * y + x])
+    for (x, y) in differences(scan, picture) { expect thin.any(square => square.has(x, y)) }
+    for (x, y) in places(scan, (x, y) => thin.any(square => square.has(x, y))) {
+      expect picture[y][x][3] >= 42000  // No dirt shows in the fill's infrared.
+    }
   })
 }
