@@ -175,15 +175,8 @@ fn Survey.grouped_with(self, row: [Span]) -> (Groups, List<Piece>) {
       pixels: span.end - span.start,
     })
 
-    spec before = groups
     (first, end) = spans.touching(@pieces, span, piece => piece.span)
-    for above in @pieces[first..end] {
-      invariant every x: Int, y: Int {
-        if before.has(x, y) { groups.has(x, y) }
-      }
-
-      groups.join(above.area_index, member)
-    }
+    for above in @pieces[first..end] { groups.join(above.area_index, member) }
 
     pieces.push(Piece { span, area_index: member })
   }

@@ -265,8 +265,6 @@ fn find_dirt(pixels: [Pixel], references: [Pixel], settings: Settings) -> List<S
 
   var dirt = List<Span>()
   for x, pixel in pixels {
-    invariant spans.are_apart(dirt) and every span in dirt { span.start < x }
-
     if settings.is_dirty(pixel, references[x / tile_size]) {
       spans.add(edit dirt, Span { start: x, end: x + 1 })
     }

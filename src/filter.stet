@@ -105,22 +105,6 @@ pub proof fn pixel_keeps_the_rules(filter: Filter, x: Size, y: Size) {
   }
 
   prove fill.is_repair_of(row, filter.marker.marked, y, filter.repairer.reach)
-  prove marks.are_right(filter.marker.marked[y].marks, filter.dirt(), filter.settings(), y)
-  if row.outcomes[x] == :filled {
-    prove every channel in 0..4 {
-      filter.has_clean_source(x, y, channel, 0, row.pixels[x][channel])
-        and filter.has_clean_source(x, y, channel, row.pixels[x][channel], 65535)
-    } by {
-      source_is_clean(filter, x, y, channel, 0, row.pixels[x][channel])
-      source_is_clean(filter, x, y, channel, row.pixels[x][channel], 65535)
-    }
-  }
-}
-
-proof fn source_is_clean(filter: Filter, x: Int, y: Int, channel: Int, low: Int, high: Int) {
-  require 0 <= channel < 4
-  require fill.has_source(filter.marker.marked, x, y, filter.repairer.reach, channel, low, high)
-  claim filter.has_clean_source(x, y, channel, low, high)
 }
 
 // The dirt in those rules is what the detector found in that row of the scan.

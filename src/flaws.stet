@@ -142,10 +142,6 @@ pub proof fn trail_ends_in_sight(trail: Trail, dirt: [List<Span>], settings: Set
   require trail.can_be_followed(dirt, settings)
   claim is_flawed(dirt, settings.margin, trail.end().x, trail.end().y)
   claim 0 <= trail.lowest_row(settings) - trail.end().y < settings.depth()
-
-  if trail is :start(corner, end) {
-    gauge_is_in_its_box(settings, end.x - corner.x, end.y - corner.y)
-  }
 }
 
 pub proof fn trail_is_settled(
@@ -157,22 +153,7 @@ pub proof fn trail_is_settled(
   require adds_no_dirt_until(dirt, longer, trail.lowest_row(settings) + settings.margin)
   claim trail.can_be_followed(longer, settings) == trail.can_be_followed(dirt, settings)
 
-  match trail {
-    :start(corner, _) => {
-      prove every y in 0..settings.gauge_size() {
-        every x in 0..settings.gauge_size() {
-          is_flawed(longer, settings.margin, corner.x + x, corner.y + y)
-            == is_flawed(dirt, settings.margin, corner.x + x, corner.y + y)
-        }
-      } by {
-        flaw_is_settled(dirt, longer, settings.margin, corner.x + x, corner.y + y)
-      }
-    }
-    :step(before, end) => {
-      trail_is_settled(before, dirt, longer, settings)
-      flaw_is_settled(dirt, longer, settings.margin, end.x, end.y)
-    }
-  }
+  if trail is :step(before, _) { trail_is_settled(before, dirt, longer, settings) }
 }
 
 pub proof fn width_is_settled(
@@ -191,12 +172,6 @@ pub proof fn width_is_settled(
       trail.can_be_followed(longer, settings) and trail.can_be_followed(dirt, settings)
     }
   } by {
-    if trail.can_be_followed(dirt, settings) {
-      trail_ends_in_sight(trail, dirt, settings)
-    } else {
-      trail_ends_in_sight(trail, longer, settings)
-    }
-
     trail_is_settled(trail, dirt, longer, settings)
   }
 }

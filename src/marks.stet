@@ -46,10 +46,7 @@ pub fn Marker.push(edit self, take rows: List<detect.Row>) -> List<fill.Row> {
   claim @judged == old @judged + old rows and @marked == old @marked + result
 
   var marked = List<fill.Row>()
-  for at, row in take rows {
-    invariant @settings == old @settings and not @has_ended
-    invariant @judged == old @judged + (old rows)[..at] and @marked == old @marked + marked
-
+  for row in take rows {
     if @push_row(row) is some(ready) { marked.push(ready) }
   }
 
@@ -70,7 +67,6 @@ fn Marker.push_row(edit self, take row: detect.Row) -> fill.Row? {
   @untraced.push_back(take row.pixels)
   patches = try @tracer.push(take row.dirt)
   ready = mark_first(edit @untraced, patches)
-  proof tracing_gives_right_marks(ready.marks, patches, @dirt, @settings, @marked.size)
   @marked = proof_only(@marked + [ready])
   ready
 }
@@ -118,15 +114,9 @@ fn marks_of(patches: [Patch], width: Size) -> List<Mark> {
   claim if trace.are_apart(patches) { show(result, patches) }
 
   var marks = List.filled(width, Mark.clean)
-  for at, patch in patches {
-    invariant marks.size == width and (not trace.are_apart(patches) or show(marks, patches[..at]))
-
-    spec before = marks
+  for patch in patches {
     mark = if patch.is_wide { Mark.wide } else { Mark.thin }
     for x in max(patch.span.start, 0)..min(patch.span.end, width) { marks[x] = mark }
-    prove every x in 0..width {
-      marks[x] == if patch.span.start <= x < patch.span.end { mark } else { before[x] }
-    }
   }
 
   marks
@@ -142,8 +132,6 @@ proof fn tracing_gives_right_marks(
   require trace.is_traced(patches, dirt, settings, y)
   require not trace.are_apart(patches) or show(marks, patches)
   claim are_right(marks, dirt, settings, y)
-
-  prove trace.match_flaws(patches, dirt, settings.margin, y)
 }
 
 proof fn marks_are_settled(
@@ -161,7 +149,6 @@ proof fn marks_are_settled(
     is_flawed(longer, settings.margin, x, y) == is_flawed(dirt, settings.margin, x, y)
       and is_too_wide(longer, settings, x, y) == is_too_wide(dirt, settings, x, y)
   } by {
-    flaws.flaw_is_settled(dirt, longer, settings.margin, x, y)
     flaws.width_is_settled(dirt, longer, settings, x, y)
   }
 }

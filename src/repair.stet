@@ -29,9 +29,6 @@ pub fn Repairer.push(edit self, take rows: List<Row>) -> List<Repaired> {
 
   @marked = proof_only(@marked + rows)
   @band.append(rows)
-  prove every y, row in @repaired { is_repair_of(row, @marked, y, @reach) } by {
-    repair_holds_among_more_rows(row, old @marked, @marked, 0, y, @reach)
-  }
 
   @repair_rows(@band.size - context_rows(@reach))
 }
@@ -53,9 +50,6 @@ fn Repairer.repair_rows(edit self, end: Int) -> List<Repaired> {
   spec top = @marked.size - @band.size
   var rows = List<Repaired>()
   for y in @next..end {
-    invariant rows.size == y - @next
-    invariant every i, row in rows { is_repair_of(row, @marked, top + @next + i, @reach) }
-
     row = fill.repair_row(@band, y, @reach)
     proof repair_holds_among_more_rows(row, @band, @marked, top, y, @reach)
     rows.push(row)
@@ -69,25 +63,6 @@ fn Repairer.repair_rows(edit self, end: Int) -> List<Repaired> {
   rows
 }
 
-proof fn source_is_among_more_rows(
-  band: [Row],
-  rows: [Row],
-  top: Int,
-  x: Int,
-  y: Int,
-  reach: Int,
-  channel: Int,
-  low: Int,
-  high: Int,
-) {
-  require 0 <= channel < 4,
-    0 <= top <= rows.size - band.size,
-    every i, row in band { row == rows[top + i] }
-  claim if has_source(band, x, y, reach, channel, low, high) {
-    has_source(rows, x, top + y, reach, channel, low, high)
-  }
-}
-
 proof fn repair_holds_among_more_rows(
   repaired: Repaired,
   band: [Row],
@@ -99,16 +74,4 @@ proof fn repair_holds_among_more_rows(
   require 0 <= top <= rows.size - band.size, every i, row in band { row == rows[top + i] }
   require is_repair_of(repaired, band, y, reach)
   claim is_repair_of(repaired, rows, top + y, reach)
-
-  prove every x, pixel in repaired.pixels {
-    if repaired.outcomes[x] == :filled { fill.is_between_sources(pixel, rows, x, top + y, reach) }
-  } by {
-    prove every channel in 0..4 {
-      has_source(rows, x, top + y, reach, channel, 0, pixel[channel])
-        and has_source(rows, x, top + y, reach, channel, pixel[channel], 65535)
-    } by {
-      source_is_among_more_rows(band, rows, top, x, y, reach, channel, 0, pixel[channel])
-      source_is_among_more_rows(band, rows, top, x, y, reach, channel, pixel[channel], 65535)
-    }
-  }
 }

@@ -68,11 +68,6 @@ fn disc_row(size: Int, y: Int) -> Span {
   squared_chord = squared_radius - (2 * y + 1 - size).pow(2)
   half_chord = squared_chord.isqrt()
   inset = (size - half_chord) / 2
-  prove half_chord <= size
-  prove if y == size / 2 { half_chord == size - 1 } by {
-    root_bounds(half_chord, squared_chord, size - 1)
-    root_bounds(half_chord, squared_chord, size)
-  }
 
   prove every x: Int { (inset <= x < size - inset) == in_disc(size, x, y) } by {
     root_bounds(half_chord, squared_chord, 2 * x + 1 - size)
@@ -113,9 +108,7 @@ fn gauge_row(settings: Settings, y: Int) -> Span {
   widest = disc_row(size, nearest)
   span = Span { start: widest.start, end: widest.end + reach }
   prove every x: Int { (span.start <= x < span.end) == in_gauge(settings, x, y) } by {
-    prove if span.start <= x < span.end { in_gauge(settings, x, y) } by {
-      prove in_disc(size, min(x, widest.end - 1), nearest)
-    }
+    prove if span.start <= x < span.end { in_gauge(settings, x, y) }
 
     prove every disc_y in y - reach..y + 1 {
       every disc_x in x - reach..x + 1 {
@@ -212,7 +205,6 @@ pub fn Tracer.finish(edit self) -> List<List<Patch>> {
     invariant @settings == old @settings and @dirt.size == dirt.size + blank_rows
     invariant is_padded(@dirt, dirt)
     invariant first + rows.size == @settings.rows_out(@dirt.size)
-    invariant every i, patches in rows { is_traced(patches, dirt, @settings, first + i) }
 
     if @push([]) is some(patches) {
       proof tracing_is_settled(patches, dirt, @dirt, @settings, first + rows.size)

@@ -87,11 +87,6 @@ fn Band.add(edit self, flawed: [Span], gauge: [Span]) {
   claim @is_extended_from(old self, flawed) and @is_even() and @has_spots_marked(gauge)
 
   @rows.push_back(flawed.map(span => Patch { span, is_wide: false }))
-  prove every wide: Slot, thin: Slot {
-    if @has_seam(wide, thin) { thin.row == @rows.size - 1 }
-  } by {
-    prove not (old self).has_seam(wide, thin)
-  }
 
   @spread_to_last_row()
   @mark_wide_spots(gauge)
@@ -107,7 +102,6 @@ fn Band.spread_to_last_row(edit self) {
 
   row = @rows.size - 1
   for index in 0..@rows[row].size {
-    invariant @is_marked_from(old self) and @is_in_order()
     invariant every wide: Slot, thin: Slot {
       if @has_seam(wide, thin) { thin.row == row and thin.index >= index }
     }
@@ -138,12 +132,9 @@ fn Band.mark_wide_spots(edit self, gauge: [Span]) {
       }
     }
 
-    proof gauge_ignores_marks(old self, self, gauge, top)
     patch = @rows[row][index]
     if not patch.is_wide and @gauge_fits(gauge, top, patch.span) { @mark_wide(Slot { row, index }) }
   }
-
-  proof gauge_ignores_marks(old self, self, gauge, top)
 }
 
 // Returns the range of indexes of the patches that touch `span`, from the row above or below.

@@ -37,41 +37,6 @@ proof fn root_bounds(root: Int, square: Int, n: Int) {
 proof fn disc_rows_are_nested(size: Int, x: Int, y: Int, nearer: Int) {
   require in_disc(size, x, y), y <= nearer <= size / 2 or size / 2 <= nearer <= y
   claim in_disc(size, x, nearer)
-
-  prove (2 * nearer + 1 - size) * (2 * nearer + 1 - size) <= (2 * y + 1 - size) * (2 * y + 1 - size)
-}
-
-proof fn match_is_settled(
-  patches: [Patch],
-  dirt: [List<Span>],
-  longer: [List<Span>],
-  margin: Int,
-  y: Int,
-) {
-  require flaws.adds_no_dirt_until(dirt, longer, y + margin)
-  claim match_flaws(patches, longer, margin, y) == match_flaws(patches, dirt, margin, y)
-
-  prove every x: Int {
-    is_flawed(longer, margin, x, y) == is_flawed(dirt, margin, x, y)
-  } by {
-    flaws.flaw_is_settled(dirt, longer, margin, x, y)
-  }
-}
-
-proof fn match_ignores_marks(a: [Patch], b: [Patch], dirt: [List<Span>], margin: Int, y: Int) {
-  require is_marked_from(a, b), match_flaws(b, dirt, margin, y)
-  claim match_flaws(a, dirt, margin, y)
-
-  prove every x: Int { in_patch(a, x) == in_patch(b, x) }
-}
-
-proof fn recent_dirt_decides(dirt: [List<Span>], recent: [List<Span>], margin: Margin, x: Int) {
-  require recent == dirt[max(dirt.size - 2 * margin - 1, 0)..]
-  claim is_flawed(dirt, margin, x, dirt.size - 1 - margin)
-    == any row in recent { is_near(row, margin, x) }
-
-  spec first = dirt.size - recent.size
-  prove every y in first..dirt.size { dirt[y] == recent[y - first] }
 }
 
 proof fn band_shows_next_row(
@@ -92,36 +57,11 @@ proof fn band_shows_next_row(
 
   require before.shows(dirt, margin), band.is_extended_from(before, flawed)
   claim band.shows(longer, margin)
-
-  spec last = before.rows.size
-  spec top = dirt.size - margin - last
-  prove every i in 0..last { match_flaws(band.rows[i], longer, margin, top + i) } by {
-    match_ignores_marks(band.rows[i], before.rows[i], dirt, margin, top + i)
-    match_is_settled(band.rows[i], dirt, longer, margin, top + i)
-  }
-
-  prove every x: Int {
-    in_patch(band.rows[last], x) == is_flawed(longer, margin, x, top + last)
-  } by {
-    prove in_patch(band.rows[last], x) == spans.has_column(flawed, x)
-    recent_dirt_decides(longer, recent, margin, x)
-  }
-
-  prove match_flaws(band.rows[last], longer, margin, top + last)
-}
-
-proof fn gauge_ignores_marks(before: Band, band: Band, gauge: [Span], top: Int) {
-  require band.is_marked_from(before)
-  claim every left: Int {
-    band.holds_gauge(gauge, top, left) == before.holds_gauge(gauge, top, left)
-  }
 }
 
 proof fn one_patch_has_run(patches: [Patch], start: Int, end: Int) {
   require are_apart(patches), start < end, every x in start..end { in_patch(patches, x) }
   claim has_run(patches, start, end)
-
-  prove in_patch(patches, start)
 
   if patches.first_where(patch => patch.span.start <= start < patch.span.end) is some(patch) {
     prove not in_patch(patches, patch.span.end)
@@ -140,7 +80,6 @@ proof fn width_spreads(band: Band, x: Int, y: Int, next_x: Int, next_y: Int) {
       and band.rows[next_y].find_where(patch => patch.span.start <= next_x < patch.span.end)
         is some(j) {
     prove not band.has_seam(Slot { row: y, index: i }, Slot { row: next_y, index: j })
-    prove band.rows[next_y][j].is_wide
   }
 }
 
@@ -157,7 +96,6 @@ proof fn whole_spot_is_wide(band: Band, gauge: [Span], top: Int, left: Int, x: I
 
   claim in_wide_patch(band.rows[top + y], left + x)
 
-  prove has_run(band.rows[top + y], left + gauge[y].start, left + gauge[y].end)
   if x != center {
     nearer = if x < center { x + 1 } else { x - 1 }
     whole_spot_is_wide(band, gauge, top, left, nearer, y)
@@ -165,6 +103,8 @@ proof fn whole_spot_is_wide(band: Band, gauge: [Span], top: Int, left: Int, x: I
   } else if y != center {
     nearer = if y < center { y + 1 } else { y - 1 }
     whole_spot_is_wide(band, gauge, top, left, x, nearer)
+
+    // As across a row, each pixel of the middle column takes its width from the next one in.
     width_spreads(band, left + x, top + nearer, left + x, top + y)
   }
 }
@@ -191,31 +131,20 @@ proof fn newest_spot_is_wide(
   claim 0 <= end.y - first < band.rows.size and in_wide_patch(band.rows[end.y - first], end.x)
 
   spec (top, center) = (corner.y - first, gauge.size / 2)
-  flaws.gauge_is_in_its_box(settings, end.x - corner.x, end.y - corner.y)
-  prove is_gauge_row(gauge[0], settings, 0) and in_gauge(settings, center, 0)
   prove is_flawed(dirt, settings.margin, corner.x + center, corner.y)
-  prove top >= 0
   prove every y, span in gauge {
     has_run(band.rows[top + y], corner.x + span.start, corner.x + span.end)
   } by {
-    prove is_gauge_row(span, settings, y)
-    prove match_flaws(band.rows[top + y], dirt, settings.margin, corner.y + y)
     prove every x in corner.x + span.start..corner.x + span.end {
       in_patch(band.rows[top + y], x)
     } by {
       prove in_gauge(settings, x - corner.x, y)
-      flaws.gauge_is_in_its_box(settings, x - corner.x, y)
-      prove is_flawed(dirt, settings.margin, x, corner.y + y)
     }
 
     one_patch_has_run(band.rows[top + y], corner.x + span.start, corner.x + span.end)
   }
 
   prove band.holds_gauge(gauge, top, corner.x)
-  prove is_gauge_row(gauge[center], settings, center)
-  prove has_run(band.rows[top + center], corner.x, corner.x + gauge.size)
-  prove in_wide_patch(band.rows[top + center], corner.x + center)
-  prove is_gauge_row(gauge[end.y - corner.y], settings, end.y - corner.y)
   whole_spot_is_wide(band, gauge, top, corner.x, end.x - corner.x, end.y - corner.y)
 }
 
@@ -259,12 +188,8 @@ proof fn trail_is_followed(
     return
   }
 
-  flaws.trail_ends_in_sight(trail, longer, settings)
   if trail.lowest_row(settings) < newest {
     flaws.trail_is_settled(trail, dirt, longer, settings)
-    prove before.has_followed(trail, dirt, settings)
-    prove in_wide_patch(before.rows[row], trail.end().x)
-    prove is_marked_from(band.rows[row], before.rows[row])
     return
   }
 
@@ -273,9 +198,6 @@ proof fn trail_is_followed(
     :step(earlier, end) => {
       trail_is_followed(before, band, dirt, longer, settings, gauge, flawed, earlier)
       flaws.trail_ends_in_sight(earlier, longer, settings)
-      prove earlier.end().y >= -settings.margin
-      prove earlier.end().y >= first
-      prove match_flaws(band.rows[row], longer, settings.margin, end.y)
       width_spreads(band, earlier.end().x, earlier.end().y - first, end.x, row)
     }
   }
@@ -293,7 +215,6 @@ proof fn band_follows_next_row(
   require is_next_band(before, band, dirt, longer, settings, gauge, flawed)
   claim band.follows(longer, settings)
 
-  prove band.is_in_order()
   prove every trail: Trail { band.has_followed(trail, longer, settings) } by {
     trail_is_followed(before, band, dirt, longer, settings, gauge, flawed, trail)
   }
@@ -317,19 +238,6 @@ proof fn first_row_can_leave(full: Band, band: Band, dirt: [List<Span>], setting
       )
     }
   }
-
-  prove every trail: Trail { band.has_followed(trail, dirt, settings) } by {
-    prove full.has_followed(trail, dirt, settings)
-  }
-
-  prove every trail: Trail {
-    if trail.can_be_followed(dirt, settings) and trail.end().y == first {
-      in_wide_patch(full.rows[0], trail.end().x)
-    }
-  } by {
-    flaws.trail_ends_in_sight(trail, dirt, settings)
-    prove full.has_followed(trail, dirt, settings)
-  }
 }
 
 pub proof fn tracing_is_settled(
@@ -342,7 +250,6 @@ pub proof fn tracing_is_settled(
   require flaws.adds_no_dirt_until(dirt, longer, y + settings.depth() - 1 + settings.margin)
   claim is_traced(patches, longer, settings, y) == is_traced(patches, dirt, settings, y)
 
-  match_is_settled(patches, dirt, longer, settings.margin, y)
   prove every x: Int {
     is_too_wide(longer, settings, x, y) == is_too_wide(dirt, settings, x, y)
   } by {
@@ -359,7 +266,6 @@ proof fn trail_stays_near_scan(trail: Trail, dirt: [List<Span>], settings: Setti
       spec (size, reach) = (settings.max_width + 1, 2 * settings.margin)
       prove in_disc(size, size / 2, size - 1)
       prove in_gauge(settings, size / 2, size - 1 + reach)
-      prove is_flawed(dirt, settings.margin, corner.x + size / 2, corner.y + size - 1 + reach)
     }
     :step(before, _) => trail_stays_near_scan(before, dirt, settings)
   }
@@ -382,7 +288,6 @@ proof fn last_rows_are_traced(
 
   claim is_traced(band.rows[i], dirt, settings, y)
 
-  match_is_settled(band.rows[i], dirt, padded, settings.margin, y)
   prove every trail: Trail {
     if trail.can_be_followed(dirt, settings) and trail.end().y == y {
       in_wide_patch(band.rows[i], trail.end().x)
@@ -390,6 +295,5 @@ proof fn last_rows_are_traced(
   } by {
     trail_stays_near_scan(trail, dirt, settings)
     flaws.trail_is_settled(trail, dirt, padded, settings)
-    prove band.has_followed(trail, padded, settings)
   }
 }
