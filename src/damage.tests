@@ -67,3 +67,12 @@ test "the survey agrees with a flood fill" (seed: u32) {
   )
   expect in_order(surveyed(drawing)) == in_order(model(drawing))
 }
+
+test "an area is handed over and forgotten as soon as it ends" {
+  var survey = Survey()
+  for y in 0..100 by 2 {
+    expect survey.push([:left_alone]) == []
+    expect survey.push([:kept]) == [Area { left: 0, top: y, right: 1, bottom: y + 1, pixels: 1 }]
+    expect survey.open_areas.is_empty() and survey.pieces.is_empty()
+  }
+}

@@ -176,3 +176,62 @@ test "a dark stain on pale film isn't taken for the film" {
   scan = draw(100, 100, (x, y) => if x < 40 { [9000, 6000, 3000, 15000] } else { film[y][x] })
   expect dirty_places(scan) == places(scan, (x, _) => x < 40)
 }
+
+test "bare light may have a slight cast, and film a red that's as bright as its infrared" {
+  film = draw(200, 400, (x, _) => {
+    if x < 20 { [52000, 58000, 51000, 60000] } else { [45000, 20000, 10000, 39000] }
+  })
+
+  expect_specks_found(film, :left)
+}
+
+test "noise in the film isn't dirt beside bare light that's only just brighter" {
+  var rng = random.new(1)
+  film = draw(200, 400, (x, _) => {
+    if x < 20 { [50000; 4] } else { [45000, 20000, 10000, u16(rng.between(41500, 43500))] }
+  })
+
+  expect_specks_found(film, :left)
+}
+
+test "film beside bare light is its own reference, where the lamp is dimmest" {
+  film = draw(640, 100, (x, _) => {
+    pixel: Pixel = if x < 20 { [60000; 4] } else { [20000, 12000, 8000, 39000] }
+    dimmed(pixel, 1.0 - F64((x - 320).abs()) / 1000.0)
+  })
+
+  expect_found(film, 0.7, (x, y) => x % 90 == 25 and y % 40 == 5)
+}
+
+test "damage at the top of narrow film isn't judged by the bare light above it" {
+  film = draw(200, 300, (x, y) => if x < 28 and y >= 96 {
+    [20000, 12000, 8000, 42600]
+  } else {
+    [65535; 4]
+  })
+
+  expect_found(film, 0.7, (x, y) => x < 28 and 96 <= y < 125)
+}
+
+test "colored dust on pale film isn't taken for the film" {
+  scan = draw(100, 100, (x, y) => {
+    if x % 20 < 3 and y % 20 < 3 { [20000, 12000, 8000, 35000] } else { gray(60000) }
+  })
+
+  expect dirty_places(scan) == places(scan, (x, y) => x % 20 < 3 and y % 20 < 3)
+}
+
+test "dark detail doesn't hide faint dirt on the pale film around it" {
+  film =
+    draw(100, 100, (x, _) => if x % 4 == 0 { [15000, 15000, 15000, 44000] } else { gray(55000) })
+  expect_found(film, 0.8, (x, y) => x % 20 == 2 and y % 20 == 2)
+}
+
+test "faint dirt is found beside a little bare light, where the lamp is brightest" {
+  film = draw(320, 100, (x, _) => {
+    pixel: Pixel = if x < 10 { [65535; 4] } else { [20000, 12000, 8000, 42000] }
+    dimmed(pixel, 1.0 - F64(x) / 1000.0)
+  })
+
+  expect_found(film, 0.83, (x, y) => x == 12 and y == 50)
+}

@@ -128,3 +128,11 @@ test "rows come out while the scan is still going in" {
     expect rows_in - finished <= 223
   }
 }
+
+test "a fill reaches twice the width of the widest thin flaw and its margins, and no further" {
+  scan = soiled(draw(1, 100, (_, _) => gray(30000)), 0.0, (_, y) => y >= 12)
+  outcomes = filter_rows(scan, usual).map(row => row.outcomes[0])
+  expect outcomes == List.filled_by(100, y => {
+    if y < 10 { fill.Outcome.kept } else if y < 10 + 40 { :filled } else { :left_alone }
+  })
+}

@@ -56,6 +56,15 @@ test "a speck is lifted, as the options say" with scenarios {
   })
 }
 
+// The middle pixel has about 30% of the others' red and 69% of their infrared.
+test "--leak is a percentage" with scenarios {
+  row = "xaazxaazxaaz#aaTxaazxaazxaaz"
+  with_tool(() => {
+    expect run_command("-w 7 --bits 8 --leak 17", input: row).stdout == "xaaz".repeat(7)
+    expect run_command("-w 7 --bits 8 --leak 18", input: row).stdout == row
+  })
+}
+
 // Five rows of six 8-bit pixels, with a blot that's three wide and two tall.
 const clean_row = "aaaz".repeat(6)
 const blotted_row = "aaazaaaz###!###!###!aaaz"
