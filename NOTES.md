@@ -19,8 +19,9 @@
 2. The picture that comes out is as wide and as tall as the one that went in.
 3. A fill draws only on clean pixels: never on dirt, a margin or another fill.
 4. A flaw that's wider than the limit is left alone, so nobody's face gets invented. The one exception
-   is a thin part that only joins the wide spot by way of rows that the band can't see at once: the
-   way from the spot climbs over --look-ahead rows above it, or over a band's height in all.
+   is a thin part that's further up than the band can see, or is only joined by way of such a part.
+   That's a band's height (85 rows by default) above the lowest row of the wide spot, or of the way
+   from there.
 5. Every flaw that's found and left alone is listed for retouching.
 6. A taller scan takes no more memory.
 7. The original scan is never overwritten, and one that ends mid-row or short of its stated height

@@ -35,26 +35,48 @@ from 0 at the top left:
 | `--look-ahead N` | 64 | Thin parts of a wide flaw are left alone from this many rows above its wide spot. More rows take more memory. |
 
 It exits with 0 when it's done, even if there's damage to retouch. It exits with 1 if the scan is
-empty, ends partway through a row or doesn't match `--height`, and with 2 for a wrong option or a file
-that can't be read or written. Without `--height`, it can't notice that whole rows are missing.
+empty, ends partway through a row or doesn't match `--height`, and with 2 for a wrong option, a file
+that can't be read or written, or an output that leads to the scan. Without `--height`, it can't notice
+that whole rows are missing.
+
+Bare light around the film is fine if it scans as white. If it has a strong cast, crop it out, or the
+film beside it may be taken for dirt.
 
 Silver blocks infrared, so this doesn't work on ordinary black-and-white film.
 
 ## What's proved and what's tested
 
-Once a row's pixels have been marked as clean, thin flaw or wide flaw, it's proved that:
-- Repairing the row keeps its width, and keeps the exact value of every clean pixel and every pixel
-  of a wide flaw.
-- A fill comes out the same whatever the flawed pixels hold, so it draws only on clean ones.
-- Each channel of a fill lies within the range of the pixels that it was blended from.
+The proofs start from the dirt that the detector reports, whether or not it's right. For any scan and
+any options, it's proved that:
+- A pixel that's outside that dirt and its margin keeps its exact value.
+- There's a finished row for each of the scan's rows, in order and as wide as it was.
+- A fill comes out the same whatever the dirt and margins hold, so it draws only on clean pixels.
+  Each of its channels lies between those of clean pixels nearby.
+- A flaw that covers a disc wider than `--max-width` is left alone, with all that's joined to it. The
+  exception is a part that you can only reach from the disc by climbing a whole band's height, which
+  is `--look-ahead` rows more than the disc and its margins.
+- Every pixel of dirt or margin that isn't filled is unchanged, and lies in the box of an area that's
+  passed on to the list.
+- A run only succeeds if the scan is a whole number of rows, and as many as `--height` says. That
+  assumes that nothing changes the scan while it's being read.
+- The raw encoder spells an unchanged sample with the bytes that it was read from.
 
-It's also proved that raw output spells an unchanged sample with the bytes that it was read from.
-These proofs don't rule out a crash: indexes and sums are checked as the program runs.
+The proofs stop where finished rows and areas are handed over to be written, and don't cover how the
+options are read. Nor do they rule out a crash: indexes and sums are checked as the program runs.
+The claims to read are `pixel_keeps_the_rules` in src/filter.stet and those on `restore` in
+src/main_restore.stet. src/flaws.stet defines their terms.
+
+Each run checks that no output leads to the scan, by name or by redirection. It's proved that nothing
+is saved until that check has passed, but the check itself is only tested. It can't stop the shell,
+which empties the scan for `> scan.raw` before liftdust starts.
 
 The rest is only tested, on made-up scans and not yet on a real scanner's:
-- Finding dirt, under noise, an uneven lamp and dyes that show in the infrared.
-- Marking pixels: margins, and telling thin from wide, against a model that sees the whole scan.
-- That every row comes out, in order, and that the moving band fills as the whole scan would.
-- That fills follow edges, and that the list has all that was left alone.
-- PPM output, that the scan isn't overwritten, and that `--out` is saved whole or not at all.
+- Finding dirt, under noise, an uneven lamp and dyes that show in the infrared, and beside bare light
+  that's up to 2.5 times as bright as the film.
+- That thin flaws do get filled. Telling them from wide ones is compared with a model that sees the
+  whole scan, at limits up to 25.
+- That fills follow edges, and that the moving band fills as the whole scan would.
+- That a listed box is no larger than its area, and has the right count of pixels.
+- That a whole scan is accepted.
+- Writing the rows, the list and PPM, and that `--out` is saved whole or not at all.
 - That memory doesn't grow with height, on an 85-megapixel strip.
