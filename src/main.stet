@@ -83,6 +83,9 @@ fn list_on_stderr(line: [u8]) {
 }
 
 fn run(options: Options) -> Totals {
+  // A scan that `restore` refuses never passes for a whole one.
+  claim if succeeds { restore returned _ and restore never failed }
+
   scan_path = options.scan?.path()
   out_path = options.out?.path()
   list_path = options.list?.path()

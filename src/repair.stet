@@ -47,6 +47,9 @@ fn Repairer.repair_rows(edit self, end: Int) -> List<Repaired> {
   claim @reach == old @reach and @marked == old @marked and @repaired == old @repaired + result
   claim result.size == max(end - old @next, 0)
 
+  // So `fill.fills_ignore_flawed_pixels` is about the fills that go out.
+  claim every i, row in result { row == fill.repair_row(old @band, old @next + i, @reach) }
+
   spec top = @marked.size - @band.size
   var rows = List<Repaired>()
   for y in @next..end {
