@@ -136,3 +136,33 @@ test "a fill reaches twice the width of the widest thin flaw and its margins, an
     if y < 10 { fill.Outcome.kept } else if y < 10 + 40 { :filled } else { :left_alone }
   })
 }
+
+const negative: Pixel = [20000, 12000, 8000, 42000]
+
+// Returns the pixels that have this outcome.
+fn places_with(rows: [Repaired], outcome: fill.Outcome) -> List<(Int, Int)> {
+  places(rows.map(row => row.pixels), (x, y) => rows[y].outcomes[x] == outcome)
+}
+
+// Dense dye blocks some infrared, so the stain is about as bright there as most of the scan is.
+fn under_dense_sky(width: Int, height: Int, horizon: Int) -> Picture {
+  draw(width, height, (_, y) => if y < horizon { [2000, 1200, 800, 35000] } else { negative })
+}
+
+test "a wide stain is left alone where the film is clearer than the rest of the scan" {
+  scan = soiled(under_dense_sky(128, 700, 540), 0.75, (x, y) => 24 <= x < 104 and 600 <= y < 680)
+  rows = filter_rows(scan, usual)
+  expect places_with(rows, :filled).size == 0
+  expect places_with(rows, :left_alone) == places(scan, (x, y) => 22 <= x < 106 and 598 <= y < 682)
+}
+
+test "the lower edge of wide damage across the top of the scan isn't filled" {
+  scan = soiled(draw(40, 200, (_, _) => negative), 0.5, (_, y) => y < 110)
+  outcomes = filter_rows(scan, usual).map(row => row.outcomes[0])
+  expect not outcomes.has(:filled) and outcomes[109] == :left_alone
+}
+
+test "film isn't painted over with bare light that has a strong cast" {
+  scan = draw(200, 40, (x, _) => if x < 20 { [45000, 62000, 60000, 62000] } else { negative })
+  expect differences(filtered(scan), scan).size == 0
+}
