@@ -1,5 +1,5 @@
 import random
-import ./pictures { Picture, differences, draw, gray, is_in_disc, places, soiled }
+import ./pictures { Picture, differences, dimmed, draw, gray, is_in_disc, places, soiled }
 
 const detection = detect.Settings { brightest: 65535, threshold: 0.15, leak: 0.1 }
 const usual = trace.Settings { max_width: 16, margin: 2, look_ahead: 64 }
@@ -165,4 +165,48 @@ test "the lower edge of wide damage across the top of the scan isn't filled" {
 test "film isn't painted over with bare light that has a strong cast" {
   scan = draw(200, 40, (x, _) => if x < 20 { [45000, 62000, 60000, 62000] } else { negative })
   expect differences(filtered(scan), scan).size == 0
+}
+
+// Damage that reaches past the scan's sides, top or bottom has only some of its edges in sight.
+data Damage { left: Int, top: Int, right: Int, bottom: Int }
+
+fn Damage.has(self, x: Int, y: Int) -> Bool { @left <= x < @right and @top <= y < @bottom }
+
+fn Damage.has_on_rim(self, x: Int, y: Int) -> Bool {
+  @has(x, y) and not (@has(x - 1, y - 1) and @has(x + 1, y + 1))
+}
+
+test "wide damage is never filled and its rim is listed, whatever the rest of the scan is like" (
+  seed: u32,
+) {
+  set_time_limit(120s)
+  var rng = random.new(seed)
+  max_width = [4, 16, 31, 32, 70][rng.below(5)]
+  (left, top) = (rng.between(32, 63), rng.between(32, 63))
+  (right, bottom) = (left + rng.between(71, 140), top + rng.between(71, 140))
+  (width, height) = (right + 32, bottom + 32)
+
+  // It's surrounded by clean film, or else it covers most of the scan from one side.
+  damage = [
+    Damage { left, top, right, bottom },
+    Damage { left, top, right, bottom },
+    Damage { left: -9, top: -9, right: 999, bottom },
+    Damage { left: -9, top, right: 999, bottom: 999 },
+    Damage { left: -9, top: -9, right, bottom: 999 },
+    Damage { left, top: -9, right: 999, bottom: 999 },
+  ][rng.below(6)]
+
+  sky = if damage.top > 0 { [0, 640][rng.below(2)] } else { 0 }
+  film = under_dense_sky(width, sky + height, sky)
+  (share, lamp_fade) = (0.8 - 0.7 * rng.float().powi(3), rng.float() / 4000.0)
+  scan = draw(width, film.size, (x, y) => {
+    lit = dimmed(film[y][x], 1.0 - lamp_fade * F64(x))
+    if damage.has(x, y - sky) { dimmed(lit, share) } else { lit }
+  })
+
+  rows = filter_rows(scan, trace.Settings { max_width, margin: rng.below(3), look_ahead: 64 })
+  expect places_with(rows, :filled).size == 0
+  for (x, y) in places(scan, (x, y) => damage.has_on_rim(x, y - sky)) {
+    expect rows[y].outcomes[x] == :left_alone
+  }
 }
