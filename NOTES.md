@@ -37,7 +37,11 @@
 - A fill replaces the infrared too, and adds no grain.
 - A pixel with under 1/64 of full infrared is always dirt.
 - Clean film's infrared is learned from the scan so far, starting with its first 96 rows. Damage that
-  lets some infrared through, and covers over three quarters of those rows, is taken for film.
+  lets some infrared through, and covers over three quarters of those rows, is taken for film, except
+  near its edge.
+- Where the infrared drops in one step, the darker side is judged by the brighter for far enough to
+  count as wide, which is 32 to 64 pixels by default. So the rim of wide damage is listed and not
+  filled, even if its middle passes for film.
 - Film is told from bare light once colored pixels, with over a third of its infrared, make up an
   eighth of the lit pixels in 96 rows. Its infrared is then learned afresh, from colored pixels alone.
   So on film that's white all over, a colored stain of that size is taken for film.

@@ -6,6 +6,8 @@
 //
 // Bare light beside the film would make a reference that all the film falls short of. Its infrared
 // alone can't tell it from clean film beside wide damage, so it's known by its lack of color.
+part detect_steps
+
 import ./raw { Pixel }
 import ./spans { Span }
 
@@ -13,9 +15,9 @@ const red = 0
 const infrared = 3
 const tile_size = 32
 
-// How many strips of tiles are read before the first is judged, so that damage at the very top of
+// How many rows film is learned from before the first is judged, so that damage at the very top of
 // the scan isn't taken for clean film.
-const strips_held = 3
+const learning_rows = 3 * tile_size
 
 pub data Settings {
   brightest: u16,  // The largest value that a sample can have.
@@ -145,10 +147,12 @@ pub data Row { pixels: List<Pixel>, dirt: List<Span> }
 
 pub type Detector {
   settings: Settings,
+  wide_tiles: Int,  // Damage that darkens this many tiles in a row is too wide to fill.
   film_tint: Tint = :glaring,  // A pixel that's paler than this may be bare light.
   film: Histogram,  // The pixels since that was last changed, unless they're paler or opaque.
   waiting: List<List<Pixel>> = [],
   references: List<Pixel> = [],  // Those of the strip that was judged last.
+  strips_above: List<OwnFilm> = [],  // The last `wide_tiles` strips that were judged.
   pub readonly scan: ProofOnly<List<List<Pixel>>> = proof_only([]),  // Every row that came in.
   pub readonly judged: ProofOnly<List<Row>> = proof_only([]),  // Every row that went out.
 }
@@ -157,10 +161,12 @@ pub type Detector {
   claim every y, row in @judged { row.pixels == @scan[y] }
   claim every i, pixels in @waiting { pixels == @scan[@judged.size + i] }
 
-pub fn Detector.new(settings: Settings) -> Detector {
+pub fn Detector.new(settings: Settings, max_width: Size) -> Detector {
   claim result.scan.is_empty() and result.judged.is_empty()
 
-  Detector { settings, film: Histogram(settings.brightest) }
+  // The tile beside a step may be up to a quarter clean, and its samples may miss a little more.
+  wide_tiles = (max_width + tile_size / 3) / tile_size + 1
+  Detector { settings, wide_tiles, film: Histogram(settings.brightest) }
 }
 
 // Takes the scan's next row, and returns any earlier rows that can now be judged.
@@ -170,7 +176,11 @@ pub fn Detector.push(edit self, take pixels: List<Pixel>) -> List<Row> {
   @film.add_row(pixels, @settings, @film_tint)
   @scan = proof_only(@scan + [pixels])
   @waiting.push(pixels)
-  if @waiting.size == strips_held * tile_size { @judge_strip() } else { [] }
+  if @waiting.size == max(learning_rows, (1 + @wide_tiles) * tile_size) {
+    @judge_strip()
+  } else {
+    []
+  }
 }
 
 // Returns the remaining rows, once the scan has ended.
@@ -182,12 +192,13 @@ pub fn Detector.finish(edit self) -> List<Row> {
   rows
 }
 
-// Returns true if an eighth of the lit pixels that are waiting could be film that's no paler than
+// Returns true if an eighth of the lit pixels in the next rows could be film that's no paler than
 // `tint`. That's more than dust covers. Film passes over a third of the infrared that reaches it.
 fn Detector.shows_film(self, tint: Tint) -> Bool {
   light = @film.upper_quartile() else return false
-  lit = @waiting.sum(row => row.count(pixel => not @settings.is_opaque(pixel)))
-  tinted = @waiting.sum(row => row.count(pixel => {
+  rows = @waiting.first_items(learning_rows)
+  lit = rows.sum(row => row.count(pixel => not @settings.is_opaque(pixel)))
+  tinted = rows.sum(row => row.count(pixel => {
     not @settings.is_opaque(pixel)
       and pixel[infrared] > light[infrared] / 3
       and not @settings.is_paler(pixel, tint)
@@ -203,12 +214,23 @@ fn Detector.notice_film(edit self) {
   @film = Histogram(@settings.brightest)
   for pixels in @waiting { @film.add_row(pixels, @settings, tint) }
   @references.clear()
+  @strips_above.clear()
+}
+
+fn Detector.tinted(self, samples: [Pixel]) -> List<Pixel> {
+  samples.filter(pixel => not @settings.is_paler(pixel, @film_tint))
+}
+
+// Returns none if the tile has just a sliver of film, which may be mostly its soft edge.
+fn Detector.own_film(self, samples: [Pixel]) -> Pixel? {
+  tinted = @tinted(samples)
+  if 2 * tinted.size < samples.size { none } else { upper_quartile(tinted) }
 }
 
 // Returns the pixel that stands for a tile's clean film, unless the tile is mostly damage.
 fn Detector.tile_quartile(self, samples: [Pixel], film: Pixel) -> Pixel {
   overall = upper_quartile(samples)
-  tinted = samples.filter(pixel => not @settings.is_paler(pixel, @film_tint))
+  tinted = @tinted(samples)
   if tinted.size == samples.size { return overall }
 
   // A sliver of film may be mostly its soft edge, so it can't be brighter than film elsewhere.
@@ -224,19 +246,24 @@ fn Detector.judge_strip(edit self) -> List<Row> {
   claim @scan == old @scan and @judged == old @judged + result
 
   @notice_film()
-  height = min(tile_size, @waiting.size)
+  strips = @waiting.first_items((1 + @wide_tiles) * tile_size).chunks(tile_size).map(strip => {
+    List.filled_by(strip[0].size.ceil_div(tile_size), i => tile_samples(strip, i * tile_size))
+  })
 
   // Until some film has been seen, every pixel is opaque and no reference is needed.
   if @film.upper_quartile() is some(film) {
-    quartiles = List.filled_by(@waiting[0].size.ceil_div(tile_size), i => {
-      @tile_quartile(tile_samples(@waiting[..height], i * tile_size), film)
-    })
-
+    quartiles = strips[0].map(samples => @tile_quartile(samples, film))
     @references = choose_references(quartiles, film, @references, @settings)
   }
 
-  later = @waiting.split_off(height)
-  rows = judge_rows(replace(edit @waiting, later), @references, @settings)
+  ahead = strips.map(strip => strip.map(samples => @own_film(samples)))
+  references =
+    @settings.across_steps(@references, @strips_above + ahead, @strips_above.size, @wide_tiles)
+  @strips_above.push(ahead[0])
+  if @strips_above.size > @wide_tiles { @strips_above.remove(0) }
+
+  later = @waiting.split_off(min(tile_size, @waiting.size))
+  rows = judge_rows(replace(edit @waiting, later), references, @settings)
   @judged = proof_only(@judged + rows)
   rows
 }

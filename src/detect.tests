@@ -1,8 +1,8 @@
 import random
 import ./pictures { Picture, differences, dimmed, draw, gray, is_in_disc, places, soiled }
 
-fn dirty_places(picture: Picture) -> List<(Int, Int)> {
-  var detector = Detector(Settings { brightest: 65535, threshold: 0.15, leak: 0.1 })
+fn dirty_places(picture: Picture, max_width: Size = 16) -> List<(Int, Int)> {
+  var detector = Detector(Settings { brightest: 65535, threshold: 0.15, leak: 0.1 }, max_width)
   var rows = List<Row>()
   for pixels in picture { rows.append(detector.push(pixels)) }
   rows.append(detector.finish())
@@ -234,4 +234,24 @@ test "faint dirt is found beside a little bare light, where the lamp is brightes
   })
 
   expect_found(film, 0.83, (x, y) => x == 12 and y == 50)
+}
+
+test "bare light with a strong cast only makes the film next to it look dirty" {
+  (max_width, end) = each((16, 64), (40, 96), (100, 160))
+  scan = draw(300, 40, (x, _) => {
+    if x < 20 { [45000, 62000, 60000, 62000] } else { [20000, 12000, 8000, 42000] }
+  })
+
+  expect dirty_places(scan, max_width) == places(scan, (x, _) => 20 <= x < end)
+}
+
+test "a holder doesn't carry the lamp's brightest film to its dimmest, however high the limit" {
+  film = draw(640, 160, (x, _) => dimmed(gray(30000), 1.0 - F64((x - 320).abs()) / 1000.0))
+  scan = soiled(film, 0.01, (_, y) => y >= 96)
+  expect dirty_places(scan, 1000) == differences(film, scan)
+}
+
+test "film isn't judged by the bare light above it, however high the limit" {
+  scan = draw(40, 600, (_, y) => if y < 400 { [65535; 4] } else { [20000, 12000, 8000, 42000] })
+  expect dirty_places(scan, each(16, 100, 1000)) == []
 }

@@ -26,7 +26,11 @@ pub fn Filter.new(detection: detect.Settings, tracing: trace.Settings) -> Filter
 
   // This is far enough to cross the widest thin flaw at a slant.
   reach = 2 * (tracing.max_width + 2 * tracing.margin)
-  Filter { detector: Detector(detection), marker: Marker(tracing), repairer: Repairer(reach) }
+  Filter {
+    detector: Detector(detection, tracing.max_width),
+    marker: Marker(tracing),
+    repairer: Repairer(reach),
+  }
 }
 
 // Takes the scan's next row, and returns any earlier rows that are now finished.

@@ -162,15 +162,26 @@ test "the lower edge of wide damage across the top of the scan isn't filled" {
   expect not outcomes.has(:filled) and outcomes[109] == :left_alone
 }
 
+test "wide damage that covers most of its last tile is still measured as wide" {
+  scan = soiled(draw(185, 100, (_, _) => negative), 0.8, (x, _) => x < 153)
+  expect places_with(filter_rows(scan, trace.Settings { ..usual, max_width: 31 }), :filled).size
+    == 0
+}
+
 test "film isn't painted over with bare light that has a strong cast" {
   scan = draw(200, 40, (x, _) => if x < 20 { [45000, 62000, 60000, 62000] } else { negative })
   expect differences(filtered(scan), scan).size == 0
 }
 
 // Damage that reaches past the scan's sides, top or bottom has only some of its edges in sight.
-data Damage { left: Int, top: Int, right: Int, bottom: Int }
+data Damage { left: Int, top: Int, right: Int, bottom: Int, corner_radius: Int = 0 }
 
-fn Damage.has(self, x: Int, y: Int) -> Bool { @left <= x < @right and @top <= y < @bottom }
+fn Damage.has(self, x: Int, y: Int) -> Bool {
+  radius = @corner_radius
+  center =
+    (x.clamp(@left + radius, @right - 1 - radius), y.clamp(@top + radius, @bottom - 1 - radius))
+  is_in_disc(x, y, center, radius)
+}
 
 fn Damage.has_on_rim(self, x: Int, y: Int) -> Bool {
   @has(x, y) and not (@has(x - 1, y - 1) and @has(x + 1, y + 1))
@@ -181,7 +192,7 @@ test "wide damage is never filled and its rim is listed, whatever the rest of th
 ) {
   set_time_limit(120s)
   var rng = random.new(seed)
-  max_width = [4, 16, 31, 32, 70][rng.below(5)]
+  max_width = if rng.chance(0.3) { 16 } else { rng.between(1, 70) }
   (left, top) = (rng.between(32, 63), rng.between(32, 63))
   (right, bottom) = (left + rng.between(71, 140), top + rng.between(71, 140))
   (width, height) = (right + 32, bottom + 32)
@@ -189,7 +200,7 @@ test "wide damage is never filled and its rim is listed, whatever the rest of th
   // It's surrounded by clean film, or else it covers most of the scan from one side.
   damage = [
     Damage { left, top, right, bottom },
-    Damage { left, top, right, bottom },
+    Damage { left, top, right, bottom, corner_radius: 35 },
     Damage { left: -9, top: -9, right: 999, bottom },
     Damage { left: -9, top, right: 999, bottom: 999 },
     Damage { left: -9, top: -9, right, bottom: 999 },

@@ -1,0 +1,60 @@
+// Keeps the rim of wide damage from passing for a thin flaw.
+//
+// The tiles inside wide damage can be as bright as film is elsewhere, and so be trusted. The damage
+// would then be found only in the tiles at its edge, as a sliver that's thin enough to fill. But no
+// lamp gets darker in one step. So the brighter side of a step judges the darker side too, for far
+// enough that the rim is too wide to fill. It goes no further, since it may be bare light.
+part of detect
+
+// For each tile of a strip, the film that it shows, or none if it's mostly bare light.
+type OwnFilm = List<Pixel?>
+
+data Tile { own: Pixel, judge: Pixel }
+
+// This is more than a lamp fades, even to the tile across a corner.
+fn Settings.is_step_below(self, pixel: Pixel, other: Pixel) -> Bool {
+  @is_darker(pixel, other, 2.0 * @fade())
+}
+
+// Returns the brightest judge of the tiles around (column, row) that `pixel` is a step below, or
+// else `pixel`.
+fn Settings.judge_of(self, pixel: Pixel, tiles: [List<Tile?>], column: Int, row: Int) -> Pixel {
+  var judge = pixel
+  for y in row - 1..=row + 1 {
+    for x in column - 1..=column + 1 {
+      strip = tiles.get(y) else continue
+      some(some(other)) = strip.get(x) else continue
+
+      // A judge isn't passed on by darker damage, which could carry it to where the lamp is dimmer.
+      if other.judge[infrared] > judge[infrared]
+          and @is_step_below(pixel, other.judge)
+          and not @is_step_below(other.own, pixel) {
+        judge = other.judge
+      }
+    }
+  }
+
+  judge
+}
+
+// Takes the references of strips[row], and replaces each that's on the darker side of a step, and
+// at most `distance` tiles from it.
+fn Settings.across_steps(
+  self,
+  references: [Pixel],
+  strips: [OwnFilm],
+  row: Int,
+  distance: Int,
+) -> List<Pixel> {
+  var tiles = strips.map(strip => strip.map(film => film.map(own => Tile { own, judge: own })))
+  for _ in 1..distance {
+    spread = List.filled_by(tiles.size, y => List.filled_by(tiles[y].size, x => {
+      tiles[y][x].map(tile => Tile { ..tile, judge: @judge_of(tile.own, tiles, x, y) })
+    }))
+
+    if spread == tiles { break }
+    tiles = spread
+  }
+
+  List.filled_by(references.size, x => @judge_of(references[x], tiles, x, row))
+}
