@@ -81,3 +81,9 @@ test "a thin wire carries on through a speck or a scratch" {
   expect worst_error(film, refilled(film, (x, y) => is_in_disc(x, y, (21, 20), 7))) <= 350
   expect worst_error(film, refilled(film, (x, _) => 18 <= x < 24)) <= 350
 }
+
+test "a stripe that runs off the scan carries on through a hair or a speck at the edge" {
+  film = draw(40, 100, (_, y) => gray(if 45 <= y < 55 { 5000 } else { 40000 }))
+  expect worst_error(film, refilled(film, (x, y) => x < 4 and 28 <= y < 72)) <= 350
+  expect worst_error(film, refilled(film, (x, y) => is_in_disc(x, y, (0, 50), 8))) <= 350
+}
