@@ -87,3 +87,25 @@ test "a stripe that runs off the scan carries on through a hair or a speck at th
   expect worst_error(film, refilled(film, (x, y) => x < 4 and 28 <= y < 72)) <= 350
   expect worst_error(film, refilled(film, (x, y) => is_in_disc(x, y, (0, 50), 8))) <= 350
 }
+
+// Each scan is 61 pixels square, and these are the middles of its sides.
+const sides = [(0, 30), (60, 30), (30, 0), (30, 60)]
+
+test "an edge that runs off any side of the scan strays by less than two pixels" {
+  (center, slant, is_hair) = (sides[each(0..4)], each(-9..=9) * 5, each(false, true))
+  angle = F64(slant + if center.1 == 30 { 0 } else { 90 }).to_radians()
+  distance = List.filled_by(61, y => List.filled_by(61, x => {
+    F64(x - center.0) * angle.sin() - F64(y - center.1) * angle.cos()
+  }))
+
+  film = draw(61, 61, (x, y) => gray(if distance[y][x] < 0.0 { 5000 } else { 40000 }))
+  result = refilled(film, (x, y) => if is_hair {
+    is_in_disc(x, y, center, 22) and not (4 <= x < 57 and 4 <= y < 57)
+  } else {
+    is_in_disc(x, y, center, 7)
+  })
+
+  for (x, y) in differences(film, result) {
+    expect distance[y][x].abs() < 2.0 or (Int(result[y][x][0]) - film[y][x][0]).abs() <= 350
+  }
+}
