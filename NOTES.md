@@ -35,6 +35,8 @@
 - A thin flaw's pixel is left alone and listed if there's no clean pixel in sight of it, within twice
   the width of the widest thin flaw and its margins.
 - A fill replaces the infrared too, and adds no grain.
+- At the scan's edge, a fill follows the picture's edges from one side. A slanted edge with no blur at
+  all can fray by a few pixels there.
 - A pixel with under 1/64 of full infrared is always dirt.
 - Clean film's infrared is learned from the scan so far, starting with its first 96 rows. Damage that
   lets some infrared through, and covers over three quarters of those rows, is taken for film, except

@@ -133,30 +133,39 @@ fn squared_difference(a: Pixel, b: Pixel) -> F64 {
   sum
 }
 
+// How much a crossing counts, given how much the picture changes along it and between its ends.
+//
+// Matching ends aren't enough. Where a speck hides part of a wire, the sky matches across it as
+// well as the wire does along it, and only the slopes tell the two apart. The 8 and the cube were
+// chosen by trial: a larger divisor smears edges, and a smaller one breaks wires.
+fn trust(length: F64, squared_slope: F64, squared_gap: F64) -> F64 {
+  change = 1.0 + squared_slope + squared_gap / 8.0
+  1.0 / (length * length * change.powi(3))
+}
+
+// At the scan's edge, an axis may have clean film on one side only. It counts as half of a crossing
+// that's twice as long, and whose ends differ by as much as the slope suggests.
+fn lone_weight(end: End, squared_slope: F64) -> F64 {
+  length = 2.0 * end.distance
+  trust(length, squared_slope, squared_slope * (length / F64(slope_reach)).powi(2)) / 2.0
+}
+
 // Says how much each end counts. Only the proportions matter.
 fn weigh(ends: Ends, slopes: Slopes) -> Weights {
-  var weights = [0.0; 32], has_pair = false
+  var weights = [0.0; 32]
   for i, axis in axes {
-    (some(ahead), some(behind)) = (ends[2 * i], ends[2 * i + 1]) else continue
-    has_pair = true
-
-    // Matching ends aren't enough. Where a speck hides part of a wire, the sky matches across it as
-    // well as the wire does along it, and only the slopes tell the two apart. The 8 and the cube
-    // were chosen by trial: a larger divisor smears edges, and a smaller one breaks wires.
-    change =
-      1.0 + slopes.squared_change_along(axis) + squared_difference(ahead.pixel, behind.pixel) / 8.0
-
-    // A short crossing counts for more, and so does its nearer end.
-    length = ahead.distance + behind.distance
-    trust = 1.0 / (length * length * change.powi(3))
-    weights[2 * i] = trust * behind.distance / length
-    weights[2 * i + 1] = trust * ahead.distance / length
-  }
-
-  // At the scan's edge, there may be clean film on one side only.
-  if not has_pair {
-    for i in 0..32 {
-      if ends[i] is some(end) { weights[i] = 1.0 / end.distance.powi(4) }
+    slope = slopes.squared_change_along(axis)
+    match (ends[2 * i], ends[2 * i + 1]) {
+      (some(ahead), some(behind)) => {
+        // The nearer end counts for more.
+        length = ahead.distance + behind.distance
+        share = trust(length, slope, squared_difference(ahead.pixel, behind.pixel))
+        weights[2 * i] = share * behind.distance / length
+        weights[2 * i + 1] = share * ahead.distance / length
+      }
+      (some(ahead), none) => weights[2 * i] = lone_weight(ahead, slope)
+      (none, some(behind)) => weights[2 * i + 1] = lone_weight(behind, slope)
+      (none, none) => {}
     }
   }
 
