@@ -53,6 +53,9 @@ for outputs in '--list both > both' '--out both 2> both' '> both 2>&1'; do
   expect_exit 2 sh -c "\"\$PROGRAM\" scan --width 1 $outputs"
 done
 
+expect_exit 0 sh -c '"$PROGRAM" scan --width 1 --list /dev/stdout | cat'
+expect_text err '--list is the same as standard output'
+
 # Sharing a log or a device does no harm.
 expect_exit 0 sh -c '"$PROGRAM" scan --width 1 --out new > log 2>&1'
 expect_exit 0 sh -c '"$PROGRAM" scan --width 1 > /dev/null 2>&1'
