@@ -1,0 +1,58 @@
+#!/usr/bin/env python3
+# Sends the picture, the list and the messages to every mix of places, through the built program. A
+# run has to succeed with a whole picture and a whole list, unless something shares the picture's
+# place. Then it has to be refused.
+import itertools
+import os
+import socket
+import subprocess
+import tempfile
+
+CLEAN = b"aaaz" * 6
+BLOTTED = b"aaazaaaz###!###!###!aaaz"
+SCAN = CLEAN + 2 * BLOTTED + 2 * CLEAN  # The blot is too wide, so this is the picture too.
+LINE = b"retouch x=2 y=1 width=3 height=2 pixels=6\n"
+OPTIONS = ["--width", "6", "--bits", "8", "--margin", "0", "--max-width", "1"]
+
+
+def open_stream(kind, name):
+    """Returns the end to read and the end to write."""
+    if kind == "pipe":
+        return os.pipe()
+    if kind == "socket":
+        return [end.detach() for end in socket.socketpair()]
+    return os.open(name, os.O_RDONLY | os.O_CREAT), os.open(name, os.O_WRONLY)
+
+
+def check(kind, is_joined, out, listing):
+    streams = {"1": open_stream(kind, "1")}
+    if not is_joined:
+        streams["2"] = open_stream(kind, "2")
+    stderr = "1" if is_joined else "2"
+    places = {"/dev/stdout": "1", "/dev/stderr": stderr, "a": "a", "b": "b"}
+    picture_place, list_place = places[out or "/dev/stdout"], places[listing or "/dev/stderr"]
+
+    command = [os.environ["PROGRAM"], *OPTIONS]
+    command += ["--out", out] if out else []
+    command += ["--list", listing] if listing else []
+    run = subprocess.run(command, input=SCAN, stdout=streams["1"][1], stderr=streams[stderr][1])
+
+    contents = {name: open(name, "rb").read() for name in "ab" if os.path.exists(name)}
+    for name, (reader, writer) in streams.items():
+        os.close(writer)
+        with open(reader, "rb") as stream:
+            contents[name] = stream.read()
+
+    case = f"{kind}, joined={is_joined}, out={out}, list={listing}: {run.returncode}, {contents}"
+    if picture_place in (list_place, stderr):
+        assert run.returncode == 2 and not any(SCAN in text for text in contents.values()), case
+    else:
+        assert run.returncode == 0, case
+        assert contents[picture_place] == SCAN and LINE in contents[list_place], case
+
+
+names = [None, "/dev/stdout", "/dev/stderr", "a", "b"]
+for case in itertools.product(["file", "pipe", "socket"], [False, True], names, names):
+    os.chdir(tempfile.mkdtemp(dir="."))
+    check(*case)
+    os.chdir("..")
