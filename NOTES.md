@@ -53,6 +53,7 @@
 - A successful run ends with a line of totals on standard error.
 - After a failure, standard output may hold part of the picture, but `--out` keeps its old contents.
 - A run is refused with 2 if an output leads to the scan, even by redirection, or if the list or
-  standard error leads to the picture's file. If standard error is the scan, there's no message.
+  standard error leads to the picture's file or pipe. If standard error is the scan, there's no
+  message.
 - The shell empties the scan for `> scan.raw` before liftdust starts, so that can only be reported.
   A wrong option is reported before the scan is known, so `2>> scan.raw` would add that message to it.

@@ -13,16 +13,20 @@ pub fn Clash.message(self) -> Text? {
   }
 }
 
-// Returns what a standard stream is redirected to, unless that's a pipe, a terminal or the like,
+// Returns what a standard stream is redirected to, unless that's a terminal, /dev/null or the like,
 // which streams may share.
 fn redirection(stream: Path) -> io.Stat? {
   stat = try io.stat(stream)
-  if stat.kind is :file | :block_device { stat } else { none }
+  if stat.kind is :file | :block_device | :pipe | :socket { stat } else { none }
 }
 
 // `stat_file` works without /dev/stdin, but misses a file that's open for writing too.
 fn redirected_input() -> io.Stat? {
-  if Stdin.stat_file() is :ok(stat) { stat } else { redirection("/dev/stdin") }
+  if Stdin.stat_file() is :ok(stat) { return stat }
+  stat = try redirection("/dev/stdin")
+
+  // What's written to a socket doesn't come back as its input.
+  if stat.kind is :socket { none } else { stat }
 }
 
 fn stat_of(path: Path?) -> io.Stat? { io.stat(try path) }

@@ -56,3 +56,11 @@ for case in itertools.product(["file", "pipe", "socket"], [False, True], names, 
     os.chdir(tempfile.mkdtemp(dir="."))
     check(*case)
     os.chdir("..")
+
+# One socket can carry the scan in and the picture out.
+ours, theirs = socket.socketpair()
+ours.sendall(SCAN)
+ours.shutdown(socket.SHUT_WR)
+subprocess.run([os.environ["PROGRAM"], *OPTIONS], stdin=theirs, stdout=theirs, check=True)
+theirs.close()
+assert ours.makefile("rb").read() == SCAN
