@@ -56,6 +56,10 @@ done
 expect_exit 0 sh -c '"$PROGRAM" scan --width 1 --list /dev/stdout | cat'
 expect_text err '--list is the same as standard output'
 
+ln -s not_yet link_to_not_yet
+expect_exit 2 "$PROGRAM" scan --width 1 --out link_to_not_yet --list not_yet
+expect_text err '--list is the same as --out'
+
 # Sharing a log or a device does no harm.
 expect_exit 0 sh -c '"$PROGRAM" scan --width 1 --out new > log 2>&1'
 expect_exit 0 sh -c '"$PROGRAM" scan --width 1 > /dev/null 2>&1'
