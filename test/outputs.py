@@ -57,6 +57,23 @@ for case in itertools.product(["file", "pipe", "socket"], [False, True], names, 
     check(*case)
     os.chdir("..")
 
+# The same goes for names of a file that doesn't exist yet.
+links = {"link": "a", "chain": "link", "other": "./a", "here": ".", "to_b": "b"}
+spellings = ["a", "b", "link", "chain", "other", "here/link", "to_b"]
+for out, listing in itertools.product(spellings, repeat=2):
+    os.chdir(tempfile.mkdtemp(dir="."))
+    for name, target in links.items():
+        os.symlink(target, name)
+
+    command = [os.environ["PROGRAM"], *OPTIONS, "--out", out, "--list", listing]
+    run = subprocess.run(command, input=SCAN, capture_output=True)
+    if os.path.realpath(out) == os.path.realpath(listing):
+        assert run.returncode == 2, (out, listing, run)
+    else:
+        assert run.returncode == 0, (out, listing, run)
+        assert (open(out, "rb").read(), open(listing, "rb").read()) == (SCAN, LINE), (out, listing)
+    os.chdir("..")
+
 # One socket can carry the scan in and the picture out.
 ours, theirs = socket.socketpair()
 ours.sendall(SCAN)
