@@ -55,5 +55,7 @@
 - A run is refused with 2 if an output leads to the scan, even by redirection, or if the list or
   standard error leads to the picture's file or pipe. If standard error is the scan, there's no
   message.
+- If `--out` and `--list` only turn out to be one file once the list is saved, the run is refused then,
+  and the list stays.
 - The shell empties the scan for `> scan.raw` before liftdust starts, so that can only be reported.
   A wrong option is reported before the scan is known, so `2>> scan.raw` would add that message to it.

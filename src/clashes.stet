@@ -35,7 +35,7 @@ fn are_same_file(first: io.Stat?, second: io.Stat?) -> Bool {
   first is some(a) and second is some(b) and a.is_same_file(b)
 }
 
-// This covers names that don't exist yet.
+// This covers names that don't exist yet, but not a link to one.
 fn are_same_name(first: Path?, second: Path?) -> Bool {
   first is some(a) and second is some(b) and io.is_within(a, b) and io.is_within(b, a)
 }

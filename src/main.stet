@@ -100,6 +100,9 @@ fn run(options: Options) -> Totals {
       io.save_or_print(list_path, list => {
         totals = restore(edit scan, options, write, list).output.totals
       })
+
+      // Now that the list exists, a link or a second spelling may turn out to lead to it.
+      clashes.refuse(scan_path, out_path, list_path)
     }
   })
 
