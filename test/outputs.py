@@ -74,6 +74,14 @@ for out, listing in itertools.product(spellings, repeat=2):
         assert (open(out, "rb").read(), open(listing, "rb").read()) == (SCAN, LINE), (out, listing)
     os.chdir("..")
 
+# Either may be a pipe that the shell names, as in `--list >(sort)`.
+for piped, saved, expected in [("--list", "--out", LINE), ("--out", "--list", SCAN)]:
+    reader, writer = os.pipe()
+    command = [os.environ["PROGRAM"], *OPTIONS, piped, f"/dev/fd/{writer}", saved, f"saved{saved}"]
+    subprocess.run(command, input=SCAN, pass_fds=[writer], check=True)
+    os.close(writer)
+    assert open(reader, "rb").read() == expected
+
 # One socket can carry the scan in and the picture out.
 ours, theirs = socket.socketpair()
 ours.sendall(SCAN)
