@@ -54,7 +54,10 @@ pub fn refuse(scan_path: Path?, out_path: Path?, list_path: Path?) {
 
   (picture, name) = if out_path is none { (stdout, "standard output") } else { (out, "--out") }
   if are_same_file(stderr, picture) { fail Clash.on_picture("standard error", name) }
-  if are_same_file(list, picture) or are_same_name(list_path, out_path) {
+
+  // Names are only compared if there's no file to go by, since a pipe's can't be resolved.
+  are_both_new = list is none and out is none
+  if are_same_file(list, picture) or (are_both_new and are_same_name(list_path, out_path)) {
     fail Clash.on_picture("--list", name)
   }
 }
