@@ -12,6 +12,7 @@ import ./trace
 pub type Filter { detector: Detector, marker: Marker, repairer: Repairer }
   // Each stage gets just what the one before it gave out.
   claim @marker.judged == @detector.judged and @repairer.marked == @marker.marked
+  claim @repairer.reach == 2 * (@marker.settings.max_width + 2 * @marker.settings.margin)
 
 // All the rows that have come in, the dirt that's been found in them, and all that have gone out.
 pub spec fn Filter.scan(self) -> [List<Pixel>] { @detector.scan }
@@ -63,7 +64,7 @@ pub spec fn Filter.has_clean_source(
   low: Int,
   high: Int,
 ) -> Bool {
-  reach = @repairer.reach
+  reach = 2 * (@settings().max_width + 2 * @settings().margin)
   any from_y, row in @scan() {
     any from_x, pixel in row {
       not is_flawed(@dirt(), @settings().margin, from_x, from_y)

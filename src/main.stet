@@ -110,10 +110,15 @@ fn run(options: Options) -> Totals {
 }
 
 fn report(exit_code: u8, message: Str) -> u8 {
+  claim result == exit_code
+
   io.report(exit_code, "liftdust: {system.unquoted_line(message)}")
 }
 
 fn main() -> u8 {
+  // A run that fails never exits as if it had succeeded.
+  claim if run failed _ { result != 0 }
+
   options = cli.read<Options>("liftdust") catch e { return cli.report(e) }
   totals = run(options) catch e {
     return match e {
