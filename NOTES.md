@@ -12,7 +12,20 @@
 - **What does the scanner's bare light look like?** Infrared alone can't tell film beside bare light
   from wide damage beside film. We take bare light to be white: its red, green and blue each reach
   four fifths of its infrared, or 95% of full scale. Bare light with a stronger cast, or film that's
-  as white all over, can still make the film look dirty. Cropping when scanning avoids that.
+  as white all over, can still make the film look dirty, and so can white light that fills over seven
+  eighths of the scan. A strip of the film, or all of it, is then listed and not cleaned. Cropping when
+  scanning avoids that. Should there be an option that gives the bare light's color?
+- **What about wide damage that's barely over the threshold?** One that blocks about a fifth of the
+  infrared can be found over some of the picture's details and not others. Pieces that are thin and
+  stand apart are then filled, which erases those details. Lowering `--threshold` finds it whole.
+  Should a thin flaw be left alone when it lies in a wide area that's almost dirty?
+- **What about a flaw that the scan's edge cuts off?** We measure the part that's in the scan. So a
+  sliver of film holder that's no wider than the limit is filled with made-up picture. Should a flaw
+  that runs along the edge be left alone?
+- **How far should the scan be protected?** `cat scan.raw | liftdust --out scan.raw` replaces it, since
+  a pipe doesn't say where it came from. Refusing to replace any existing file would stop that. A wrong
+  option or `--help` is answered before the scan is known, so `2>> scan.raw` or `>> scan.raw` adds that
+  text to it. Stopping that would take leave to look at every file on the command line.
 
 ## Rules that must always hold
 1. A pixel outside a detected flaw and its margin keeps its exact value.
@@ -24,8 +37,9 @@
    from there.
 5. Every flaw that's found and left alone is listed for retouching.
 6. A taller scan takes no more memory.
-7. The original scan is never overwritten, and one that ends mid-row or short of its stated height
-   never passes for a whole one.
+7. The original scan is never overwritten, if it's named or redirected, and one that ends mid-row or
+   short of its stated height never passes for a whole one.
+8. A run that succeeds has given a whole picture with no text mixed in, and a whole list.
 
 ## Other rules
 - A flaw's width is that of the largest disc that fits inside it, so a slanted scratch is measured
@@ -58,4 +72,5 @@
 - If `--out` and `--list` only turn out to be one file once the list is saved, the run is refused then,
   and the list stays.
 - The shell empties the scan for `> scan.raw` before liftdust starts, so that can only be reported.
-  A wrong option is reported before the scan is known, so `2>> scan.raw` would add that message to it.
+- A run that's interrupted, even by Ctrl-C, leaves a hidden `.saving~` file beside `--out` or `--list`,
+  with what it had written. The next run that saves to that name removes it.

@@ -36,11 +36,12 @@ from 0 at the top left:
 
 It exits with 0 when it's done, even if there's damage to retouch. It exits with 1 if the scan is
 empty, ends partway through a row or doesn't match `--height`, and with 2 for a wrong option, a file
-that can't be read or written, or an output that leads to the scan. Without `--height`, it can't notice
-that whole rows are missing.
+that can't be read or written, an output that leads to the scan, or a list or messages that would land
+in the picture, as with `2>&1 |`. Without `--height`, it can't notice that whole rows are missing.
 
-Bare light around the film is fine if it scans as white. If it has a strong cast, crop it out, or the
-film beside it may be taken for dirt.
+Crop out the film holder, since a scratch that reaches it is left alone with it. Bare light around the
+film is fine if it scans as white, and the film takes up over an eighth of the width. Otherwise crop
+that out too, or some or all of the film will be listed as damage and not cleaned.
 
 Silver blocks infrared, so this doesn't work on ordinary black-and-white film.
 
@@ -51,7 +52,7 @@ any options, it's proved that:
 - A pixel that's outside that dirt and its margin keeps its exact value.
 - There's a finished row for each of the scan's rows, in order and as wide as it was.
 - A fill comes out the same whatever the dirt and margins hold, so it draws only on clean pixels.
-  Each of its channels lies between those of clean pixels nearby.
+  Each of its channels lies between those of clean pixels nearby, which is within 40 pixels by default.
 - A flaw that covers a disc wider than `--max-width` is left alone, with all that's joined to it. The
   exception is a part that you can only reach from the disc by climbing a whole band's height, which
   is `--look-ahead` rows more than the disc and its margins.
@@ -68,15 +69,20 @@ src/main_restore.stet. src/flaws.stet defines their terms.
 
 Each run checks that no output leads to the scan, by name or by redirection. It's proved that nothing
 is saved until that check has passed, but the check itself is only tested. It can't stop the shell,
-which empties the scan for `> scan.raw` before liftdust starts.
+which empties the scan for `> scan.raw` before liftdust starts. Nor can it see through a pipe, so
+`cat scan.raw | liftdust --out scan.raw` does replace the scan.
 
 The rest is only tested, on made-up scans and not yet on a real scanner's:
 - Finding dirt, under noise, an uneven lamp and dyes that show in the infrared, and beside bare light
   that's up to 2.5 times as bright as the film.
+- That the rim of wide damage is found as wide, so that none of it is filled. Damage that's barely over
+  the threshold can still be found in pieces, and the thin ones are filled.
 - That thin flaws do get filled. Telling them from wide ones is compared with a model that sees the
   whole scan, at limits up to 25.
-- That fills follow edges, and that the moving band fills as the whole scan would.
+- That fills follow edges, even at the scan's sides, and that the moving band fills as the whole scan
+  would.
 - That a listed box is no larger than its area, and has the right count of pixels.
 - That a whole scan is accepted.
 - Writing the rows, the list and PPM, and that `--out` is saved whole or not at all.
+- That the list and the messages never land in the picture, and the picture never replaces the list.
 - That memory doesn't grow with height, on an 85-megapixel strip.
