@@ -99,6 +99,86 @@ test "--look-ahead decides how much of a wide flaw's tail is left alone" with sc
   })
 }
 
+// Draws an 8-bit scan, whose pixels are four letters each.
+fn lettered(width: Int, height: Int, pixel_at: fn(Int, Int) -> Text) -> Text {
+  List.filled_by(width * height, i => pixel_at(i % width, i / width)).join("")
+}
+
+// The stain blocks 12% of the infrared. Over the eye it blocks 18%, which makes that dirt.
+const skin = "P@0z"
+const stained_skin = "F8*k"
+const stained_eye = "p`Hd"
+const dust = "###!"
+
+test "an eye under a faint, wide stain is left alone and listed" with scenarios {
+  scan = lettered(32, 32, (x, y) => {
+    if 14 <= x < 17 and 14 <= y < 17 { return stained_eye }
+    if 6 <= x < 26 and 6 <= y < 26 { stained_skin } else { skin }
+  })
+
+  with_tool(() => {
+    expect run_command("-w 32 --bits 8", input: scan) == success(
+      scan,
+      "32 rows read, 0 pixels filled, 1 area",
+      "retouch x=12 y=12 width=7 height=7 pixels=49\n",
+    )
+  })
+}
+
+// Six rows of twelve pixels, with a stain of this size at (1, 1).
+fn stained_scan(
+  width: Int,
+  height: Int,
+  eye: (Int, Int)? = none,
+  speck: (Int, Int)? = none,
+) -> Text {
+  lettered(12, 6, (x, y) => {
+    if eye == (x, y) { return stained_eye }
+    if speck == (x, y) { return dust }
+    if 1 <= x <= width and 1 <= y <= height { stained_skin } else { skin }
+  })
+}
+
+const limit_of_three = "--bits 8 --max-width 3 --margin 0"
+
+test "dirt in a stain that's just over the limit is left alone, and dust beside it is lifted"
+    with scenarios {
+  with_tool(() => {
+    expect run_command(
+      "-w 12 {limit_of_three}",
+      input: stained_scan(4, 4, eye: (2, 2), speck: (9, 3)),
+    )
+      == success(
+        stained_scan(4, 4, eye: (2, 2)),
+        "6 rows read, 1 pixel filled, 1 area",
+        "retouch x=2 y=2 width=1 height=1 pixels=1\n",
+      )
+  })
+}
+
+test "dirt in a stain that's as wide as the limit is filled from the stain" with scenarios {
+  with_tool(() => {
+    expect run_command("-w 12 {limit_of_three}", input: stained_scan(10, 3, eye: (5, 2)))
+      == success(stained_scan(10, 3), "6 rows read, 1 pixel filled, 0 areas")
+  })
+}
+
+test "a wide stain with no dirt in it isn't listed" with scenarios {
+  with_tool(() => {
+    expect run_command("-w 12 {limit_of_three}", input: stained_scan(4, 4))
+      == success(stained_scan(4, 4), "6 rows read, 0 pixels filled, 0 areas")
+  })
+}
+
+test "blocking exactly half of the threshold isn't a stain" with scenarios {
+  row = "P@0x" + "P@0l".repeat(13) + "P@0x".repeat(10)
+  scan = lettered(24, 13, (x, y) => if (x, y) == (7, 6) { dust } else { row[4 * x..4 * x + 4] })
+  with_tool(() => {
+    expect run_command("-w 24 {limit_of_three} --threshold 20", input: scan)
+      == success(row.repeat(13), "13 rows read, 1 pixel filled, 0 areas")
+  })
+}
+
 type SmallWidth = Int where 1 <= it <= 5
 
 test "any whole rows are accepted, and give as many bytes back" (
