@@ -221,3 +221,73 @@ test "wide damage is never filled and its rim is listed, whatever the rest of th
     expect rows[y].outcomes[x] == :left_alone
   }
 }
+
+type Point = (Int, Int)
+
+// Returns the pixels of each disc that's one pixel over the limit, and lies wholly in `area`.
+fn in_wide_discs(area: Set<Point>, limit: Int) -> Set<Point> {
+  box = List.filled_by((limit + 1).pow(2), i => (i % (limit + 1), i / (limit + 1)))
+  disc =
+    box.filter(((x, y)) => (2 * x - limit).pow(2) + (2 * y - limit).pow(2) <= limit * limit + 1)
+  var covered = Set<Point>()
+  for (x, y) in area {
+    (left, top) = (x - limit / 2, y)
+    if disc.all(((dx, dy)) => area.has((left + dx, top + dy))) {
+      covered.extend(disc.map(((dx, dy)) => (left + dx, top + dy)))
+    }
+  }
+
+  covered
+}
+
+// Draws patches of up to this size. They leave the last 12 of 32 columns as clean film to go by.
+fn blotches(edit rng: random.Rng, count: Int, size: Int, height: Int) -> Set<Point> {
+  var area = Set<Point>()
+  for _ in 0..count {
+    (left, top) = (rng.below(max(22 - size, 1)), rng.below(height))
+    (across, down) = (rng.between(size.ceil_div(2), size), rng.between(size.ceil_div(2), size))
+    for y in top..min(top + down, height) {
+      for x in left..min(left + across, 20) { area.add((x, y)) }
+    }
+  }
+
+  area
+}
+
+test "dirt in a wide stain is never filled, and no other stain changes what's filled" (seed: u32) {
+  var rng = random.new(seed)
+  max_width = if rng.chance(0.2) { 16 } else { rng.between(1, 9) }
+  (margin, height) = (rng.between(0, 3), rng.between(1, 130))
+  tracing = trace.Settings { max_width, margin, look_ahead: [0, 3, 64][rng.below(3)] }
+  stain = blotches(edit rng, rng.between(1, 8), max_width + 4, height)
+  dirt = blotches(edit rng, rng.between(1, 16), 3, height)
+  dusty = soiled(draw(32, height, (_, _) => negative), 0.82, (x, y) => dirt.has((x, y)))
+  scan = soiled(dusty, 0.86 + 0.04 * rng.float(), (x, y) => stain.has((x, y)))
+
+  rows = filter_rows(scan, tracing)
+  covered = in_wide_discs(stain.union(dirt), max_width).intersection(dirt)
+  spared = Case { scan, dirt: covered, tracing }
+  for (x, y) in places(scan, (x, y) => spared.is_flawed(x, y)) {
+    expect rows[y].outcomes[x] == :left_alone and rows[y].pixels[x] == scan[y][x]
+  }
+
+  unstained = filter_rows(dusty, tracing)
+  expect places_with(rows, :kept) == places_with(unstained, :kept)
+  if covered.is_empty() {
+    expect places_with(rows, :filled) == places_with(unstained, :filled)
+  }
+}
+
+test "noise and an uneven lamp aren't a stain, so dust and scratches are still filled" {
+  var rng = random.new(1)
+  noise = each(0.0, 0.01, 0.02)
+  film = draw(640, 200, (x, y) => {
+    lamp = 1.0 - F64((x - 320).abs()) / 1200.0 - F64(y) / 4000.0
+    dimmed(negative, lamp * (1.0 + noise * rng.normal()))
+  })
+
+  scan = soiled(film, 0.6, (x, y) => is_in_disc(x % 60, y % 50, (20, 20), 7) or y == 95 or x == 1)
+  rows = filter_rows(scan, usual)
+  expect places_with(rows, :left_alone) == []
+  for (x, y) in differences(film, scan) { expect rows[y].outcomes[x] == :filled }
+}
