@@ -255,3 +255,12 @@ test "film isn't judged by the bare light above it, however high the limit" {
   scan = draw(40, 600, (_, y) => if y < 400 { [65535; 4] } else { [20000, 12000, 8000, 42000] })
   expect dirty_places(scan, each(16, 100, 1000)) == []
 }
+
+test "blocking exactly the threshold isn't dirt" {
+  (threshold, clean) = (each(1..=90), each(15000, 30000, 60000))
+  levels = [clean * (100 - threshold) / 100, clean * (100 - threshold) / 100 - 1, clean, clean]
+  settings = Settings { brightest: 65535, threshold: F64(threshold) / 100.0, leak: 0.1 }
+  var detector = Detector(settings, 16)
+  _ = detector.push(levels.map(level => [900, 900, 900, u16(level)]))
+  expect detector.finish()[0].dirt == [Span { start: 1, end: 2 }]
+}
