@@ -21,7 +21,7 @@ const learning_rows = 3 * tile_size
 
 pub data Settings {
   brightest: u16,  // The largest value that a sample can have.
-  threshold: F64,  // The share of the infrared that dirt has to block.
+  threshold: F64,  // The percentage of the infrared that dirt has to block.
   leak: F64,       // The most that dyes darken the infrared, in stops for each stop of red.
 }
 
@@ -32,19 +32,20 @@ fn Settings.is_dirty(self, pixel: Pixel, reference: Pixel) -> Bool {
   @is_opaque(pixel) or @is_darker(pixel, reference, @threshold)
 }
 
-// Returns true if more than this share of the infrared is missing, beyond what dyes explain.
-fn Settings.is_darker(self, pixel: Pixel, reference: Pixel, share: F64) -> Bool {
-  cutoff = F64(reference[infrared]) * (1.0 - share)
-  if F64(pixel[infrared]) >= cutoff { return false }
+// Returns true if more than this percentage of the infrared is missing, beyond what dyes explain.
+fn Settings.is_darker(self, pixel: Pixel, reference: Pixel, percent: F64) -> Bool {
+  // These are exact for a whole or half percentage, so rounding doesn't decide a tie.
+  (level, cutoff) = (100.0 * F64(pixel[infrared]), (100.0 - percent) * F64(reference[infrared]))
+  if level >= cutoff { return false }
 
   // Cyan dye blocks a little infrared, so detail that's much darker in red gets an allowance. Dirt
   // darkens both about equally. The offset keeps a red of zero from excusing anything at all.
   offset = F64(@brightest) / 256.0
   red_share = (F64(pixel[red]) + offset) / (F64(reference[red]) + offset)
-  F64(pixel[infrared]) < cutoff * min(red_share, 1.0).pow(@leak)
+  level < cutoff * min(red_share, 1.0).pow(@leak)
 }
 
-// How much an uneven lamp may fade from one tile to the next.
+// The percentage by which an uneven lamp may fade from one tile to the next.
 fn Settings.fade(self) -> F64 { @threshold / 3.0 }
 
 // From the most like film to the most like bare light. Dyes block far more color than infrared,
@@ -59,8 +60,8 @@ fn Settings.tint(self, pixel: Pixel) -> Tint {
 
 fn Settings.is_paler(self, pixel: Pixel, tint: Tint) -> Bool { Int(@tint(pixel)) > Int(tint) }
 
-fn is_as_bright(pixel: Pixel, other: Pixel, tolerance: F64) -> Bool {
-  F64(pixel[infrared]) >= F64(other[infrared]) * (1.0 - tolerance)
+fn is_as_bright(pixel: Pixel, other: Pixel, within_percent: F64) -> Bool {
+  100.0 * F64(pixel[infrared]) >= (100.0 - within_percent) * F64(other[infrared])
 }
 
 // For each infrared value, how many pixels have had it so far, and the latest of them.

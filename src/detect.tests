@@ -2,7 +2,7 @@ import random
 import ./pictures { Picture, differences, dimmed, draw, gray, is_in_disc, places, soiled }
 
 fn dirty_places(picture: Picture, max_width: Size = 16) -> List<(Int, Int)> {
-  var detector = Detector(Settings { brightest: 65535, threshold: 0.15, leak: 0.1 }, max_width)
+  var detector = Detector(Settings { brightest: 65535, threshold: 15.0, leak: 0.1 }, max_width)
   var rows = List<Row>()
   for pixels in picture { rows.append(detector.push(pixels)) }
   rows.append(detector.finish())
@@ -259,7 +259,7 @@ test "film isn't judged by the bare light above it, however high the limit" {
 test "blocking exactly the threshold isn't dirt" {
   (threshold, clean) = (each(1..=90), each(15000, 30000, 60000))
   levels = [clean * (100 - threshold) / 100, clean * (100 - threshold) / 100 - 1, clean, clean]
-  settings = Settings { brightest: 65535, threshold: F64(threshold) / 100.0, leak: 0.1 }
+  settings = Settings { brightest: 65535, threshold: F64(threshold), leak: 0.1 }
   var detector = Detector(settings, 16)
   _ = detector.push(levels.map(level => [900, 900, 900, u16(level)]))
   expect detector.finish()[0].dirt == [Span { start: 1, end: 2 }]

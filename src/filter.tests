@@ -1,7 +1,7 @@
 import random
 import ./pictures { Picture, differences, dimmed, draw, gray, is_in_disc, places, soiled }
 
-const detection = detect.Settings { brightest: 65535, threshold: 0.15, leak: 0.1 }
+const detection = detect.Settings { brightest: 65535, threshold: 15.0, leak: 0.1 }
 const usual = trace.Settings { max_width: 16, margin: 2, look_ahead: 64 }
 
 fn filter_rows(scan: Picture, tracing: trace.Settings) -> List<Repaired> {

@@ -70,7 +70,7 @@ fn Options.filter(self) -> Filter {
   Filter(
     detect.Settings {
       brightest: @format().brightest,
-      threshold: F64(@threshold) / 100.0,
+      threshold: F64(@threshold),
       leak: F64(@leak) / 100.0,
     },
     @tracing(),
