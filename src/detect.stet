@@ -1,4 +1,4 @@
-// Finds dirt, by comparing each pixel's infrared with that of clean film nearby.
+// Finds dirt and stains, by comparing each pixel's infrared with that of clean film nearby.
 //
 // The scan is cut into square tiles, and each has a reference: a pixel that stands for its clean
 // film. That's usually one of its own, so that an uneven lamp doesn't look like dirt. A tile in
@@ -9,6 +9,7 @@
 part detect_steps
 
 import ./raw { Pixel }
+import ./soiling { Soil }
 import ./spans { Span }
 
 const red = 0
@@ -30,6 +31,10 @@ fn Settings.is_opaque(self, pixel: Pixel) -> Bool { pixel[infrared] <= @brightes
 
 fn Settings.is_dirty(self, pixel: Pixel, reference: Pixel) -> Bool {
   @is_opaque(pixel) or @is_darker(pixel, reference, @threshold)
+}
+
+fn Settings.is_stained(self, pixel: Pixel, reference: Pixel) -> Bool {
+  @is_dirty(pixel, reference) or @is_darker(pixel, reference, @threshold / 2.0)
 }
 
 // Returns true if more than this percentage of the infrared is missing, beyond what dyes explain.
@@ -144,7 +149,7 @@ fn choose_references(
   })
 }
 
-pub data Row { pixels: List<Pixel>, dirt: List<Span> }
+pub data Row { pixels: List<Pixel>, soil: Soil }
 
 pub type Detector {
   settings: Settings,
@@ -274,29 +279,42 @@ fn judge_rows(take strip: List<List<Pixel>>, references: [Pixel], settings: Sett
 
   var rows = List<Row>()
   for pixels in take strip {
-    dirt = find_dirt(pixels, references, settings)
-    rows.push(Row { pixels, dirt })
+    soil = find_soil(pixels, references, settings)
+    rows.push(Row { pixels, soil })
   }
 
   rows
 }
 
-fn find_dirt(pixels: [Pixel], references: [Pixel], settings: Settings) -> List<Span> {
-  // The spans have just the pixels that were judged to be dirty.
+fn find_soil(pixels: [Pixel], references: [Pixel], settings: Settings) -> Soil {
+  // The spans have just the pixels that were judged to be dirty, or to be stained.
   claim every x: Int {
-    spans.has_column(result, x)
+    spans.has_column(result.dirt, x)
       == (0 <= x < pixels.size
         and (references.is_empty() or settings.is_dirty(pixels[x], references[x / tile_size])))
   }
 
-  if references.is_empty() { return [Span { start: 0, end: pixels.size }] }
+  claim every x: Int {
+    spans.has_column(result.stains, x)
+      == (0 <= x < pixels.size
+        and (references.is_empty() or settings.is_stained(pixels[x], references[x / tile_size])))
+  }
 
-  var dirt = List<Span>()
+  if references.is_empty() {
+    whole_row = Span { start: 0, end: pixels.size }
+    return Soil([whole_row], [whole_row])
+  }
+
+  var dirt = List<Span>(), stains = List<Span>()
   for x, pixel in pixels {
-    if settings.is_dirty(pixel, references[x / tile_size]) {
-      spans.add(edit dirt, Span { start: x, end: x + 1 })
+    (reference, column) = (references[x / tile_size], Span { start: x, end: x + 1 })
+    if settings.is_dirty(pixel, reference) {
+      spans.add(edit dirt, column)
+      spans.add(edit stains, column)
+    } else if settings.is_stained(pixel, reference) {
+      spans.add(edit stains, column)
     }
   }
 
-  dirt
+  Soil(dirt, stains)
 }

@@ -10,7 +10,7 @@ fn dirty_places(picture: Picture, max_width: Size = 16) -> List<(Int, Int)> {
 
   var found = List<(Int, Int)>()
   for y, row in rows {
-    for span in row.dirt {
+    for span in row.soil.dirt {
       for x in span.start..span.end { found.push((x, y)) }
     }
   }
@@ -256,11 +256,31 @@ test "film isn't judged by the bare light above it, however high the limit" {
   expect dirty_places(scan, each(16, 100, 1000)) == []
 }
 
-test "blocking exactly the threshold isn't dirt" {
+// Judges a row that has these pixels, and then plenty of clean film.
+fn soil_of(pixels: List<Pixel>, film: Pixel, threshold: Int) -> Soil {
+  var detector = Detector(Settings { brightest: 65535, threshold: F64(threshold), leak: 0.1 }, 16)
+  _ = detector.push(pixels + List.filled(20, film))
+  detector.finish()[0].soil
+}
+
+fn with_infrared(level: Int) -> Pixel { [900, 900, 900, u16(level)] }
+
+test "blocking exactly the threshold isn't dirt, and exactly half of it isn't a stain" {
   (threshold, clean) = (each(1..=90), each(15000, 30000, 60000))
-  levels = [clean * (100 - threshold) / 100, clean * (100 - threshold) / 100 - 1, clean, clean]
-  settings = Settings { brightest: 65535, threshold: F64(threshold), leak: 0.1 }
-  var detector = Detector(settings, 16)
-  _ = detector.push(levels.map(level => [900, 900, 900, u16(level)]))
-  expect detector.finish()[0].dirt == [Span { start: 1, end: 2 }]
+  (half, whole) = (clean * (200 - threshold) / 200, clean * (100 - threshold) / 100)
+  pixels = [half, half - 1, whole, whole - 1].map(with_infrared)
+  soil = soil_of(pixels, with_infrared(clean), threshold)
+  expect soil.dirt == [Span { start: 3, end: 4 }]
+  expect soil.stains == [Span { start: 1, end: 4 }]
+}
+
+// Both block 12% of the infrared, but the first is a stop darker in red.
+test "dark detail gets the same allowance as a stain that it gets as dirt" {
+  soil = soil_of([[15000, 9000, 9000, 44000], [30000, 9000, 9000, 44000]], gray(30000), 15)
+  expect soil.dirt == [] and soil.stains == [Span { start: 1, end: 2 }]
+}
+
+test "an opaque pixel is stained, even if the film is hardly brighter" {
+  soil = soil_of([with_infrared(1023)], with_infrared(1030), 15)
+  expect soil.dirt == soil.stains == [Span { start: 0, end: 1 }]
 }

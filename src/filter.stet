@@ -6,7 +6,7 @@ import ./flaws { is_flawed, is_too_wide }
 import ./marks { Marker }
 import ./raw { Pixel }
 import ./repair { Repairer }
-import ./spans { Span }
+import ./soiling { Soil }
 import ./trace
 
 pub type Filter { detector: Detector, marker: Marker, repairer: Repairer }
@@ -14,9 +14,9 @@ pub type Filter { detector: Detector, marker: Marker, repairer: Repairer }
   claim @marker.judged == @detector.judged and @repairer.marked == @marker.marked
   claim @repairer.reach == 2 * (@marker.settings.max_width + 2 * @marker.settings.margin)
 
-// All the rows that have come in, the dirt that's been found in them, and all that have gone out.
+// All the rows that have come in, what's been found in them, and all that have gone out.
 pub spec fn Filter.scan(self) -> [List<Pixel>] { @detector.scan }
-pub spec fn Filter.dirt(self) -> [List<Span>] { @marker.dirt }
+pub spec fn Filter.soil(self) -> [Soil] { @marker.soil }
 pub spec fn Filter.finished(self) -> [Repaired] { @repairer.repaired }
 pub spec fn Filter.settings(self) -> trace.Settings { @marker.settings }
 pub spec fn Filter.has_ended(self) -> Bool { @marker.has_ended }
@@ -67,7 +67,7 @@ pub spec fn Filter.has_clean_source(
   reach = 2 * (@settings().max_width + 2 * @settings().margin)
   any from_y, row in @scan() {
     any from_x, pixel in row {
-      not is_flawed(@dirt(), @settings().margin, from_x, from_y)
+      not is_flawed(@soil(), @settings().margin, from_x, from_y)
         and -reach <= from_x - x <= reach
         and -reach <= from_y - y <= reach
         and low <= pixel[channel] <= high
@@ -75,8 +75,7 @@ pub spec fn Filter.has_clean_source(
   }
 }
 
-// The rules for one pixel of a finished row, in terms of the scan and the dirt that was found in
-// it.
+// The rules for one pixel of a finished row, in terms of the scan and what was found in it.
 pub proof fn pixel_keeps_the_rules(filter: Filter, x: Size, y: Size) {
   require y < filter.finished().size, y < filter.scan().size, x < filter.scan()[y].size
 
@@ -87,17 +86,17 @@ pub proof fn pixel_keeps_the_rules(filter: Filter, x: Size, y: Size) {
   claim row.pixels.size == row.outcomes.size == filter.scan()[y].size
 
   // A pixel that's outside the dirt and its margin keeps its exact value.
-  claim if not is_flawed(filter.dirt(), filter.settings().margin, x, y) {
+  claim if not is_flawed(filter.soil(), filter.settings().margin, x, y) {
     is_unchanged and row.outcomes[x] == :kept
   }
 
   // Every other pixel is either filled, or unchanged and reported as left alone.
-  claim if is_flawed(filter.dirt(), filter.settings().margin, x, y) {
+  claim if is_flawed(filter.soil(), filter.settings().margin, x, y) {
     row.outcomes[x] == :filled or (is_unchanged and row.outcomes[x] == :left_alone)
   }
 
   // A flaw that's wider than the limit is left alone.
-  claim if is_too_wide(filter.dirt(), filter.settings(), x, y) {
+  claim if is_too_wide(filter.soil(), filter.settings(), x, y) {
     is_unchanged and row.outcomes[x] == :left_alone
   }
 
@@ -112,10 +111,10 @@ pub proof fn pixel_keeps_the_rules(filter: Filter, x: Size, y: Size) {
   prove fill.is_repair_of(row, filter.marker.marked, y, filter.repairer.reach)
 }
 
-// The dirt in those rules is what the detector found in that row of the scan.
-pub proof fn dirt_is_the_detectors(filter: Filter, y: Size) {
+// The dirt and stains in those rules are what the detector found in that row of the scan.
+pub proof fn soil_is_the_detectors(filter: Filter, y: Size) {
   require y < filter.finished().size
-  claim y < filter.scan().size and y < filter.dirt().size
+  claim y < filter.scan().size and y < filter.soil().size
   claim filter.detector.judged[y].pixels == filter.scan()[y]
-    and filter.detector.judged[y].dirt == filter.dirt()[y]
+    and filter.detector.judged[y].soil == filter.soil()[y]
 }

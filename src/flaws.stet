@@ -1,5 +1,6 @@
 // What it means for a pixel to be flawed, or part of a wide flaw. These definitions are for claims.
 // They look at the whole scan a pixel at a time, and share no code with the tracer.
+import ./soiling { Soil }
 import ./spans { Span }
 import ./trace { Settings }
 
@@ -7,11 +8,11 @@ pub spec fn is_near(spans: [Span], margin: Int, x: Int) -> Bool {
   any span in spans { span.start - margin <= x < span.end + margin }
 }
 
-// Whether a pixel is dirt or margin, given the dirt in each of the scan's rows.
-pub spec fn is_flawed(dirt: [List<Span>], margin: Int, x: Int, y: Int) -> Bool {
+// Whether a pixel is dirt or margin, given what was found in each of the scan's rows.
+pub spec fn is_flawed(soil: [Soil], margin: Int, x: Int, y: Int) -> Bool {
   opaque
-  any row in 0..dirt.size {
-    y - margin <= row <= y + margin and is_near(dirt[row], margin, x)
+  any row in 0..soil.size {
+    y - margin <= row <= y + margin and is_near(soil[row].dirt, margin, x)
   }
 }
 
@@ -37,11 +38,11 @@ pub type Coordinate = Int where -(1 << 60) <= it <= 1 << 60
 pub data Place { x: Coordinate, y: Coordinate }
 
 // Whether flawed pixels cover that shape, when its box is moved to `corner`.
-pub spec fn is_wide_spot(dirt: [List<Span>], settings: Settings, corner: Place) -> Bool {
+pub spec fn is_wide_spot(soil: [Soil], settings: Settings, corner: Place) -> Bool {
   opaque
   every y in 0..settings.gauge_size() {
     every x in 0..settings.gauge_size() {
-      if in_gauge(settings, x, y) { is_flawed(dirt, settings.margin, corner.x + x, corner.y + y) }
+      if in_gauge(settings, x, y) { is_flawed(soil, settings.margin, corner.x + x, corner.y + y) }
     }
   }
 }
@@ -65,12 +66,12 @@ pub spec fn Trail.lowest_row(self, settings: Settings) -> Int {
 
 // Whether it starts in a wide spot, and goes from each flawed pixel to one that touches it. It may
 // go any distance down or sideways, but not climb a band's height above the lowest row so far.
-pub spec fn Trail.can_be_followed(self, dirt: [List<Span>], settings: Settings) -> Bool {
+pub spec fn Trail.can_be_followed(self, soil: [Soil], settings: Settings) -> Bool {
   match self {
-    :start(corner, end) => is_wide_spot(dirt, settings, corner)
+    :start(corner, end) => is_wide_spot(soil, settings, corner)
       and in_gauge(settings, end.x - corner.x, end.y - corner.y)
-    :step(before, end) => before.can_be_followed(dirt, settings)
-      and is_flawed(dirt, settings.margin, end.x, end.y)
+    :step(before, end) => before.can_be_followed(soil, settings)
+      and is_flawed(soil, settings.margin, end.x, end.y)
       and -1 <= end.x - before.end().x <= 1
       and -1 <= end.y - before.end().y <= 1
       and end.y > before.lowest_row(settings) - settings.depth()
@@ -78,16 +79,16 @@ pub spec fn Trail.can_be_followed(self, dirt: [List<Span>], settings: Settings) 
 }
 
 // Whether a pixel is part of a flaw that's wider than the limit, as far as a moving band can tell.
-pub spec fn is_too_wide(dirt: [List<Span>], settings: Settings, x: Int, y: Int) -> Bool {
+pub spec fn is_too_wide(soil: [Soil], settings: Settings, x: Int, y: Int) -> Bool {
   opaque
   any trail: Trail {
-    trail.can_be_followed(dirt, settings) and trail.end().x == x and trail.end().y == y
+    trail.can_be_followed(soil, settings) and trail.end().x == x and trail.end().y == y
   }
 }
 
 // So that isn't an empty rule: dirt that covers a disc over the limit is too wide, with its margin.
 pub proof fn disc_of_dirt_is_too_wide(
-  dirt: [List<Span>],
+  soil: [Soil],
   settings: Settings,
   corner: Place,
   pixel: Place,
@@ -97,40 +98,34 @@ pub proof fn disc_of_dirt_is_too_wide(
   require every y in 0..settings.max_width + 1 {
     every x in 0..settings.max_width + 1 {
       if in_disc(settings.max_width + 1, x, y) {
-        0 <= corner.y + margin + y < dirt.size
-          and spans.has_column(dirt[corner.y + margin + y], corner.x + margin + x)
+        0 <= corner.y + margin + y < soil.size
+          and spans.has_column(soil[corner.y + margin + y].dirt, corner.x + margin + x)
       }
     }
   }
 
   require in_gauge(settings, pixel.x - corner.x, pixel.y - corner.y)
 
-  claim is_too_wide(dirt, settings, pixel.x, pixel.y)
+  claim is_too_wide(soil, settings, pixel.x, pixel.y)
 
   prove every y in 0..settings.gauge_size() {
     every x in 0..settings.gauge_size() {
-      if in_gauge(settings, x, y) { is_flawed(dirt, margin, corner.x + x, corner.y + y) }
+      if in_gauge(settings, x, y) { is_flawed(soil, margin, corner.x + x, corner.y + y) }
     }
   }
 
-  prove Trail.start(corner, pixel).can_be_followed(dirt, settings)
+  prove Trail.start(corner, pixel).can_be_followed(soil, settings)
 }
 
-// `longer` goes on from `dirt`, and has no new dirt until after row `last`.
-pub spec fn adds_no_dirt_until(dirt: [List<Span>], longer: [List<Span>], last: Int) -> Bool {
-  dirt.is_prefix_of(longer)
-    and every y in dirt.size..longer.size { y > last or longer[y].is_empty() }
+// `longer` goes on from `soil`, and has no new dirt or stain until after row `last`.
+pub spec fn adds_no_soil_until(soil: [Soil], longer: [Soil], last: Int) -> Bool {
+  soil.is_prefix_of(longer)
+    and every y in soil.size..longer.size { y > last or longer[y].is_empty() }
 }
 
-pub proof fn flaw_is_settled(
-  dirt: [List<Span>],
-  longer: [List<Span>],
-  margin: Int,
-  x: Int,
-  y: Int,
-) {
-  require adds_no_dirt_until(dirt, longer, y + margin)
-  claim is_flawed(longer, margin, x, y) == is_flawed(dirt, margin, x, y)
+pub proof fn flaw_is_settled(soil: [Soil], longer: [Soil], margin: Int, x: Int, y: Int) {
+  require adds_no_soil_until(soil, longer, y + margin)
+  claim is_flawed(longer, margin, x, y) == is_flawed(soil, margin, x, y)
 }
 
 pub proof fn gauge_is_in_its_box(settings: Settings, x: Int, y: Int) {
@@ -138,40 +133,29 @@ pub proof fn gauge_is_in_its_box(settings: Settings, x: Int, y: Int) {
   claim 0 <= x < settings.gauge_size() and 0 <= y < settings.gauge_size()
 }
 
-pub proof fn trail_ends_in_sight(trail: Trail, dirt: [List<Span>], settings: Settings) {
-  require trail.can_be_followed(dirt, settings)
-  claim is_flawed(dirt, settings.margin, trail.end().x, trail.end().y)
+pub proof fn trail_ends_in_sight(trail: Trail, soil: [Soil], settings: Settings) {
+  require trail.can_be_followed(soil, settings)
+  claim is_flawed(soil, settings.margin, trail.end().x, trail.end().y)
   claim 0 <= trail.lowest_row(settings) - trail.end().y < settings.depth()
 }
 
-pub proof fn trail_is_settled(
-  trail: Trail,
-  dirt: [List<Span>],
-  longer: [List<Span>],
-  settings: Settings,
-) {
-  require adds_no_dirt_until(dirt, longer, trail.lowest_row(settings) + settings.margin)
-  claim trail.can_be_followed(longer, settings) == trail.can_be_followed(dirt, settings)
+pub proof fn trail_is_settled(trail: Trail, soil: [Soil], longer: [Soil], settings: Settings) {
+  require adds_no_soil_until(soil, longer, trail.lowest_row(settings) + settings.margin)
+  claim trail.can_be_followed(longer, settings) == trail.can_be_followed(soil, settings)
 
-  if trail is :step(before, _) { trail_is_settled(before, dirt, longer, settings) }
+  if trail is :step(before, _) { trail_is_settled(before, soil, longer, settings) }
 }
 
-pub proof fn width_is_settled(
-  dirt: [List<Span>],
-  longer: [List<Span>],
-  settings: Settings,
-  x: Int,
-  y: Int,
-) {
-  require adds_no_dirt_until(dirt, longer, y + settings.depth() - 1 + settings.margin)
-  claim is_too_wide(longer, settings, x, y) == is_too_wide(dirt, settings, x, y)
+pub proof fn width_is_settled(soil: [Soil], longer: [Soil], settings: Settings, x: Int, y: Int) {
+  require adds_no_soil_until(soil, longer, y + settings.depth() - 1 + settings.margin)
+  claim is_too_wide(longer, settings, x, y) == is_too_wide(soil, settings, x, y)
 
   prove every trail: Trail {
     if trail.end().y == y
-        and (trail.can_be_followed(longer, settings) or trail.can_be_followed(dirt, settings)) {
-      trail.can_be_followed(longer, settings) and trail.can_be_followed(dirt, settings)
+        and (trail.can_be_followed(longer, settings) or trail.can_be_followed(soil, settings)) {
+      trail.can_be_followed(longer, settings) and trail.can_be_followed(soil, settings)
     }
   } by {
-    trail_is_settled(trail, dirt, longer, settings)
+    trail_is_settled(trail, soil, longer, settings)
   }
 }

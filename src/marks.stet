@@ -3,15 +3,15 @@ import ./detect
 import ./fill { Mark }
 import ./flaws { is_flawed, is_too_wide }
 import ./raw { Pixel }
-import ./spans { Span }
+import ./soiling { Soil }
 import ./trace { Patch, Tracer }
 
 // A pixel is marked clean unless it's dirt or margin, and a wide flaw's are all marked wide.
-pub spec fn are_right(marks: [Mark], dirt: [List<Span>], settings: trace.Settings, y: Int) -> Bool {
+pub spec fn are_right(marks: [Mark], soil: [Soil], settings: trace.Settings, y: Int) -> Bool {
   opaque
   every x, mark in marks {
-    (mark != :clean) == is_flawed(dirt, settings.margin, x, y)
-      and (mark == :wide or not is_too_wide(dirt, settings, x, y))
+    (mark != :clean) == is_flawed(soil, settings.margin, x, y)
+      and (mark == :wide or not is_too_wide(soil, settings, x, y))
   }
 }
 
@@ -20,18 +20,18 @@ pub type Marker {
   tracer: Tracer,
   untraced: Deque<List<Pixel>> = Deque(),  // The rows whose dirt the tracer is holding.
   pub readonly judged: ProofOnly<List<detect.Row>> = proof_only([]),  // Every row that came in.
-  pub readonly dirt: ProofOnly<List<List<Span>>> = proof_only([]),  // The dirt in each of those.
+  pub readonly soil: ProofOnly<List<Soil>> = proof_only([]),  // What was found in each.
   pub readonly marked: ProofOnly<List<fill.Row>> = proof_only([]),  // Every row that went out.
   pub readonly has_ended: ProofOnly<Bool> = proof_only(false),
 }
-  claim @judged.size == @dirt.size == @marked.size + @untraced.size
-  claim every y, row in @judged { @dirt[y] == row.dirt }
+  claim @judged.size == @soil.size == @marked.size + @untraced.size
+  claim every y, row in @judged { @soil[y] == row.soil }
   // Rows go out unchanged and in order, each with its own marks.
   claim every y, row in @marked { row.pixels == @judged[y].pixels }
-  claim every y, row in @marked { are_right(row.marks, @dirt, @settings, y) }
+  claim every y, row in @marked { are_right(row.marks, @soil, @settings, y) }
   claim every i in 0..@untraced.size { @untraced[i] == @judged[@marked.size + i].pixels }
   claim @tracer.settings == @settings
-  claim @has_ended or (@tracer.dirt == @dirt and @marked.size == @settings.rows_out(@dirt.size))
+  claim @has_ended or (@tracer.soil == @soil and @marked.size == @settings.rows_out(@soil.size))
 
 pub fn Marker.new(settings: trace.Settings) -> Marker {
   claim result.settings == settings and result.judged.is_empty() and not result.has_ended
@@ -59,13 +59,13 @@ fn Marker.push_row(edit self, take row: detect.Row) -> fill.Row? {
   claim @marked == if result is some(ready) { old @marked + [ready] } else { old @marked }
 
   @judged = proof_only(@judged + [row])
-  @dirt = proof_only(@dirt + [row.dirt])
-  prove every y, earlier in @marked { are_right(earlier.marks, @dirt, @settings, y) } by {
-    marks_are_settled(earlier.marks, old @dirt, @dirt, @settings, y)
+  @soil = proof_only(@soil + [row.soil])
+  prove every y, earlier in @marked { are_right(earlier.marks, @soil, @settings, y) } by {
+    marks_are_settled(earlier.marks, old @soil, @soil, @settings, y)
   }
 
   @untraced.push_back(take row.pixels)
-  patches = try @tracer.push(take row.dirt)
+  patches = try @tracer.push(take row.soil)
   ready = mark_first(edit @untraced, patches)
   @marked = proof_only(@marked + [ready])
   ready
@@ -83,11 +83,11 @@ pub fn Marker.finish(edit self) -> List<fill.Row> {
     invariant rows.size == at and @untraced.size == old @untraced.size - at
     invariant every i in 0..@untraced.size { @untraced[i] == (old @untraced)[at + i] }
     invariant every i, row in rows {
-      row.pixels == (old @untraced)[i] and are_right(row.marks, @dirt, @settings, @marked.size + i)
+      row.pixels == (old @untraced)[i] and are_right(row.marks, @soil, @settings, @marked.size + i)
     }
 
     row = mark_first(edit @untraced, patches)
-    proof tracing_gives_right_marks(row.marks, patches, @dirt, @settings, @marked.size + at)
+    proof tracing_gives_right_marks(row.marks, patches, @soil, @settings, @marked.size + at)
     rows.push(row)
   }
 
@@ -125,30 +125,30 @@ fn marks_of(patches: [Patch], width: Size) -> List<Mark> {
 proof fn tracing_gives_right_marks(
   marks: [Mark],
   patches: [Patch],
-  dirt: [List<Span>],
+  soil: [Soil],
   settings: trace.Settings,
   y: Int,
 ) {
-  require trace.is_traced(patches, dirt, settings, y)
+  require trace.is_traced(patches, soil, settings, y)
   require not trace.are_apart(patches) or show(marks, patches)
-  claim are_right(marks, dirt, settings, y)
+  claim are_right(marks, soil, settings, y)
 }
 
 proof fn marks_are_settled(
   marks: [Mark],
-  dirt: [List<Span>],
-  longer: [List<Span>],
+  soil: [Soil],
+  longer: [Soil],
   settings: trace.Settings,
   y: Int,
 ) {
-  require are_right(marks, dirt, settings, y)
-  require dirt.is_prefix_of(longer), 0 <= y < settings.rows_out(dirt.size)
+  require are_right(marks, soil, settings, y)
+  require soil.is_prefix_of(longer), 0 <= y < settings.rows_out(soil.size)
   claim are_right(marks, longer, settings, y)
 
   prove every x in 0..marks.size {
-    is_flawed(longer, settings.margin, x, y) == is_flawed(dirt, settings.margin, x, y)
-      and is_too_wide(longer, settings, x, y) == is_too_wide(dirt, settings, x, y)
+    is_flawed(longer, settings.margin, x, y) == is_flawed(soil, settings.margin, x, y)
+      and is_too_wide(longer, settings, x, y) == is_too_wide(soil, settings, x, y)
   } by {
-    flaws.width_is_settled(dirt, longer, settings, x, y)
+    flaws.width_is_settled(soil, longer, settings, x, y)
   }
 }

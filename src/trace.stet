@@ -8,6 +8,7 @@
 part trace_band, trace_proofs
 
 import ./flaws { Place, Trail, in_disc, in_gauge, is_flawed, is_near, is_too_wide }
+import ./soiling { Soil }
 import ./spans { Span }
 
 pub type MaxWidth = Int where 1 <= it <= 1000
@@ -34,9 +35,9 @@ pub spec fn are_apart(patches: [Patch]) -> Bool {
 }
 
 // The patches have just the flawed pixels of row y.
-pub spec fn match_flaws(patches: [Patch], dirt: [List<Span>], margin: Int, y: Int) -> Bool {
+pub spec fn match_flaws(patches: [Patch], soil: [Soil], margin: Int, y: Int) -> Bool {
   opaque
-  are_apart(patches) and every x: Int { in_patch(patches, x) == is_flawed(dirt, margin, x, y) }
+  are_apart(patches) and every x: Int { in_patch(patches, x) == is_flawed(soil, margin, x, y) }
 }
 
 pub spec fn in_wide_patch(patches: [Patch], x: Int) -> Bool {
@@ -44,10 +45,10 @@ pub spec fn in_wide_patch(patches: [Patch], x: Int) -> Bool {
 }
 
 // The patches have just the flawed pixels of row y, and none of a wide flaw's is marked thin.
-pub spec fn is_traced(patches: [Patch], dirt: [List<Span>], settings: Settings, y: Int) -> Bool {
+pub spec fn is_traced(patches: [Patch], soil: [Soil], settings: Settings, y: Int) -> Bool {
   opaque
-  match_flaws(patches, dirt, settings.margin, y) and every x: Int {
-    if is_too_wide(dirt, settings, x, y) { in_wide_patch(patches, x) }
+  match_flaws(patches, soil, settings.margin, y) and every x: Int {
+    if is_too_wide(soil, settings, x, y) { in_wide_patch(patches, x) }
   }
 }
 
@@ -76,15 +77,15 @@ fn disc_row(size: Int, y: Int) -> Span {
   Span { start: inset, end: size - inset }
 }
 
-// Returns all the columns that are within `margin` of a span in any of the rows.
-fn widened(rows: [List<Span>], margin: Margin) -> List<Span> {
+// Returns all the columns that are within `margin` of the dirt in any of the rows.
+fn widened(rows: [Soil], margin: Margin) -> List<Span> {
   claim spans.are_apart(result)
   claim every x: Int {
-    spans.has_column(result, x) == any row in rows { is_near(row, margin, x) }
+    spans.has_column(result, x) == any row in rows { is_near(row.dirt, margin, x) }
   }
 
   var joined = List<Span>()
-  for span in rows.flatten().sorted_by(span => span.start) {
+  for span in rows.flat_map(row => row.dirt).sorted_by(span => span.start) {
     spans.add(edit joined, Span { start: span.start - margin, end: span.end + margin })
   }
 
@@ -136,16 +137,16 @@ spec fn is_gauge(rows: [Span], settings: Settings) -> Bool {
 pub type Tracer {
   pub readonly settings: Settings,
   gauge: List<Span>,
-  recent_dirt: List<List<Span>> = [],  // The rows whose margins reach the band's last row.
+  recent: List<Soil> = [],  // The rows whose margins reach the band's last row.
   band: Band = Band {},
   rows_above_scan: Int,  // How many of the band's rows are just margin, above row 0.
-  pub readonly dirt: ProofOnly<List<List<Span>>> = proof_only([]),  // Every row that came in.
+  pub readonly soil: ProofOnly<List<Soil>> = proof_only([]),  // Every row that came in.
 }
   claim is_gauge(@gauge, @settings)
-  claim @recent_dirt == @dirt[max(@dirt.size - 2 * @settings.margin - 1, 0)..]
-  claim @band.rows.size == min(@dirt.size, @settings.depth() - 1)
-  claim @rows_above_scan == max(@settings.margin - (@dirt.size - @band.rows.size), 0)
-  claim @band.is_even() and @band.shows(@dirt, @settings.margin) and @band.follows(@dirt, @settings)
+  claim @recent == @soil[max(@soil.size - 2 * @settings.margin - 1, 0)..]
+  claim @band.rows.size == min(@soil.size, @settings.depth() - 1)
+  claim @rows_above_scan == max(@settings.margin - (@soil.size - @band.rows.size), 0)
+  claim @band.is_even() and @band.shows(@soil, @settings.margin) and @band.follows(@soil, @settings)
 
 // How many rows have been returned, once this many have come in.
 pub spec fn Settings.rows_out(self, rows_in: Int) -> Int {
@@ -153,39 +154,31 @@ pub spec fn Settings.rows_out(self, rows_in: Int) -> Int {
 }
 
 pub fn Tracer.new(settings: Settings) -> Tracer {
-  claim result.settings == settings and result.dirt.is_empty()
+  claim result.settings == settings and result.soil.is_empty()
 
   Tracer { settings, gauge: gauge(settings), rows_above_scan: settings.margin }
 }
 
-// Takes the dirt in the scan's next row. Once the band is full, returns the patches of the earliest
+// Takes the soil in the scan's next row. Once the band is full, returns the patches of the earliest
 // row that hasn't been returned.
-pub fn Tracer.push(edit self, take dirt: List<Span>) -> List<Patch>? {
-  spec y = (old @settings).rows_out(old @dirt.size)
-  claim @settings == old @settings and @dirt == old @dirt + [old dirt]
-  claim (result is not none) == (@settings.rows_out(@dirt.size) > y)
-  claim if result is some(patches) { is_traced(patches, @dirt, @settings, y) }
+pub fn Tracer.push(edit self, take soil: Soil) -> List<Patch>? {
+  spec y = (old @settings).rows_out(old @soil.size)
+  claim @settings == old @settings and @soil == old @soil + [old soil]
+  claim (result is not none) == (@settings.rows_out(@soil.size) > y)
+  claim if result is some(patches) { is_traced(patches, @soil, @settings, y) }
 
-  @dirt = proof_only(@dirt + [dirt])
-  @recent_dirt.push(dirt)
-  if @recent_dirt.size > 2 * @settings.margin + 1 { @recent_dirt.remove(0) }
-  flawed = widened(@recent_dirt, @settings.margin)
+  @soil = proof_only(@soil + [soil])
+  @recent.push(soil)
+  if @recent.size > 2 * @settings.margin + 1 { @recent.remove(0) }
+  flawed = widened(@recent, @settings.margin)
   @band.add(flawed, @gauge)
-  proof band_shows_next_row(
-    old @band,
-    @band,
-    old @dirt,
-    @dirt,
-    @recent_dirt,
-    flawed,
-    @settings.margin,
-  )
-  proof band_follows_next_row(old @band, @band, old @dirt, @dirt, @settings, @gauge, flawed)
+  proof band_shows_next_row(old @band, @band, old @soil, @soil, @recent, flawed, @settings.margin)
+  proof band_follows_next_row(old @band, @band, old @soil, @soil, @settings, @gauge, flawed)
   if @band.rows.size < @gauge.size + @settings.look_ahead { return none }
 
   spec full = @band
   oldest = @band.rows.pop_front()
-  proof first_row_can_leave(full, @band, @dirt, @settings)
+  proof first_row_can_leave(full, @band, @soil, @settings)
   if @rows_above_scan == 0 { return oldest }
   @rows_above_scan -= 1
   none
@@ -193,33 +186,33 @@ pub fn Tracer.push(edit self, take dirt: List<Span>) -> List<Patch>? {
 
 // Returns the patches of the remaining rows, once the scan has ended.
 pub fn Tracer.finish(edit self) -> List<List<Patch>> {
-  spec dirt = old @dirt
-  spec first = (old @settings).rows_out(dirt.size)
-  claim @settings == old @settings and first + result.size == dirt.size
-  claim every i, patches in result { is_traced(patches, dirt, @settings, first + i) }
+  spec soil = old @soil
+  spec first = (old @settings).rows_out(soil.size)
+  claim @settings == old @settings and first + result.size == soil.size
+  claim every i, patches in result { is_traced(patches, soil, @settings, first + i) }
 
   // The last row's margin goes below the scan, where it counts for the gauge but isn't returned.
   margin = @settings.margin
   var rows = List<List<Patch>>()
   for blank_rows in 0..2 * margin {
-    invariant @settings == old @settings and @dirt.size == dirt.size + blank_rows
-    invariant is_padded(@dirt, dirt)
-    invariant first + rows.size == @settings.rows_out(@dirt.size)
+    invariant @settings == old @settings and @soil.size == soil.size + blank_rows
+    invariant is_padded(@soil, soil)
+    invariant first + rows.size == @settings.rows_out(@soil.size)
 
-    if @push([]) is some(patches) {
-      proof tracing_is_settled(patches, dirt, @dirt, @settings, first + rows.size)
+    if @push(Soil([], [])) is some(patches) {
+      proof tracing_is_settled(patches, soil, @soil, @settings, first + rows.size)
       rows.push(patches)
     }
   }
 
   for i in @rows_above_scan..@band.rows.size - margin {
-    proof last_rows_are_traced(@band, dirt, @dirt, @settings, i)
+    proof last_rows_are_traced(@band, soil, @soil, @settings, i)
     rows.push(@band.rows[i])
   }
 
   rows
 }
 
-spec fn is_padded(padded: [List<Span>], dirt: [List<Span>]) -> Bool {
-  dirt.is_prefix_of(padded) and every y in dirt.size..padded.size { padded[y].is_empty() }
+spec fn is_padded(padded: [Soil], soil: [Soil]) -> Bool {
+  soil.is_prefix_of(padded) and every y in soil.size..padded.size { padded[y].is_empty() }
 }

@@ -10,7 +10,7 @@ fn traced(settings: Settings, drawing: Str) -> Text {
       if cell == '#' { spans.add(edit dirt, Span { start: x, end: x + 1 }) }
     }
 
-    if tracer.push(dirt) is some(patches) { rows.push(patches) }
+    if tracer.push(Soil(dirt, dirt)) is some(patches) { rows.push(patches) }
   }
 
   rows.append(tracer.finish())

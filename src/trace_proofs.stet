@@ -2,21 +2,19 @@
 part of trace
 
 // The band's last row is the last one whose flaws are known. This is the scan's row for its first.
-spec fn Band.first_row(self, dirt: [List<Span>], margin: Int) -> Int {
-  dirt.size - margin - @rows.size
-}
+spec fn Band.first_row(self, soil: [Soil], margin: Int) -> Int { soil.size - margin - @rows.size }
 
-spec fn Band.shows(self, dirt: [List<Span>], margin: Int) -> Bool {
+spec fn Band.shows(self, soil: [Soil], margin: Int) -> Bool {
   every i in 0..@rows.size {
-    match_flaws(@rows[i], dirt, margin, @first_row(dirt, margin) + i)
+    match_flaws(@rows[i], soil, margin, @first_row(soil, margin) + i)
   }
 }
 
 // If the band has seen all of a trail, and still holds its end, then that's marked wide.
-spec fn Band.has_followed(self, trail: Trail, dirt: [List<Span>], settings: Settings) -> Bool {
-  row = trail.end().y - @first_row(dirt, settings.margin)
-  if trail.can_be_followed(dirt, settings)
-      and trail.lowest_row(settings) < dirt.size - settings.margin
+spec fn Band.has_followed(self, trail: Trail, soil: [Soil], settings: Settings) -> Bool {
+  row = trail.end().y - @first_row(soil, settings.margin)
+  if trail.can_be_followed(soil, settings)
+      and trail.lowest_row(settings) < soil.size - settings.margin
       and 0 <= row < @rows.size {
     in_wide_patch(@rows[row], trail.end().x)
   } else {
@@ -24,9 +22,9 @@ spec fn Band.has_followed(self, trail: Trail, dirt: [List<Span>], settings: Sett
   }
 }
 
-spec fn Band.follows(self, dirt: [List<Span>], settings: Settings) -> Bool {
+spec fn Band.follows(self, soil: [Soil], settings: Settings) -> Bool {
   opaque
-  every trail: Trail { @has_followed(trail, dirt, settings) }
+  every trail: Trail { @has_followed(trail, soil, settings) }
 }
 
 proof fn root_bounds(root: Int, square: Int, n: Int) {
@@ -42,20 +40,20 @@ proof fn disc_rows_are_nested(size: Int, x: Int, y: Int, nearer: Int) {
 proof fn band_shows_next_row(
   before: Band,
   band: Band,
-  dirt: [List<Span>],
-  longer: [List<Span>],
-  recent: [List<Span>],
+  soil: [Soil],
+  longer: [Soil],
+  recent: [Soil],
   flawed: [Span],
   margin: Margin,
 ) {
-  require dirt.is_prefix_of(longer), longer.size == dirt.size + 1
+  require soil.is_prefix_of(longer), longer.size == soil.size + 1
   require recent == longer[max(longer.size - 2 * margin - 1, 0)..]
   require spans.are_apart(flawed)
   require every x: Int {
-    spans.has_column(flawed, x) == any row in recent { is_near(row, margin, x) }
+    spans.has_column(flawed, x) == any row in recent { is_near(row.dirt, margin, x) }
   }
 
-  require before.shows(dirt, margin), band.is_extended_from(before, flawed)
+  require before.shows(soil, margin), band.is_extended_from(before, flawed)
   claim band.shows(longer, margin)
 }
 
@@ -111,27 +109,27 @@ proof fn whole_spot_is_wide(band: Band, gauge: [Span], top: Int, left: Int, x: I
 
 proof fn newest_spot_is_wide(
   band: Band,
-  dirt: [List<Span>],
+  soil: [Soil],
   settings: Settings,
   gauge: [Span],
   corner: Place,
   end: Place,
 ) {
-  spec first = band.first_row(dirt, settings.margin)
+  spec first = band.first_row(soil, settings.margin)
 
-  require is_gauge(gauge, settings), band.rows.size == min(dirt.size, settings.depth())
-  require band.shows(dirt, settings.margin),
+  require is_gauge(gauge, settings), band.rows.size == min(soil.size, settings.depth())
+  require band.shows(soil, settings.margin),
     band.is_in_order(),
     band.is_even(),
     band.has_spots_marked(gauge)
-  require flaws.is_wide_spot(dirt, settings, corner),
-    corner.y + gauge.size == dirt.size - settings.margin
+  require flaws.is_wide_spot(soil, settings, corner),
+    corner.y + gauge.size == soil.size - settings.margin
   require in_gauge(settings, end.x - corner.x, end.y - corner.y)
 
   claim 0 <= end.y - first < band.rows.size and in_wide_patch(band.rows[end.y - first], end.x)
 
   spec (top, center) = (corner.y - first, gauge.size / 2)
-  prove is_flawed(dirt, settings.margin, corner.x + center, corner.y)
+  prove is_flawed(soil, settings.margin, corner.x + center, corner.y)
   prove every y, span in gauge {
     has_run(band.rows[top + y], corner.x + span.start, corner.x + span.end)
   } by {
@@ -152,16 +150,16 @@ proof fn newest_spot_is_wide(
 spec fn is_next_band(
   before: Band,
   band: Band,
-  dirt: [List<Span>],
-  longer: [List<Span>],
+  soil: [Soil],
+  longer: [Soil],
   settings: Settings,
   gauge: [Span],
   flawed: [Span],
 ) -> Bool {
-  dirt.is_prefix_of(longer)
-    and longer.size == dirt.size + 1
+  soil.is_prefix_of(longer)
+    and longer.size == soil.size + 1
     and is_gauge(gauge, settings)
-    and before.follows(dirt, settings)
+    and before.follows(soil, settings)
     and band.is_extended_from(before, flawed)
     and band.rows.size == min(longer.size, settings.depth())
     and band.shows(longer, settings.margin)
@@ -172,31 +170,31 @@ spec fn is_next_band(
 proof fn trail_is_followed(
   before: Band,
   band: Band,
-  dirt: [List<Span>],
-  longer: [List<Span>],
+  soil: [Soil],
+  longer: [Soil],
   settings: Settings,
   gauge: [Span],
   flawed: [Span],
   trail: Trail,
 ) {
-  require is_next_band(before, band, dirt, longer, settings, gauge, flawed), band.is_in_order()
+  require is_next_band(before, band, soil, longer, settings, gauge, flawed), band.is_in_order()
   claim band.has_followed(trail, longer, settings)
 
-  spec (first, newest) = (band.first_row(longer, settings.margin), dirt.size - settings.margin)
+  spec (first, newest) = (band.first_row(longer, settings.margin), soil.size - settings.margin)
   spec row = trail.end().y - first
   if not trail.can_be_followed(longer, settings) or trail.lowest_row(settings) > newest or row < 0 {
     return
   }
 
   if trail.lowest_row(settings) < newest {
-    flaws.trail_is_settled(trail, dirt, longer, settings)
+    flaws.trail_is_settled(trail, soil, longer, settings)
     return
   }
 
   match trail {
     :start(corner, end) => newest_spot_is_wide(band, longer, settings, gauge, corner, end)
     :step(earlier, end) => {
-      trail_is_followed(before, band, dirt, longer, settings, gauge, flawed, earlier)
+      trail_is_followed(before, band, soil, longer, settings, gauge, flawed, earlier)
       flaws.trail_ends_in_sight(earlier, longer, settings)
       width_spreads(band, earlier.end().x, earlier.end().y - first, end.x, row)
     }
@@ -206,29 +204,29 @@ proof fn trail_is_followed(
 proof fn band_follows_next_row(
   before: Band,
   band: Band,
-  dirt: [List<Span>],
-  longer: [List<Span>],
+  soil: [Soil],
+  longer: [Soil],
   settings: Settings,
   gauge: [Span],
   flawed: [Span],
 ) {
-  require is_next_band(before, band, dirt, longer, settings, gauge, flawed)
+  require is_next_band(before, band, soil, longer, settings, gauge, flawed)
   claim band.follows(longer, settings)
 
   prove every trail: Trail { band.has_followed(trail, longer, settings) } by {
-    trail_is_followed(before, band, dirt, longer, settings, gauge, flawed, trail)
+    trail_is_followed(before, band, soil, longer, settings, gauge, flawed, trail)
   }
 }
 
-proof fn first_row_can_leave(full: Band, band: Band, dirt: [List<Span>], settings: Settings) {
-  spec first = full.first_row(dirt, settings.margin)
+proof fn first_row_can_leave(full: Band, band: Band, soil: [Soil], settings: Settings) {
+  spec first = full.first_row(soil, settings.margin)
 
   require full.rows.size == settings.depth(), band.rows.size == full.rows.size - 1
   require every i in 0..band.rows.size { band.rows[i] == full.rows[i + 1] }
-  require full.is_even(), full.shows(dirt, settings.margin), full.follows(dirt, settings)
+  require full.is_even(), full.shows(soil, settings.margin), full.follows(soil, settings)
 
-  claim band.is_even() and band.shows(dirt, settings.margin) and band.follows(dirt, settings)
-  claim is_traced(full.rows[0], dirt, settings, first)
+  claim band.is_even() and band.shows(soil, settings.margin) and band.follows(soil, settings)
+  claim is_traced(full.rows[0], soil, settings, first)
 
   prove every wide: Slot, thin: Slot { not band.has_seam(wide, thin) } by {
     if band.has(wide) and band.has(thin) {
@@ -242,24 +240,24 @@ proof fn first_row_can_leave(full: Band, band: Band, dirt: [List<Span>], setting
 
 pub proof fn tracing_is_settled(
   patches: [Patch],
-  dirt: [List<Span>],
-  longer: [List<Span>],
+  soil: [Soil],
+  longer: [Soil],
   settings: Settings,
   y: Int,
 ) {
-  require flaws.adds_no_dirt_until(dirt, longer, y + settings.depth() - 1 + settings.margin)
-  claim is_traced(patches, longer, settings, y) == is_traced(patches, dirt, settings, y)
+  require flaws.adds_no_soil_until(soil, longer, y + settings.depth() - 1 + settings.margin)
+  claim is_traced(patches, longer, settings, y) == is_traced(patches, soil, settings, y)
 
   prove every x: Int {
-    is_too_wide(longer, settings, x, y) == is_too_wide(dirt, settings, x, y)
+    is_too_wide(longer, settings, x, y) == is_too_wide(soil, settings, x, y)
   } by {
-    flaws.width_is_settled(dirt, longer, settings, x, y)
+    flaws.width_is_settled(soil, longer, settings, x, y)
   }
 }
 
-proof fn trail_stays_near_scan(trail: Trail, dirt: [List<Span>], settings: Settings) {
-  require trail.can_be_followed(dirt, settings)
-  claim trail.lowest_row(settings) < dirt.size + settings.margin
+proof fn trail_stays_near_scan(trail: Trail, soil: [Soil], settings: Settings) {
+  require trail.can_be_followed(soil, settings)
+  claim trail.lowest_row(settings) < soil.size + settings.margin
 
   match trail {
     :start(corner, _) => {
@@ -267,33 +265,33 @@ proof fn trail_stays_near_scan(trail: Trail, dirt: [List<Span>], settings: Setti
       prove in_disc(size, size / 2, size - 1)
       prove in_gauge(settings, size / 2, size - 1 + reach)
     }
-    :step(before, _) => trail_stays_near_scan(before, dirt, settings)
+    :step(before, _) => trail_stays_near_scan(before, soil, settings)
   }
 }
 
 // Once the last row's margin is in, the band has seen all of every trail.
 proof fn last_rows_are_traced(
   band: Band,
-  dirt: [List<Span>],
-  padded: [List<Span>],
+  soil: [Soil],
+  padded: [Soil],
   settings: Settings,
   i: Int,
 ) {
   spec y = band.first_row(padded, settings.margin) + i
 
-  require is_padded(padded, dirt), padded.size == dirt.size + 2 * settings.margin
+  require is_padded(padded, soil), padded.size == soil.size + 2 * settings.margin
   require band.shows(padded, settings.margin),
     band.follows(padded, settings),
     0 <= i < band.rows.size
 
-  claim is_traced(band.rows[i], dirt, settings, y)
+  claim is_traced(band.rows[i], soil, settings, y)
 
   prove every trail: Trail {
-    if trail.can_be_followed(dirt, settings) and trail.end().y == y {
+    if trail.can_be_followed(soil, settings) and trail.end().y == y {
       in_wide_patch(band.rows[i], trail.end().x)
     }
   } by {
-    trail_stays_near_scan(trail, dirt, settings)
-    flaws.trail_is_settled(trail, dirt, padded, settings)
+    trail_stays_near_scan(trail, soil, settings)
+    flaws.trail_is_settled(trail, soil, padded, settings)
   }
 }
