@@ -2,10 +2,11 @@
 //
 // A flaw is a connected area of dirt and margin. It's wide if it covers a disc that's more than
 // `max_width` across, along with that disc's margin. So a scratch is thin however long it is, and a
-// crowd of specks with no clean film between them is as wide as the crowd.
+// crowd of specks with no clean film between them is as wide as the crowd. A flaw is also wide if
+// any of its dirt is in such a disc of stained pixels, which get no margin.
 //
 // Nothing here knows the scan's edges. A margin simply goes past them.
-part trace_band, trace_proofs
+part trace_band, trace_proofs, trace_stains
 
 import ./flaws { Place, Trail, in_disc, in_gauge, is_flawed, is_near, is_too_wide }
 import ./soiling { Soil }
@@ -137,13 +138,14 @@ spec fn is_gauge(rows: [Span], settings: Settings) -> Bool {
 pub type Tracer {
   pub readonly settings: Settings,
   gauge: List<Span>,
-  recent: List<Soil> = [],  // The rows whose margins reach the band's last row.
+  disc: List<Span>,         // The gauge without its margin.
+  recent: List<Soil> = [],  // The latest rows, up to as many as the gauge has.
   band: Band = Band {},
   rows_above_scan: Int,  // How many of the band's rows are just margin, above row 0.
   pub readonly soil: ProofOnly<List<Soil>> = proof_only([]),  // Every row that came in.
 }
   claim is_gauge(@gauge, @settings)
-  claim @recent == @soil[max(@soil.size - 2 * @settings.margin - 1, 0)..]
+  claim @recent == @soil[max(@soil.size - @settings.gauge_size(), 0)..]
   claim @band.rows.size == min(@soil.size, @settings.depth() - 1)
   claim @rows_above_scan == max(@settings.margin - (@soil.size - @band.rows.size), 0)
   claim @band.is_even() and @band.shows(@soil, @settings.margin) and @band.follows(@soil, @settings)
@@ -156,7 +158,8 @@ pub spec fn Settings.rows_out(self, rows_in: Int) -> Int {
 pub fn Tracer.new(settings: Settings) -> Tracer {
   claim result.settings == settings and result.soil.is_empty()
 
-  Tracer { settings, gauge: gauge(settings), rows_above_scan: settings.margin }
+  disc = List.filled_by(settings.max_width + 1, y => disc_row(settings.max_width + 1, y))
+  Tracer { settings, gauge: gauge(settings), disc, rows_above_scan: settings.margin }
 }
 
 // Takes the soil in the scan's next row. Once the band is full, returns the patches of the earliest
@@ -169,10 +172,24 @@ pub fn Tracer.push(edit self, take soil: Soil) -> List<Patch>? {
 
   @soil = proof_only(@soil + [soil])
   @recent.push(soil)
-  if @recent.size > 2 * @settings.margin + 1 { @recent.remove(0) }
-  flawed = widened(@recent, @settings.margin)
-  @band.add(flawed, @gauge)
-  proof band_shows_next_row(old @band, @band, old @soil, @soil, @recent, flawed, @settings.margin)
+  if @recent.size > @gauge.size { @recent.remove(0) }
+  within_margin = @recent.last_items(2 * @settings.margin + 1)
+  flawed = widened(within_margin, @settings.margin)
+
+  // A stain is measured in the middle of the gauge, once the band has room for its margin too. So
+  // the look-ahead reaches as far above a disc of stain as above one of dirt.
+  top = @band.rows.size + 1 - @gauge.size
+  stained = if top < 0 { [] } else { dirt_in_discs(@recent, @disc, top + @settings.margin) }
+  @band.add(flawed, @gauge, stained)
+  proof band_shows_next_row(
+    old @band,
+    @band,
+    old @soil,
+    @soil,
+    within_margin,
+    flawed,
+    @settings.margin,
+  )
   proof band_follows_next_row(old @band, @band, old @soil, @soil, @settings, @gauge, flawed)
   if @band.rows.size < @gauge.size + @settings.look_ahead { return none }
 

@@ -1,16 +1,22 @@
 import random
 
-// Traces a drawing in which # is dirt. In the answer, t is a thin flaw and W is a wide one.
+fn spans_of(line: Str, letters: Str) -> List<Span> {
+  var found = List<Span>()
+  for x, cell in line.bytes {
+    if letters.has(cell) { spans.add(edit found, Span { start: x, end: x + 1 }) }
+  }
+
+  found
+}
+
+// Traces a drawing in which # is dirt and ~ is a stain. In the answer, t is a thin flaw and W is a
+// wide one.
 fn traced(settings: Settings, drawing: Str) -> Text {
   lines = drawing.lines()
   var tracer = Tracer(settings), rows = List<List<Patch>>()
   for line in lines {
-    var dirt = List<Span>()
-    for x, cell in line.bytes {
-      if cell == '#' { spans.add(edit dirt, Span { start: x, end: x + 1 }) }
-    }
-
-    if tracer.push(Soil(dirt, dirt)) is some(patches) { rows.push(patches) }
+    soil = Soil(spans_of(line, "#"), spans_of(line, "#~"))
+    if tracer.push(soil) is some(patches) { rows.push(patches) }
   }
 
   rows.append(tracer.finish())
@@ -96,6 +102,31 @@ test "a crowd of specks with no clean film between them is wide" {
   expect not traced(Settings { max_width: 4, margin: 1, look_ahead: 9 }, crowd).has('t')
 }
 
+// The disc is four by four without its corners here. The second speck's margin reaches into it, and
+// the third stain would only be wide with a margin.
+test "a flaw is wide if its dirt is in a disc of stain, and margins don't count" {
+  expect traced(Settings { max_width: 3, margin: 1, look_ahead: 0 }, """
+    ~#~~..#~~~..~#~
+    ~~~~..~~~~..~~~
+    ~~~~..~~~~..~~~
+    ~~~~..~~~~..~~~
+    """)
+    == """
+      WWW..ttt....ttt
+      WWW..ttt....ttt
+      ...............
+      ...............
+      """
+}
+
+test "the look-ahead reaches as far above a wide stain as above wide dirt" {
+  (blot, margin, look_ahead) = (each("#", "~"), each(0..3), each(0..3))
+  drawing = drawn(4, 14, (x, y) => if x == 1 { "#" } else if y >= 10 { blot } else { "." })
+  answer = traced(Settings { max_width: 3, margin, look_ahead }, drawing)
+  expect answer.lines().map(line => line[1] == 'W')
+    == List.filled_by(14, y => y >= 10 - margin - look_ahead)
+}
+
 type Point = (Int, Int)
 
 fn within(distance: Int, places: Set<Point>) -> Set<Point> {
@@ -113,10 +144,11 @@ fn within(distance: Int, places: Set<Point>) -> Set<Point> {
 fn model(settings: Settings, drawing: Str) -> Text {
   lines = drawing.lines()
   (width, height, limit) = (lines[0].size, lines.size, settings.max_width)
-  var dirt = Set<Point>(), round = Set<Point>()
+  var dirt = Set<Point>(), stained = Set<Point>(), round = Set<Point>()
   for y, line in lines {
     for x, cell in line.bytes {
       if cell == '#' { dirt.add((x, y)) }
+      if cell != '.' { stained.add((x, y)) }
     }
   }
 
@@ -133,6 +165,10 @@ fn model(settings: Settings, drawing: Str) -> Text {
     for x in 0..width {
       if shape.all(((dx, dy)) => flawed.has((x + dx, y + dy))) {
         wide.extend(shape.map(((dx, dy)) => (x + dx, y + dy)))
+      }
+
+      if round.all(((dx, dy)) => stained.has((x + dx, y + dy))) {
+        wide.extend(round.map(((dx, dy)) => (x + dx, y + dy)).filter(place => dirt.has(place)))
       }
     }
   }
@@ -180,6 +216,21 @@ test "tracing agrees with a model that sees the whole scan" (
   for i, cell in short.bytes {
     expect cell == expected[i] or (cell == 't' and expected[i] == 'W')
   }
+}
+
+test "tracing agrees with the model on ragged stains" (
+  seed: u32,
+  max_width: SmallWidth,
+  margin: SmallMargin,
+) {
+  var rng = random.new(seed)
+  (holes, specks) = (rng.float() / F64(2 * max_width), rng.float() / F64(5 + 20 * margin))
+  drawing = drawn(rng.between(1, 30), rng.between(1, 30), (_, _) => {
+    if rng.chance(holes) { "." } else if rng.chance(specks) { "#" } else { "~" }
+  })
+
+  settings = Settings { max_width, margin, look_ahead: 40 }
+  expect traced(settings, drawing) == model(settings, drawing)
 }
 
 // A scratch with round ends, which is a speck if they're at the same place.

@@ -82,13 +82,15 @@ spec fn Band.has_spots_marked(self, gauge: [Span]) -> Bool {
   }
 }
 
-fn Band.add(edit self, flawed: [Span], gauge: [Span]) {
+// Adds a row. `stained` is the dirt that has now turned out to lie in a wide stain.
+fn Band.add(edit self, flawed: [Span], gauge: [Span], stained: [Run]) {
   proved require @is_in_order(), @is_even(), spans.are_apart(flawed)
   claim @is_extended_from(old self, flawed) and @is_even() and @has_spots_marked(gauge)
 
   @rows.push_back(flawed.map(span => Patch { span, is_wide: false }))
 
   @spread_to_last_row()
+  for run in stained { @mark_run(run) }
   @mark_wide_spots(gauge)
 }
 
@@ -108,6 +110,14 @@ fn Band.spread_to_last_row(edit self) {
 
     slot = Slot { row, index }
     if row > 0 and @touches_wide_above(slot) { @mark_wide(slot) }
+  }
+}
+
+// Marks the flaw that this dirt belongs to.
+fn Band.mark_run(edit self, run: Run) {
+  (first, end) = touching(@rows[run.row], run.span)
+  for index in first..end {
+    if not @rows[run.row][index].is_wide { @mark_wide(Slot { row: run.row, index }) }
   }
 }
 
