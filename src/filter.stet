@@ -2,7 +2,7 @@
 // for context, so a row comes out a fixed distance behind the input.
 import ./detect { Detector }
 import ./fill { Repaired }
-import ./flaws { is_flawed, is_too_wide }
+import ./flaws { Place, is_flawed, is_too_wide }
 import ./marks { Marker }
 import ./raw { Pixel }
 import ./repair { Repairer }
@@ -98,6 +98,17 @@ pub proof fn pixel_keeps_the_rules(filter: Filter, x: Size, y: Size) {
   // A flaw that's wider than the limit is left alone.
   claim if is_too_wide(filter.soil(), filter.settings(), x, y) {
     is_unchanged and row.outcomes[x] == :left_alone
+  }
+
+  // Dirt in a wide stain is never painted over, however short the look-ahead is.
+  claim every corner: Place {
+    if flaws.is_dirt_in_stain(filter.soil(), filter.settings(), corner, Place { x, y }) {
+      is_unchanged and row.outcomes[x] == :left_alone
+    }
+  } by {
+    if flaws.is_dirt_in_stain(filter.soil(), filter.settings(), corner, Place { x, y }) {
+      flaws.dirt_in_stain_is_too_wide(filter.soil(), filter.settings(), corner, Place { x, y })
+    }
   }
 
   // A fill is never brighter or darker than all the clean pixels around it.

@@ -47,12 +47,47 @@ pub spec fn is_wide_spot(soil: [Soil], settings: Settings, corner: Place) -> Boo
   }
 }
 
-// A way from any pixel of a wide spot to another part of the same flaw.
-pub spec type Trail = start(corner: Place, end: Place) | step(before: Trail, end: Place)
+pub spec fn is_dirt(soil: [Soil], x: Int, y: Int) -> Bool {
+  0 <= y < soil.size and spans.has_column(soil[y].dirt, x)
+}
+
+pub spec fn is_stained(soil: [Soil], x: Int, y: Int) -> Bool {
+  0 <= y < soil.size and spans.has_column(soil[y].stains, x)
+}
+
+// Whether stained pixels cover a disc that's over the limit, when its box is moved to `corner`.
+pub spec fn is_wide_stain(soil: [Soil], settings: Settings, corner: Place) -> Bool {
+  opaque
+  every y in 0..settings.max_width + 1 {
+    every x in 0..settings.max_width + 1 {
+      if in_disc(settings.max_width + 1, x, y) { is_stained(soil, corner.x + x, corner.y + y) }
+    }
+  }
+}
+
+// Whether a pixel is dirt, and lies in that disc.
+pub spec fn is_dirt_in_stain(
+  soil: [Soil],
+  settings: Settings,
+  corner: Place,
+  pixel: Place,
+) -> Bool {
+  is_wide_stain(soil, settings, corner)
+    and in_disc(settings.max_width + 1, pixel.x - corner.x, pixel.y - corner.y)
+    and is_dirt(soil, pixel.x, pixel.y)
+}
+
+// A way from any pixel of a wide spot, or from dirt in a wide stain, to another part of the same
+// flaw.
+pub spec type Trail =
+  | start(corner: Place, end: Place)
+  | start_in_stain(corner: Place, end: Place)
+  | step(before: Trail, end: Place)
 
 pub spec fn Trail.end(self) -> Place {
   match self {
     :start(_, end) => end
+    :start_in_stain(_, end) => end
     :step(_, end) => end
   }
 }
@@ -60,6 +95,7 @@ pub spec fn Trail.end(self) -> Place {
 pub spec fn Trail.lowest_row(self, settings: Settings) -> Int {
   match self {
     :start(corner, _) => corner.y + settings.gauge_size() - 1
+    :start_in_stain(corner, _) => corner.y + settings.max_width + settings.margin
     :step(before, end) => max(before.lowest_row(settings), end.y)
   }
 }
@@ -70,6 +106,7 @@ pub spec fn Trail.can_be_followed(self, soil: [Soil], settings: Settings) -> Boo
   match self {
     :start(corner, end) => is_wide_spot(soil, settings, corner)
       and in_gauge(settings, end.x - corner.x, end.y - corner.y)
+    :start_in_stain(corner, end) => is_dirt_in_stain(soil, settings, corner, end)
     :step(before, end) => before.can_be_followed(soil, settings)
       and is_flawed(soil, settings.margin, end.x, end.y)
       and -1 <= end.x - before.end().x <= 1
@@ -98,8 +135,7 @@ pub proof fn disc_of_dirt_is_too_wide(
   require every y in 0..settings.max_width + 1 {
     every x in 0..settings.max_width + 1 {
       if in_disc(settings.max_width + 1, x, y) {
-        0 <= corner.y + margin + y < soil.size
-          and spans.has_column(soil[corner.y + margin + y].dirt, corner.x + margin + x)
+        is_dirt(soil, corner.x + margin + x, corner.y + margin + y)
       }
     }
   }
@@ -115,6 +151,18 @@ pub proof fn disc_of_dirt_is_too_wide(
   }
 
   prove Trail.start(corner, pixel).can_be_followed(soil, settings)
+}
+
+pub proof fn dirt_in_stain_is_too_wide(
+  soil: [Soil],
+  settings: Settings,
+  corner: Place,
+  pixel: Place,
+) {
+  require is_dirt_in_stain(soil, settings, corner, pixel)
+  claim is_too_wide(soil, settings, pixel.x, pixel.y)
+
+  prove Trail.start_in_stain(corner, pixel).can_be_followed(soil, settings)
 }
 
 // `longer` goes on from `soil`, and has no new dirt or stain until after row `last`.

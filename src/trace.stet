@@ -78,6 +78,15 @@ fn disc_row(size: Int, y: Int) -> Span {
   Span { start: inset, end: size - inset }
 }
 
+spec fn is_disc(rows: [Span]) -> Bool {
+  rows.size > 0
+    and rows[rows.size / 2].start == 0
+    and rows[rows.size / 2].end == rows.size
+    and every y, chord in rows {
+      every x: Int { (chord.start <= x < chord.end) == in_disc(rows.size, x, y) }
+    }
+}
+
 // Returns all the columns that are within `margin` of the dirt in any of the rows.
 fn widened(rows: [Soil], margin: Margin) -> List<Span> {
   claim spans.are_apart(result)
@@ -144,7 +153,7 @@ pub type Tracer {
   rows_above_scan: Int,  // How many of the band's rows are just margin, above row 0.
   pub readonly soil: ProofOnly<List<Soil>> = proof_only([]),  // Every row that came in.
 }
-  claim is_gauge(@gauge, @settings)
+  claim is_gauge(@gauge, @settings) and is_disc(@disc) and @disc.size == @settings.max_width + 1
   claim @recent == @soil[max(@soil.size - @settings.gauge_size(), 0)..]
   claim @band.rows.size == min(@soil.size, @settings.depth() - 1)
   claim @rows_above_scan == max(@settings.margin - (@soil.size - @band.rows.size), 0)
@@ -190,6 +199,7 @@ pub fn Tracer.push(edit self, take soil: Soil) -> List<Patch>? {
     flawed,
     @settings.margin,
   )
+  proof newest_stains_are_marked(@band, @soil, @settings, @recent, @disc, stained)
   proof band_follows_next_row(old @band, @band, old @soil, @soil, @settings, @gauge, flawed)
   if @band.rows.size < @gauge.size + @settings.look_ahead { return none }
 

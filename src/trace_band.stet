@@ -82,10 +82,17 @@ spec fn Band.has_spots_marked(self, gauge: [Span]) -> Bool {
   }
 }
 
+spec fn Band.has_run_marked(self, run: Run) -> Bool {
+  0 <= run.row < @rows.size and every patch in @rows[run.row] {
+    if touch(patch.span, run.span) { patch.is_wide }
+  }
+}
+
 // Adds a row. `stained` is the dirt that has now turned out to lie in a wide stain.
 fn Band.add(edit self, flawed: [Span], gauge: [Span], stained: [Run]) {
   proved require @is_in_order(), @is_even(), spans.are_apart(flawed)
   claim @is_extended_from(old self, flawed) and @is_even() and @has_spots_marked(gauge)
+  claim every run in stained { @has_run_marked(run) }
 
   @rows.push_back(flawed.map(span => Patch { span, is_wide: false }))
 
@@ -115,6 +122,9 @@ fn Band.spread_to_last_row(edit self) {
 
 // Marks the flaw that this dirt belongs to.
 fn Band.mark_run(edit self, run: Run) {
+  proved require @is_in_order(), @is_even()
+  claim @is_marked_from(old self) and @is_in_order() and @is_even() and @has_run_marked(run)
+
   (first, end) = touching(@rows[run.row], run.span)
   for index in first..end {
     if not @rows[run.row][index].is_wide { @mark_wide(Slot { row: run.row, index }) }

@@ -146,6 +146,92 @@ proof fn newest_spot_is_wide(
   whole_spot_is_wide(band, gauge, top, corner.x, end.x - corner.x, end.y - corner.y)
 }
 
+proof fn stain_holds_chord(stains: [Span], chord: Span, left: Int) {
+  require spans.are_apart(stains)
+  require every x in left + chord.start..left + chord.end { spans.has_column(stains, x) }
+  claim holds_chord(stains, chord, left)
+
+  prove spans.has_column(stains, left + chord.start)
+
+  if stains.first_where(stain => stain.start <= left + chord.start < stain.end) is some(stain) {
+    prove not spans.has_column(stains, stain.end)
+  }
+}
+
+// The dirt is marked wide in each disc of stain that the last row made room for.
+spec fn Band.has_stains_marked(self, soil: [Soil], settings: Settings) -> Bool {
+  opaque
+  every corner: Place, pixel: Place {
+    row = pixel.y - @first_row(soil, settings.margin)
+    if flaws.is_dirt_in_stain(soil, settings, corner, pixel)
+        and corner.y + settings.gauge_size() == soil.size {
+      0 <= row < @rows.size and in_wide_patch(@rows[row], pixel.x)
+    } else {
+      true
+    }
+  }
+}
+
+proof fn wide_stain_holds_disc(
+  soil: [Soil],
+  settings: Settings,
+  recent: [Soil],
+  disc: [Span],
+  corner: Place,
+) {
+  require is_disc(disc), disc.size == settings.max_width + 1
+  require 0 <= corner.y <= soil.size - disc.size, recent == soil[corner.y..]
+  require flaws.is_wide_stain(soil, settings, corner)
+  claim holds_disc(recent, disc, corner.x)
+
+  prove every y, chord in disc { holds_chord(recent[y].stains, chord, corner.x) } by {
+    prove every x in corner.x + chord.start..corner.x + chord.end {
+      spans.has_column(recent[y].stains, x)
+    } by {
+      prove in_disc(disc.size, x - corner.x, y)
+    }
+
+    stain_holds_chord(recent[y].stains, chord, corner.x)
+  }
+}
+
+proof fn newest_stains_are_marked(
+  band: Band,
+  soil: [Soil],
+  settings: Settings,
+  recent: [Soil],
+  disc: [Span],
+  stained: [Run],
+) {
+  spec (top, first) =
+    (band.rows.size - settings.gauge_size(), band.first_row(soil, settings.margin))
+
+  require is_disc(disc), disc.size == settings.max_width + 1
+  require recent == soil[max(soil.size - settings.gauge_size(), 0)..]
+  require band.rows.size == min(soil.size, settings.depth()), band.shows(soil, settings.margin)
+  require top < 0 or has_stained_dirt(stained, recent, disc, top + settings.margin)
+  require every run in stained { band.has_run_marked(run) }
+
+  claim band.has_stains_marked(soil, settings)
+
+  prove every corner: Place, pixel: Place {
+    if flaws.is_dirt_in_stain(soil, settings, corner, pixel)
+        and corner.y + settings.gauge_size() == soil.size {
+      0 <= pixel.y - first < band.rows.size and in_wide_patch(band.rows[pixel.y - first], pixel.x)
+    }
+  } by {
+    spec y = pixel.y - corner.y
+    prove in_disc(disc.size, disc.size / 2, 0)
+    wide_stain_holds_disc(soil, settings, recent, disc, corner)
+    prove 0 <= y < disc.size
+    prove disc[y].start <= pixel.x - corner.x < disc[y].end
+    prove spans.has_column(recent[y].dirt, pixel.x)
+    prove in_run(stained, pixel.x, top + settings.margin + y)
+    prove is_flawed(soil, settings.margin, pixel.x, pixel.y)
+    prove in_patch(band.rows[pixel.y - first], pixel.x)
+  }
+}
+
 // `band` is what `before` became, when one more row of dirt came in.
 spec fn is_next_band(
   before: Band,
@@ -165,6 +251,7 @@ spec fn is_next_band(
     and band.shows(longer, settings.margin)
     and band.is_even()
     and band.has_spots_marked(gauge)
+    and band.has_stains_marked(longer, settings)
 }
 
 proof fn trail_is_followed(
@@ -193,6 +280,7 @@ proof fn trail_is_followed(
 
   match trail {
     :start(corner, end) => newest_spot_is_wide(band, longer, settings, gauge, corner, end)
+    :start_in_stain(_, _) => {}
     :step(earlier, end) => {
       trail_is_followed(before, band, soil, longer, settings, gauge, flawed, earlier)
       flaws.trail_ends_in_sight(earlier, longer, settings)
@@ -264,6 +352,9 @@ proof fn trail_stays_near_scan(trail: Trail, soil: [Soil], settings: Settings) {
       spec (size, reach) = (settings.max_width + 1, 2 * settings.margin)
       prove in_disc(size, size / 2, size - 1)
       prove in_gauge(settings, size / 2, size - 1 + reach)
+    }
+    :start_in_stain(_, _) => {
+      prove in_disc(settings.max_width + 1, (settings.max_width + 1) / 2, settings.max_width)
     }
     :step(before, _) => trail_stays_near_scan(before, soil, settings)
   }

@@ -9,11 +9,53 @@ data Run { row: Int, span: Span }
 
 // Returns the range of indexes of the spans that share a column with start..end.
 fn overlapping(row: [Span], start: Int, end: Int) -> (Int, Int) {
+  proved require spans.are_apart(row)
+  claim 0 <= result.0 <= row.size and 0 <= result.1 <= row.size
+  claim every i, span in row {
+    (result.0 <= i < result.1) == (start < span.end and span.start < end)
+  }
+
   (row.partition_point(span => span.end <= start), row.partition_point(span => span.start < end))
+}
+
+spec fn holds_chord(stains: [Span], chord: Span, left: Int) -> Bool {
+  any stain in stains {
+    stain.start <= left + chord.start and left + chord.end <= stain.end
+  }
+}
+
+spec fn holds_disc(rows: [Soil], disc: [Span], left: Int) -> Bool {
+  disc.size <= rows.size and every y, chord in disc { holds_chord(rows[y].stains, chord, left) }
+}
+
+spec fn in_run(runs: [Run], x: Int, row: Int) -> Bool {
+  any run in runs { run.row == row and run.span.start <= x < run.span.end }
+}
+
+// The runs have all the dirt that's in a disc of stain. `top` is the band's row for the first of
+// `rows`.
+spec fn has_stained_dirt(runs: [Run], rows: [Soil], disc: [Span], top: Int) -> Bool {
+  opaque
+  every left: Int, x: Int {
+    every y, chord in disc {
+      if holds_disc(rows, disc, left)
+          and chord.start <= x - left < chord.end
+          and spans.has_column(rows[y].dirt, x) {
+        in_run(runs, x, top + y)
+      }
+    }
+  }
 }
 
 // Returns those of `lefts` at which a disc's row, `chord`, lies wholly in a stain.
 fn narrowed(lefts: [Span], stains: [Span], chord: Span) -> List<Span> {
+  proved require spans.are_apart(stains)
+  claim every left: Int {
+    if spans.has_column(lefts, left) and holds_chord(stains, chord, left) {
+      spans.has_column(result, left)
+    }
+  }
+
   var kept = List<Span>()
   for range in lefts {
     (first, last) = overlapping(stains, range.start + chord.start, range.end + chord.start)
@@ -29,22 +71,54 @@ fn narrowed(lefts: [Span], stains: [Span], chord: Span) -> List<Span> {
 
 // Returns each column that the disc can start at, and lie wholly in the stains of the first rows.
 fn disc_lefts(rows: [Soil], disc: [Span]) -> List<Span> {
+  proved require is_disc(disc)
+  claim every left: Int {
+    if holds_disc(rows, disc, left) { spans.has_column(result, left) }
+  }
+
   var lefts = rows[disc.size / 2].stains.filter(stain => stain.end - stain.start >= disc.size)
   for y, chord in disc { lefts = narrowed(lefts, rows[y].stains, chord) }
   lefts
 }
 
-// Returns the dirt that reaches into any such disc. `top` is the band's row for the first of
+spec fn is_under(lefts: [Span], chord: Span, x: Int) -> Bool {
+  any range in lefts { range.start + chord.start <= x < range.end - 1 + chord.end }
+}
+
+// Returns the spans of dirt that a disc's row, `chord`, meets at any of `lefts`.
+fn dirt_under(dirt: [Span], lefts: [Span], chord: Span) -> List<Span> {
+  proved require spans.are_apart(dirt)
+  claim every x: Int {
+    if is_under(lefts, chord, x) and spans.has_column(dirt, x) { spans.has_column(result, x) }
+  }
+
+  var met = List<Span>()
+  for range in lefts {
+    (first, last) = overlapping(dirt, range.start + chord.start, range.end - 1 + chord.end)
+    met.extend(dirt[first..last])
+  }
+
+  met
+}
+
+// Returns the dirt that reaches into a disc of stain. `top` is the band's row for the first of
 // `rows`.
 fn dirt_in_discs(rows: [Soil], disc: [Span], top: Int) -> List<Run> {
+  proved require is_disc(disc)
+  claim has_stained_dirt(result, rows, disc, top)
+
   lefts = disc_lefts(rows, disc)
   var runs = List<Run>()
   for y, chord in disc {
-    for range in lefts {
-      (first, last) =
-        overlapping(rows[y].dirt, range.start + chord.start, range.end - 1 + chord.end)
-      for span in rows[y].dirt[first..last] { runs.push(Run { row: top + y, span }) }
+    invariant every row in 0..y {
+      every x: Int {
+        if is_under(lefts, disc[row], x) and spans.has_column(rows[row].dirt, x) {
+          in_run(runs, x, top + row)
+        }
+      }
     }
+
+    runs.append(dirt_under(rows[y].dirt, lefts, chord).map(span => Run { row: top + y, span }))
   }
 
   runs
