@@ -245,6 +245,28 @@ test "the scan isn't overwritten" with scenarios {
   })
 }
 
+const specked_row = skin.repeat(3) + dust + skin.repeat(3)
+
+test "a piped scan isn't overwritten" with scenarios {
+  option = each("--out", "--list")
+  with_tool(() => {
+    write_file("scan", specked_row)
+    expect run_command("-w 7 --bits 8 {option} scan", input: specked_row) == refusal(
+      2,
+      "{option} already exists and could be the piped scan, so remove that file or name the scan",
+    )
+    expect read_file("scan") == specked_row
+  })
+}
+
+test "a piped scan's output may replace an empty file" with scenarios {
+  with_tool(() => {
+    write_file("empty", "")
+    expect run_command("-w 7 --bits 8 --list empty", input: specked_row)
+      == success(skin.repeat(7), "1 row read, 5 pixels filled, 0 areas")
+  })
+}
+
 test "a missing file or a wrong option exits with 2" with scenarios {
   with_tool(() => {
     expect run_command("x -w 1") == refusal(2, "\"x\": no such file or folder")
