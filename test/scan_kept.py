@@ -1,0 +1,87 @@
+#!/usr/bin/env python3
+# Gives the built program its scan in every way, and points --out and --list at every kind of place.
+# The scan always has to keep its bytes, and a run may only be refused if the scan could be at stake.
+import itertools
+import os
+import socket
+import subprocess
+import tempfile
+import time
+from pathlib import Path
+
+SCAN = b"aaazbbbzxxxz###Axxxzfffzgggz"
+RESULTS = {"--out": b"aaazbbbzccczdddzeeezfffzgggz", "--list": b""}
+TOOL = '"$PROGRAM" --width 7 --bits 8'
+
+FROM_FILE = ["{} scan", "{} < scan", "{} <> scan", "{} /dev/stdin < scan", "echo | {} scan"]
+FROM_PIPE = [
+    "cat scan | {}",
+    "cat scan | {} -",
+    "cat scan | {} /dev/stdin",
+    "{} <(cat scan)",
+    "timeout 5 cp scan fifo &> /dev/null & trap 'kill $! 2> /dev/null' EXIT; {} fifo",
+    "cp scan fifo & {} < fifo",
+    "{}",  # Standard input is a socket.
+]
+
+THE_SCAN = ["scan", "./scan", "link", "hard_link", "/dev/stdout >> scan", "/dev/fd/3 3<> scan"]
+UNUSED = ["new", "empty", "/dev/stdout > new", "/dev/fd/3 3> new", "/dev/null", ">(cat > /dev/null)"]
+
+
+def files():
+    return {path.name: path.read_bytes() for path in Path().iterdir() if path.is_file()}
+
+
+def check(source, option, place):
+    for name, contents in [("scan", SCAN), ("earlier", b"x"), ("empty", b"")]:
+        Path(name).write_bytes(contents)
+    os.symlink("scan", "link")
+    os.link("scan", "hard_link")
+    os.mkfifo("fifo")
+    before = files()
+
+    other = "--list" if option == "--out" else "--out"
+    command = source.format(f"{TOOL} {other} other {option} {place}")
+    ours, theirs = socket.socketpair()
+    ours.sendall(SCAN)
+    ours.close()
+    run = subprocess.run(["bash", "-c", command], stdin=theirs, capture_output=True, text=True)
+    theirs.close()
+
+    assert files()["scan"] == SCAN, run
+    if place in THE_SCAN or (place == "earlier" and source in FROM_PIPE):
+        reason = f"{option} already exists" if source in FROM_PIPE else "is the scan itself"
+        assert run.returncode == 2 and reason in run.stderr, run
+        assert files() == before and run.stdout == "", run
+    else:
+        assert run.returncode == 0, run
+        assert "/dev/null" in place or files()[place.split()[-1]] == RESULTS[option], run
+
+
+# As in `scanner | tee scan | liftdust --out scan`, the scan only reaches the disk during the run.
+def check_late_scan(option, other, starts_empty):
+    if starts_empty:
+        Path("scan").touch()
+    command = f"{TOOL} {option} scan {other} > /dev/null"
+    process = subprocess.Popen(command, shell=True, stdin=subprocess.PIPE, stderr=subprocess.PIPE)
+    while process.poll() is None and not files().keys() - {"scan"}:
+        time.sleep(0.01)
+
+    Path("scan").write_bytes(SCAN)
+    _, message = process.communicate(SCAN)
+    assert files() == {"scan": SCAN}, command
+    assert process.returncode == 2 and f"{option} already exists" in message.decode(), command
+
+
+def in_new_folder(test, *case):
+    os.chdir(tempfile.mkdtemp(dir="."))
+    test(*case)
+    os.chdir("..")
+
+
+for case in itertools.product(FROM_FILE + FROM_PIPE, RESULTS, THE_SCAN + ["earlier"] + UNUSED):
+    in_new_folder(check, *case)
+
+for outputs in [("--out", ""), ("--list", ""), ("--out", "--list new"), ("--list", "--out new")]:
+    for starts_empty in [False, True]:
+        in_new_folder(check_late_scan, *outputs, starts_empty)
