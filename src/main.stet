@@ -82,6 +82,10 @@ fn list_on_stderr(line: [u8]) {
   if Stderr.write(line) is :failed(reason) { fail io.Error { path: "standard error", reason } }
 }
 
+fn write_list<E>(path: Path?, produce: fn(fn([u8]) fails io.Error) fails E | io.Error) {
+  if path is none { produce(list_on_stderr) } else { io.save_or_print(path, produce) }
+}
+
 fn run(options: Options) -> Totals {
   // A scan that `restore` refuses never passes for a whole one.
   claim if succeeds { restore returned _ and restore never failed }
@@ -90,20 +94,18 @@ fn run(options: Options) -> Totals {
   out_path = options.out?.path()
   list_path = options.list?.path()
   clashes.refuse(scan_path, out_path, list_path)
+  is_piped = clashes.is_piped(scan_path)
 
   // The list is saved first, so that a new picture never appears without it.
   var scan = io.reader_or_stdin(scan_path), totals = Totals {}
   io.save_or_print(out_path, write => {
-    if list_path is none {
-      totals = restore(edit scan, options, write, list_on_stderr).output.totals
-    } else {
-      io.save_or_print(list_path, list => {
-        totals = restore(edit scan, options, write, list).output.totals
-      })
+    write_list(list_path, list => {
+      totals = restore(edit scan, options, write, list).output.totals
+      if is_piped { clashes.refuse_late_scan(out_path, list_path) }
+    })
 
-      // Now that the list exists, a link or a second spelling may turn out to lead to it.
-      clashes.refuse(scan_path, out_path, list_path)
-    }
+    // Now that the list exists, a link or a second spelling may turn out to lead to it.
+    clashes.refuse_on_picture(out_path, list_path)
   })
 
   totals

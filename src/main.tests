@@ -81,7 +81,8 @@ test "damage that's wider than the limit is left alone and listed" with scenario
       == success(blotted_scan, summary)
     expect read_file("list") == line
 
-    expect run_command("{command} --max-width 2 --list list", input: blotted_scan)
+    write_file("scan", blotted_scan)
+    expect run_command("scan {command} --max-width 2 --list list")
       == success(clean_row.repeat(5), "5 rows read, 6 pixels filled, 0 areas")
     expect read_file("list") == ""
   })
@@ -223,7 +224,9 @@ test "--ppm writes the colors after a header, with their high bytes first" with 
 test "a scan of the wrong size is refused, and the old output is kept" with scenarios {
   with_tool(() => {
     write_file("out", "old")
-    expect run_command("-o out -w 2") == refusal(1, "the scan is empty")
+    write_file("empty", "")
+    expect run_command("-w 2") == refusal(1, "the scan is empty")
+    expect run_command("empty -o out -w 2") == refusal(1, "the scan is empty")
     expect run_command("scan -o out -w 3 --bits 8")
       == refusal(1, "the scan ends 4 bytes into row 1. Check --width and --bits")
     expect run_command("scan -o out -w 1000000000")

@@ -35,7 +35,7 @@ RESTORED = [row_with(blots(y)) for y in range(PERIOD)]
 
 
 def peak_memory(height):
-    command = [os.environ["PROGRAM"], "--width", str(WIDTH), "--list", "list"]
+    command = [os.environ["PROGRAM"], "--width", str(WIDTH), "--list", f"list{height}"]
     process = subprocess.Popen(command, stdin=subprocess.PIPE, stdout=subprocess.PIPE)
 
     def feed():
@@ -50,7 +50,7 @@ def peak_memory(height):
 
     _, status, usage = os.wait4(process.pid, 0)
     assert status == 0
-    with open("list") as listed:
+    with open(f"list{height}") as listed:
         assert listed.read().splitlines() == [
             f"retouch x=2998 y={y} width=64 height=44 pixels=2816" for y in range(98, height, PERIOD)
         ]

@@ -19,8 +19,8 @@ FROM_PIPE = [
     "cat scan | {} -",
     "cat scan | {} /dev/stdin",
     "{} <(cat scan)",
-    "timeout 5 cp scan fifo &> /dev/null & trap 'kill $! 2> /dev/null' EXIT; {} fifo",
-    "cp scan fifo & {} < fifo",
+    "{} fifo",
+    "{} < fifo",
     "{}",  # Standard input is a socket.
 ]
 
@@ -45,8 +45,11 @@ def check(source, option, place):
     ours, theirs = socket.socketpair()
     ours.sendall(SCAN)
     ours.close()
+    writer = subprocess.Popen(["cp", "scan", "fifo"])
     run = subprocess.run(["bash", "-c", command], stdin=theirs, capture_output=True, text=True)
     theirs.close()
+    writer.kill()
+    writer.wait()
 
     assert files()["scan"] == SCAN, run
     if place in THE_SCAN or (place == "earlier" and source in FROM_PIPE):
