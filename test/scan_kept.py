@@ -46,7 +46,8 @@ def check(source, option, place):
     ours.sendall(SCAN)
     ours.close()
     writer = subprocess.Popen(["cp", "scan", "fifo"])
-    run = subprocess.run(["bash", "-c", command], stdin=theirs, capture_output=True, text=True)
+    shell = ["bash", "--norc", "-c"]  # On a socket, bash would read the user's startup file.
+    run = subprocess.run([*shell, command], stdin=theirs, capture_output=True, text=True)
     theirs.close()
     writer.kill()
     writer.wait()
