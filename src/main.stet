@@ -2,22 +2,31 @@
 part main_input, main_restore
 
 import cli
+import exec
 import io
+import sockets { Signals }
 import system
-import unix { Stderr }
+import tasks
 import ./clashes { Clash }
 import ./damage { Area, Survey }
 import ./detect
 import ./fill { Repaired }
 import ./filter { Filter }
+import ./outputs
 import ./ppm
 import ./raw { Format, Pixel }
 import ./trace
 
 // Nothing is saved or printed to a place that wasn't checked against the scan that's read.
-claim never uses files except [files.read, io.save_or_print]
+claim never uses files except [files.read, io.save_or_print, exec.output_to]
 
 claim before io.save_or_print(path, _) {
+  any clashes.refuse(checked, out, list) returned _ {
+    (path == out or path == list) and any io.reader_or_stdin(scan) returned _ { scan == checked }
+  }
+}
+
+claim before exec.output_to(path, _) {
   any clashes.refuse(checked, out, list) returned _ {
     (path == out or path == list) and any io.reader_or_stdin(scan) returned _ { scan == checked }
   }
@@ -77,13 +86,11 @@ fn Options.filter(self) -> Filter {
   )
 }
 
-// Unlike an ordinary message, the list mustn't be lost without the run failing.
-fn list_on_stderr(line: [u8]) {
-  if Stderr.write(line) is :failed(reason) { fail io.Error { path: "standard error", reason } }
-}
+data Stopped {}
 
-fn write_list<E>(path: Path?, produce: fn(fn([u8]) fails io.Error) fails E | io.Error) {
-  if path is none { produce(list_on_stderr) } else { io.save_or_print(path, produce) }
+// A signal only cancels the run at a wait, and work on files may not have one.
+fn notice_signal() {
+  if not tasks.yield_now() { fail Stopped {} }
 }
 
 fn run(options: Options) -> Totals {
@@ -98,9 +105,10 @@ fn run(options: Options) -> Totals {
 
   // The list is saved first, so that a new picture never appears without it.
   var scan = io.reader_or_stdin(scan_path), totals = Totals {}
-  io.save_or_print(out_path, write => {
-    write_list(list_path, list => {
+  outputs.write_or_print(out_path, write => {
+    outputs.write_or_log(list_path, list => {
       totals = restore(edit scan, options, write, list).output.totals
+      notice_signal()
       if is_piped { clashes.refuse_late_scan(out_path, list_path) }
     })
 
@@ -117,18 +125,39 @@ fn report(exit_code: u8, message: Str) -> u8 {
   io.report(exit_code, "liftdust: {system.unquoted_line(message)}")
 }
 
+// Once `until_signal` has caught a signal and failed, any code but 0 ends the program by that
+// signal.
+const stopped_code: u8 = 2
+
+// When this runs out, the program ends and leaves its unfinished files. Under a high --max-width,
+// the last rows can take minutes.
+const time_to_stop = 1h
+
+fn report_io_error(problem: io.Error) -> u8 {
+  if problem.reason is :canceled { return stopped_code }
+  if not outputs.is_reader_gone(problem) { return report(2, "{problem}") }
+  Signals.exit_with_signal(:pipe)
+  141
+}
+
 fn main() -> u8 {
   // A run that fails never exits as if it had succeeded.
   claim if run failed _ { result != 0 }
 
   options = cli.read<Options>("liftdust") catch e { return cli.report(e) }
-  totals = run(options) catch e {
+  (totals, signal) = sockets.until_signal(
+    [:int, :term, :hup],
+    time_to_stop,
+    () => run(options),
+  ) catch e {
     return match e {
       BadScan(problem) => report(1, problem.message())
       Clash(clash) => if clash.message() is some(message) { report(2, message) } else { 2 }
-      io.Error(problem) => report(2, "{problem}")
+      io.Error(problem) => report_io_error(problem)
+      Stopped(_) => stopped_code
     }
   }
 
+  if signal is some(received) { Signals.exit_with_signal(received) }
   report(0, totals.summary())
 }

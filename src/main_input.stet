@@ -34,6 +34,7 @@ fn read_row(edit scan: io.Reader, options: Options, rows: Int) -> List<Pixel>? {
     }
   }
 
+  notice_signal()
   row_bytes = options.width * options.format().pixel_bytes()
   if scan.fill(row_bytes) >= row_bytes {
     if options.height == rows { fail BadScan.too_many_rows }

@@ -61,7 +61,8 @@ def start(arguments, stdout, ignored=None):
     names = os.listdir()
     pipes = {"stdin": subprocess.PIPE, "stdout": stdout, "stderr": subprocess.PIPE}
     process = subprocess.Popen(f"{TOOL} {arguments}", shell=True, preexec_fn=set_signals, **pipes)
-    os.write(process.stdin.fileno(), ROW)
+    if "<" not in arguments:
+        os.write(process.stdin.fileno(), ROW)
 
     # Wait for an unfinished file. There's none while the picture's pipe is being opened.
     while "--out fifo" not in arguments and os.listdir() == names and process.poll() is None:
@@ -113,3 +114,10 @@ process = start("-w 6 --out out", subprocess.DEVNULL, ignored=signal.SIGHUP)
 process.send_signal(signal.SIGHUP)
 process.communicate(ROW)
 assert process.returncode == 0 and Path("out").read_bytes() == 2 * ROW
+
+# A reader that goes away, as with `| head`, leaves no unfinished list either.
+before = files()
+reader, writer = os.pipe()
+process = start("blots -w 6 --list list", writer)
+os.close(reader)
+assert (process.wait(), process.stderr.read(), files()) == (-signal.SIGPIPE, b"", before)
