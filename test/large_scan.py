@@ -12,16 +12,20 @@ PERIOD = 200  # The pattern of dirt repeats after this many rows.
 
 FILM = struct.pack("<4H", 30000, 20000, 10000, 50000)
 DIRT = struct.pack("<4H", 9000, 6000, 3000, 15000)
+STAIN = struct.pack("<4H", 26400, 17600, 8800, 44000)
 
 
 def row_with(spans):
     row = bytearray(FILM * WIDTH)
+    row[8 * 4482 : 8 * 4502] = STAIN * 20  # It runs the whole height.
     for start, end in spans:
         row[8 * start : 8 * end] = DIRT * (end - start)
     return bytes(row)
 
 
 def blots(y):
+    if 160 <= y < 163:
+        return [(4490, 4493)]  # This one is only wide because of the stain.
     return [(3000, 3060)] if 100 <= y < 140 else []
 
 
@@ -52,7 +56,12 @@ def peak_memory(height):
     assert status == 0
     with open(f"list{height}") as listed:
         assert listed.read().splitlines() == [
-            f"retouch x=2998 y={y} width=64 height=44 pixels=2816" for y in range(98, height, PERIOD)
+            line
+            for y in range(0, height, PERIOD)
+            for line in [
+                f"retouch x=2998 y={y + 98} width=64 height=44 pixels=2816",
+                f"retouch x=4488 y={y + 158} width=7 height=7 pixels=49",
+            ]
         ]
     return usage.ru_maxrss
 
