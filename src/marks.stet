@@ -81,10 +81,6 @@ pub fn Marker.finish(edit self) -> List<fill.Row> {
   var rows = List<fill.Row>()
   for at, patches in @tracer.finish() {
     invariant rows.size == at and @untraced.size == old @untraced.size - at
-    invariant every i in 0..@untraced.size { @untraced[i] == (old @untraced)[at + i] }
-    invariant every i, row in rows {
-      row.pixels == (old @untraced)[i] and are_right(row.marks, @soil, @settings, @marked.size + i)
-    }
 
     row = mark_first(edit @untraced, patches)
     proof tracing_gives_right_marks(row.marks, patches, @soil, @settings, @marked.size + at)

@@ -97,6 +97,8 @@ proof fn whole_spot_is_wide(band: Band, gauge: [Span], top: Int, left: Int, x: I
   if x != center {
     nearer = if x < center { x + 1 } else { x - 1 }
     whole_spot_is_wide(band, gauge, top, left, nearer, y)
+
+    // Each pixel of a row takes its width from the next one in.
     width_spreads(band, left + nearer, top + y, left + x, top + y)
   } else if y != center {
     nearer = if y < center { y + 1 } else { y - 1 }
@@ -142,7 +144,6 @@ proof fn newest_spot_is_wide(
     one_patch_has_run(band.rows[top + y], corner.x + span.start, corner.x + span.end)
   }
 
-  prove band.holds_gauge(gauge, top, corner.x)
   whole_spot_is_wide(band, gauge, top, corner.x, end.x - corner.x, end.y - corner.y)
 }
 
@@ -150,8 +151,6 @@ proof fn stain_holds_chord(stains: [Span], chord: Span, left: Int) {
   require spans.are_apart(stains)
   require every x in left + chord.start..left + chord.end { spans.has_column(stains, x) }
   claim holds_chord(stains, chord, left)
-
-  prove spans.has_column(stains, left + chord.start)
 
   if stains.first_where(stain => stain.start <= left + chord.start < stain.end) is some(stain) {
     prove not spans.has_column(stains, stain.end)
@@ -221,11 +220,8 @@ proof fn newest_stains_are_marked(
     }
   } by {
     spec y = pixel.y - corner.y
-    prove in_disc(disc.size, disc.size / 2, 0)
+    prove in_disc(disc.size, disc.size / 2, 0)  // So the disc's first row is in the scan.
     wide_stain_holds_disc(soil, settings, recent, disc, corner)
-    prove 0 <= y < disc.size
-    prove disc[y].start <= pixel.x - corner.x < disc[y].end
-    prove spans.has_column(recent[y].dirt, pixel.x)
     prove in_run(stained, pixel.x, top + settings.margin + y)
     prove is_flawed(soil, settings.margin, pixel.x, pixel.y)
     prove in_patch(band.rows[pixel.y - first], pixel.x)
@@ -350,7 +346,6 @@ proof fn trail_stays_near_scan(trail: Trail, soil: [Soil], settings: Settings) {
   match trail {
     :start(corner, _) => {
       spec (size, reach) = (settings.max_width + 1, 2 * settings.margin)
-      prove in_disc(size, size / 2, size - 1)
       prove in_gauge(settings, size / 2, size - 1 + reach)
     }
     :start_in_stain(_, _) => {
