@@ -1,31 +1,7 @@
 # Notes
 
 ## Open questions
-- **Which raw format?** The spec names none. We take rows with no header or padding, with red, green,
-  blue and infrared for each pixel, as linear 8-bit or 16-bit samples.
-- **What about a thin scratch that runs into wide damage?** We count them as one flaw, and leave it
-  alone. But a moving band can't see far ahead, so a part of the scratch that's well above the wide
-  spot has already been repaired by then, as a scratch of its own. The same goes for a hair that
-  arches out of the band's sight and comes back down, or that only joins far below. The film holder
-  counts as wide damage, so a scratch that reaches it is left alone too, unless the holder is cropped
-  out when scanning. Would the owner rather have such scratches repaired?
-- **What does the scanner's bare light look like?** Infrared alone can't tell film beside bare light
-  from wide damage beside film. We take bare light to be white: its red, green and blue each reach
-  four fifths of its infrared, or 95% of full scale. Bare light with a stronger cast, or film that's
-  as white all over, can still make the film look dirty, and so can white light that fills over seven
-  eighths of the scan. A strip of the film, or all of it, is then listed and not cleaned. Cropping when
-  scanning avoids that. Should there be an option that gives the bare light's color?
-- **What about wide damage that's barely over the threshold?** One that blocks about a fifth of the
-  infrared can be found over some of the picture's details and not others. Pieces that are thin and
-  stand apart are then filled, which erases those details. Lowering `--threshold` finds it whole.
-  Should a thin flaw be left alone when it lies in a wide area that's almost dirty?
-- **What about a flaw that the scan's edge cuts off?** We measure the part that's in the scan. So a
-  sliver of film holder that's no wider than the limit is filled with made-up picture. Should a flaw
-  that runs along the edge be left alone?
-- **How far should the scan be protected?** `cat scan.raw | liftdust --out scan.raw` replaces it, since
-  a pipe doesn't say where it came from. Refusing to replace any existing file would stop that. A wrong
-  option or `--help` is answered before the scan is known, so `2>> scan.raw` or `>> scan.raw` adds that
-  text to it. Stopping that would take leave to look at every file on the command line.
+None.
 
 ## Rules that must always hold
 1. A pixel outside a detected flaw and its margin keeps its exact value.
@@ -34,14 +10,30 @@
 4. A flaw that's wider than the limit is left alone, so nobody's face gets invented. The one exception
    is a thin part that's further up than the band can see, or is only joined by way of such a part.
    That's a band's height (85 rows by default) above the lowest row of the wide spot, or of the way
-   from there.
+   from there. Only a thin part may ever be filled under it.
 5. Every flaw that's found and left alone is listed for retouching.
 6. A taller scan takes no more memory.
-7. The original scan is never overwritten, if it's named or redirected, and one that ends mid-row or
-   short of its stated height never passes for a whole one.
+7. The original scan is never overwritten by a file that liftdust saves, however it comes in. One that
+   ends mid-row or short of its stated height never passes for a whole one.
 8. A run that succeeds has given a whole picture with no text mixed in, and a whole list.
+9. Dirt in a wide stain is listed, and never painted over.
+10. Dust and scratches on otherwise clean film are filled, under noise and an uneven lamp too.
 
 ## Other rules
+- A scan is rows with no header or padding, with red, green, blue and infrared for each pixel, as
+  linear 8-bit or 16-bit samples.
+- A thin scratch that runs into wide damage or the film holder is one flaw with it, and is left alone.
+  Under rule 4's exception, a part that's well above the wide spot is repaired as a scratch of its own.
+  So is a hair that arches out of the band's sight and comes back down, or that only joins far below.
+- A flaw or a stain that the scan's edge cuts off is measured by the part that's in the scan. So a
+  sliver of film holder that's no wider than the limit is filled.
+- Bare light is taken to be white: its red, green and blue each reach four fifths of its infrared, or
+  95% of full scale. Light with a stronger cast gets no option, and should be cropped out. So should
+  bare light beside film that's as white all over.
+- A stain is measured by the same disc as dirt, which is one pixel over `--max-width` across. For
+  rule 4, the wide spot is that disc and the room for a margin around it.
+- A flaw isn't wide just because its margin reaches into a wide stain.
+- A pixel that blocks exactly `--threshold` isn't dirt, and one that blocks exactly half isn't stained.
 - A flaw's width is that of the largest disc that fits inside it, so a slanted scratch is measured
   square across, to within a pixel.
 - A margin is square: it reaches as far across as it does down.
@@ -62,7 +54,8 @@
   eighth of the lit pixels in 96 rows. Its infrared is then learned afresh, from colored pixels alone.
   So on film that's white all over, a colored stain of that size is taken for film.
 - Dirt on bare light is only found if it's darker than clean film, once film has been seen.
-- Infrared that fades gradually is taken for an uneven lamp, and not for damage.
+- Infrared that fades gradually is taken for an uneven lamp, and not for damage. That's by up to a
+  third of `--threshold` in 32 pixels, or a little less under noise.
 - A listed box includes the margin, and areas are listed in the order that they end.
 - A successful run ends with a line of totals on standard error.
 - After a failure, standard output may hold part of the picture, but `--out` keeps its old contents.
@@ -71,6 +64,10 @@
   message.
 - If `--out` and `--list` only turn out to be one file once the list is saved, the run is refused then,
   and the list stays.
-- The shell empties the scan for `> scan.raw` before liftdust starts, so that can only be reported.
-- A run that's interrupted, even by Ctrl-C, leaves a hidden `.saving~` file beside `--out` or `--list`,
-  with what it had written. The next run that saves to that name removes it.
+- A piped scan's `--out` and `--list` are checked again once the scan has ended. If either has gained
+  contents, as with `scanner | tee scan.raw | liftdust --out scan.raw`, the run is refused then.
+- Standard input counts as a pipe if the system can't say what it is.
+- A stopped run prints no message. If the list was already saved, it stays. A signal that was ignored
+  at the start, as HUP is under `nohup`, is still ignored.
+- If standard output's reader goes away, as with `| head`, the run removes its unfinished files and
+  ends by SIGPIPE.

@@ -36,8 +36,13 @@ from 0 at the top left:
 
 It exits with 0 when it's done, even if there's damage to retouch. It exits with 1 if the scan is
 empty, ends partway through a row or doesn't match `--height`, and with 2 for a wrong option, a file
-that can't be read or written, an output that leads to the scan, or a list or messages that would land
+that can't be read or written, an output that could be the scan, or a list or messages that would land
 in the picture, as with `2>&1 |`. Without `--height`, it can't notice that whole rows are missing.
+
+On Ctrl-C, TERM or HUP it removes its unfinished files and ends by that signal, within about a second
+at the default options. A file that wasn't yet saved keeps its old contents, or stays absent. A second
+Ctrl-C, `kill -9` or a power cut can still leave a hidden `.saving~` file, until the next save to that
+name. If it's writing to a terminal that you've paused, it only stops once that goes on.
 
 Crop out the film holder, since a scratch that reaches it is left alone with it. Bare light around the
 film is fine if it scans as white, and the film takes up over an eighth of the width. Otherwise crop
@@ -45,10 +50,36 @@ that out too, or some or all of the film will be listed as damage and not cleane
 
 Silver blocks infrared, so this doesn't work on ordinary black-and-white film.
 
+## Faint stains
+
+Under a faint stain, only some of the picture's details may count as dirt, and filling those would
+erase them. So a pixel is *stained* if it blocks more than half of `--threshold`, judged as dirt is. A
+stain is wide wherever a disc that's more than `--max-width` across fits wholly in stained pixels. A
+flaw with any dirt in such a disc is left alone and listed, with the box of its dirt and margin. A stain
+with no dirt in it isn't listed, and stained pixels outside a flaw count as clean.
+
+That can't settle every stain. Detail that's taken for dirt is still filled where the stain around it
+blocks no more than half of the threshold, or is too narrow or patchy to hold the disc. A stain is also
+measured against the film nearby, and a soft one's outskirts can pass for that film, so it seems fainter
+than it is. A few small spots in a soft smudge can be filled that way. If there's a smudge over a face,
+lower `--threshold`, say to 10, and look at the result.
+
+## Keeping the scan safe
+
+`--out` and `--list` never replace the scan. A pipe or a socket doesn't say which file it came from. So
+when the scan comes through one, even as `<(cat scan.raw)`, they may not lead to an existing file,
+unless it's empty, a device or a pipe. Remove that file, or name the scan. A scan that's named or given
+by `<` may replace an earlier result.
+
+liftdust can't stop what the shell's own `>`, `>>` or `2>>` does to a scan that it can't yet know:
+- `> scan.raw` empties the scan before liftdust starts.
+- `>> scan.raw` or `2>> scan.raw` adds to a scan that comes through a pipe.
+- They also add the text of `--help`, or the message about a wrong option, to any scan.
+
 ## What's proved and what's tested
 
-The proofs start from the dirt that the detector reports, whether or not it's right. For any scan and
-any options, it's proved that:
+The proofs start from the dirt and stains that the detector reports, whether or not it's right. For any
+scan and any options, it's proved that:
 - A pixel that's outside that dirt and its margin keeps its exact value.
 - There's a finished row for each of the scan's rows, in order and as wide as it was.
 - A fill comes out the same whatever the dirt and margins hold, so it draws only on clean pixels.
@@ -56,6 +87,8 @@ any options, it's proved that:
 - A flaw that covers a disc wider than `--max-width` is left alone, with all that's joined to it. The
   exception is a part that you can only reach from the disc by climbing a whole band's height, which
   is `--look-ahead` rows more than the disc and its margins.
+- Dirt in such a disc of stained pixels is always left alone. So is the rest of its flaw, with the same
+  exception.
 - Every pixel of dirt or margin that isn't filled is unchanged, and lies in the box of an area that's
   passed on to the list.
 - A run only succeeds if the scan is a whole number of rows, and as many as `--height` says. That
@@ -67,16 +100,15 @@ options are read. Nor do they rule out a crash: indexes and sums are checked as 
 The claims to read are `pixel_keeps_the_rules` in src/filter.stet and those on `restore` in
 src/main_restore.stet. src/flaws.stet defines their terms.
 
-Each run checks that no output leads to the scan, by name or by redirection. It's proved that nothing
-is saved until that check has passed, but the check itself is only tested. It can't stop the shell,
-which empties the scan for `> scan.raw` before liftdust starts. Nor can it see through a pipe, so
-`cat scan.raw | liftdust --out scan.raw` does replace the scan.
+Each run checks that no output leads to the scan, and that `--out` and `--list` couldn't be a piped one.
+It's proved that nothing is saved until that check has passed, but the check itself is only tested. So
+is the second check, for a piped scan that reaches the disk during the run.
 
 The rest is only tested, on made-up scans and not yet on a real scanner's:
 - Finding dirt, under noise, an uneven lamp and dyes that show in the infrared, and beside bare light
   that's up to 2.5 times as bright as the film.
-- That the rim of wide damage is found as wide, so that none of it is filled. Damage that's barely over
-  the threshold can still be found in pieces, and the thin ones are filled.
+- Finding stains, and that noise and an uneven lamp aren't taken for a wide one.
+- That the rim of wide damage is found as wide, so that none of it is filled.
 - That thin flaws do get filled. Telling them from wide ones is compared with a model that sees the
   whole scan, at limits up to 25.
 - That fills follow edges, even at the scan's sides, and that the moving band fills as the whole scan
@@ -85,4 +117,6 @@ The rest is only tested, on made-up scans and not yet on a real scanner's:
 - That a whole scan is accepted.
 - Writing the rows, the list and PPM, and that `--out` is saved whole or not at all.
 - That the list and the messages never land in the picture, and the picture never replaces the list.
+- That a signal ends a run soon and leaves no unfinished file, whether it's busy, waiting for input or
+  waiting for a pipe's reader.
 - That memory doesn't grow with height, on an 85-megapixel strip.
