@@ -7,12 +7,17 @@ None.
 1. A pixel outside a detected flaw and its margin keeps its exact value.
 2. The picture that comes out is as wide and as tall as the one that went in.
 3. A fill draws only on clean pixels: never on dirt, a margin or another fill.
-4. A flaw that's wider than the limit is left alone, so nobody's face gets invented. The one exception
-   is a thin part that's further up than the band can see, or is only joined by way of such a part.
-   That's a band's height (85 rows by default) above the lowest row of the wide spot, or of the way
-   from there. Only a thin part may ever be filled under it.
-5. Every flaw that's found and left alone is listed for retouching.
-6. A taller scan takes no more memory.
+4. A flaw that's wider than the limit is left alone, so nobody's face gets invented.
+   - Without `--split`, that's the whole flaw. The one exception is a thin part that's further up than
+     the band can see, or is only joined by way of such a part. That's a band's height (85 rows by
+     default) above the lowest row of the wide spot, or of the way from there. Only a thin part may
+     ever be filled under it.
+   - With `--split`, it's the flaw's wide damage and fringe, with no exception. Wide damage is each
+     wide spot, and the dirt in a wide stain's disc with its margin. The fringe is what can be reached
+     from that through dirt and margin, in at most half of `--max-width` steps, rounded up.
+5. Every pixel of dirt or margin that isn't filled is counted on exactly one line of the list, and lies
+   in that line's box.
+6. A taller scan takes no more memory, even if the film holder runs its whole length.
 7. The original scan is never overwritten by a file that liftdust saves, however it comes in. One that
    ends mid-row or short of its stated height never passes for a whole one.
 8. A run that succeeds has given a whole picture with no text mixed in, and a whole list.
@@ -22,9 +27,19 @@ None.
 ## Other rules
 - A scan is rows with no header or padding, with red, green, blue and infrared for each pixel, as
   linear 8-bit or 16-bit samples.
-- A thin scratch that runs into wide damage or the film holder is one flaw with it, and is left alone.
-  Under rule 4's exception, a part that's well above the wide spot is repaired as a scratch of its own.
-  So is a hair that arches out of the band's sight and comes back down, or that only joins far below.
+- Without `--split`, a thin scratch that runs into wide damage or the film holder is one flaw with it,
+  and is left alone. Under rule 4's exception, a part that's well above the wide spot is repaired as a
+  scratch of its own. So is a hair that arches out of the band's sight and comes back down, or that
+  only joins far below.
+- With `--split`, all dirt and margin beyond the fringe is thin, and `--look-ahead` changes no answer.
+  A pixel that's filled both with and without `--split` gets the same value.
+- With `--split`, the holder's body is each run of pixels from a row's left or right end that are all
+  left alone and opaque, with under 1/64 of full infrared. The holder is its body, and what can be
+  reached from that through pixels that are left alone, in at most `--max-width` plus `--margin` steps.
+  Being holder changes only the list.
+- The holder's areas get `holder` lines, which the totals don't count. The other pixels that are left
+  alone form `retouch` areas among themselves.
+- A step goes to any of the eight pixels around one.
 - A flaw or a stain that the scan's edge cuts off is measured by the part that's in the scan. So a
   sliver of film holder that's no wider than the limit is filled.
 - Bare light is taken to be white: its red, green and blue each reach four fifths of its infrared, or
@@ -56,7 +71,8 @@ None.
 - Dirt on bare light is only found if it's darker than clean film, once film has been seen.
 - Infrared that fades gradually is taken for an uneven lamp, and not for damage. That's by up to a
   third of `--threshold` in 32 pixels, or a little less under noise.
-- A listed box includes the margin, and areas are listed in the order that they end.
+- A listed box includes the margin, and areas are listed in the order of their last rows. On a tie,
+  `retouch` comes before `holder`.
 - A successful run ends with a line of totals on standard error.
 - After a failure, standard output may hold part of the picture, but `--out` keeps its old contents.
 - A run is refused with 2 if an output leads to the scan, even by redirection, or if the list or
