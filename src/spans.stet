@@ -38,3 +38,121 @@ pub fn touching<T>(items: [T], span: Span, span_of: fn(T) -> Span) -> (Int, Int)
     items.partition_point(item => span_of(item).start <= span.end),
   )
 }
+
+// Returns the range of indexes of the spans that share a column with start..end.
+pub fn overlapping(row: [Span], start: Int, end: Int) -> (Int, Int) {
+  proved require are_apart(row)
+  claim 0 <= result.0 <= row.size and 0 <= result.1 <= row.size
+  claim every i, span in row {
+    (result.0 <= i < result.1) == (start < span.end and span.start < end)
+  }
+
+  (row.partition_point(span => span.end <= start), row.partition_point(span => span.start < end))
+}
+
+// A chord is one row of a shape, such as a disc, whose box starts at column `left`.
+pub spec fn holds_chord(row: [Span], chord: Span, left: Int) -> Bool {
+  any span in row {
+    span.start <= left + chord.start and left + chord.end <= span.end
+  }
+}
+
+pub spec fn is_under(lefts: [Span], chord: Span, x: Int) -> Bool {
+  any range in lefts { range.start + chord.start <= x < range.end - 1 + chord.end }
+}
+
+// Returns those of `lefts` at which the chord lies wholly in the row.
+pub fn narrowed(lefts: [Span], row: [Span], chord: Span) -> List<Span> {
+  proved require are_apart(row)
+  claim if are_apart(lefts) { are_apart(result) }
+  claim every left: Int {
+    has_column(result, left) == (has_column(lefts, left) and holds_chord(row, chord, left))
+  }
+
+  var kept = List<Span>()
+  for at, range in lefts {
+    invariant if are_apart(lefts) {
+      are_apart(kept) and every span in kept { at > 0 and span.end <= lefts[at - 1].end }
+    }
+
+    invariant every left: Int {
+      has_column(kept, left) == (has_column(lefts[..at], left) and holds_chord(row, chord, left))
+    }
+
+    spec before = kept
+    (first, last) = overlapping(row, range.start + chord.start, range.end + chord.start)
+    for i in first..last {
+      invariant if are_apart(lefts) {
+        are_apart(kept) and every span in kept {
+          span.end < range.start
+            or (i > first and span.end <= min(range.end, row[i - 1].end - chord.start))
+        }
+      }
+
+      invariant every left: Int {
+        has_column(kept, left)
+          == (has_column(before, left)
+            or (range.start <= left < range.end and holds_chord(row[..i], chord, left)))
+      }
+
+      start = max(range.start, row[i].start - chord.start)
+      end = min(range.end, row[i].end - chord.end + 1)
+      if start < end { kept.push(Span { start, end }) }
+    }
+  }
+
+  kept
+}
+
+// Returns the columns that the chord covers at any of `lefts`.
+pub fn swept(lefts: [Span], chord: Span) -> List<Span> {
+  proved require are_apart(lefts)
+  claim are_apart(result) and every x: Int { has_column(result, x) == is_under(lefts, chord, x) }
+
+  var covered = List<Span>()
+  for range in lefts {
+    add(edit covered, Span { start: range.start + chord.start, end: range.end - 1 + chord.end })
+  }
+
+  covered
+}
+
+pub fn intersection(a: [Span], b: [Span]) -> List<Span> {
+  proved require are_apart(a), are_apart(b)
+  claim are_apart(result)
+  claim every x: Int {
+    has_column(result, x) == (has_column(a, x) and has_column(b, x))
+  }
+
+  narrowed(a, b, Span { start: 0, end: 1 })
+}
+
+pub fn union(a: [Span], b: [Span]) -> List<Span> {
+  proved require are_apart(a), are_apart(b)
+  claim are_apart(result)
+  claim every x: Int {
+    has_column(result, x) == (has_column(a, x) or has_column(b, x))
+  }
+
+  var joined = List<Span>(), i = 0, j = 0
+  while i < a.size or j < b.size {
+    if j == b.size or (i < a.size and a[i].start <= b[j].start) {
+      add(edit joined, a[i])
+      i += 1
+    } else {
+      add(edit joined, b[j])
+      j += 1
+    }
+  }
+
+  joined
+}
+
+pub proof fn one_span_holds_chord(row: [Span], chord: Span, left: Int) {
+  require are_apart(row), every x in left + chord.start..left + chord.end { has_column(row, x) }
+  claim holds_chord(row, chord, left)
+
+  if row.first_where(span => span.start <= left + chord.start < span.end) is some(span) {
+    prove not has_column(row, span.end)
+  }
+}

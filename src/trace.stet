@@ -10,7 +10,7 @@ part trace_band, trace_proofs, trace_stains
 
 import ./flaws { Place, Trail, in_disc, in_gauge, is_flawed, is_near, is_too_wide }
 import ./soiling { Soil }
-import ./spans { Span }
+import ./spans { Span, holds_chord, is_under }
 
 pub type MaxWidth = Int where 1 <= it <= 1000
 pub type Margin = Int where 0 <= it <= 100

@@ -147,16 +147,6 @@ proof fn newest_spot_is_wide(
   whole_spot_is_wide(band, gauge, top, corner.x, end.x - corner.x, end.y - corner.y)
 }
 
-proof fn stain_holds_chord(stains: [Span], chord: Span, left: Int) {
-  require spans.are_apart(stains)
-  require every x in left + chord.start..left + chord.end { spans.has_column(stains, x) }
-  claim holds_chord(stains, chord, left)
-
-  if stains.first_where(stain => stain.start <= left + chord.start < stain.end) is some(stain) {
-    prove not spans.has_column(stains, stain.end)
-  }
-}
-
 // The dirt is marked wide in each disc of stain that the last row made room for.
 spec fn Band.has_stains_marked(self, soil: [Soil], settings: Settings) -> Bool {
   opaque
@@ -190,7 +180,7 @@ proof fn wide_stain_holds_disc(
       prove in_disc(disc.size, x - corner.x, y)
     }
 
-    stain_holds_chord(recent[y].stains, chord, corner.x)
+    spans.one_span_holds_chord(recent[y].stains, chord, corner.x)
   }
 }
 

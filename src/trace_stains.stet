@@ -7,23 +7,6 @@ part of trace
 // Some columns in one of the band's rows.
 data Run { row: Int, span: Span }
 
-// Returns the range of indexes of the spans that share a column with start..end.
-fn overlapping(row: [Span], start: Int, end: Int) -> (Int, Int) {
-  proved require spans.are_apart(row)
-  claim 0 <= result.0 <= row.size and 0 <= result.1 <= row.size
-  claim every i, span in row {
-    (result.0 <= i < result.1) == (start < span.end and span.start < end)
-  }
-
-  (row.partition_point(span => span.end <= start), row.partition_point(span => span.start < end))
-}
-
-spec fn holds_chord(stains: [Span], chord: Span, left: Int) -> Bool {
-  any stain in stains {
-    stain.start <= left + chord.start and left + chord.end <= stain.end
-  }
-}
-
 spec fn holds_disc(rows: [Soil], disc: [Span], left: Int) -> Bool {
   disc.size <= rows.size and every y, chord in disc { holds_chord(rows[y].stains, chord, left) }
 }
@@ -47,28 +30,6 @@ spec fn has_stained_dirt(runs: [Run], rows: [Soil], disc: [Span], top: Int) -> B
   }
 }
 
-// Returns those of `lefts` at which a disc's row, `chord`, lies wholly in a stain.
-fn narrowed(lefts: [Span], stains: [Span], chord: Span) -> List<Span> {
-  proved require spans.are_apart(stains)
-  claim every left: Int {
-    if spans.has_column(lefts, left) and holds_chord(stains, chord, left) {
-      spans.has_column(result, left)
-    }
-  }
-
-  var kept = List<Span>()
-  for range in lefts {
-    (first, last) = overlapping(stains, range.start + chord.start, range.end + chord.start)
-    for stain in stains[first..last] {
-      start = max(range.start, stain.start - chord.start)
-      end = min(range.end, stain.end - chord.end + 1)
-      if start < end { kept.push(Span { start, end }) }
-    }
-  }
-
-  kept
-}
-
 // Returns each column that the disc can start at, and lie wholly in the stains of the first rows.
 fn disc_lefts(rows: [Soil], disc: [Span]) -> List<Span> {
   proved require is_disc(disc)
@@ -77,12 +38,8 @@ fn disc_lefts(rows: [Soil], disc: [Span]) -> List<Span> {
   }
 
   var lefts = rows[disc.size / 2].stains.filter(stain => stain.end - stain.start >= disc.size)
-  for y, chord in disc { lefts = narrowed(lefts, rows[y].stains, chord) }
+  for y, chord in disc { lefts = spans.narrowed(lefts, rows[y].stains, chord) }
   lefts
-}
-
-spec fn is_under(lefts: [Span], chord: Span, x: Int) -> Bool {
-  any range in lefts { range.start + chord.start <= x < range.end - 1 + chord.end }
 }
 
 // Returns the spans of dirt that a disc's row, `chord`, meets at any of `lefts`.
@@ -94,7 +51,7 @@ fn dirt_under(dirt: [Span], lefts: [Span], chord: Span) -> List<Span> {
 
   var met = List<Span>()
   for range in lefts {
-    (first, last) = overlapping(dirt, range.start + chord.start, range.end - 1 + chord.end)
+    (first, last) = spans.overlapping(dirt, range.start + chord.start, range.end - 1 + chord.end)
     met.extend(dirt[first..last])
   }
 
