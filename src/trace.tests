@@ -1,13 +1,5 @@
 import random
-
-fn spans_of(line: Str, letters: Str) -> List<Span> {
-  var found = List<Span>()
-  for x, cell in line.bytes {
-    if letters.has(cell) { spans.add(edit found, Span { start: x, end: x + 1 }) }
-  }
-
-  found
-}
+import ./points { Point, drawn, spans_of, within }
 
 // Traces a drawing in which # is dirt and ~ is a stain. In the answer, t is a thin flaw and W is a
 // wide one.
@@ -24,10 +16,6 @@ fn traced(settings: Settings, drawing: Str) -> Text {
     patch = rows[y].first_where(each => each.span.start <= x < each.span.end) else return "."
     if patch.is_wide { "W" } else { "t" }
   })
-}
-
-fn drawn(width: Int, height: Int, cell_at: fn(Int, Int) -> Text) -> Text {
-  List.filled_by(height, y => List.filled_by(width, x => cell_at(x, y)).join("")).join("\n")
 }
 
 test "dirt gets its margin, even at the edges" {
@@ -125,19 +113,6 @@ test "the look-ahead reaches as far above a wide stain as above wide dirt" {
   answer = traced(Settings { max_width: 3, margin, look_ahead }, drawing)
   expect answer.lines().map(line => line[1] == 'W')
     == List.filled_by(14, y => y >= 10 - margin - look_ahead)
-}
-
-type Point = (Int, Int)
-
-fn within(distance: Int, places: Set<Point>) -> Set<Point> {
-  var near = Set<Point>()
-  for (x, y) in places {
-    for dy in -distance..=distance {
-      for dx in -distance..=distance { near.add((x + dx, y + dy)) }
-    }
-  }
-
-  near
 }
 
 // The model sees the whole drawing at once, and works on single pixels.
