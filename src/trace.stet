@@ -6,11 +6,13 @@
 // any of its dirt is in such a disc of stained pixels, which get no margin.
 //
 // Nothing here knows the scan's edges. A margin simply goes past them.
-part trace_band, trace_proofs, trace_stains
+part trace_band, trace_proofs, trace_split, trace_stains
 
+import ./fit { Fitter }
 import ./flaws { Place, Trail, in_disc, in_gauge, is_flawed, is_near, is_too_wide }
 import ./soiling { Soil }
 import ./spans { Span, holds_chord, is_under }
+import ./spread { Spread }
 
 pub type MaxWidth = Int where 1 <= it <= 1000
 pub type Margin = Int where 0 <= it <= 100
@@ -20,6 +22,7 @@ pub data Settings {
   max_width: MaxWidth,
   margin: Margin,
   look_ahead: LookAhead,  // How many rows above a wide spot its thin parts are still left alone.
+  split: Bool = false,    // Whether a Splitter takes the place of the Tracer.
 }
 
 // Where one flaw crosses one row.
@@ -76,6 +79,13 @@ fn disc_row(size: Int, y: Int) -> Span {
   }
 
   Span { start: inset, end: size - inset }
+}
+
+// Returns the smallest disc that's over the limit.
+fn bare_disc(settings: Settings) -> List<Span> {
+  claim is_disc(result) and result.size == settings.max_width + 1
+
+  List.filled_by(settings.max_width + 1, y => disc_row(settings.max_width + 1, y))
 }
 
 spec fn is_disc(rows: [Span]) -> Bool {
@@ -167,8 +177,12 @@ pub spec fn Settings.rows_out(self, rows_in: Int) -> Int {
 pub fn Tracer.new(settings: Settings) -> Tracer {
   claim result.settings == settings and result.soil.is_empty()
 
-  disc = List.filled_by(settings.max_width + 1, y => disc_row(settings.max_width + 1, y))
-  Tracer { settings, gauge: gauge(settings), disc, rows_above_scan: settings.margin }
+  Tracer {
+    settings,
+    gauge: gauge(settings),
+    disc: bare_disc(settings),
+    rows_above_scan: settings.margin,
+  }
 }
 
 // Takes the soil in the scan's next row. Once the band is full, returns the patches of the earliest

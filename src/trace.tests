@@ -1,20 +1,22 @@
 import random
-import ./points { Point, drawn, spans_of, within }
+import ./points { Point, drawn, points_of, reachable, spans_of, within }
 
 // Traces a drawing in which # is dirt and ~ is a stain. In the answer, t is a thin flaw and W is a
 // wide one.
 fn traced(settings: Settings, drawing: Str) -> Text {
   lines = drawing.lines()
-  var tracer = Tracer(settings), rows = List<List<Patch>>()
+  var tracer = Tracer(settings), splitter = Splitter(settings), rows = List<List<Patch>>()
   for line in lines {
     soil = Soil(spans_of(line, "#"), spans_of(line, "#~"))
-    if tracer.push(soil) is some(patches) { rows.push(patches) }
+    ready = if settings.split { splitter.push(soil) } else { tracer.push(soil) }
+    if ready is some(patches) { rows.push(patches) }
   }
 
-  rows.append(tracer.finish())
+  rows.append(if settings.split { splitter.finish() } else { tracer.finish() })
   drawn(lines[0].size, rows.size, (x, y) => {
-    patch = rows[y].first_where(each => each.span.start <= x < each.span.end) else return "."
-    if patch.is_wide { "W" } else { "t" }
+    patches = rows[y].filter(patch => patch.span.start <= x < patch.span.end)
+    if patches.is_empty() { return "." }
+    if patches.any(patch => patch.is_wide) { "W" } else { "t" }
   })
 }
 
@@ -143,22 +145,14 @@ fn model(settings: Settings, drawing: Str) -> Text {
       }
 
       if round.all(((dx, dy)) => stained.has((x + dx, y + dy))) {
-        wide.extend(round.map(((dx, dy)) => (x + dx, y + dy)).filter(place => dirt.has(place)))
+        stain = Set.of(round.map(((dx, dy)) => (x + dx, y + dy)))
+        wide.add_all(within(settings.margin, stain.intersection(dirt)))
       }
     }
   }
 
-  var pending = wide.keys()
-  while pending.pop() is some((x, y)) {
-    for i in 0..9 {
-      next = (x + i % 3 - 1, y + i / 3 - 1)
-      if flawed.has(next) and not wide.has(next) {
-        wide.add(next)
-        pending.push(next)
-      }
-    }
-  }
-
+  // Without --split, the whole flaw is wide, however far it goes.
+  wide = reachable(wide, flawed, if settings.split { (limit + 1) / 2 } else { flawed.size })
   drawn(width, height, (x, y) => {
     if wide.has((x, y)) { "W" } else if flawed.has((x, y)) { "t" } else { "." }
   })
@@ -273,4 +267,67 @@ test "a flaw that arches out of the band's sight counts as two" {
     WW...t
     WW...t
     """
+}
+
+test "a split keeps just a stub of each tail, on every side and whatever the look-ahead" {
+  settings = Settings { max_width: 3, margin: 0, look_ahead: each(0, 1_000_000_000), split: true }
+  expect traced(settings, """
+    ....#.....
+    ....#.....
+    ....#.....
+    ....##....
+    #######...
+    ...#######
+    ....##....
+    .....#.#..
+    ......#...
+    """)
+    == """
+      ....t.....
+      ....W.....
+      ....W.....
+      ....WW....
+      tWWWWWW...
+      ...WWWWWWt
+      ....WW....
+      .....W.t..
+      ......W...
+      """
+}
+
+test "splitting agrees with the model on ragged dirt and stains" (
+  seed: u32,
+  max_width: SmallWidth,
+  margin: SmallMargin,
+  look_ahead: LookAhead,
+) {
+  var rng = random.new(seed)
+  holes = if rng.chance(0.5) { 1.0 } else { rng.float() / F64(max_width) }
+  specks = rng.float() / F64(1 + 5 * margin)
+  drawing = drawn(rng.between(1, 30), rng.between(1, 30), (_, _) => {
+    if rng.chance(specks) { "#" } else if rng.chance(holes) { "." } else { "~" }
+  })
+
+  settings = Settings { max_width, margin, look_ahead, split: true }
+  expect traced(settings, drawing) == model(settings, drawing)
+}
+
+test "splitting agrees with the model on flaws that are about as wide as a real limit" {
+  set_time_limit(120s)
+  (max_width, margin) = each((16, 2), (16, 0), (9, 4), (25, 1))
+  whole = Settings { max_width, margin, look_ahead: 6 * max_width }
+  settings = Settings { ..whole, split: true }
+  var with_tails = 0
+  for seed in 0..30 {
+    drawing = flaws_near(max_width, u32(seed))
+    answer = traced(settings, drawing)
+    expect answer == model(settings, drawing)
+
+    // A split never leaves more alone.
+    unsplit = traced(whole, drawing)
+    expect points_of(unsplit, "W").has_all(points_of(answer, "W"))
+    if answer != unsplit { with_tails += 1 }
+  }
+
+  expect with_tails >= 3
 }
