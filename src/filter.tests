@@ -30,7 +30,7 @@ test "wide damage is left alone, with its tail, while a speck beside it is lifte
 data Case { scan: Picture, dirt: Set<(Int, Int)>, tracing: trace.Settings }
 
 // Makes a scan of random colors with a few opaque rectangles, so it's known which pixels are dirty.
-fn random_case(seed: u32) -> Case {
+fn random_case(seed: u32, split: Bool) -> Case {
   var rng = random.new(seed), dirt = Set<(Int, Int)>()
   (width, height) = (rng.between(1, 14), rng.between(1, if rng.chance(0.3) { 170 } else { 14 }))
   for _ in 0..rng.below(3 + height / 5) {
@@ -52,6 +52,7 @@ fn random_case(seed: u32) -> Case {
       max_width: rng.between(1, 5),
       margin: rng.between(0, 2),
       look_ahead: rng.between(0, 9),
+      split,
     },
   }
 }
@@ -68,7 +69,7 @@ fn Case.is_flawed(self, x: Int, y: Int) -> Bool {
 }
 
 test "the size is kept, and so is each pixel that isn't dirt or margin" (seed: u32) {
-  case = random_case(seed)
+  case = random_case(seed, each(false, true))
   rows = filter_rows(case.scan, case.tracing)
   expect rows.map(row => row.pixels.size) == case.scan.map(row => row.size)
   expect places(case.scan, (x, y) => rows[y].outcomes[x] != :kept)
@@ -79,7 +80,7 @@ test "the size is kept, and so is each pixel that isn't dirt or margin" (seed: u
 }
 
 test "the colors of dirt and its margin make no difference to a fill" (seed: u32) {
-  case = random_case(seed)
+  case = random_case(seed, each(false, true))
   recolored = draw(case.scan[0].size, case.scan.size, (x, y) => {
     if case.is_flawed(x, y) { [9, 9, 9, case.scan[y][x][3]] } else { case.scan[y][x] }
   })
@@ -87,6 +88,15 @@ test "the colors of dirt and its margin make no difference to a fill" (seed: u32
   rows = filter_rows(case.scan, case.tracing)
   for (x, y) in differences(rows.map(row => row.pixels), filtered(recolored, case.tracing)) {
     expect rows[y].outcomes[x] == :left_alone
+  }
+}
+
+test "a pixel that's filled without --split gets the same value with it" (seed: u32) {
+  case = random_case(seed, true)
+  split = filter_rows(case.scan, case.tracing)
+  whole = filter_rows(case.scan, trace.Settings { ..case.tracing, look_ahead: 170, split: false })
+  for (x, y) in places_with(whole, :filled) {
+    expect split[y].outcomes[x] == :filled and split[y].pixels[x] == whole[y].pixels[x]
   }
 }
 
@@ -106,7 +116,7 @@ fn expect_fills_of_whole_scan(case: Case) {
 }
 
 test "the moving band gives the same fills as the whole scan would" (seed: u32) {
-  expect_fills_of_whole_scan(random_case(seed))
+  expect_fills_of_whole_scan(random_case(seed, each(false, true)))
 }
 
 // From one end of the shorter scratches, the clean film at the other is just in or out of reach.
@@ -122,7 +132,8 @@ test "the band is deep enough for a fill's whole reach, at the default limit" {
 }
 
 test "rows come out while the scan is still going in" {
-  var filter = Filter(detection, usual), finished = 0
+  tracing = trace.Settings { ..usual, split: each(false, true) }
+  var filter = Filter(detection, tracing), finished = 0
   for rows_in in 1..=1000 {
     finished += filter.push([gray(30000), [0, 0, 0, 0]]).size
     expect rows_in - finished <= 223
@@ -258,7 +269,13 @@ test "dirt in a wide stain is never filled, and no other stain changes what's fi
   var rng = random.new(seed)
   max_width = if rng.chance(0.2) { 16 } else { rng.between(1, 9) }
   (margin, height) = (rng.between(0, 3), rng.between(1, 130))
-  tracing = trace.Settings { max_width, margin, look_ahead: [0, 3, 64][rng.below(3)] }
+  tracing = trace.Settings {
+    max_width,
+    margin,
+    look_ahead: [0, 3, 64][rng.below(3)],
+    split: each(false, true),
+  }
+
   stain = blotches(edit rng, rng.between(1, 8), max_width + 4, height)
   dirt = blotches(edit rng, rng.between(1, 16), 3, height)
   dusty = soiled(draw(32, height, (_, _) => negative), 0.82, (x, y) => dirt.has((x, y)))

@@ -48,6 +48,7 @@ data Options {
   leak: Leak = 10,  // how strongly the picture may show in the infrared, as a percentage
   // leave a wide flaw's thin parts alone from this many rows above it
   look_ahead: trace.LookAhead = 64,
+  split: Bool,  // fill scratches that run into wide damage or the film holder
 } where not ppm or height is not none, "--ppm needs --height"
 
 type Length = Int where 1 <= it <= 1_000_000_000
@@ -72,7 +73,7 @@ fn Options.encode(self, pixels: [Pixel]) -> List<u8> {
 }
 
 fn Options.tracing(self) -> trace.Settings {
-  trace.Settings { max_width: @max_width, margin: @margin, look_ahead: @look_ahead }
+  trace.Settings { max_width: @max_width, margin: @margin, look_ahead: @look_ahead, split: @split }
 }
 
 fn Options.filter(self) -> Filter {

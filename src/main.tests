@@ -180,6 +180,79 @@ test "blocking exactly half of the threshold isn't a stain" with scenarios {
   })
 }
 
+// Turns a drawing into an 8-bit scan, with # for dust and ~ for a stain. H is opaque, and h lets
+// just too much infrared through to be.
+fn scan_of(drawing: Str) -> Text {
+  lines = drawing.lines()
+  lettered(lines[0].size, lines.size, (x, y) => match lines[y][x] {
+    '#' => dust
+    '~' => stained_skin
+    'H' => "\u{1}\u{1}\u{1}\u{3}"
+    'h' => "\u{1}\u{1}\u{1}\u{4}"
+    else => skin
+  })
+}
+
+fn run_on(drawing: Str, options: Str) -> CommandResult {
+  run_command("-w {drawing.lines()[0].size} --bits 8 {options}", input: scan_of(drawing))
+}
+
+test "a scratch through a blot is filled beyond the fringe, but only with --split" with scenarios {
+  scan = """
+    ................
+    ......####......
+    ################
+    ......####......
+    ......####......
+    ................
+    """
+  with_tool(() => {
+    expect run_on(scan, "--max-width 3 --margin 0 --split") == success(
+      scan_of(scan.replace("################", "....########....")),
+      "6 rows read, 8 pixels filled, 1 area",
+      "retouch x=4 y=1 width=8 height=4 pixels=20\n",
+    )
+    expect run_on(scan, "--max-width 3 --margin 0") == success(
+      scan_of(scan),
+      "6 rows read, 0 pixels filled, 1 area",
+      "retouch x=0 y=1 width=16 height=4 pixels=28\n",
+    )
+  })
+}
+
+test "the fringe is as long above as below, with no look-ahead" with scenarios {
+  (clean, scratch) = ("..........\n", "....#.....\n")
+  spared = scratch.repeat(3) + "..#####...\n".repeat(5) + ".......#..\n"
+  scan = scratch.repeat(6) + spared + "........#.\n.......#..\n......#...\n.....#....\n" + scratch
+  with_tool(() => {
+    expect run_on(scan, "--max-width 4 --margin 0 --split --look-ahead 0") == success(
+      scan_of(clean.repeat(6) + spared + clean.repeat(5)),
+      "20 rows read, 11 pixels filled, 1 area",
+      "retouch x=2 y=6 width=6 height=9 pixels=29\n",
+    )
+  })
+}
+
+test "--split only spares a scratch in and near the wide stain that it crosses" with scenarios {
+  scan = """
+    ....................
+    ....................
+    ........~~~~........
+    ####################
+    ........~~~~........
+    ........~~~~........
+    ....................
+    ....................
+    """
+  with_tool(() => {
+    expect run_on(scan, "--max-width 3 --margin 1 --split") == success(
+      scan_of(scan.replace("####################", ".....##########.....")),
+      "8 rows read, 30 pixels filled, 1 area",
+      "retouch x=5 y=2 width=10 height=3 pixels=30\n",
+    )
+  })
+}
+
 type SmallWidth = Int where 1 <= it <= 5
 
 test "any whole rows are accepted, and give as many bytes back" (
@@ -190,13 +263,15 @@ test "any whole rows are accepted, and give as many bytes back" (
   margin: trace.Margin,
   threshold: Threshold,
   leak: Leak,
+  split: Bool,
 ) with scenarios {
   var scan = List<u8>()
   for pixel in pixels { scan.extend(pixel) }
   scan.grow_to((scan.size + 1).round_up(8 * width), 200)
   limits = "--max-width {max_width} --margin {margin} --threshold {threshold} --leak {leak}"
+  options = if split { "{limits} --split" } else { limits }
   with_tool(() => {
-    expect run_command("-o out -w {width} --bits {bits} {limits}", input: scan).exit_code == 0
+    expect run_command("-o out -w {width} --bits {bits} {options}", input: scan).exit_code == 0
     expect read_file_bytes("out")?.size == scan.size
   })
 }

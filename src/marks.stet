@@ -4,7 +4,7 @@ import ./fill { Mark }
 import ./flaws { is_flawed, is_too_wide }
 import ./raw { Pixel }
 import ./soiling { Soil }
-import ./trace { Patch, Tracer }
+import ./trace { Patch, Splitter, Tracer }
 
 // A pixel is marked clean unless it's dirt or margin, and a wide flaw's are all marked wide.
 pub spec fn are_right(marks: [Mark], soil: [Soil], settings: trace.Settings, y: Int) -> Bool {
@@ -15,9 +15,43 @@ pub spec fn are_right(marks: [Mark], soil: [Soil], settings: trace.Settings, y: 
   }
 }
 
+type Tracing = whole_flaws(Tracer) | split(Splitter)
+
+spec fn Tracing.settings(self) -> trace.Settings {
+  match self {
+    :whole_flaws(tracer) => tracer.settings
+    :split(splitter) => splitter.settings
+  }
+}
+
+spec fn Tracing.soil(self) -> [Soil] {
+  match self {
+    :whole_flaws(tracer) => tracer.soil
+    :split(splitter) => splitter.soil
+  }
+}
+
+fn Tracing.new(settings: trace.Settings) -> Tracing {
+  if settings.split { :split(Splitter(settings)) } else { :whole_flaws(Tracer(settings)) }
+}
+
+fn Tracing.push(edit self, take soil: Soil) -> List<Patch>? {
+  match edit self {
+    :whole_flaws(tracer) => tracer.push(soil)
+    :split(splitter) => splitter.push(soil)
+  }
+}
+
+fn Tracing.finish(edit self) -> List<List<Patch>> {
+  match edit self {
+    :whole_flaws(tracer) => tracer.finish()
+    :split(splitter) => splitter.finish()
+  }
+}
+
 pub type Marker {
   pub readonly settings: trace.Settings,
-  tracer: Tracer,
+  tracer: Tracing,
   untraced: Deque<List<Pixel>> = Deque(),  // The rows whose dirt the tracer is holding.
   pub readonly judged: ProofOnly<List<detect.Row>> = proof_only([]),  // Every row that came in.
   pub readonly soil: ProofOnly<List<Soil>> = proof_only([]),  // What was found in each.
@@ -30,13 +64,13 @@ pub type Marker {
   claim every y, row in @marked { row.pixels == @judged[y].pixels }
   claim every y, row in @marked { are_right(row.marks, @soil, @settings, y) }
   claim every i in 0..@untraced.size { @untraced[i] == @judged[@marked.size + i].pixels }
-  claim @tracer.settings == @settings
-  claim @has_ended or (@tracer.soil == @soil and @marked.size == @settings.rows_out(@soil.size))
+  claim @tracer.settings() == @settings
+  claim @has_ended or (@tracer.soil() == @soil and @marked.size == @settings.rows_out(@soil.size))
 
 pub fn Marker.new(settings: trace.Settings) -> Marker {
   claim result.settings == settings and result.judged.is_empty() and not result.has_ended
 
-  Marker { settings, tracer: Tracer(settings) }
+  Marker { settings, tracer: Tracing(settings) }
 }
 
 // Takes the scan's next rows, and returns any earlier ones whose marks are now known.
@@ -104,15 +138,17 @@ spec fn show(marks: [Mark], patches: [Patch]) -> Bool {
   }
 }
 
-// Leaves out any margin that goes past the scan's sides.
+// Leaves out any margin that goes past the scan's sides. Where patches overlap, a wide one wins.
 fn marks_of(patches: [Patch], width: Size) -> List<Mark> {
   claim result.size == width
-  claim if trace.are_apart(patches) { show(result, patches) }
+  claim show(result, patches)
 
   var marks = List.filled(width, Mark.clean)
   for patch in patches {
     mark = if patch.is_wide { Mark.wide } else { Mark.thin }
-    for x in max(patch.span.start, 0)..min(patch.span.end, width) { marks[x] = mark }
+    for x in max(patch.span.start, 0)..min(patch.span.end, width) {
+      if marks[x] != :wide { marks[x] = mark }
+    }
   }
 
   marks
@@ -126,7 +162,7 @@ proof fn tracing_gives_right_marks(
   y: Int,
 ) {
   require trace.is_traced(patches, soil, settings, y)
-  require not trace.are_apart(patches) or show(marks, patches)
+  require show(marks, patches)
   claim are_right(marks, soil, settings, y)
 }
 

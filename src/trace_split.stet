@@ -12,6 +12,7 @@ pub type Splitter {
   in_stains: List<Soil>,  // What that covers, in the rows within a margin of the next to spread.
   fringe: Spread,
   rows_above_scan: Int,  // How many rows will still come out before row 0.
+  pub readonly soil: ProofOnly<List<Soil>> = proof_only([]),  // Every row that came in.
 }
 
 fn Settings.fringe_steps(self) -> Size { @max_width.ceil_div(2) }
@@ -36,6 +37,7 @@ pub fn Splitter.new(settings: Settings) -> Splitter {
 // known. The wide patches lie on top of thin ones, which cover each flaw whole.
 pub fn Splitter.push(edit self, take soil: Soil) -> List<Patch>? {
   margin = @settings.margin
+  @soil = proof_only(@soil + [soil])
   slide(edit @recent, soil)
   (flawed, in_spots) = @spots.push(widened(@recent.last_items(2 * margin + 1), margin))
 
