@@ -1,12 +1,13 @@
-// Gathers the pixels that were left alone into connected areas, for retouching by hand.
-import ./fill { Outcome }
+// Gathers pixels that were left alone into connected areas, each of which is a line of the list.
 import ./spans { Span }
 
+pub type Kind = retouch | holder
+
 // The box around an area, and how many pixels it has. `right` and `bottom` are just outside it.
-pub data Area { left: Int, top: Int, right: Int, bottom: Int, pixels: Int }
+pub data Area { left: Int, top: Int, right: Int, bottom: Int, pixels: Int, kind: Kind = :retouch }
 
 pub fn Area.description(self) -> Text {
-  "retouch x={@left} y={@top} width={@right - @left} height={@bottom - @top} pixels={@pixels}"
+  "{@kind.name} x={@left} y={@top} width={@right - @left} height={@bottom - @top} pixels={@pixels}"
 }
 
 spec fn Area.has(self, x: Int, y: Int) -> Bool { @left <= x < @right and @top <= y < @bottom }
@@ -22,6 +23,7 @@ fn Area.joined(self, other: Area) -> Area {
     right: max(@right, other.right),
     bottom: max(@bottom, other.bottom),
     pixels: @pixels + other.pixels,
+    kind: @kind,
   }
 }
 
@@ -74,41 +76,41 @@ data Piece { span: Span, area_index: Int }
 
 // It only remembers the areas that reach the latest row.
 pub type Survey {
+  kind: Kind,
   rows: Int = 0,
   pieces: List<Piece> = [],
   open_areas: List<Area> = [],
-  // Every row that came in.
-  pub readonly outcomes: ProofOnly<List<List<Outcome>>> = proof_only([]),
-  pub readonly ended: ProofOnly<List<Area>> = proof_only([]),  // Every area that went out.
+  pub readonly seen: ProofOnly<List<List<Span>>> = proof_only([]),  // Every row that came in.
+  pub readonly ended: ProofOnly<List<Area>> = proof_only([]),       // Every area that went out.
 }
-  claim @rows == @outcomes.size
-  claim every y, row in @outcomes {
-    every x, outcome in row {
-      if outcome == :left_alone { any_has(@ended, x, y) or any_has(@open_areas, x, y) }
+  claim @rows == @seen.size
+  claim every y, row in @seen {
+    every x: Int {
+      if spans.has_column(row, x) { any_has(@ended, x, y) or any_has(@open_areas, x, y) }
     }
   }
 
-// Every pixel that was left alone is in the box of one of the areas.
-pub spec fn are_all_listed(outcomes: [List<Outcome>], areas: [Area]) -> Bool {
-  every y, row in outcomes {
-    every x, outcome in row {
-      if outcome == :left_alone { any_has(areas, x, y) }
+// Every pixel of the rows is in the box of one of the areas.
+pub spec fn are_all_boxed(rows: [List<Span>], areas: [Area]) -> Bool {
+  every y, row in rows {
+    every x: Int {
+      if spans.has_column(row, x) { any_has(areas, x, y) }
     }
   }
 }
 
-pub fn Survey.new() -> Survey {
-  claim result.outcomes.is_empty() and result.ended.is_empty()
+pub fn Survey.new(kind: Kind) -> Survey {
+  claim result.seen.is_empty() and result.ended.is_empty()
 
-  Survey {}
+  Survey { kind }
 }
 
-// Takes what happened to the next row, and returns the areas that ended just above it.
-pub fn Survey.push(edit self, outcomes: [Outcome]) -> List<Area> {
-  claim @outcomes == old @outcomes + [outcomes] and @ended == old @ended + result
+// Takes the next row's pixels of this kind, and returns the areas that ended just above it.
+pub fn Survey.push(edit self, next: [Span]) -> List<Area> {
+  claim @seen == old @seen + [next] and @ended == old @ended + result
 
   y = @rows
-  var (groups, pieces) = @grouped_with(spans_left_alone(outcomes))
+  var (groups, pieces) = @grouped_with(next)
 
   // Number the areas that go on afresh, so that those that ended take no room.
   var ended = List<Area>(), open = List<Area>(), new_indexes = Map<Int, Int>()
@@ -135,7 +137,7 @@ pub fn Survey.push(edit self, outcomes: [Outcome]) -> List<Area> {
   }
 
   (@rows, @pieces, @open_areas) = (y + 1, pieces, open)
-  (@outcomes, @ended) = (proof_only(@outcomes + [outcomes]), proof_only(@ended + ended))
+  (@seen, @ended) = (proof_only(@seen + [next]), proof_only(@ended + ended))
   ended
 }
 
@@ -173,6 +175,7 @@ fn Survey.grouped_with(self, row: [Span]) -> (Groups, List<Piece>) {
       right: span.end,
       bottom: @rows + 1,
       pixels: span.end - span.start,
+      kind: @kind,
     })
 
     (first, end) = spans.touching(@pieces, span, piece => piece.span)
@@ -186,20 +189,7 @@ fn Survey.grouped_with(self, row: [Span]) -> (Groups, List<Piece>) {
 
 // Returns the areas that reach the last row.
 pub fn Survey.finish(take self) -> List<Area> {
-  claim are_all_listed(old @outcomes, old @ended + result)
+  claim are_all_boxed(old @seen, old @ended + result)
 
   @open_areas
-}
-
-fn spans_left_alone(outcomes: [Outcome]) -> List<Span> {
-  claim every x: Int {
-    spans.has_column(result, x) == (outcomes.get(x) == :left_alone)
-  }
-
-  var found = List<Span>()
-  for x, outcome in outcomes {
-    if outcome == :left_alone { spans.add(edit found, Span { start: x, end: x + 1 }) }
-  }
-
-  found
 }

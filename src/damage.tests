@@ -1,16 +1,10 @@
 import random
+import ./points { spans_of }
 
 // In a drawing, # was left alone and f was filled.
 fn surveyed(drawing: [Text]) -> List<Area> {
-  var survey = Survey(), areas = List<Area>()
-  for line in drawing {
-    areas.append(survey.push(line.bytes.map(cell => match cell {
-      '#' => Outcome.left_alone
-      'f' => Outcome.filled
-      else => Outcome.kept
-    })))
-  }
-
+  var survey = Survey(:retouch), areas = List<Area>()
+  for line in drawing { areas.append(survey.push(spans_of(line, "#"))) }
   areas + survey.finish()
 }
 
@@ -69,10 +63,10 @@ test "the survey agrees with a flood fill" (seed: u32) {
 }
 
 test "an area is handed over and forgotten as soon as it ends" {
-  var survey = Survey()
+  var survey = Survey(:retouch)
   for y in 0..100 by 2 {
-    expect survey.push([:left_alone]) == []
-    expect survey.push([:kept]) == [Area { left: 0, top: y, right: 1, bottom: y + 1, pixels: 1 }]
+    expect survey.push([Span { start: 0, end: 1 }]) == []
+    expect survey.push([]) == [Area { left: 0, top: y, right: 1, bottom: y + 1, pixels: 1 }]
     expect survey.open_areas.is_empty() and survey.pieces.is_empty()
   }
 }

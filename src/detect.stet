@@ -27,7 +27,7 @@ pub data Settings {
 }
 
 // Film always lets some infrared through, so this is dirt or the film holder, whatever is near it.
-fn Settings.is_opaque(self, pixel: Pixel) -> Bool { pixel[infrared] <= @brightest / 64 }
+pub fn Settings.is_opaque(self, pixel: Pixel) -> Bool { pixel[infrared] <= @brightest / 64 }
 
 fn Settings.is_dirty(self, pixel: Pixel, reference: Pixel) -> Bool {
   @is_opaque(pixel) or @is_darker(pixel, reference, @threshold)

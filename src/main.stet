@@ -8,10 +8,11 @@ import sockets { Signals }
 import system
 import tasks
 import ./clashes { Clash }
-import ./damage { Area, Survey }
+import ./damage { Area }
 import ./detect
 import ./fill { Repaired }
 import ./filter { Filter }
+import ./listing { Lister }
 import ./outputs
 import ./ppm
 import ./raw { Format, Pixel }
@@ -48,7 +49,7 @@ data Options {
   leak: Leak = 10,  // how strongly the picture may show in the infrared, as a percentage
   // leave a wide flaw's thin parts alone from this many rows above it
   look_ahead: trace.LookAhead = 64,
-  split: Bool,  // fill scratches that run into wide damage or the film holder
+  split: Bool,  // fill scratches that run into wide damage or the holder, and list the holder apart
 } where not ppm or height is not none, "--ppm needs --height"
 
 type Length = Int where 1 <= it <= 1_000_000_000
@@ -76,16 +77,16 @@ fn Options.tracing(self) -> trace.Settings {
   trace.Settings { max_width: @max_width, margin: @margin, look_ahead: @look_ahead, split: @split }
 }
 
-fn Options.filter(self) -> Filter {
-  Filter(
-    detect.Settings {
-      brightest: @format().brightest,
-      threshold: F64(@threshold),
-      leak: F64(@leak) / 100.0,
-    },
-    @tracing(),
-  )
+fn Options.detection(self) -> detect.Settings {
+  detect.Settings {
+    brightest: @format().brightest,
+    threshold: F64(@threshold),
+    leak: F64(@leak) / 100.0,
+  }
 }
+
+fn Options.filter(self) -> Filter { Filter(@detection(), @tracing()) }
+fn Options.lister(self) -> Lister { Lister(@detection(), @tracing()) }
 
 data Stopped {}
 

@@ -13,14 +13,14 @@ fn Totals.summary(self) -> Text {
 // Writes rows, and lists the damage in them. `written` and `listed` record that for proofs, and
 // nothing proves that they agree with the calls, so keep each update beside its call.
 type Output {
-  survey: Survey = Survey(),
+  lister: Lister,
   totals: Totals = Totals {},
   written: ProofOnly<List<Repaired>> = proof_only([]),
   listed: ProofOnly<List<Area>> = proof_only([]),
 }
 
 spec fn Output.is_in_step(self) -> Bool {
-  @survey.outcomes == @written.map(row => row.outcomes) and @listed == @survey.ended
+  @lister.outcomes == @written.map(row => row.outcomes) and @listed == @lister.ended
 }
 
 fn Output.add_rows(
@@ -38,7 +38,7 @@ fn Output.add_rows(
     @written = proof_only(@written + [row])
     @totals.rows += 1
     @totals.filled_pixels += row.outcomes.count(outcome => outcome == :filled)
-    @list_areas(@survey.push(row.outcomes), list)
+    @list_areas(@lister.push(row), list)
   }
 }
 
@@ -48,7 +48,7 @@ fn Output.list_areas(edit self, areas: [Area], list: fn([u8]) fails io.Error) {
     @listed = proof_only(@listed + [area])
   }
 
-  @totals.areas_left += areas.size
+  @totals.areas_left += areas.count(area => area.kind == :retouch)
 }
 
 spec fn are_rows_of(rows: [List<Pixel>], contents: [u8], start: Int, options: Options) -> Bool {
@@ -75,7 +75,7 @@ fn restore(
 
   // All that's left alone is listed.
   claim if succeeds {
-    damage.are_all_listed(result.output.written.map(row => row.outcomes), result.output.listed)
+    listing.are_all_listed(result.output.written.map(row => row.outcomes), result.output.listed)
   }
 
   // It only succeeds on a scan that has the size that the options give.
@@ -93,7 +93,7 @@ fn restore(
   }
 
   write(options.header())
-  var filter = options.filter(), output = Output {}, rows_read = 0
+  var filter = options.filter(), output = Output { lister: options.lister() }, rows_read = 0
   while read_row(edit scan, options, rows_read) is some(pixels) {
     invariant not filter.has_ended() and filter.settings() == options.tracing()
     invariant output.is_in_step() and output.written == filter.finished()
@@ -113,6 +113,6 @@ fn restore(
   }
 
   output.add_rows(filter.finish(), options, write, list)
-  output.list_areas(replace(edit output.survey, Survey()).finish(), list)
+  output.list_areas(replace(edit output.lister, options.lister()).finish(), list)
   Restored { output, filter: proof_only(filter) }
 }

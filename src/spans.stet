@@ -148,6 +148,28 @@ pub fn union(a: [Span], b: [Span]) -> List<Span> {
   joined
 }
 
+// Returns the columns of `a` that aren't in `b`.
+pub fn difference(a: [Span], b: [Span]) -> List<Span> {
+  proved require are_apart(b)
+  claim every x: Int {
+    has_column(result, x) == (has_column(a, x) and not has_column(b, x))
+  }
+
+  var kept = List<Span>()
+  for span in a {
+    (first, last) = overlapping(b, span.start, span.end)
+    var start = span.start
+    for i in first..last {
+      if start < b[i].start { kept.push(Span { start, end: b[i].start }) }
+      start = b[i].end
+    }
+
+    if start < span.end { kept.push(Span { start, end: span.end }) }
+  }
+
+  kept
+}
+
 pub proof fn one_span_holds_chord(row: [Span], chord: Span, left: Int) {
   require are_apart(row), every x in left + chord.start..left + chord.end { has_column(row, x) }
   claim holds_chord(row, chord, left)

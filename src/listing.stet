@@ -1,0 +1,104 @@
+// Makes the list: divides the pixels that were left alone between the film holder and damage to
+// retouch, and gathers each kind into areas.
+import ./damage { Area, Survey }
+import ./detect
+import ./fill { Outcome, Repaired }
+import ./spans { Span }
+import ./spread { Spread }
+import ./trace
+
+// Every pixel that was left alone is in the box of one of the areas.
+pub spec fn are_all_listed(outcomes: [List<Outcome>], areas: [Area]) -> Bool {
+  every y, row in outcomes {
+    every x, outcome in row {
+      if outcome == :left_alone { damage.any_has(areas, x, y) }
+    }
+  }
+}
+
+pub type Lister {
+  detection: detect.Settings?,  // Says what's opaque. It's none if no holder is looked for.
+  steps: Size,  // How far the holder reaches from its body, and so how many rows late it's known.
+  from_body: Spread,
+  rows_above_scan: Int,  // How many rows will still come out of that before row 0.
+  retouch: Survey = Survey(:retouch),
+  holder: Survey = Survey(:holder),
+  // Every row that came in.
+  pub readonly outcomes: ProofOnly<List<List<Outcome>>> = proof_only([]),
+  pub readonly ended: ProofOnly<List<Area>> = proof_only([]),  // Every area that went out.
+}
+
+pub fn Lister.new(detection: detect.Settings, tracing: trace.Settings) -> Lister {
+  claim result.outcomes.is_empty() and result.ended.is_empty()
+
+  steps = if tracing.split { tracing.max_width + tracing.margin } else { 0 }
+  Lister {
+    detection: if tracing.split { detection } else { none },
+    steps,
+    from_body: Spread(steps),
+    rows_above_scan: steps,
+  }
+}
+
+// Takes the next row, and returns the areas that are now known to have ended, in the list's order.
+pub fn Lister.push(edit self, row: Repaired) -> List<Area> {
+  claim @outcomes == old @outcomes + [row.outcomes] and @ended == old @ended + result
+
+  body = if @detection is some(detection) { holder_body(row, detection) } else { [] }
+  @outcomes = proof_only(@outcomes + [row.outcomes])
+  @survey(spread.Row(spans_left_alone(row.outcomes), body))
+}
+
+// Returns the remaining areas, once the scan has ended.
+pub fn Lister.finish(take self) -> List<Area> {
+  claim are_all_listed(old @outcomes, old @ended + result)
+
+  var areas = List<Area>()
+  for _ in 0..@steps { areas.append(@survey(spread.Row([], []))) }
+  areas + @retouch.finish() + @holder.finish()
+}
+
+fn Lister.survey(edit self, take next: spread.Row) -> List<Area> {
+  row = @from_body.push(next)
+  if @rows_above_scan > 0 {
+    @rows_above_scan -= 1
+    return []
+  }
+
+  areas = @retouch.push(spans.difference(row.open, row.reached)) + @holder.push(row.reached)
+  @ended = proof_only(@ended + areas)
+  areas
+}
+
+// Returns the runs at the row's two ends that are all opaque and left alone.
+fn holder_body(row: Repaired, detection: detect.Settings) -> List<Span> {
+  claim spans.are_apart(result)
+
+  width = row.pixels.size
+  var left = 0, right = width
+  while left < width and could_be_body(row, left, detection) { left += 1 }
+  while right > left and could_be_body(row, right - 1, detection) { right -= 1 }
+
+  var body = List<Span>()
+  if left > 0 { spans.add(edit body, Span { start: 0, end: left }) }
+  if right < width { spans.add(edit body, Span { start: right, end: width }) }
+  body
+}
+
+fn could_be_body(row: Repaired, x: Int, detection: detect.Settings) -> Bool {
+  row.outcomes[x] == :left_alone and detection.is_opaque(row.pixels[x])
+}
+
+fn spans_left_alone(outcomes: [Outcome]) -> List<Span> {
+  claim spans.are_apart(result)
+  claim every x: Int {
+    spans.has_column(result, x) == (outcomes.get(x) == :left_alone)
+  }
+
+  var found = List<Span>()
+  for x, outcome in outcomes {
+    if outcome == :left_alone { spans.add(edit found, Span { start: x, end: x + 1 }) }
+  }
+
+  found
+}
