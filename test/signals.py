@@ -25,6 +25,7 @@ Path("blots").write_bytes((ROW + 2 * b"aaazaaaz###!###!###!aaaz") * 100_000)
 BUSY_OR_WAITING = [
     "../huge -w 5760 --out out --list list",
     "-w 5760 --out out < ../huge",
+    "../huge -w 5760 --split --out out --list list",
     "../huge -w 5760 --list list > /dev/null",
     "-w 6 --out out --list list",
     "fifo -w 6 --out out --list list",

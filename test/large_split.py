@@ -1,0 +1,79 @@
+#!/usr/bin/env python3
+# Pipes a 22-megapixel frame in its holder, and then a strip of four, through the built program with
+# --split. Checks every byte that comes out, the list, and that memory doesn't grow.
+import functools
+import os
+import struct
+import subprocess
+import threading
+
+WIDTH = 5760
+FRAME_ROWS = 3840
+EDGE = 100  # The holder is this wide on all four sides.
+STUB = 2 + 8  # Its margin and its fringe.
+PERIOD = 480  # The pattern of dirt repeats after this many rows.
+
+FILM = struct.pack("<4H", 30000, 20000, 10000, 50000)
+DIRT = struct.pack("<4H", 9000, 6000, 3000, 15000)
+HOLDER = struct.pack("<4H", 300, 300, 300, 1023)
+
+
+@functools.cache
+def row_with(*spans):
+    row = bytearray(HOLDER * EDGE + FILM * (WIDTH - 2 * EDGE) + HOLDER * EDGE)
+    for start, end in spans:
+        row[8 * start : 8 * end] = DIRT * (end - start)
+    return bytes(row)
+
+
+# One scratch runs down the whole film, and others across it. A wide spot's tip fits one pixel into each.
+def row(y, height, is_restored):
+    from_holder = min(y, height - 1 - y) - EDGE
+    if from_holder < 0:
+        return HOLDER * WIDTH
+    left, right = EDGE, WIDTH - EDGE
+    spans = [(3000, 3060), (right - 60, right)] if 200 <= y % PERIOD < 240 else []
+    if not is_restored or from_holder <= STUB:
+        spans.append((1000, 1001))
+    if y % PERIOD == 300:
+        spans += [(left, left + STUB + 1), (right - STUB - 1, right)] if is_restored else [(left, right)]
+    return row_with(*spans)
+
+
+def peak_memory(height):
+    command = [os.environ["PROGRAM"], "--width", str(WIDTH), "--split", "--list", f"list{height}"]
+    process = subprocess.Popen(command, stdin=subprocess.PIPE, stdout=subprocess.PIPE)
+
+    def feed():
+        for y in range(height):
+            process.stdin.write(row(y, height, False))
+        process.stdin.close()
+
+    threading.Thread(target=feed, daemon=True).start()
+    for y in range(height):
+        assert process.stdout.read(8 * WIDTH) == row(y, height, True), f"row {y} is wrong"
+    assert process.stdout.read() == b""
+
+    _, status, usage = os.wait4(process.pid, 0)
+    assert status == 0
+    assert usage.ru_utime < 20 * height / FRAME_ROWS, f"it took {usage.ru_utime} s"
+
+    # The holder takes in two stubs of each scratch, and 16 columns of each blot that touches it.
+    stubs = 2 * 9 * 5
+    border = WIDTH * height - (WIDTH - 2 * EDGE - 4) * (height - 2 * EDGE - 4)
+    holder_pixels = border + stubs + height // PERIOD * (stubs + 16 * 44)
+    with open(f"list{height}") as listed:
+        assert listed.read().splitlines() == [
+            line
+            for y in range(0, height, PERIOD)
+            for line in [
+                f"retouch x=2998 y={y + 198} width=64 height=44 pixels=2816",
+                f"retouch x=5598 y={y + 198} width=44 height=44 pixels=1936",
+            ]
+        ] + [f"holder x=0 y=0 width={WIDTH} height={height} pixels={holder_pixels}"]
+    return usage.ru_maxrss
+
+
+frame = peak_memory(FRAME_ROWS)
+strip = peak_memory(4 * FRAME_ROWS)
+assert strip < 1.25 * frame, f"peak memory grew from {frame} to {strip}"
