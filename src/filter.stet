@@ -95,8 +95,14 @@ pub proof fn pixel_keeps_the_rules(filter: Filter, x: Size, y: Size) {
     row.outcomes[x] == :filled or (is_unchanged and row.outcomes[x] == :left_alone)
   }
 
-  // A flaw that's wider than the limit is left alone.
-  claim if is_too_wide(filter.soil(), filter.settings(), x, y) {
+  // With --split, wide damage and its fringe are left alone.
+  claim if filter.settings().split
+      and flaws.is_damage_or_fringe(filter.soil(), filter.settings(), x, y) {
+    is_unchanged and row.outcomes[x] == :left_alone
+  }
+
+  // Without it, so is the whole of a flaw that's wider than the limit.
+  claim if not filter.settings().split and is_too_wide(filter.soil(), filter.settings(), x, y) {
     is_unchanged and row.outcomes[x] == :left_alone
   }
 

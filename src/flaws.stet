@@ -123,7 +123,51 @@ pub spec fn is_too_wide(soil: [Soil], settings: Settings, x: Int, y: Int) -> Boo
   }
 }
 
-// So that isn't an empty rule: dirt that covers a disc over the limit is too wide, with its margin.
+pub spec fn in_wide_spot(soil: [Soil], settings: Settings, x: Int, y: Int) -> Bool {
+  opaque
+  any corner: Place {
+    is_wide_spot(soil, settings, corner) and in_gauge(settings, x - corner.x, y - corner.y)
+  }
+}
+
+// Whether a pixel is dirt in a wide stain's disc, or is in that dirt's margin.
+pub spec fn is_by_dirt_in_stain(soil: [Soil], settings: Settings, x: Int, y: Int) -> Bool {
+  opaque
+  any corner: Place, dirt: Place {
+    is_dirt_in_stain(soil, settings, corner, dirt)
+      and -settings.margin <= x - dirt.x <= settings.margin
+      and -settings.margin <= y - dirt.y <= settings.margin
+  }
+}
+
+pub spec fn is_wide_damage(soil: [Soil], settings: Settings, x: Int, y: Int) -> Bool {
+  in_wide_spot(soil, settings, x, y) or is_by_dirt_in_stain(soil, settings, x, y)
+}
+
+// Whether a pixel can be reached from wide damage through flawed pixels, in at most so many steps.
+pub spec fn is_near_damage(soil: [Soil], settings: Settings, steps: Int, x: Int, y: Int) -> Bool {
+  opaque
+  if is_wide_damage(soil, settings, x, y) { return true }
+  steps > 0 and is_flawed(soil, settings.margin, x, y) and any from_y in y - 1..y + 2 {
+    any from_x in x - 1..x + 2 { is_near_damage(soil, settings, steps - 1, from_x, from_y) }
+  }
+}
+
+pub spec fn is_damage_or_fringe(soil: [Soil], settings: Settings, x: Int, y: Int) -> Bool {
+  is_near_damage(soil, settings, (settings.max_width + 1) / 2, x, y)
+}
+
+// Whether the rule on width says to leave a pixel alone.
+pub spec fn must_be_spared(soil: [Soil], settings: Settings, x: Int, y: Int) -> Bool {
+  opaque
+  if settings.split {
+    is_damage_or_fringe(soil, settings, x, y)
+  } else {
+    is_too_wide(soil, settings, x, y)
+  }
+}
+
+// So those aren't empty rules: dirt that covers a disc over the limit is wide, with its margin.
 pub proof fn disc_of_dirt_is_too_wide(
   soil: [Soil],
   settings: Settings,
@@ -143,6 +187,7 @@ pub proof fn disc_of_dirt_is_too_wide(
   require in_gauge(settings, pixel.x - corner.x, pixel.y - corner.y)
 
   claim is_too_wide(soil, settings, pixel.x, pixel.y)
+  claim is_damage_or_fringe(soil, settings, pixel.x, pixel.y)
 
   prove every y in 0..settings.gauge_size() {
     every x in 0..settings.gauge_size() {
@@ -161,7 +206,9 @@ pub proof fn dirt_in_stain_is_too_wide(
 ) {
   require is_dirt_in_stain(soil, settings, corner, pixel)
   claim is_too_wide(soil, settings, pixel.x, pixel.y)
+  claim is_damage_or_fringe(soil, settings, pixel.x, pixel.y)
 
+  prove is_by_dirt_in_stain(soil, settings, pixel.x, pixel.y)
   prove Trail.start_in_stain(corner, pixel).can_be_followed(soil, settings)
 }
 
@@ -205,5 +252,96 @@ pub proof fn width_is_settled(soil: [Soil], longer: [Soil], settings: Settings, 
     }
   } by {
     trail_is_settled(trail, soil, longer, settings)
+  }
+}
+
+pub proof fn stain_is_settled(
+  soil: [Soil],
+  longer: [Soil],
+  settings: Settings,
+  corner: Place,
+  pixel: Place,
+) {
+  require adds_no_soil_until(soil, longer, pixel.y + settings.max_width)
+  claim is_dirt_in_stain(longer, settings, corner, pixel)
+    == is_dirt_in_stain(soil, settings, corner, pixel)
+}
+
+proof fn spot_is_settled(soil: [Soil], longer: [Soil], settings: Settings, corner: Place) {
+  require adds_no_soil_until(soil, longer, corner.y + settings.gauge_size() - 1 + settings.margin)
+  claim is_wide_spot(longer, settings, corner) == is_wide_spot(soil, settings, corner)
+}
+
+pub proof fn damage_is_settled(soil: [Soil], longer: [Soil], settings: Settings, x: Int, y: Int) {
+  require adds_no_soil_until(soil, longer, y + settings.gauge_size() - 1 + settings.margin)
+  claim is_wide_damage(longer, settings, x, y) == is_wide_damage(soil, settings, x, y)
+
+  prove every corner: Place {
+    if in_gauge(settings, x - corner.x, y - corner.y) {
+      is_wide_spot(longer, settings, corner) == is_wide_spot(soil, settings, corner)
+    }
+  } by {
+    gauge_is_in_its_box(settings, x - corner.x, y - corner.y)
+    spot_is_settled(soil, longer, settings, corner)
+  }
+
+  prove every corner: Place, dirt: Place {
+    if dirt.y <= y + settings.margin {
+      is_dirt_in_stain(longer, settings, corner, dirt)
+        == is_dirt_in_stain(soil, settings, corner, dirt)
+    }
+  } by {
+    stain_is_settled(soil, longer, settings, corner, dirt)
+  }
+}
+
+pub proof fn fringe_is_settled(
+  soil: [Soil],
+  longer: [Soil],
+  settings: Settings,
+  steps: Int,
+  x: Int,
+  y: Int,
+) {
+  require adds_no_soil_until(soil, longer, y + steps + settings.gauge_size() - 1 + settings.margin)
+  require steps >= 0
+  decreases steps
+  claim is_near_damage(longer, settings, steps, x, y) == is_near_damage(soil, settings, steps, x, y)
+
+  flaw_is_settled(soil, longer, settings.margin, x, y)
+  damage_is_settled(soil, longer, settings, x, y)
+  if steps > 0 {
+    prove every from_y in y - 1..y + 2 {
+      every from_x in x - 1..x + 2 {
+        is_near_damage(longer, settings, steps - 1, from_x, from_y)
+          == is_near_damage(soil, settings, steps - 1, from_x, from_y)
+      }
+    } by {
+      fringe_is_settled(soil, longer, settings, steps - 1, from_x, from_y)
+    }
+  }
+}
+
+pub proof fn fringe_is_flawed(soil: [Soil], settings: Settings, steps: Int, x: Int, y: Int) {
+  require is_near_damage(soil, settings, steps, x, y)
+  claim is_flawed(soil, settings.margin, x, y)
+}
+
+// So its column fits in an Int, as a span's does.
+pub proof fn fringe_is_in_range(soil: [Soil], settings: Settings, steps: Int, x: Int, y: Int) {
+  require is_near_damage(soil, settings, steps, x, y), steps >= 0
+  decreases steps
+  claim -(1 << 61) - steps <= x <= (1 << 61) + steps
+
+  if steps > 0 {
+    prove every from_y in y - 1..y + 2 {
+      every from_x in x - 1..x + 2 {
+        if is_near_damage(soil, settings, steps - 1, from_x, from_y) {
+          -(1 << 61) - steps < from_x < (1 << 61) + steps
+        }
+      }
+    } by {
+      fringe_is_in_range(soil, settings, steps - 1, from_x, from_y)
+    }
   }
 }

@@ -1,18 +1,36 @@
 // Holds each row's pixels while its dirt is traced, and then puts the two together.
 import ./detect
 import ./fill { Mark }
-import ./flaws { is_flawed, is_too_wide }
+import ./flaws { is_flawed, must_be_spared }
 import ./raw { Pixel }
 import ./soiling { Soil }
 import ./trace { Patch, Splitter, Tracer }
 
-// A pixel is marked clean unless it's dirt or margin, and a wide flaw's are all marked wide.
+// A pixel is marked clean unless it's dirt or margin, and wide if it must be spared.
 pub spec fn are_right(marks: [Mark], soil: [Soil], settings: trace.Settings, y: Int) -> Bool {
   opaque
   every x, mark in marks {
     (mark != :clean) == is_flawed(soil, settings.margin, x, y)
-      and (mark == :wide or not is_too_wide(soil, settings, x, y))
+      and (mark == :wide or not must_be_spared(soil, settings, x, y))
   }
+}
+
+spec fn are_right_patches(
+  patches: [Patch],
+  soil: [Soil],
+  settings: trace.Settings,
+  y: Int,
+) -> Bool {
+  if settings.split {
+    trace.is_split(patches, soil, settings, y)
+  } else {
+    trace.is_traced(patches, soil, settings, y)
+  }
+}
+
+// How many rows have been traced, once this many have come in.
+spec fn rows_out(settings: trace.Settings, rows_in: Int) -> Int {
+  if settings.split { max(rows_in - settings.split_delay(), 0) } else { settings.rows_out(rows_in) }
 }
 
 type Tracing = whole_flaws(Tracer) | split(Splitter)
@@ -31,11 +49,24 @@ spec fn Tracing.soil(self) -> [Soil] {
   }
 }
 
+spec fn Tracing.is_for(self, settings: trace.Settings) -> Bool {
+  @settings() == settings and (self is :split(_)) == settings.split
+}
+
 fn Tracing.new(settings: trace.Settings) -> Tracing {
+  claim result.is_for(settings) and result.soil().is_empty()
+
   if settings.split { :split(Splitter(settings)) } else { :whole_flaws(Tracer(settings)) }
 }
 
 fn Tracing.push(edit self, take soil: Soil) -> List<Patch>? {
+  spec settings = (old self).settings()
+  spec y = rows_out(settings, (old self).soil().size)
+  proved require @is_for(settings)
+  claim @is_for(settings) and @soil() == (old self).soil() + [old soil]
+  claim (result is not none) == (rows_out(settings, @soil().size) > y)
+  claim if result is some(patches) { are_right_patches(patches, @soil(), settings, y) }
+
   match edit self {
     :whole_flaws(tracer) => tracer.push(soil)
     :split(splitter) => splitter.push(soil)
@@ -43,6 +74,13 @@ fn Tracing.push(edit self, take soil: Soil) -> List<Patch>? {
 }
 
 fn Tracing.finish(edit self) -> List<List<Patch>> {
+  spec settings = (old self).settings()
+  spec soil = (old self).soil()
+  spec first = rows_out(settings, soil.size)
+  proved require @is_for(settings)
+  claim @is_for(settings) and first + result.size == soil.size
+  claim every i, patches in result { are_right_patches(patches, soil, settings, first + i) }
+
   match edit self {
     :whole_flaws(tracer) => tracer.finish()
     :split(splitter) => splitter.finish()
@@ -64,8 +102,8 @@ pub type Marker {
   claim every y, row in @marked { row.pixels == @judged[y].pixels }
   claim every y, row in @marked { are_right(row.marks, @soil, @settings, y) }
   claim every i in 0..@untraced.size { @untraced[i] == @judged[@marked.size + i].pixels }
-  claim @tracer.settings() == @settings
-  claim @has_ended or (@tracer.soil() == @soil and @marked.size == @settings.rows_out(@soil.size))
+  claim @tracer.is_for(@settings)
+  claim @has_ended or (@tracer.soil() == @soil and @marked.size == rows_out(@settings, @soil.size))
 
 pub fn Marker.new(settings: trace.Settings) -> Marker {
   claim result.settings == settings and result.judged.is_empty() and not result.has_ended
@@ -161,7 +199,7 @@ proof fn tracing_gives_right_marks(
   settings: trace.Settings,
   y: Int,
 ) {
-  require trace.is_traced(patches, soil, settings, y)
+  require are_right_patches(patches, soil, settings, y)
   require show(marks, patches)
   claim are_right(marks, soil, settings, y)
 }
@@ -174,13 +212,17 @@ proof fn marks_are_settled(
   y: Int,
 ) {
   require are_right(marks, soil, settings, y)
-  require soil.is_prefix_of(longer), 0 <= y < settings.rows_out(soil.size)
+  require soil.is_prefix_of(longer), 0 <= y < rows_out(settings, soil.size)
   claim are_right(marks, longer, settings, y)
 
   prove every x in 0..marks.size {
     is_flawed(longer, settings.margin, x, y) == is_flawed(soil, settings.margin, x, y)
-      and is_too_wide(longer, settings, x, y) == is_too_wide(soil, settings, x, y)
+      and must_be_spared(longer, settings, x, y) == must_be_spared(soil, settings, x, y)
   } by {
-    flaws.width_is_settled(soil, longer, settings, x, y)
+    if settings.split {
+      flaws.fringe_is_settled(soil, longer, settings, (settings.max_width + 1) / 2, x, y)
+    } else {
+      flaws.width_is_settled(soil, longer, settings, x, y)
+    }
   }
 }

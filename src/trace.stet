@@ -6,7 +6,7 @@
 // any of its dirt is in such a disc of stained pixels, which get no margin.
 //
 // Nothing here knows the scan's edges. A margin simply goes past them.
-part trace_band, trace_proofs, trace_split, trace_stains
+part trace_band, trace_proofs, trace_split, trace_split_proofs, trace_stains
 
 import ./fit { Fitter }
 import ./flaws { Place, Trail, in_disc, in_gauge, is_flawed, is_near, is_too_wide }

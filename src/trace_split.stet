@@ -4,6 +4,16 @@
 // it needs no look-ahead, and its answer is the same as if it saw the whole scan.
 part of trace
 
+// The patches have just the flawed pixels of row y, and the wide ones have all of its wide damage
+// and fringe.
+pub spec fn is_split(patches: [Patch], soil: [Soil], settings: Settings, y: Int) -> Bool {
+  opaque
+  every x: Int {
+    in_patch(patches, x) == is_flawed(soil, settings.margin, x, y)
+      and (in_wide_patch(patches, x) or not flaws.is_damage_or_fringe(soil, settings, x, y))
+  }
+}
+
 pub type Splitter {
   pub readonly settings: Settings,
   recent: List<Soil>,     // The latest rows, as many as the gauge has.
@@ -14,6 +24,15 @@ pub type Splitter {
   rows_above_scan: Int,  // How many rows will still come out before row 0.
   pub readonly soil: ProofOnly<List<Soil>> = proof_only([]),  // Every row that came in.
 }
+  claim is_gauge(@spots.shape, @settings)
+  claim is_disc(@stains.shape) and @stains.shape.size == @settings.max_width + 1
+  claim @recent.size == @settings.gauge_size() and are_last_rows(@recent, @soil)
+  claim are_flawed_rows(@spots.rows, @soil, @settings.margin)
+  claim are_stained_rows(@stains.rows, @soil, @settings.margin)
+  claim have_dirt_in_stains(@in_stains, @soil, @settings)
+  claim have_wide_damage(@fringe.rows, @soil, @settings)
+  claim @fringe.steps() == @settings.fringe_steps()
+  claim @rows_above_scan == max(@settings.split_delay() - @soil.size, 0)
 
 fn Settings.fringe_steps(self) -> Size { @max_width.ceil_div(2) }
 
@@ -21,6 +40,8 @@ fn Settings.fringe_steps(self) -> Size { @max_width.ceil_div(2) }
 pub fn Settings.split_delay(self) -> Size { @margin + (@max_width + 2 * @margin) + @fringe_steps() }
 
 pub fn Splitter.new(settings: Settings) -> Splitter {
+  claim result.settings == settings and result.soil.is_empty()
+
   spots = Fitter(gauge(settings))
   Splitter {
     settings,
@@ -36,27 +57,59 @@ pub fn Splitter.new(settings: Settings) -> Splitter {
 // Takes the soil in the scan's next row, and returns the patches of an earlier one if they're now
 // known. The wide patches lie on top of thin ones, which cover each flaw whole.
 pub fn Splitter.push(edit self, take soil: Soil) -> List<Patch>? {
+  spec y = old @soil.size - (old @settings).split_delay()
+  claim @settings == old @settings and @soil == old @soil + [old soil]
+  claim (result is not none) == (y >= 0)
+  claim if result is some(patches) { is_split(patches, @soil, @settings, y) }
+
   margin = @settings.margin
   @soil = proof_only(@soil + [soil])
   slide(edit @recent, soil)
-  (flawed, in_spots) = @spots.push(widened(@recent.last_items(2 * margin + 1), margin))
+  prove are_last_rows(@recent, @soil)
+  within_margin = @recent.last_items(2 * margin + 1)
+  newest = widened(within_margin, margin)
+  proof flawed_rows_go_on(@spots.rows, newest, within_margin, old @soil, @soil, margin)
+  (flawed, in_spots) = @spots.push(newest)
+  proof gauges_cover_wide_spots(in_spots, @spots.rows, @spots.shape, @soil, @settings)
+  prove is_flawed_row(flawed, @soil, margin, old @soil.size - @settings.gauge_delay())
 
   // The disc is shorter than the gauge, so it's given an older row, to keep the two in step.
   (_, in_discs) = @stains.push(@recent[@settings.max_width].stains)
-  slide(edit @in_stains, Soil(spans.intersection(in_discs, @recent[0].dirt), in_discs))
+  dirt = spans.intersection(in_discs, @recent[0].dirt)
+  proof discs_cover_their_dirt(dirt, in_discs, @stains.rows, @stains.shape, @soil, @settings)
+  slide(edit @in_stains, Soil(dirt, in_discs))
+  proof dirt_in_stains_goes_on(old @in_stains, @in_stains, old @soil, @soil, @settings)
+  by_stained_dirt = widened(@in_stains, margin)
+  proof margins_cover_dirt_in_stains(by_stained_dirt, @in_stains, @soil, @settings)
 
-  wide_damage = spans.union(in_spots, widened(@in_stains, margin))
-  row = @fringe.push(spread.Row(flawed, wide_damage))
-  if @rows_above_scan == 0 { return patches_of(row) }
+  wide_damage = spread.Row(flawed, spans.union(in_spots, by_stained_dirt))
+  proof wide_damage_goes_on(@fringe.rows, wide_damage, old @soil, @soil, @settings)
+  with_fringe = @fringe.push(wide_damage)
+  patches = patches_of(with_fringe)
+  proof spread_row_is_split(patches, with_fringe, @fringe.rows, @soil, @settings)
+  if @rows_above_scan == 0 { return patches }
   @rows_above_scan -= 1
   none
 }
 
 // Returns the patches of the remaining rows, once the scan has ended.
 pub fn Splitter.finish(edit self) -> List<List<Patch>> {
+  spec soil = old @soil
+  spec first = max(soil.size - (old @settings).split_delay(), 0)
+  claim @settings == old @settings and first + result.size == soil.size
+  claim every i, patches in result { is_split(patches, soil, @settings, first + i) }
+
   var rows = List<List<Patch>>()
-  for _ in 0..@settings.split_delay() {
-    if @push(Soil([], [])) is some(patches) { rows.push(patches) }
+  for blank_rows in 0..@settings.split_delay() {
+    invariant @settings == old @settings and @soil.size == soil.size + blank_rows
+    invariant is_padded(@soil, soil)
+    invariant first + rows.size == max(@soil.size - @settings.split_delay(), 0)
+    invariant every i, patches in rows { is_split(patches, soil, @settings, first + i) }
+
+    if @push(Soil([], [])) is some(patches) {
+      proof splitting_is_settled(patches, soil, @soil, @settings, first + rows.size)
+      rows.push(patches)
+    }
   }
 
   rows
@@ -67,7 +120,17 @@ fn slide(edit rows: List<Soil>, take newest: Soil) {
   rows.push(newest)
 }
 
+spec fn are_patches_of(patches: [Patch], row: spread.Row) -> Bool {
+  opaque
+  every x: Int {
+    in_patch(patches, x) == (spans.has_column(row.open, x) or spans.has_column(row.reached, x))
+      and in_wide_patch(patches, x) == spans.has_column(row.reached, x)
+  }
+}
+
 fn patches_of(row: spread.Row) -> List<Patch> {
+  claim are_patches_of(result, row)
+
   row.open.map(span => Patch { span, is_wide: false })
     + row.reached.map(span => Patch { span, is_wide: true })
 }
