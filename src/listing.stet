@@ -1,9 +1,9 @@
 // Makes the list: divides the pixels that were left alone between the film holder and damage to
 // retouch, and gathers each kind into areas.
-import ./damage { Area, Survey }
+import ./damage { Area, Survey, any_has }
 import ./detect
 import ./fill { Outcome, Repaired }
-import ./spans { Span }
+import ./spans { Span, has_column }
 import ./spread { Spread }
 import ./trace
 
@@ -11,8 +11,28 @@ import ./trace
 pub spec fn are_all_listed(outcomes: [List<Outcome>], areas: [Area]) -> Bool {
   every y, row in outcomes {
     every x, outcome in row {
-      if outcome == :left_alone { damage.any_has(areas, x, y) }
+      if outcome == :left_alone { any_has(areas, x, y) }
     }
+  }
+}
+
+// Each pixel that was left alone is of exactly one kind, and no other pixel is of either.
+spec fn is_divided(outcomes: [Outcome], retouch: [Span], holder: [Span]) -> Bool {
+  opaque
+  every x: Int {
+    if outcomes.get(x) == :left_alone {
+      has_column(retouch, x) != has_column(holder, x)
+    } else {
+      not has_column(retouch, x) and not has_column(holder, x)
+    }
+  }
+}
+
+spec fn shows_left_alone(row: spread.Row, outcomes: [Outcome]) -> Bool {
+  opaque
+  every x: Int {
+    has_column(row.open, x) == (outcomes.get(x) == :left_alone)
+      and (has_column(row.open, x) or not has_column(row.reached, x))
   }
 }
 
@@ -27,6 +47,15 @@ pub type Lister {
   pub readonly outcomes: ProofOnly<List<List<Outcome>>> = proof_only([]),
   pub readonly ended: ProofOnly<List<Area>> = proof_only([]),  // Every area that went out.
 }
+  claim every row in @outcomes { row.size <= Int.max_value() }  // A proof's lists have no limit.
+  claim @from_body.steps() == @steps and @from_body.rows.size == @outcomes.size
+  claim every y, row in @from_body.rows { shows_left_alone(row, @outcomes[y]) }
+  claim @rows_above_scan == max(@steps - @outcomes.size, 0)
+  claim @retouch.seen.size == @holder.seen.size == max(@outcomes.size - @steps, 0)
+  claim every y, retouch in @retouch.seen { is_divided(@outcomes[y], retouch, @holder.seen[y]) }
+  claim every x: Int, y: Int {
+    any_has(@ended, x, y) == (any_has(@retouch.ended, x, y) or any_has(@holder.ended, x, y))
+  }
 
 pub fn Lister.new(detection: detect.Settings, tracing: trace.Settings) -> Lister {
   claim result.outcomes.is_empty() and result.ended.is_empty()
@@ -46,7 +75,17 @@ pub fn Lister.push(edit self, row: Repaired) -> List<Area> {
 
   body = if @detection is some(detection) { holder_body(row, detection) } else { [] }
   @outcomes = proof_only(@outcomes + [row.outcomes])
-  @survey(spread.Row(spans_left_alone(row.outcomes), body))
+  ready = @from_body.push(spread.Row(spans_left_alone(row.outcomes), body))
+  if @rows_above_scan > 0 {
+    @rows_above_scan -= 1
+    return []
+  }
+
+  prove shows_left_alone(@from_body.rows[@retouch.seen.size], @outcomes[@retouch.seen.size])
+  prove shows_left_alone(ready, @outcomes[@retouch.seen.size])
+  areas = @retouch.push(spans.difference(ready.open, ready.reached)) + @holder.push(ready.reached)
+  @ended = proof_only(@ended + areas)
+  areas
 }
 
 // Returns the remaining areas, once the scan has ended.
@@ -54,25 +93,34 @@ pub fn Lister.finish(take self) -> List<Area> {
   claim are_all_listed(old @outcomes, old @ended + result)
 
   var areas = List<Area>()
-  for _ in 0..@steps { areas.append(@survey(spread.Row([], []))) }
-  areas + @retouch.finish() + @holder.finish()
-}
+  for blank_rows in 0..@steps {
+    invariant @steps == old @steps and @ended == old @ended + areas
+    invariant (old @outcomes).is_prefix_of(@outcomes)
+    invariant @outcomes.size == old @outcomes.size + blank_rows
 
-fn Lister.survey(edit self, take next: spread.Row) -> List<Area> {
-  row = @from_body.push(next)
-  if @rows_above_scan > 0 {
-    @rows_above_scan -= 1
-    return []
+    areas.append(@push(Repaired { pixels: [], outcomes: [] }))
   }
 
-  areas = @retouch.push(spans.difference(row.open, row.reached)) + @holder.push(row.reached)
-  @ended = proof_only(@ended + areas)
-  areas
+  prove every y, row in old @outcomes {
+    every x, outcome in row {
+      if outcome == :left_alone {
+        has_column(@retouch.seen[y], x) or has_column(@holder.seen[y], x)
+      }
+    }
+  } by {
+    prove is_divided(@outcomes[y], @retouch.seen[y], @holder.seen[y])
+    prove @outcomes[y].get(x) == :left_alone
+  }
+
+  areas + @retouch.finish() + @holder.finish()
 }
 
 // Returns the runs at the row's two ends that are all opaque and left alone.
 fn holder_body(row: Repaired, detection: detect.Settings) -> List<Span> {
   claim spans.are_apart(result)
+  claim every x: Int {
+    if has_column(result, x) { row.outcomes.get(x) == :left_alone }
+  }
 
   width = row.pixels.size
   var left = 0, right = width
@@ -91,9 +139,7 @@ fn could_be_body(row: Repaired, x: Int, detection: detect.Settings) -> Bool {
 
 fn spans_left_alone(outcomes: [Outcome]) -> List<Span> {
   claim spans.are_apart(result)
-  claim every x: Int {
-    spans.has_column(result, x) == (outcomes.get(x) == :left_alone)
-  }
+  claim every x: Int { has_column(result, x) == (outcomes.get(x) == :left_alone) }
 
   var found = List<Span>()
   for x, outcome in outcomes {
