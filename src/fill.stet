@@ -317,13 +317,15 @@ pub fn repair_row(band: [Row], y: Int, reach: Int) -> Repaired {
 
 spec fn differ_only_under_flaws(a: [Row], b: [Row]) -> Bool {
   a.size == b.size and every y in 0..a.size {
-    a[y].marks == b[y].marks and every x, mark in a[y].marks {
-      if mark == :clean { a[y].pixels[x] == b[y].pixels[x] }
+    a[y].marks.size == b[y].marks.size and every x, mark in a[y].marks {
+      (mark == :clean) == (b[y].marks[x] == :clean)
+        and (mark != :clean or a[y].pixels[x] == b[y].pixels[x])
     }
   }
 }
 
-// A fill draws only on clean pixels: whatever the others hold, it comes out the same.
+// A fill draws only on clean pixels: whatever the others hold, it comes out the same. Nor does it
+// matter which of them are marked wide, which is all that --split changes.
 pub proof fn fills_ignore_flawed_pixels(a: [Row], b: [Row], x: Int, y: Int, reach: Int) {
   require differ_only_under_flaws(a, b)
   claim fill_pixel(a, x, y, reach) == fill_pixel(b, x, y, reach)
