@@ -32,7 +32,8 @@ from 0 at the top left:
 | `--margin N` | 2 | This many pixels around dirt are filled too, to cover its soft edge. |
 | `--threshold N` | 15 | Dirt blocks more than this percentage of the infrared. Lower it to catch fainter scratches, and raise it if the infrared is noisy. |
 | `--leak N` | 10 | How strongly the picture may show in the infrared. At 10, detail that's one stop darker in red may be a tenth of a stop darker in infrared. Raise it if dark detail is taken for dirt. |
-| `--look-ahead N` | 64 | Thin parts of a wide flaw are left alone from this many rows above its wide spot. More rows take more memory. |
+| `--look-ahead N` | 64 | Thin parts of a wide flaw are left alone from this many rows above its wide spot. More rows take more memory. It has no effect with `--split`. |
+| `--split` | off | Fills scratches that run into wide damage or the film holder, and lists the holder apart. See "Uncropped scans". |
 
 It exits with 0 when it's done, even if there's damage to retouch. It exits with 1 if the scan is
 empty, ends partway through a row or doesn't match `--height`, and with 2 for a wrong option, a file
@@ -44,11 +45,42 @@ at the default options. A file that wasn't yet saved keeps its old contents, or 
 Ctrl-C, `kill -9` or a power cut can still leave a hidden `.saving~` file, until the next save to that
 name. If it's writing to a terminal that you've paused, it only stops once that goes on.
 
-Crop out the film holder, since a scratch that reaches it is left alone with it. Bare light around the
-film is fine if it scans as white, and the film takes up over an eighth of the width. Otherwise crop
-that out too, or some or all of the film will be listed as damage and not cleaned.
+Pass `--split` or crop out the film holder, or else a scratch that reaches it is left alone with it. Bare
+light around the film is fine if it scans as white, and the film takes up over an eighth of the width.
+Otherwise crop that out, or some or all of the film will be listed as damage and not cleaned.
 
 Silver blocks infrared, so this doesn't work on ordinary black-and-white film.
+
+## Uncropped scans
+
+`--split` tells scratches, wide damage and the film holder apart where they touch. This frame has its
+holder all around, two scratches from edge to edge, and two blots, one of which touches the holder:
+
+    $ ./liftdust scan.raw --width 5760 --split --out clean.raw
+    retouch x=2949 y=849 width=103 height=103 pixels=8633
+    retouch x=5489 y=829 width=104 height=143 pixels=12778
+    holder x=0 y=0 width=5760 height=3840 pixels=2771275
+    liftdust: 3,840 rows read, 74,097 pixels filled, 2 areas left to retouch
+
+*Wide damage* is each disc that's more than `--max-width` across, with room for its margin, that fits
+wholly in dirt and margin. So is dirt in a wide stain, with its margin. Its *fringe* is what can be
+reached from it through dirt and margin in half of `--max-width` steps, rounded up, which is 8 by
+default. A step goes to any of the eight pixels around one. Both are left alone, and the rest is filled
+as thin flaws are. So a scratch leaves a short stub where it meets a blot or the holder.
+
+The *holder* starts from each run of pixels at a row's left or right end that are left alone and opaque,
+with under 1/64 of full infrared. It goes on through pixels that are left alone for `--max-width` plus
+`--margin` steps, which is 18 by default, to take in its soft edge and those stubs. Lines go in the
+order of their last rows, with `retouch` first on a tie, and the totals count only `retouch` areas.
+
+It has limits:
+- Thin lobes of a blot are filled beyond the fringe. So is a dense crowd of specks, wherever its gaps
+  leave no room for the disc.
+- Damage that's opaque or very near the holder can pass for it where they touch.
+- A holder that isn't opaque is listed as `retouch`.
+- A sliver of holder that's no wider than `--max-width` is still filled.
+- Filling takes two or three seconds for each million pixels, so a frame that's covered in specks can
+  take most of a minute. Under a very high `--max-width` and `--margin`, it can take far longer.
 
 ## Faint stains
 
@@ -56,7 +88,8 @@ Under a faint stain, only some of the picture's details may count as dirt, and f
 erase them. So a pixel is *stained* if it blocks more than half of `--threshold`, judged as dirt is. A
 stain is wide wherever a disc that's more than `--max-width` across fits wholly in stained pixels. A
 flaw with any dirt in such a disc is left alone and listed, with the box of its dirt and margin. A stain
-with no dirt in it isn't listed, and stained pixels outside a flaw count as clean.
+with no dirt in it isn't listed, and stained pixels outside a flaw count as clean. With `--split`, just
+the dirt in the disc is left alone, with its margin and fringe.
 
 That can't settle every stain. Detail that's taken for dirt is still filled where the stain around it
 blocks no more than half of the threshold, or is too narrow or patchy to hold the disc. A stain is also
@@ -84,13 +117,14 @@ scan and any options, it's proved that:
 - There's a finished row for each of the scan's rows, in order and as wide as it was.
 - A fill comes out the same whatever the dirt and margins hold, so it draws only on clean pixels.
   Each of its channels lies between those of clean pixels nearby, which is within 40 pixels by default.
-- A flaw that covers a disc wider than `--max-width` is left alone, with all that's joined to it. The
-  exception is a part that you can only reach from the disc by climbing a whole band's height, which
-  is `--look-ahead` rows more than the disc and its margins.
-- Dirt in such a disc of stained pixels is always left alone. So is the rest of its flaw, with the same
-  exception.
+- Without `--split`, a flaw that covers a disc wider than `--max-width` is left alone, with all that's
+  joined to it. The exception is a part that you can only reach from the disc by climbing a whole
+  band's height, which is `--look-ahead` rows more than the disc and its margins.
+- Dirt in such a disc of stained pixels is always left alone. Without `--split`, so is the rest of its
+  flaw, with the same exception.
+- With `--split`, no pixel of wide damage or its fringe is changed, with no exception.
 - Every pixel of dirt or margin that isn't filled is unchanged, and lies in the box of an area that's
-  passed on to the list.
+  passed on to the list. It's taken for holder or for damage to retouch, and never for both.
 - A run only succeeds if the scan is a whole number of rows, and as many as `--height` says. That
   assumes that nothing changes the scan while it's being read.
 - The raw encoder spells an unchanged sample with the bytes that it was read from.
@@ -110,13 +144,17 @@ The rest is only tested, on made-up scans and not yet on a real scanner's:
 - Finding stains, and that noise and an uneven lamp aren't taken for a wide one.
 - That the rim of wide damage is found as wide, so that none of it is filled.
 - That thin flaws do get filled. Telling them from wide ones is compared with a model that sees the
-  whole scan, at limits up to 25.
+  whole scan, at limits up to 25, with and without `--split`.
+- That a pixel gets the same fill with and without `--split`. It's only proved that a fill from the same
+  rows doesn't depend on which of their flaws are wide.
+- Which pixels are holder, and the order of the list's lines.
 - That fills follow edges, even at the scan's sides, and that the moving band fills as the whole scan
   would.
-- That a listed box is no larger than its area, and has the right count of pixels.
+- That a listed box is no larger than its area, and that each pixel is counted on exactly one line.
 - That a whole scan is accepted.
 - Writing the rows, the list and PPM, and that `--out` is saved whole or not at all.
 - That the list and the messages never land in the picture, and the picture never replaces the list.
 - That a signal ends a run soon and leaves no unfinished file, whether it's busy, waiting for input or
   waiting for a pipe's reader.
-- That memory doesn't grow with height, on an 85-megapixel strip.
+- That memory doesn't grow with height, on an 85-megapixel strip, and with `--split` on an 88-megapixel
+  one in its holder.

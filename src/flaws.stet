@@ -1,5 +1,5 @@
-// What it means for a pixel to be flawed, or part of a wide flaw. These definitions are for claims.
-// They look at the whole scan a pixel at a time, and share no code with the tracer.
+// What it means for a pixel to be flawed, or to be left alone as wide. These definitions are for
+// claims. They look at the whole scan a pixel at a time, and share no code with the tracer.
 import ./soiling { Soil }
 import ./spans { Span }
 import ./trace { Settings }

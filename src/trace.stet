@@ -3,7 +3,8 @@
 // A flaw is a connected area of dirt and margin. It's wide if it covers a disc that's more than
 // `max_width` across, along with that disc's margin. So a scratch is thin however long it is, and a
 // crowd of specks with no clean film between them is as wide as the crowd. A flaw is also wide if
-// any of its dirt is in such a disc of stained pixels, which get no margin.
+// any of its dirt is in such a disc of stained pixels, which get no margin. trace_split.stet has
+// the rule for --split.
 //
 // Nothing here knows the scan's edges. A margin simply goes past them.
 part trace_band, trace_proofs, trace_split, trace_split_proofs, trace_stains
