@@ -208,7 +208,6 @@ pub proof fn dirt_in_stain_is_too_wide(
   claim is_too_wide(soil, settings, pixel.x, pixel.y)
   claim is_damage_or_fringe(soil, settings, pixel.x, pixel.y)
 
-  prove is_by_dirt_in_stain(soil, settings, pixel.x, pixel.y)
   prove Trail.start_in_stain(corner, pixel).can_be_followed(soil, settings)
 }
 
@@ -281,7 +280,6 @@ pub proof fn damage_is_settled(soil: [Soil], longer: [Soil], settings: Settings,
       is_wide_spot(longer, settings, corner) == is_wide_spot(soil, settings, corner)
     }
   } by {
-    gauge_is_in_its_box(settings, x - corner.x, y - corner.y)
     spot_is_settled(soil, longer, settings, corner)
   }
 
@@ -308,7 +306,6 @@ pub proof fn fringe_is_settled(
   decreases steps
   claim is_near_damage(longer, settings, steps, x, y) == is_near_damage(soil, settings, steps, x, y)
 
-  flaw_is_settled(soil, longer, settings.margin, x, y)
   damage_is_settled(soil, longer, settings, x, y)
   if steps > 0 {
     prove every from_y in y - 1..y + 2 {
@@ -320,11 +317,6 @@ pub proof fn fringe_is_settled(
       fringe_is_settled(soil, longer, settings, steps - 1, from_x, from_y)
     }
   }
-}
-
-pub proof fn fringe_is_flawed(soil: [Soil], settings: Settings, steps: Int, x: Int, y: Int) {
-  require is_near_damage(soil, settings, steps, x, y)
-  claim is_flawed(soil, settings.margin, x, y)
 }
 
 // So its column fits in an Int, as a span's does.

@@ -95,7 +95,6 @@ pub fn Lister.finish(take self) -> List<Area> {
   var areas = List<Area>()
   for blank_rows in 0..@steps {
     invariant @steps == old @steps and @ended == old @ended + areas
-    invariant (old @outcomes).is_prefix_of(@outcomes)
     invariant @outcomes.size == old @outcomes.size + blank_rows
 
     areas.append(@push(Repaired { pixels: [], outcomes: [] }))
@@ -107,9 +106,6 @@ pub fn Lister.finish(take self) -> List<Area> {
         has_column(@retouch.seen[y], x) or has_column(@holder.seen[y], x)
       }
     }
-  } by {
-    prove is_divided(@outcomes[y], @retouch.seen[y], @holder.seen[y])
-    prove @outcomes[y].get(x) == :left_alone
   }
 
   areas + @retouch.finish() + @holder.finish()

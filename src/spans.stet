@@ -75,10 +75,6 @@ pub fn narrowed(lefts: [Span], row: [Span], chord: Span) -> List<Span> {
       are_apart(kept) and every span in kept { at > 0 and span.end <= lefts[at - 1].end }
     }
 
-    invariant every left: Int {
-      has_column(kept, left) == (has_column(lefts[..at], left) and holds_chord(row, chord, left))
-    }
-
     spec before = kept
     (first, last) = overlapping(row, range.start + chord.start, range.end + chord.start)
     for i in first..last {

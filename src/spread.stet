@@ -90,6 +90,7 @@ pub fn Spread.push(edit self, take next: Row) -> Row {
   @rows = proof_only(@rows + [next])
   var row = next
   for steps in 0..@stages.size {
+    // The row has taken a step in each stage so far, and the later stages are still a row behind.
     invariant @stages.size == old @stages.size
     invariant row.is_after(@rows, steps, old @rows.size - steps)
     invariant every i in 0..steps { @stages[i].is_after(@rows, i) }
@@ -149,6 +150,7 @@ proof fn stage_moves_on(
     reach_is_settled(rows, longer, steps, x, y - 1)
   }
 
+  // The new row is too far down to affect the row that was held, either.
   prove every x: Int {
     has_column(stage.reached_above, x) == is_reached(longer, steps, x, y)
   } by {

@@ -102,9 +102,7 @@ pub fn Splitter.finish(edit self) -> List<List<Patch>> {
   var rows = List<List<Patch>>()
   for blank_rows in 0..@settings.split_delay() {
     invariant @settings == old @settings and @soil.size == soil.size + blank_rows
-    invariant is_padded(@soil, soil)
     invariant first + rows.size == max(@soil.size - @settings.split_delay(), 0)
-    invariant every i, patches in rows { is_split(patches, soil, @settings, first + i) }
 
     if @push(Soil([], [])) is some(patches) {
       proof splitting_is_settled(patches, soil, @soil, @settings, first + rows.size)

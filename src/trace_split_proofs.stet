@@ -75,13 +75,6 @@ proof fn flawed_rows_go_on(
   }
 
   claim are_flawed_rows(rows + [newest], longer, margin)
-
-  prove every y in max(longer.size - recent.size, 0)..longer.size {
-    longer[y] == recent[y - longer.size + recent.size]
-  }
-
-  prove is_flawed_row(newest, longer, margin, soil.size - margin)
-  prove every i, row in rows { is_flawed_row(row, longer, margin, i - margin) }
 }
 
 proof fn wide_stain_fits(
@@ -126,7 +119,6 @@ proof fn discs_cover_their_dirt(
     }
   } by {
     wide_stain_fits(rows, disc, soil, settings, corner)
-    prove disc[y - corner.y].start <= pixel.x - corner.x < disc[y - corner.y].end
   }
 }
 
@@ -151,7 +143,6 @@ proof fn dirt_in_stains_goes_on(
   prove every i in 0..rows.size - 1 {
     has_dirt_in_stains(rows[i].dirt, longer, settings, first + i)
   } by {
-    prove has_dirt_in_stains(before[i + 1].dirt, soil, settings, first + i)
     prove every corner: Place, pixel: Place {
       if pixel.y == first + i and flaws.is_dirt_in_stain(longer, settings, corner, pixel) {
         flaws.is_dirt_in_stain(soil, settings, corner, pixel)
@@ -176,16 +167,12 @@ proof fn wide_spot_fits(
 
   claim fit.fits(rows, gauge, corner.x, top)
 
-  prove in_gauge(settings, gauge.size / 2, 0)
   prove is_flawed(soil, settings.margin, corner.x + gauge.size / 2, corner.y)
-  prove top >= 0
   prove every y, chord in gauge { holds_chord(rows[top + y], chord, corner.x) } by {
-    prove is_flawed_row(rows[top + y], soil, settings.margin, corner.y + y)
     prove every x in corner.x + chord.start..corner.x + chord.end {
       spans.has_column(rows[top + y], x)
     } by {
       prove in_gauge(settings, x - corner.x, y)
-      prove is_flawed(soil, settings.margin, x, corner.y + y)
     }
 
     spans.one_span_holds_chord(rows[top + y], chord, corner.x)
@@ -214,9 +201,7 @@ proof fn gauges_cover_wide_spots(
       spans.has_column(covered, x)
     }
   } by {
-    flaws.gauge_is_in_its_box(settings, x - corner.x, y - corner.y)
     wide_spot_fits(rows, gauge, soil, settings, corner)
-    prove gauge[y - corner.y].start <= x - corner.x < gauge[y - corner.y].end
   }
 }
 
@@ -242,8 +227,6 @@ proof fn margins_cover_dirt_in_stains(
         and -settings.margin <= y - pixel.y <= settings.margin {
       spans.has_column(rows[pixel.y - y + settings.margin].dirt, pixel.x)
     }
-  } by {
-    prove has_dirt_in_stains(rows[pixel.y - y + settings.margin].dirt, soil, settings, pixel.y)
   }
 }
 
@@ -268,7 +251,6 @@ proof fn wide_damage_goes_on(
         and flaws.is_wide_damage(longer, settings, x, i - delay)
           == flaws.is_wide_damage(soil, settings, x, i - delay)
     } by {
-      flaws.flaw_is_settled(soil, longer, settings.margin, x, i - delay)
       flaws.damage_is_settled(soil, longer, settings, x, i - delay)
     }
   }
@@ -290,11 +272,7 @@ proof fn fringe_is_reached(
 
   claim spread.is_reached(rows, steps, x, row)
 
-  flaws.fringe_is_flawed(soil, settings, steps, x, y)
   flaws.fringe_is_in_range(soil, settings, steps, x, y)
-  prove row >= 0
-  prove has_wide_damage(rows[row], soil, settings, y)
-  prove spread.is_open(rows, x, row)
   if steps > 0 {
     prove every from_y in y - 1..y + 2 {
       every from_x in x - 1..x + 2 {
@@ -326,14 +304,6 @@ proof fn spread_row_is_split(
 
   claim is_split(patches, soil, settings, y)
 
-  prove if rows.size > steps {
-    has_wide_damage(rows[rows.size - 1 - steps], soil, settings, y)
-  }
-
-  prove every x: Int {
-    in_patch(patches, x) == is_flawed(soil, settings.margin, x, y)
-  }
-
   prove every x: Int {
     if flaws.is_damage_or_fringe(soil, settings, x, y) { spans.has_column(row.reached, x) }
   } by {
@@ -356,7 +326,6 @@ proof fn splitting_is_settled(
       and flaws.is_damage_or_fringe(longer, settings, x, y)
         == flaws.is_damage_or_fringe(soil, settings, x, y)
   } by {
-    flaws.flaw_is_settled(soil, longer, settings.margin, x, y)
     flaws.fringe_is_settled(soil, longer, settings, settings.fringe_steps(), x, y)
   }
 }
