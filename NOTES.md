@@ -1,7 +1,9 @@
 # Notes
 
 ## Open questions
-None.
+- Should a piped scan's `--mask` replace a file that isn't a mask? The ticket says to replace any file,
+  but `cat scan.raw | liftdust --mask scan.raw` would then break rule 7. So an earlier mask is replaced,
+  and any other file with contents is refused.
 
 ## Rules that must always hold
 1. A pixel outside a detected flaw and its margin keeps its exact value.
@@ -23,6 +25,10 @@ None.
 8. A run that succeeds has given a whole picture with no text mixed in, and a whole list.
 9. Dirt in a wide stain is listed, and never painted over.
 10. Dust and scratches on otherwise clean film are filled, under noise and an uneven lamp too.
+11. A pixel that's black or white in the mask has its exact value from the scan.
+12. The mask has as many gray pixels as the totals call filled, and as many white ones as the list's
+    lines add up to.
+13. A pixel is filled or listed in the same way with and without `--mask`.
 
 ## Other rules
 - A scan is rows with no header or padding, with red, green, blue and infrared for each pixel, as
@@ -74,16 +80,21 @@ None.
 - A listed box includes the margin, and areas are listed in the order of their last rows. On a tie,
   `retouch` comes before `holder`.
 - A successful run ends with a line of totals on standard error.
-- After a failure, standard output may hold part of the picture, but `--out` keeps its old contents.
+- After a failure, standard output may hold part of the picture or the mask, but `--out` keeps its old
+  contents.
 - A run is refused with 2 if an output leads to the scan, even by redirection, or if the list or
   standard error leads to the picture's file or pipe. If standard error is the scan, there's no
   message.
-- If `--out` and `--list` only turn out to be one file once the list is saved, the run is refused then,
-  and the list stays.
-- A piped scan's `--out` and `--list` are checked again once the scan has ended. If either has gained
-  contents, as with `scanner | tee scan.raw | liftdust --out scan.raw`, the run is refused then.
+- The mask needs a place of its own too. A run is refused with 2 if the picture, the list or standard
+  error leads to the mask's file or pipe. `--mask -` needs `--out FILE`, wherever standard output goes.
+- The list is saved first, then the mask, and then the picture. If two of them only turn out to be one
+  file once the first is saved, the run is refused then, and what was saved stays.
+- A piped scan's `--out`, `--list` and `--mask` are checked again once the scan has ended. If one could
+  now be the scan, as with `scanner | tee scan.raw | liftdust --out scan.raw`, the run is refused then.
+- An earlier mask is a file with a mask's header, for any width and height, and a byte for each of those
+  pixels. One that has exactly as many bytes as the piped scan could be that scan, and isn't replaced.
 - Standard input counts as a pipe if the system can't say what it is.
-- A stopped run prints no message. If the list was already saved, it stays. A signal that was ignored
-  at the start, as HUP is under `nohup`, is still ignored.
+- A stopped run prints no message. If the list or the mask was already saved, it stays. A signal that
+  was ignored at the start, as HUP is under `nohup`, is still ignored.
 - If standard output's reader goes away, as with `| head`, the run removes its unfinished files and
-  ends by SIGPIPE.
+  ends by SIGPIPE. That goes for a viewer that stops reading `--mask -` too.
