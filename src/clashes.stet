@@ -1,12 +1,14 @@
-// Makes sure that no output lands on the scan, or on the picture.
+// Makes sure that no output lands on the scan, the picture or the mask.
 import io
 import system { Stdin }
+import ./outputs { Target }
 
 pub type Clash =
   | messages_on_scan
   | on_scan(output: Text)
   | may_be_scan(output: Text)
   | on_picture(output: Text, picture: Text)
+  | both_printed
 
 // Returns none if the message would itself be written into the scan.
 pub fn Clash.message(self) -> Text? {
@@ -16,6 +18,7 @@ pub fn Clash.message(self) -> Text? {
     :may_be_scan(output) =>
       "{output} already exists and could be the piped scan, so remove that file or name the scan"
     :on_picture(output, picture) => "{output} is the same as {picture}"
+    :both_printed => "--mask - needs --out FILE, or the picture would go to standard output too"
   }
 }
 
@@ -41,6 +44,10 @@ fn scan_stat(path: Path?) -> io.Stat? {
   if path is none { redirected_input() } else { stat_of(path) }
 }
 
+fn output_stat(path: Path?) -> io.Stat? {
+  if path is none { redirection("/dev/stdout") } else { stat_of(path) }
+}
+
 fn are_same_file(first: io.Stat?, second: io.Stat?) -> Bool {
   first is some(a) and second is some(b) and a.is_same_file(b)
 }
@@ -48,6 +55,13 @@ fn are_same_file(first: io.Stat?, second: io.Stat?) -> Bool {
 // This covers names that don't exist yet, but not a link to one.
 fn are_same_name(first: Path?, second: Path?) -> Bool {
   first is some(a) and second is some(b) and io.is_within(a, b) and io.is_within(b, a)
+}
+
+// A path that's none stands for standard output.
+fn are_same_place(first: Path?, second: Path?) -> Bool {
+  // Names are only compared if there's no file to go by, since a pipe's can't be resolved.
+  (a, b) = (output_stat(first), output_stat(second))
+  if a is none and b is none { are_same_name(first, second) } else { are_same_file(a, b) }
 }
 
 // Returns true if the scan comes through a pipe or a socket, and so could be from any file. So
@@ -62,7 +76,7 @@ fn has_contents(stat: io.Stat?) -> Bool {
 }
 
 // Fails if there's a clash. A path that's none stands for a standard stream.
-pub fn refuse(scan_path: Path?, out_path: Path?, list_path: Path?) {
+pub fn refuse(scan_path: Path?, out_path: Path?, list_path: Path?, mask_target: Target?) {
   // This comes first, since any other failure is reported on standard error.
   scan = scan_stat(scan_path)
   if are_same_file(redirection("/dev/stderr"), scan) { fail Clash.messages_on_scan }
@@ -71,28 +85,42 @@ pub fn refuse(scan_path: Path?, out_path: Path?, list_path: Path?) {
   if are_same_file(stdout, scan) { fail Clash.on_scan("standard output") }
   if are_same_file(out, scan) { fail Clash.on_scan("--out") }
   if are_same_file(list, scan) { fail Clash.on_scan("--list") }
+  if are_same_file(stat_of(mask_target?.path), scan) { fail Clash.on_scan("--mask") }
 
   if is_piped(scan_path) {
     if has_contents(out) { fail Clash.may_be_scan("--out") }
     if has_contents(list) { fail Clash.may_be_scan("--list") }
+    if has_contents(stat_of(mask_target?.path)) { fail Clash.may_be_scan("--mask") }
   }
 
-  refuse_on_picture(out_path, list_path)
+  refuse_on_picture(out_path, list_path, mask_target)
 }
 
-// Fails if the list or the messages would land on the picture.
-pub fn refuse_on_picture(out_path: Path?, list_path: Path?) {
-  (stdout, out, list) = (redirection("/dev/stdout"), stat_of(out_path), stat_of(list_path))
-  (picture, name) = if out_path is none { (stdout, "standard output") } else { (out, "--out") }
-  if are_same_file(redirection("/dev/stderr"), picture) {
-    fail Clash.on_picture("standard error", name)
+// Fails if anything else would land on the picture, or on the mask.
+pub fn refuse_on_picture(out_path: Path?, list_path: Path?, mask_target: Target?) {
+  refuse_text_on(out_path, "--out", list_path)
+
+  target = mask_target else return
+  if target.path is none and out_path is none { fail Clash.both_printed }
+  refuse_text_on(target.path, "--mask", list_path)
+  if are_same_place(target.path, out_path) {
+    fail Clash.on_picture("--mask", name_of(out_path, "--out"))
+  }
+}
+
+// Fails if the list or the messages would land on the picture that `option` sends to `path`.
+fn refuse_text_on(path: Path?, option: Str, list_path: Path?) {
+  if are_same_file(redirection("/dev/stderr"), output_stat(path)) {
+    fail Clash.on_picture("standard error", name_of(path, option))
   }
 
-  // Names are only compared if there's no file to go by, since a pipe's can't be resolved.
-  are_both_new = list is none and out is none
-  if are_same_file(list, picture) or (are_both_new and are_same_name(list_path, out_path)) {
-    fail Clash.on_picture("--list", name)
+  if list_path is not none and are_same_place(list_path, path) {
+    fail Clash.on_picture("--list", name_of(path, option))
   }
+}
+
+fn name_of(path: Path?, option: Str) -> Str {
+  if path is none { "standard output" } else { option }
 }
 
 // A file that the shell opened for this run is written in place, so what it holds is the run's own.
@@ -107,7 +135,8 @@ fn would_replace_contents(path: Path?) -> Bool {
 
 // A piped scan may only reach the disk during the run, as by `scanner | tee scan | liftdust`. This
 // fails if saving would now replace a file that could be it.
-pub fn refuse_late_scan(out_path: Path?, list_path: Path?) {
+pub fn refuse_late_scan(out_path: Path?, list_path: Path?, mask_target: Target?) {
   if would_replace_contents(out_path) { fail Clash.may_be_scan("--out") }
   if would_replace_contents(list_path) { fail Clash.may_be_scan("--list") }
+  if would_replace_contents(mask_target?.path) { fail Clash.may_be_scan("--mask") }
 }

@@ -13,7 +13,8 @@ import ./detect
 import ./fill { Repaired }
 import ./filter { Filter }
 import ./listing { Lister }
-import ./outputs
+import ./mask
+import ./outputs { Target }
 import ./ppm
 import ./raw { Format, Pixel }
 import ./trace
@@ -22,14 +23,16 @@ import ./trace
 claim never uses files except [files.read, io.save_or_print, exec.output_to]
 
 claim before io.save_or_print(path, _) {
-  any clashes.refuse(checked, out, list) returned _ {
-    (path == out or path == list) and any io.reader_or_stdin(scan) returned _ { scan == checked }
+  any clashes.refuse(checked, out, list, mask_target) returned _ {
+    (path == out or path == list or (mask_target is some(target) and path == target.path))
+      and any io.reader_or_stdin(scan) returned _ { scan == checked }
   }
 }
 
 claim before exec.output_to(path, _) {
-  any clashes.refuse(checked, out, list) returned _ {
-    (path == out or path == list) and any io.reader_or_stdin(scan) returned _ { scan == checked }
+  any clashes.refuse(checked, out, list, mask_target) returned _ {
+    (path == out or path == list or (mask_target is some(target) and path == target.path))
+      and any io.reader_or_stdin(scan) returned _ { scan == checked }
   }
 }
 
@@ -38,6 +41,7 @@ data Options {
   scan: cli.FileOrDash?,  // the scan, or standard input if there's none
   out: cli.FileOrDash?,  // where to save the result, in place of standard output
   list: cli.File?,  // where to list the damage that's left, in place of standard error
+  mask: cli.FileOrDash?,  // where to save a PGM picture of what was filled and what was left alone
   width: Length,  // pixels in each row
   height: Length?,  // rows in the scan, so that missing rows are noticed
   bits: Bits = 16,  // bits in each sample, 8 or 16
@@ -50,7 +54,9 @@ data Options {
   // leave a wide flaw's thin parts alone from this many rows above it
   look_ahead: trace.LookAhead = 64,
   split: Bool,  // fill scratches that run into wide damage or the holder, and list the holder apart
-} where not ppm or height is not none, "--ppm needs --height"
+}
+  where not ppm or height is not none, "--ppm needs --height",
+    mask is none or height is not none, "--mask needs --height"
 
 type Length = Int where 1 <= it <= 1_000_000_000
 type Bits = Int where it == 8 or it == 16, "has to be 8 or 16"
@@ -58,7 +64,11 @@ type Threshold = Int where 1 <= it <= 99
 type Leak = Int where 0 <= it <= 50
 
 Options is cli.Cli {
-  scan as "SCAN", out as "-o --out FILE", list as "--list FILE", width as "-w --width"
+  scan as "SCAN",
+  out as "-o --out FILE",
+  list as "--list FILE",
+  mask as "--mask FILE",
+  width as "-w --width"
 }
 
 fn Options.format(self) -> Format {
@@ -72,6 +82,8 @@ fn Options.header(self) -> Text {
 fn Options.encode(self, pixels: [Pixel]) -> List<u8> {
   if @ppm { ppm.encode(@format(), pixels) } else { @format().encode(pixels) }
 }
+
+fn Options.mask_target(self) -> Target? { Target { path: (try @mask).path() } }
 
 fn Options.tracing(self) -> trace.Settings {
   trace.Settings { max_width: @max_width, margin: @margin, look_ahead: @look_ahead, split: @split }
@@ -102,20 +114,26 @@ fn run(options: Options) -> Totals {
   scan_path = options.scan?.path()
   out_path = options.out?.path()
   list_path = options.list?.path()
-  clashes.refuse(scan_path, out_path, list_path)
+  mask_target = options.mask_target()
+  clashes.refuse(scan_path, out_path, list_path, mask_target)
   is_piped = clashes.is_piped(scan_path)
 
-  // The list is saved first, so that a new picture never appears without it.
+  // The list and the mask are saved first, so that a new picture never appears without them.
   var scan = io.reader_or_stdin(scan_path), totals = Totals {}
   outputs.write_or_print(out_path, write => {
-    outputs.write_or_log(list_path, list => {
-      totals = restore(edit scan, options, write, list).output.totals
-      notice_signal()
-      if is_piped { clashes.refuse_late_scan(out_path, list_path) }
+    outputs.write_if_wanted(mask_target, write_mask => {
+      outputs.write_or_log(list_path, list => {
+        totals = restore(edit scan, options, write, list, write_mask).output.totals
+        notice_signal()
+        if is_piped { clashes.refuse_late_scan(out_path, list_path, mask_target) }
+      })
+
+      // Now that the list exists, a link or a second spelling may turn out to lead to it.
+      clashes.refuse_on_picture(out_path, list_path, mask_target)
     })
 
-    // Now that the list exists, a link or a second spelling may turn out to lead to it.
-    clashes.refuse_on_picture(out_path, list_path)
+    // The same goes for the mask.
+    if mask_target is not none { clashes.refuse_on_picture(out_path, list_path, mask_target) }
   })
 
   totals

@@ -327,6 +327,152 @@ test "at the default limits, a scratch's stub is all holder" with scenarios {
   })
 }
 
+// Turns a drawing into a mask, with . for black, + for gray and # for white.
+fn mask_of(drawing: Str) -> Text {
+  lines = drawing.lines()
+  shades = lines.join("").replace(".", "\u{0}").replace("+", "\u{1}").replace("#", "\u{2}")
+  "P5\n{lines[0].size} {lines.size}\n2\n{shades}"
+}
+
+const speck_and_blot = """
+  ............
+  .......####.
+  ..+....####.
+  .......####.
+  .......####.
+  ............
+  """
+
+test "the mask is gray for a speck and white for a blot, and replaces a file" with scenarios {
+  restored = scan_of(speck_and_blot.replace("+", "."))
+  summary = "6 rows read, 1 pixel filled, 1 area"
+  line = "retouch x=7 y=1 width=4 height=4 pixels=16\n"
+  command = "scan -w 12 --height 6 {limit_of_three}"
+  earlier = each(mask_of("+"), "not a mask")
+  with_tool(() => {
+    write_file("scan", scan_of(speck_and_blot.replace("+", "#")))
+    expect run_command("{command} --out out --mask -")
+      == success(mask_of(speck_and_blot), summary, line)
+    expect read_file("out") == restored
+
+    write_file("mask", earlier)
+    expect run_command("{command} --mask mask") == success(restored, summary, line)
+    expect read_file("mask") == mask_of(speck_and_blot)
+  })
+}
+
+test "a filled margin is gray though its value stays, and the mask ignores the scan's format"
+    with scenarios {
+  scan = lettered(8, 6, (x, y) => if (x, y) is (0, 0) | (5, 3) { "######!!" } else { "PP@@00zz" })
+  shades = """
+    ++......
+    ++......
+    ....+++.
+    ....+++.
+    ....+++.
+    ........
+    """
+  format = each("", "--big-endian --ppm")
+  with_tool(() => {
+    expect run_command("-w 8 --height 6 --margin 1 --out out --mask - {format}", input: scan)
+      == success(mask_of(shades), "6 rows read, 13 pixels filled, 0 areas")
+  })
+}
+
+test "the holder is white in the mask, as damage to retouch is" with scenarios {
+  scan = """
+    HHHH................
+    HHHH...........####.
+    HHHH########...####.
+    HHHH...........####.
+    HHHH...........####.
+    HHHH................
+    """
+  with_tool(() => {
+    expect run_on(scan, "--height 6 --max-width 3 --margin 0 --split --out out --mask -")
+      == success(
+        mask_of(scan.replace("########", "##++++++").replace("H", "#")),
+        "6 rows read, 6 pixels filled, 1 area",
+        "retouch x=15 y=1 width=4 height=4 pixels=16\nholder x=0 y=0 width=6 height=6 pixels=26\n",
+      )
+  })
+}
+
+test "dirt in a wide stain is white in the mask, and the stain is black" with scenarios {
+  scan = """
+    ..............
+    .~~~~.........
+    .~#~~.....#...
+    .~~~~.........
+    .~~~~.........
+    ..............
+    """
+  shades = scan.replace(".#.", ".+.").replace("~", ".")
+  with_tool(() => {
+    expect run_on(scan, "--height 6 --max-width 3 --margin 0 --out out --list list --mask -")
+      == success(mask_of(shades), "6 rows read, 1 pixel filled, 1 area")
+    expect read_file("list") == "retouch x=2 y=2 width=1 height=1 pixels=1\n"
+  })
+}
+
+test "a thin flaw that has no clean pixel to draw on is white in the mask" with scenarios {
+  with_tool(() => {
+    expect run_on("HHH\nHHH", "--height 2 --out out --mask -") == success(
+      mask_of("###\n###"),
+      "2 rows read, 0 pixels filled, 1 area",
+      "retouch x=0 y=0 width=3 height=2 pixels=6\n",
+    )
+  })
+}
+
+test "--mask needs --height" with scenarios {
+  with_tool(() => {
+    result = run_command("scan -w 2 {limit_of_three} --mask mask")
+    expect result.exit_code == 2 and result.stdout == "" and read_file("mask") is none
+    expect result.stderr.contains("--mask needs --height")
+  })
+}
+
+test "a mask that can't be written exits with 2, and no picture appears" with scenarios {
+  with_tool(() => {
+    expect run_command("scan -w 2 --height 2 {limit_of_three} --out out --mask missing/mask.pgm")
+      == refusal(2, "\"missing/mask.pgm\": no such file or folder")
+    expect read_file("out") is none
+  })
+}
+
+test "the mask needs a place of its own" with scenarios {
+  both_printed = "--mask - needs --out FILE, or the picture would go to standard output too"
+  (options, message) = each(
+    ("--mask ./scan", "--mask is the scan itself"),
+    ("--mask new --out ./new", "--mask is the same as --out"),
+    ("--mask new --list ./new", "--list is the same as --mask"),
+    ("--mask -", both_printed),
+    ("--mask - --out -", both_printed),
+  )
+
+  with_tool(() => {
+    expect run_command("scan -w 1 --height 2 {options}") == refusal(2, message)
+    expect read_file("scan") == tiny_scan and read_file("new") is none
+  })
+}
+
+test "a scan of the wrong size leaves the old mask" with scenarios {
+  size = each("-w 1 --height 1", "-w 1 --height 3", "-w 3 --height 1")
+  with_tool(() => {
+    write_file("mask", "old")
+    expect run_command("scan --mask mask {size}").exit_code == 1
+    expect read_file("mask") == "old"
+  })
+}
+
+test "whatever fails, the mask is whole or as it was" with scenarios {
+  with_tool(() => {
+    write_file("mask", "old")
+    check_all_or_nothing("scan --mask mask -w 1 --height 2")
+  })
+}
+
 type SmallWidth = Int where 1 <= it <= 5
 
 test "any whole rows are accepted, and give as many bytes back" (
@@ -400,10 +546,11 @@ test "the scan isn't overwritten" with scenarios {
 const specked_row = skin.repeat(3) + dust + skin.repeat(3)
 
 test "a piped scan isn't overwritten" with scenarios {
-  option = each("--out", "--list")
+  option = each("--out", "--list", "--mask")
+  height = if option == "--mask" { "--height 1" } else { "" }
   with_tool(() => {
     write_file("scan", specked_row)
-    expect run_command("-w 7 --bits 8 {option} scan", input: specked_row) == refusal(
+    expect run_command("-w 7 --bits 8 {height} {option} scan", input: specked_row) == refusal(
       2,
       "{option} already exists and could be the piped scan, so remove that file or name the scan",
     )

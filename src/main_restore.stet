@@ -29,12 +29,14 @@ fn Output.add_rows(
   options: Options,
   write: fn([u8]) fails io.Error,
   list: fn([u8]) fails io.Error,
+  write_mask: fn([u8]) fails io.Error,
 ) {
   claim if succeeds and (old self).is_in_step() { @is_in_step() }
   claim if succeeds { @written == old @written + rows }
 
   for row in rows {
     write(options.encode(row.pixels))
+    if options.mask is not none { write_mask(mask.encode(row.outcomes)) }
     @written = proof_only(@written + [row])
     @totals.rows += 1
     @totals.filled_pixels += row.outcomes.count(outcome => outcome == :filled)
@@ -59,12 +61,14 @@ spec fn are_rows_of(rows: [List<Pixel>], contents: [u8], start: Int, options: Op
 
 data Restored { output: Output, filter: ProofOnly<Filter> }
 
-// Writes the restored picture by `write`, and the list of damage by `list`.
+// Writes the restored picture by `write`, the list of damage by `list`, and any mask by
+// `write_mask`.
 fn restore(
   edit scan: io.Reader,
   options: Options,
   write: fn([u8]) fails io.Error,
   list: fn([u8]) fails io.Error,
+  write_mask: fn([u8]) fails io.Error,
 ) -> Restored {
   // What's written is all that the filter finished, which is a row for each row that was read.
   claim if succeeds {
@@ -93,6 +97,10 @@ fn restore(
   }
 
   write(options.header())
+  if options.mask is not none and options.height is some(height) {
+    write_mask(mask.header(options.width, height))
+  }
+
   var filter = options.filter(), output = Output { lister: options.lister() }, rows_read = 0
   while read_row(edit scan, options, rows_read) is some(pixels) {
     invariant not filter.has_ended() and filter.settings() == options.tracing()
@@ -109,10 +117,10 @@ fn restore(
     }
 
     rows_read += 1
-    output.add_rows(filter.push(pixels), options, write, list)
+    output.add_rows(filter.push(pixels), options, write, list, write_mask)
   }
 
-  output.add_rows(filter.finish(), options, write, list)
+  output.add_rows(filter.finish(), options, write, list, write_mask)
   output.list_areas(replace(edit output.lister, options.lister()).finish(), list)
   Restored { output, filter: proof_only(filter) }
 }

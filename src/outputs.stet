@@ -1,6 +1,6 @@
-// Writes the picture and the list in ways that a signal can interrupt. An ordinary write to a
-// reader that has stalled would block the whole program, which then couldn't remove its unfinished
-// files.
+// Writes the picture, the list and the mask in ways that a signal can interrupt. An ordinary write
+// to a reader that has stalled would block the whole program, which then couldn't remove its
+// unfinished files.
 //
 // The functions that take `produce` are inline so that proofs see that it runs, and that its
 // failure is passed on.
@@ -48,6 +48,21 @@ pub inline fn write_or_log<E>(
     produce(write_stderr)
   } else {
     with_piped_stderr(produce)
+  }
+}
+
+// Where an optional output goes, which is standard output if there's no path.
+pub data Target { path: Path? }
+
+// Like `write_or_print`, but what's written is dropped if there's no target.
+pub inline fn write_if_wanted<E>(
+  target: Target?,
+  produce: fn(fn([u8]) fails io.Error) fails E | io.Error,
+) {
+  if target is some(wanted) {
+    write_or_print(wanted.path, produce)
+  } else {
+    produce(_ => {})
   }
 }
 
