@@ -1,6 +1,7 @@
 // Makes sure that no output lands on the scan, the picture or the mask.
 import io
 import system { Stdin }
+import ./mask
 import ./outputs { Target }
 
 pub type Clash =
@@ -75,22 +76,40 @@ fn has_contents(stat: io.Stat?) -> Bool {
   stat is some(file) and file.kind is :file and file.size > 0
 }
 
+// A scan's bytes can spell anything, so a file of just its size doesn't count. Nor is another size
+// enough to go by, since a pipe may unpack the scan or strip its header.
+fn is_earlier_mask(path: Path?, scan_bytes: Int?) -> Bool {
+  file = io.open(path else return false)
+  size = file.size()
+  start = file.read_exact(0, min(size, mask.max_header_bytes)) else return false
+  scan_bytes != size and mask.is_whole_mask(start, size)
+}
+
 // Fails if there's a clash. A path that's none stands for a standard stream.
-pub fn refuse(scan_path: Path?, out_path: Path?, list_path: Path?, mask_target: Target?) {
+pub fn refuse(
+  scan_path: Path?,
+  out_path: Path?,
+  list_path: Path?,
+  mask_target: Target?,
+  scan_bytes: Int?,
+) {
   // This comes first, since any other failure is reported on standard error.
   scan = scan_stat(scan_path)
   if are_same_file(redirection("/dev/stderr"), scan) { fail Clash.messages_on_scan }
 
   (stdout, out, list) = (redirection("/dev/stdout"), stat_of(out_path), stat_of(list_path))
+  mask_path = mask_target?.path
   if are_same_file(stdout, scan) { fail Clash.on_scan("standard output") }
   if are_same_file(out, scan) { fail Clash.on_scan("--out") }
   if are_same_file(list, scan) { fail Clash.on_scan("--list") }
-  if are_same_file(stat_of(mask_target?.path), scan) { fail Clash.on_scan("--mask") }
+  if are_same_file(stat_of(mask_path), scan) { fail Clash.on_scan("--mask") }
 
   if is_piped(scan_path) {
     if has_contents(out) { fail Clash.may_be_scan("--out") }
     if has_contents(list) { fail Clash.may_be_scan("--list") }
-    if has_contents(stat_of(mask_target?.path)) { fail Clash.may_be_scan("--mask") }
+    if has_contents(stat_of(mask_path)) and not is_earlier_mask(mask_path, scan_bytes) {
+      fail Clash.may_be_scan("--mask")
+    }
   }
 
   refuse_on_picture(out_path, list_path, mask_target)
@@ -135,8 +154,12 @@ fn would_replace_contents(path: Path?) -> Bool {
 
 // A piped scan may only reach the disk during the run, as by `scanner | tee scan | liftdust`. This
 // fails if saving would now replace a file that could be it.
-pub fn refuse_late_scan(out_path: Path?, list_path: Path?, mask_target: Target?) {
+pub fn refuse_late_scan(out_path: Path?, list_path: Path?, mask_target: Target?, scan_bytes: Int?) {
   if would_replace_contents(out_path) { fail Clash.may_be_scan("--out") }
   if would_replace_contents(list_path) { fail Clash.may_be_scan("--list") }
-  if would_replace_contents(mask_target?.path) { fail Clash.may_be_scan("--mask") }
+
+  mask_path = mask_target?.path
+  if would_replace_contents(mask_path) and not is_earlier_mask(mask_path, scan_bytes) {
+    fail Clash.may_be_scan("--mask")
+  }
 }

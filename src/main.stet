@@ -23,14 +23,14 @@ import ./trace
 claim never uses files except [files.read, io.save_or_print, exec.output_to]
 
 claim before io.save_or_print(path, _) {
-  any clashes.refuse(checked, out, list, mask_target) returned _ {
+  any clashes.refuse(checked, out, list, mask_target, _) returned _ {
     (path == out or path == list or (mask_target is some(target) and path == target.path))
       and any io.reader_or_stdin(scan) returned _ { scan == checked }
   }
 }
 
 claim before exec.output_to(path, _) {
-  any clashes.refuse(checked, out, list, mask_target) returned _ {
+  any clashes.refuse(checked, out, list, mask_target, _) returned _ {
     (path == out or path == list or (mask_target is some(target) and path == target.path))
       and any io.reader_or_stdin(scan) returned _ { scan == checked }
   }
@@ -75,6 +75,8 @@ fn Options.format(self) -> Format {
   if @bits == 8 { :one_byte } else if @big_endian { :big_endian } else { :little_endian }
 }
 
+fn Options.scan_bytes(self) -> Int? { @width * (try @height) * @format().pixel_bytes() }
+
 fn Options.header(self) -> Text {
   if @ppm and @height is some(height) { ppm.header(@format(), @width, height) } else { "" }
 }
@@ -115,7 +117,7 @@ fn run(options: Options) -> Totals {
   out_path = options.out?.path()
   list_path = options.list?.path()
   mask_target = options.mask_target()
-  clashes.refuse(scan_path, out_path, list_path, mask_target)
+  clashes.refuse(scan_path, out_path, list_path, mask_target, options.scan_bytes())
   is_piped = clashes.is_piped(scan_path)
 
   // The list and the mask are saved first, so that a new picture never appears without them.
@@ -125,7 +127,9 @@ fn run(options: Options) -> Totals {
       outputs.write_or_log(list_path, list => {
         totals = restore(edit scan, options, write, list, write_mask).output.totals
         notice_signal()
-        if is_piped { clashes.refuse_late_scan(out_path, list_path, mask_target) }
+        if is_piped {
+          clashes.refuse_late_scan(out_path, list_path, mask_target, options.scan_bytes())
+        }
       })
 
       // Now that the list exists, a link or a second spelling may turn out to lead to it.

@@ -558,6 +558,31 @@ test "a piped scan isn't overwritten" with scenarios {
   })
 }
 
+test "a piped scan's mask replaces an earlier one, even another frame's" with scenarios {
+  with_tool(() => {
+    write_file("mask", mask_of("+#\n.."))
+    for (threshold, shades) in [(15, ".+++++."), (90, ".......")] {
+      command = "-w 7 --height 1 --bits 8 --threshold {threshold} --mask mask"
+      expect run_command(command, input: specked_row).exit_code == 0
+      expect read_file("mask") == mask_of(shades)
+    }
+  })
+}
+
+test "the mask doesn't replace a piped scan that has a header, or that looks like a mask"
+    with scenarios {
+  (file, piped) =
+    each(("header" + skin.repeat(3), skin.repeat(3)), (mask_of("..+"), mask_of("..+")))
+  with_tool(() => {
+    write_file("scan", file)
+    expect run_command("-w 3 --height 1 --bits 8 --mask scan", input: piped) == refusal(
+      2,
+      "--mask already exists and could be the piped scan, so remove that file or name the scan",
+    )
+    expect read_file("scan") == file
+  })
+}
+
 test "a piped scan's output may replace an empty file" with scenarios {
   with_tool(() => {
     write_file("empty", "")
