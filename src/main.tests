@@ -682,3 +682,60 @@ test "with the default options, thin flaws are filled, wide ones are listed, and
     }
   })
 }
+
+// Draws 8-bit film of random colors, under a few rectangles of dirt, stain or holder.
+fn random_scan(edit rng: random.Rng, width: Int, height: Int) -> Picture {
+  var scan = draw(width, height, (_, _) => [100, u16(rng.below(99)), u16(rng.below(99)), 200])
+  for _ in 0..rng.below(4 + height / 5) {
+    (left, top) = (rng.below(width), rng.below(height))
+    (across, down) = (rng.between(1, 6), rng.between(1, 6))
+    share = [0.0, 0.4, 0.88][rng.below(3)]
+    scan = pictures.soiled(scan, share, (x, y) => 0 <= x - left < across and 0 <= y - top < down)
+  }
+
+  scan
+}
+
+fn listed_pixels(list: Str) -> Int {
+  list.lines().sum(line => line.cut_last('=').1?.to_int() else panic("a line has no count"))
+}
+
+test "the mask agrees with the picture, the totals and the list, and changes none of them" (
+  seed: u32,
+  format: Format,
+  split: Bool,
+) with scenarios {
+  var rng = random.new(seed)
+  (width, height) = (rng.between(1, 16), rng.between(1, if rng.chance(0.2) { 170 } else { 16 }))
+  scan = random_scan(edit rng, width, height).flatten()
+  layout = match format {
+    :one_byte => "--bits 8"
+    :little_endian => ""
+    :big_endian => "--big-endian"
+  }
+
+  limits = "--max-width {rng.between(1, 5)} --margin {rng.below(3)} --look-ahead {rng.below(9)}"
+  options = if split { "{limits} --split" } else { limits }
+  command = "scan -w {width} --height {height} --out out --list list {layout} {options}"
+  with_tool(() => {
+    write_file("scan", format.encode(scan))
+    result = run_command(command)
+    (some(out), some(list)) =
+      (read_file_bytes("out"), read_file("list")) else panic("the run failed")
+    write_file("out", "")
+    write_file("list", "")
+    expect run_command("{command} --mask mask") == result
+    expect read_file_bytes("out") == out and read_file("list") == list
+
+    saved = read_file_bytes("mask") else panic("there's no mask")
+    shades = saved.strip_prefix("P5\n{width} {height}\n2\n") else panic("its header is wrong")
+    expect shades.size == width * height
+    for at, pixel in format.decode(out) {
+      expect shades[at] == 1 or (shades[at] is 0 | 2 and pixel == scan[at])
+    }
+
+    grays = shades.count(shade => shade == 1)
+    expect result.stderr.contains(", {grays.with_noun("pixel", "pixels")} filled")
+    expect shades.count(shade => shade == 2) == listed_pixels(list)
+  })
+}
