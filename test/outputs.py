@@ -1,7 +1,7 @@
 #!/usr/bin/env python3
-# Sends the picture, the list and the messages to every mix of places, through the built program. A
-# run has to succeed with a whole picture and a whole list, unless something shares the picture's
-# place. Then it has to be refused.
+# Sends the picture, the list, the mask and the messages to every mix of places, through the built
+# program. A run has to succeed with each of them whole, unless something shares the picture's place
+# or the mask's. Then it has to be refused.
 import itertools
 import os
 import socket
@@ -12,6 +12,7 @@ CLEAN = b"aaaz" * 6
 BLOTTED = b"aaazaaaz###!###!###!aaaz"
 SCAN = CLEAN + 2 * BLOTTED + 2 * CLEAN  # The blot is too wide, so this is the picture too.
 LINE = b"retouch x=2 y=1 width=3 height=2 pixels=6\n"
+MASK = b"P5\n6 5\n2\n" + bytes(6) + 2 * bytes([0, 0, 2, 2, 2, 0]) + bytes(12)
 OPTIONS = ["--width", "6", "--bits", "8", "--margin", "0", "--max-width", "1"]
 
 
@@ -24,35 +25,43 @@ def open_stream(kind, name):
     return os.open(name, os.O_RDONLY | os.O_CREAT), os.open(name, os.O_WRONLY)
 
 
-def check(kind, is_joined, out, listing):
+def mask_options(mask):
+    return ["--height", "5", "--mask", mask] if mask else []
+
+
+def check(kind, is_joined, out, listing, mask):
     streams = {"1": open_stream(kind, "1")}
     if not is_joined:
         streams["2"] = open_stream(kind, "2")
     stderr = "1" if is_joined else "2"
-    places = {"/dev/stdout": "1", "/dev/stderr": stderr, "a": "a", "b": "b"}
+    places = {"-": "1", "/dev/stdout": "1", "/dev/stderr": stderr, "a": "a", "b": "b", "c": "c"}
     picture_place, list_place = places[out or "/dev/stdout"], places[listing or "/dev/stderr"]
+    mask_place = places.get(mask)
 
-    command = [os.environ["PROGRAM"], *OPTIONS]
+    command = [os.environ["PROGRAM"], *OPTIONS, *mask_options(mask)]
     command += ["--out", out] if out else []
     command += ["--list", listing] if listing else []
     run = subprocess.run(command, input=SCAN, stdout=streams["1"][1], stderr=streams[stderr][1])
 
-    contents = {name: open(name, "rb").read() for name in "ab" if os.path.exists(name)}
+    contents = {name: open(name, "rb").read() for name in "abc" if os.path.exists(name)}
     for name, (reader, writer) in streams.items():
         os.close(writer)
         with open(reader, "rb") as stream:
             contents[name] = stream.read()
 
-    case = f"{kind}, joined={is_joined}, out={out}, list={listing}: {run.returncode}, {contents}"
-    if picture_place in (list_place, stderr):
+    case = f"{kind}, joined={is_joined}, out={out}, list={listing}, mask={mask}: {run.returncode}, {contents}"
+    if picture_place in (list_place, stderr) or mask_place in (picture_place, list_place, stderr):
         assert run.returncode == 2 and not any(SCAN in text for text in contents.values()), case
+        assert not any(MASK in text for text in contents.values()), case
     else:
         assert run.returncode == 0, case
         assert contents[picture_place] == SCAN and LINE in contents[list_place], case
+        assert not mask or contents[mask_place] == MASK, case
 
 
 names = [None, "/dev/stdout", "/dev/stderr", "a", "b"]
-for case in itertools.product(["file", "pipe", "socket"], [False, True], names, names):
+masks = [*names, "-", "c"]
+for case in itertools.product(["file", "pipe", "socket"], [False, True], names, names, masks):
     os.chdir(tempfile.mkdtemp(dir="."))
     check(*case)
     os.chdir("..")
@@ -60,24 +69,28 @@ for case in itertools.product(["file", "pipe", "socket"], [False, True], names, 
 # The same goes for names of a file that doesn't exist yet.
 links = {"link": "a", "chain": "link", "other": "./a", "here": ".", "to_b": "b"}
 spellings = ["a", "b", "link", "chain", "other", "here/link", "to_b"]
-for out, listing in itertools.product(spellings, repeat=2):
+for out, listing, mask in itertools.product(spellings, spellings, [None, "c", *spellings]):
     os.chdir(tempfile.mkdtemp(dir="."))
     for name, target in links.items():
         os.symlink(target, name)
 
-    command = [os.environ["PROGRAM"], *OPTIONS, "--out", out, "--list", listing]
+    command = [os.environ["PROGRAM"], *OPTIONS, "--out", out, "--list", listing, *mask_options(mask)]
     run = subprocess.run(command, input=SCAN, capture_output=True)
-    if os.path.realpath(out) == os.path.realpath(listing):
-        assert run.returncode == 2, (out, listing, run)
+    paths = [os.path.realpath(name) for name in (out, listing, mask) if name]
+    if len(set(paths)) < len(paths):
+        assert run.returncode == 2, (out, listing, mask, run)
     else:
-        assert run.returncode == 0, (out, listing, run)
+        assert run.returncode == 0, (out, listing, mask, run)
         assert (open(out, "rb").read(), open(listing, "rb").read()) == (SCAN, LINE), (out, listing)
+        assert not mask or open(mask, "rb").read() == MASK, (out, listing, mask)
     os.chdir("..")
 
-# Either may be a pipe that the shell names, as in `--list >(sort)`.
-for piped, saved, expected in [("--list", "--out", LINE), ("--out", "--list", SCAN)]:
+# Each may be a pipe that the shell names, as in `--list >(sort)`.
+pipes = [("--list", "--out", LINE), ("--out", "--list", SCAN), ("--mask", "--out", MASK)]
+for piped, saved, expected in pipes:
     reader, writer = os.pipe()
-    command = [os.environ["PROGRAM"], *OPTIONS, piped, f"/dev/fd/{writer}", saved, f"saved{saved}"]
+    command = [os.environ["PROGRAM"], *OPTIONS, piped, f"/dev/fd/{writer}", saved, f"saved{piped}"]
+    command += ["--height", "5"] if piped == "--mask" else []
     subprocess.run(command, input=SCAN, pass_fds=[writer], check=True)
     os.close(writer)
     assert open(reader, "rb").read() == expected

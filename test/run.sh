@@ -38,7 +38,8 @@ cp scan original
 ln scan hard_link
 for input in 'scan' 'link' '< scan' '<> scan' '- < hard_link'; do
   for output in '1<> scan' '>> scan' '>> hard_link' '--out /dev/stdout >> scan' '--out scan' \
-    '--list scan' '--list /dev/stdout --out new >> scan' '2<> scan' '2>> scan' '>> scan 2>&1'; do
+    '--list scan' '--list /dev/stdout --out new >> scan' '2<> scan' '2>> scan' '>> scan 2>&1' \
+    '--height 2 --mask scan' '--height 2 --mask - --out new >> scan'; do
     expect_exit 2 sh -c "\"\$PROGRAM\" --width 1 $input $output"
     cmp scan original
     case $output in
@@ -71,6 +72,13 @@ cmp scan copy
 # The list of damage isn't lost silently.
 if printf 'aaaz###!' | "$PROGRAM" --width 2 --bits 8 --out unlisted 2> /dev/full; then exit 1; fi
 test ! -e unlisted
+
+# Nor is the mask.
+mkdir folder
+for mask in '- > /dev/full' '/dev/full' 'folder' 'missing/mask'; do
+  expect_exit 2 sh -c "\"\$PROGRAM\" scan --width 1 --height 2 --out unmasked --mask $mask"
+  test ! -e unmasked
+done
 
 expect_exit 0 "$PROGRAM" --help
 expect_text out usage

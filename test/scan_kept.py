@@ -1,5 +1,5 @@
 #!/usr/bin/env python3
-# Gives the built program its scan in every way, and points --out and --list at every kind of place.
+# Gives the built program its scan in every way, and points each output at every kind of place.
 # The scan always has to keep its bytes, and a run may only be refused if the scan could be at stake.
 import itertools
 import os
@@ -10,7 +10,9 @@ import time
 from pathlib import Path
 
 SCAN = b"aaazbbbzxxxz###Axxxzfffzgggz"
-RESULTS = {"--out": b"aaazbbbzccczdddzeeezfffzgggz", "--list": b""}
+MASK = b"P5\n7 1\n2\n\0\1\1\1\1\1\0"
+OLD_MASK = b"P5\n7 1\n2\n" + bytes(7)
+RESULTS = {"--out": b"aaazbbbzccczdddzeeezfffzgggz", "--list": b"", "--mask": MASK}
 TOOL = '"$PROGRAM" --width 7 --bits 8'
 
 FROM_FILE = ["{} scan", "{} < scan", "{} <> scan", "{} /dev/stdin < scan", "echo | {} scan"]
@@ -28,12 +30,16 @@ THE_SCAN = ["scan", "./scan", "link", "hard_link", "/dev/stdout >> scan", "/dev/
 UNUSED = ["new", "empty", "/dev/stdout > new", "/dev/fd/3 3> new", "/dev/null", ">(cat > /dev/null)"]
 
 
+def tool_for(option):
+    return f"{TOOL} --height 1" if option == "--mask" else TOOL
+
+
 def files():
     return {path.name: path.read_bytes() for path in Path().iterdir() if path.is_file()}
 
 
 def check(source, option, place):
-    for name, contents in [("scan", SCAN), ("earlier", b"x"), ("empty", b"")]:
+    for name, contents in [("scan", SCAN), ("earlier", b"x"), ("old_mask", OLD_MASK), ("empty", b"")]:
         Path(name).write_bytes(contents)
     os.symlink("scan", "link")
     os.link("scan", "hard_link")
@@ -41,7 +47,7 @@ def check(source, option, place):
     before = files()
 
     other = "--list" if option == "--out" else "--out"
-    command = source.format(f"{TOOL} {other} other {option} {place}")
+    command = source.format(f"{tool_for(option)} {other} other {option} {place}")
     ours, theirs = socket.socketpair()
     ours.sendall(SCAN)
     ours.close()
@@ -53,7 +59,8 @@ def check(source, option, place):
     writer.wait()
 
     assert files()["scan"] == SCAN, run
-    if place in THE_SCAN or (place == "earlier" and source in FROM_PIPE):
+    could_be_scan = place == "earlier" or (place == "old_mask" and option != "--mask")
+    if place in THE_SCAN or (could_be_scan and source in FROM_PIPE):
         reason = f"{option} already exists" if source in FROM_PIPE else "is the scan itself"
         assert run.returncode == 2 and reason in run.stderr, run
         assert files() == before and run.stdout == "", run
@@ -63,10 +70,10 @@ def check(source, option, place):
 
 
 # As in `scanner | tee scan | liftdust --out scan`, the scan only reaches the disk during the run.
-def check_late_scan(option, other, starts_empty):
-    if starts_empty:
-        Path("scan").touch()
-    command = f"{TOOL} {option} scan {other} > /dev/null"
+def check_late_scan(option, other, old_contents):
+    if old_contents is not None:
+        Path("scan").write_bytes(old_contents)
+    command = f"{tool_for(option)} {option} scan {other} > /dev/null"
     process = subprocess.Popen(command, shell=True, stdin=subprocess.PIPE, stderr=subprocess.PIPE)
     while process.poll() is None and not files().keys() - {"scan"}:
         time.sleep(0.01)
@@ -83,9 +90,13 @@ def in_new_folder(test, *case):
     os.chdir("..")
 
 
-for case in itertools.product(FROM_FILE + FROM_PIPE, RESULTS, THE_SCAN + ["earlier"] + UNUSED):
+places = THE_SCAN + ["earlier", "old_mask"] + UNUSED
+for case in itertools.product(FROM_FILE + FROM_PIPE, RESULTS, places):
     in_new_folder(check, *case)
 
 for outputs in [("--out", ""), ("--list", ""), ("--out", "--list new"), ("--list", "--out new")]:
-    for starts_empty in [False, True]:
-        in_new_folder(check_late_scan, *outputs, starts_empty)
+    for old_contents in [None, b""]:
+        in_new_folder(check_late_scan, *outputs, old_contents)
+
+for case in itertools.product(["", "--out new --list other"], [None, b"", OLD_MASK]):
+    in_new_folder(check_late_scan, "--mask", *case)

@@ -18,7 +18,7 @@ TOOL = 'exec "$PROGRAM" --bits 8 --margin 0 --max-width 1'
 with open("huge", "wb") as huge:
     huge.truncate(4 * 5760 * 200_000)  # This takes no room.
 
-# Its picture and its list are each far more than a pipe holds.
+# Its picture, its list and its mask are each far more than a pipe holds.
 Path("blots").write_bytes((ROW + 2 * b"aaazaaaz###!###!###!aaaz") * 100_000)
 
 # Standard input never ends. Nobody reads standard output, and nobody opens the named pipe.
@@ -31,6 +31,9 @@ BUSY_OR_WAITING = [
     "fifo -w 6 --out out --list list",
     "../blots -w 6 --out out --list fifo",
     "../blots -w 6 --out fifo --list list",
+    "../huge -w 5760 --height 200000 --out out --list list --mask mask",
+    "-w 6 --height 9 --out out --list list --mask mask",
+    "../blots -w 6 --height 300000 --out out --list list --mask fifo",
 ]
 STALLED = [
     "../blots -w 6 --list list",
@@ -39,10 +42,12 @@ STALLED = [
     "../blots -w 6 --out out --list /dev/stdout",
     "../blots -w 6 --out out 2>&1",
     "../blots -w 6 --out out --list /dev/stderr 2>&1",
+    "../blots -w 6 --height 300000 --out out --list list --mask -",
 ]
 STALLED_PIPE = [
     "../huge -w 57600 --out /dev/fd/3 --list list 3>&1 > /dev/null",
     "../blots -w 6 --out out --list /dev/fd/3 3>&1 > /dev/null",
+    "../blots -w 6 --height 300000 --out out --list list --mask /dev/fd/3 3>&1 > /dev/null",
 ]
 
 
@@ -74,7 +79,7 @@ def start(arguments, stdout, ignored=None):
 def check(arguments, stop, has_old_files, open_stdout=os.pipe, closes_input=False):
     os.chdir(tempfile.mkdtemp(dir="."))
     os.mkfifo("fifo")
-    for name in ["out", "list"] if has_old_files else []:
+    for name in ["out", "list", "mask"] if has_old_files else []:
         Path(name).write_bytes(b"old" if "../" in arguments else b"")
     before = files()
 
@@ -116,9 +121,10 @@ process.send_signal(signal.SIGHUP)
 process.communicate(ROW)
 assert process.returncode == 0 and Path("out").read_bytes() == 2 * ROW
 
-# A reader that goes away, as with `| head`, leaves no unfinished list either.
-before = files()
-reader, writer = os.pipe()
-process = start("blots -w 6 --list list", writer)
-os.close(reader)
-assert (process.wait(), process.stderr.read(), files()) == (-signal.SIGPIPE, b"", before)
+# A reader that goes away, as with `| head`, leaves no unfinished file either.
+for outputs in ["--list list", "--height 300000 --out out --list list --mask -"]:
+    before = files()
+    reader, writer = os.pipe()
+    process = start(f"blots -w 6 {outputs}", writer)
+    os.close(reader)
+    assert (process.wait(), process.stderr.read(), files()) == (-signal.SIGPIPE, b"", before)
