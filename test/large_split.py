@@ -1,6 +1,6 @@
 #!/usr/bin/env python3
 # Pipes a 22-megapixel frame in its holder, and then a strip of four, through the built program with
-# --split. Checks every byte that comes out, the list, and that memory doesn't grow.
+# --split. Checks every byte that comes out, the list, any mask, and that memory doesn't grow.
 import functools
 import os
 import struct
@@ -40,9 +40,30 @@ def row(y, height, is_restored):
     return row_with(*spans)
 
 
-def peak_memory(height):
+@functools.cache
+def are_changes_gray(scanned, restored, shades):
+    pixels = zip(struct.iter_unpack("8s", scanned), struct.iter_unpack("8s", restored), shades, strict=True)
+    return all(shade == 1 or (shade in (0, 2) and before == after) for before, after, shade in pixels)
+
+
+def check_mask(height, totals, lines):
+    gray = white = 0
+    with open("mask", "rb") as mask:
+        assert [mask.readline() for _ in range(3)] == [b"P5\n", b"%d %d\n" % (WIDTH, height), b"2\n"]
+        for y in range(height):
+            shades = mask.read(WIDTH)
+            assert are_changes_gray(row(y, height, False), row(y, height, True), shades), f"row {y}"
+            gray += shades.count(1)
+            white += shades.count(2)
+        assert mask.read() == b""
+    assert f" {gray:,} pixels filled" in totals
+    assert white == sum(int(line.split("=")[-1]) for line in lines)
+
+
+def peak_memory(height, has_mask):
     command = [os.environ["PROGRAM"], "--width", str(WIDTH), "--split", "--list", f"list{height}"]
-    process = subprocess.Popen(command, stdin=subprocess.PIPE, stdout=subprocess.PIPE)
+    command += ["--height", str(height), "--mask", "mask"] if has_mask else []
+    process = subprocess.Popen(command, stdin=subprocess.PIPE, stdout=subprocess.PIPE, stderr=subprocess.PIPE)
 
     def feed():
         for y in range(height):
@@ -63,7 +84,8 @@ def peak_memory(height):
     border = WIDTH * height - (WIDTH - 2 * EDGE - 4) * (height - 2 * EDGE - 4)
     holder_pixels = border + stubs + height // PERIOD * (stubs + 16 * 44)
     with open(f"list{height}") as listed:
-        assert listed.read().splitlines() == [
+        lines = listed.read().splitlines()
+        assert lines == [
             line
             for y in range(0, height, PERIOD)
             for line in [
@@ -71,9 +93,14 @@ def peak_memory(height):
                 f"retouch x=5598 y={y + 198} width=44 height=44 pixels=1936",
             ]
         ] + [f"holder x=0 y=0 width={WIDTH} height={height} pixels={holder_pixels}"]
+    os.remove(f"list{height}")
+
+    if has_mask:
+        check_mask(height, process.stderr.read().decode(), lines)
     return usage.ru_maxrss
 
 
-frame = peak_memory(FRAME_ROWS)
-strip = peak_memory(4 * FRAME_ROWS)
-assert strip < 1.25 * frame, f"peak memory grew from {frame} to {strip}"
+for has_mask in [False, True]:
+    frame = peak_memory(FRAME_ROWS, has_mask)
+    strip = peak_memory(4 * FRAME_ROWS, has_mask)
+    assert strip < 1.25 * frame, f"peak memory grew from {frame} to {strip}"
