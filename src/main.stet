@@ -20,7 +20,7 @@ import ./raw { Format, Pixel }
 import ./trace
 
 // Nothing is saved or printed to a place that wasn't checked against the scan that's read.
-claim never uses files except [files.read, io.save_or_print, exec.output_to]
+claim never uses files except [files.read, io.save_or_print, exec.Exec.open_stream]
 
 claim before io.save_or_print(path, _) {
   any clashes.refuse(checked, out, list, mask_target, _) returned _ {
@@ -29,7 +29,7 @@ claim before io.save_or_print(path, _) {
   }
 }
 
-claim before exec.output_to(path, _) {
+claim before exec.Exec.open_stream(path, _) {
   any clashes.refuse(checked, out, list, mask_target, _) returned _ {
     (path == out or path == list or (mask_target is some(target) and path == target.path))
       and any io.reader_or_stdin(scan) returned _ { scan == checked }

@@ -8,20 +8,76 @@ import exec { Exec }
 import io
 import net { Net }
 import system { Stdout }
+import tasks
 import unix { Stderr }
 
 const stdout_name = "standard output"
 const stderr_name = "standard error"
 
-// The first three are pipes or sockets, which wait for their reader.
-type Route = piped_stdout | piped_stderr | other_pipe | direct
+// The ways to write that don't go through `io.save_or_print`. They're one type because `produce` is
+// compiled and proved again for each function that it's passed, and that multiplies for each
+// output.
+type Stream =
+  | piped_stdout
+  | piped_stderr(net.ConnId)
+  | other_pipe(pipe: net.Conn, name: Text)
+  | direct_stderr
+  | nowhere
 
-fn route_to(path: Path) -> Route {
-  file = io.stat(path) else return :direct
-  if file.kind is not :pipe | :socket { return :direct }
-  if io.stat("/dev/stdout") is some(stream) and stream.is_same_file(file) { return :piped_stdout }
-  if io.stat("/dev/stderr") is some(stream) and stream.is_same_file(file) { return :piped_stderr }
-  :other_pipe
+fn Stream.write(self, bytes: [u8]) {
+  match self {
+    :piped_stdout => write_piped_stdout(bytes)
+    :piped_stderr(pipe) => write_pipe(pipe, stderr_name, bytes)
+    :other_pipe(pipe, name) => write_pipe(pipe.id(), name, bytes)
+    :direct_stderr => write_stderr(bytes)
+    :nowhere => {}
+  }
+}
+
+// Returns none unless the path leads to a pipe or a socket, which waits for its reader.
+fn pipe_at(path: Path) -> io.Stat? {
+  file = try io.stat(path)
+  if file.kind is :pipe | :socket { file } else { none }
+}
+
+fn open_pipe(path: Path?) -> Stream? {
+  pipe = try pipe_at(path else "/dev/stdout")
+  if io.stat("/dev/stdout") is some(stream) and stream.is_same_file(pipe) { return :piped_stdout }
+  if io.stat("/dev/stderr") is some(stream) and stream.is_same_file(pipe) { return open_stderr() }
+  open_other_pipe(try path)
+}
+
+fn open_stderr() -> Stream {
+  if pipe_at("/dev/stderr") is none { return :direct_stderr }
+  match Exec.standard_stream(:error) {
+    :ok(pipe) => :piped_stderr(pipe)
+    :failed(reason) => fail io.Error { path: stderr_name, reason }
+  }
+}
+
+// A named pipe can't be opened until it has a reader.
+fn open_other_pipe(path: Path) -> Stream {
+  name: Text = path.display()
+  loop {
+    match Exec.open_stream(path, :writes) {
+      :ok(pipe) => return :other_pipe(pipe, name)
+      :failed(:closed) => if tasks.sleep(20ms) is not :woke { fail io.error(path, :canceled) }
+      :failed(reason) => fail io.error(path, reason)
+    }
+  }
+}
+
+// Uses the stream if there is one, and otherwise the path.
+inline fn write_to<E>(
+  stream: Stream?,
+  path: Path?,
+  produce: fn(fn([u8]) fails io.Error) fails E | io.Error,
+) {
+  if stream is some(open) {
+    produce(bytes => open.write(bytes))
+  } else {
+    io.save_or_print(path, produce)
+  }
 }
 
 // Saves what `produce` writes, or prints it if there's no path.
@@ -29,12 +85,7 @@ pub inline fn write_or_print<E>(
   path: Path?,
   produce: fn(fn([u8]) fails io.Error) fails E | io.Error,
 ) {
-  match (route_to(path else "/dev/stdout"), path) {
-    (:piped_stdout, _) => produce(write_piped_stdout)
-    (:piped_stderr, _) => with_piped_stderr(produce)
-    (:other_pipe, some(pipe)) => exec.output_to(pipe, produce)
-    else => io.save_or_print(path, produce)
-  }
+  write_to(open_pipe(path), path, produce)
 }
 
 // The same, but to standard error if there's no path.
@@ -42,13 +93,7 @@ pub inline fn write_or_log<E>(
   path: Path?,
   produce: fn(fn([u8]) fails io.Error) fails E | io.Error,
 ) {
-  if path is not none {
-    write_or_print(path, produce)
-  } else if route_to("/dev/stderr") is :direct {
-    produce(write_stderr)
-  } else {
-    with_piped_stderr(produce)
-  }
+  write_to(if path is none { open_stderr() } else { open_pipe(path) }, path, produce)
 }
 
 // Where an optional output goes, which is standard output if there's no path.
@@ -59,11 +104,8 @@ pub inline fn write_if_wanted<E>(
   target: Target?,
   produce: fn(fn([u8]) fails io.Error) fails E | io.Error,
 ) {
-  if target is some(wanted) {
-    write_or_print(wanted.path, produce)
-  } else {
-    produce(_ => {})
-  }
+  path = target?.path
+  write_to(if target is none { Stream.nowhere } else { open_pipe(path) }, path, produce)
 }
 
 // Returns true if nothing reads standard output any more, as after `| head`.
@@ -85,15 +127,10 @@ fn write_stderr(bytes: [u8]) {
   if Stderr.write(bytes) is :failed(reason) { fail io.Error { path: stderr_name, reason } }
 }
 
-inline fn with_piped_stderr<E>(produce: fn(fn([u8]) fails io.Error) fails E | io.Error) {
-  stream = match Exec.standard_stream(:error) {
-    :ok(stream) => stream
-    :failed(reason) => fail io.Error { path: stderr_name, reason }
-  }
-
-  produce(bytes => match Net.write(stream, bytes) {
+fn write_pipe(pipe: net.ConnId, name: Str, bytes: [u8]) {
+  match Net.write(pipe, bytes) {
     :sent => {}
-    :canceled => fail io.Error { path: stderr_name, reason: :canceled }
-    else => fail io.Error { path: stderr_name, reason: :closed }
-  })
+    :canceled => fail io.Error { path: name, reason: :canceled }
+    else => fail io.Error { path: name, reason: :closed }
+  }
 }

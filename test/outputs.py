@@ -7,6 +7,7 @@ import os
 import socket
 import subprocess
 import tempfile
+import time
 
 CLEAN = b"aaaz" * 6
 BLOTTED = b"aaazaaaz###!###!###!aaaz"
@@ -94,6 +95,17 @@ for piped, saved, expected in pipes:
     subprocess.run(command, input=SCAN, pass_fds=[writer], check=True)
     os.close(writer)
     assert open(reader, "rb").read() == expected
+
+# A named pipe's reader may come late.
+os.mkfifo("fifo")
+for piped, saved, expected in pipes:
+    command = [os.environ["PROGRAM"], *OPTIONS, "--height", "5", piped, "fifo", saved, f"late{piped}"]
+    process = subprocess.Popen(command, stdin=subprocess.PIPE)
+    process.stdin.write(SCAN)
+    process.stdin.close()
+    time.sleep(0.2)
+    assert process.poll() is None
+    assert open("fifo", "rb").read() == expected and process.wait() == 0
 
 # One socket can carry the scan in and the picture out.
 ours, theirs = socket.socketpair()
