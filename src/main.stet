@@ -123,23 +123,58 @@ fn run(options: Options) -> Totals {
   // The list and the mask are saved first, so that a new picture never appears without them.
   var scan = io.reader_or_stdin(scan_path), totals = Totals {}
   outputs.write_or_print(out_path, write => {
-    outputs.write_if_wanted(mask_target, write_mask => {
-      outputs.write_or_log(list_path, list => {
-        totals = restore(edit scan, options, write, list, write_mask).output.totals
-        notice_signal()
-        if is_piped {
-          clashes.refuse_late_scan(out_path, list_path, mask_target, options.scan_bytes())
-        }
-      })
-
-      // Now that the list exists, a link or a second spelling may turn out to lead to it.
-      clashes.refuse_on_picture(out_path, list_path, mask_target)
-    })
-
-    // The same goes for the mask.
-    if mask_target is not none { clashes.refuse_on_picture(out_path, list_path, mask_target) }
+    totals = restore_and_save_mask(edit scan, is_piped, options, write)
   })
 
+  totals
+}
+
+// Each output is opened by a function of its own, since nesting them in one makes it slow to prove.
+fn restore_and_save_mask(
+  edit scan: io.Reader,
+  is_piped: Bool,
+  options: Options,
+  write: fn([u8]) fails io.Error,
+) -> Totals {
+  claim if succeeds { restore returned _ and restore never failed }
+
+  mask_target = options.mask_target()
+  var totals = Totals {}
+  outputs.write_if_wanted(mask_target, write_mask => {
+    totals = restore_and_save_list(edit scan, is_piped, options, write, write_mask)
+  })
+
+  // Now that the mask exists, a link or a second spelling may turn out to lead to it.
+  if mask_target is not none {
+    clashes.refuse_on_picture(options.out?.path(), options.list?.path(), mask_target)
+  }
+
+  totals
+}
+
+fn restore_and_save_list(
+  edit scan: io.Reader,
+  is_piped: Bool,
+  options: Options,
+  write: fn([u8]) fails io.Error,
+  write_mask: fn([u8]) fails io.Error,
+) -> Totals {
+  claim if succeeds { restore returned _ and restore never failed }
+
+  out_path = options.out?.path()
+  list_path = options.list?.path()
+  mask_target = options.mask_target()
+  var totals = Totals {}
+  outputs.write_or_log(list_path, list => {
+    totals = restore(edit scan, options, write, list, write_mask).output.totals
+    notice_signal()
+    if is_piped {
+      clashes.refuse_late_scan(out_path, list_path, mask_target, options.scan_bytes())
+    }
+  })
+
+  // Now that the list exists, a link or a second spelling may turn out to lead to it.
+  clashes.refuse_on_picture(out_path, list_path, mask_target)
   totals
 }
 
