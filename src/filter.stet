@@ -4,6 +4,7 @@ import ./detect { Detector }
 import ./fill { Repaired }
 import ./flaws { Place, is_flawed, is_too_wide }
 import ./marks { Marker }
+import ./mask
 import ./raw { Pixel }
 import ./repair { Repairer }
 import ./soiling { Soil }
@@ -93,6 +94,11 @@ pub proof fn pixel_keeps_the_rules(filter: Filter, x: Size, y: Size) {
   // Every other pixel is either filled, or unchanged and reported as left alone.
   claim if is_flawed(filter.soil(), filter.settings().margin, x, y) {
     row.outcomes[x] == :filled or (is_unchanged and row.outcomes[x] == :left_alone)
+  }
+
+  // A pixel that's black or white in the mask has its exact value.
+  claim every shades: List<u8> {
+    if mask.shows(shades, row.outcomes) and shades[x] != mask.gray { is_unchanged }
   }
 
   // With --split, wide damage and its fringe are left alone.

@@ -10,17 +10,24 @@ fn Totals.summary(self) -> Text {
   "{rows} read, {pixels} filled, {areas} left to retouch"
 }
 
-// Writes rows, and lists the damage in them. `written` and `listed` record that for proofs, and
-// nothing proves that they agree with the calls, so keep each update beside its call.
+// Writes rows, and lists the damage in them. `written`, `listed` and `masked` record that for
+// proofs, and nothing proves that they agree with the calls, so keep each update beside its call.
 type Output {
   lister: Lister,
   totals: Totals = Totals {},
   written: ProofOnly<List<Repaired>> = proof_only([]),
   listed: ProofOnly<List<Area>> = proof_only([]),
+  masked: ProofOnly<List<List<u8>>> = proof_only([]),
 }
 
 spec fn Output.is_in_step(self) -> Bool {
   @lister.outcomes == @written.map(row => row.outcomes) and @listed == @lister.ended
+}
+
+spec fn Output.is_masked(self) -> Bool {
+  @masked.size == @written.size
+    and mask.count(@masked, mask.gray) == @totals.filled_pixels
+    and every y, shades in @masked { mask.shows(shades, @written[y].outcomes) }
 }
 
 fn Output.add_rows(
@@ -33,11 +40,17 @@ fn Output.add_rows(
 ) {
   claim if succeeds and (old self).is_in_step() { @is_in_step() }
   claim if succeeds { @written == old @written + rows }
+  claim if succeeds and options.mask is not none and (old self).is_masked() { @is_masked() }
 
   for row in rows {
     write(options.encode(row.pixels))
-    if options.mask is not none { write_mask(mask.encode(row.outcomes)) }
     @written = proof_only(@written + [row])
+    if options.mask is not none {
+      shades = mask.encode(row.outcomes)
+      write_mask(shades)
+      @masked = proof_only(@masked + [shades])
+    }
+
     @totals.rows += 1
     @totals.filled_pixels += row.outcomes.count(outcome => outcome == :filled)
     @list_areas(@lister.push(row), list)
@@ -82,6 +95,9 @@ fn restore(
     listing.are_all_listed(result.output.written.map(row => row.outcomes), result.output.listed)
   }
 
+  // The mask shows what became of each pixel, and has as many gray ones as the totals call filled.
+  claim if succeeds and options.mask is not none { result.output.is_masked() }
+
   // It only succeeds on a scan that has the size that the options give.
   claim if succeeds {
     result.filter.scan().size == (options.height else result.filter.scan().size)
@@ -105,6 +121,7 @@ fn restore(
   while read_row(edit scan, options, rows_read) is some(pixels) {
     invariant not filter.has_ended() and filter.settings() == options.tracing()
     invariant output.is_in_step() and output.written == filter.finished()
+    invariant options.mask is none or output.is_masked()
     invariant rows_read == filter.scan().size and rows_read <= (options.height else rows_read)
     invariant every row in filter.scan() { row.size == options.width }
     invariant scan.name == old scan.name

@@ -7,13 +7,31 @@ pub const white: u8 = 2
 
 pub fn header(width: Int, height: Int) -> Text { "P5\n{width} {height}\n{white}\n" }
 
-pub table shade(outcome: Outcome) -> u8 {
+table shade(outcome: Outcome) -> u8 {
   :kept       => black
   :filled     => gray
   :left_alone => white
 }
 
-pub fn encode(outcomes: [Outcome]) -> List<u8> { outcomes.map(outcome => shade(outcome)) }
+// Whether these bytes are the mask's row for these outcomes. This shares no code with `shade`.
+pub spec fn shows(shades: [u8], outcomes: [Outcome]) -> Bool {
+  shades.size == outcomes.size and every x, byte in shades {
+    byte <= 2
+      and (byte == 1) == (outcomes[x] == :filled)
+      and (byte == 2) == (outcomes[x] == :left_alone)
+  }
+}
+
+pub spec fn count(rows: [List<u8>], wanted: u8) -> Int {
+  rows.sum(row => row.count(byte => byte == wanted))
+}
+
+pub fn encode(outcomes: [Outcome]) -> List<u8> {
+  claim shows(result, outcomes)
+  claim result.count(byte => byte == gray) == outcomes.count(outcome => outcome == :filled)
+
+  outcomes.map(shade)
+}
 
 // This is enough for a width and a height of ten digits each, which is the most that a scan has.
 pub const max_header_bytes = 27
