@@ -16,6 +16,8 @@ pub spec fn any_has(areas: [Area], x: Int, y: Int) -> Bool {
   any area in areas { area.has(x, y) }
 }
 
+pub spec fn total_pixels(areas: [Area]) -> Int { areas.sum(area => area.pixels) }
+
 fn Area.joined(self, other: Area) -> Area {
   Area {
     left: min(@left, other.left),
@@ -27,9 +29,11 @@ fn Area.joined(self, other: Area) -> Area {
   }
 }
 
-// Sets of connected spans, in which each set's root has the area of the whole set.
+// Sets of connected spans, in which each set's root has the area of the whole set. Its other
+// members count no pixels.
 type Groups { parents: List<Int> = [], areas: List<Area> = [] }
   claim @parents.size == @areas.size
+  claim every member, area in @areas { @parents[member] == member or area.pixels == 0 }
 
 // Whether a pixel is in the box of some whole set.
 spec fn Groups.has(self, x: Int, y: Int) -> Bool {
@@ -37,6 +41,7 @@ spec fn Groups.has(self, x: Int, y: Int) -> Bool {
 }
 
 fn Groups.add(edit self, area: Area) -> Int {
+  claim total_pixels(@areas) == total_pixels(old @areas) + area.pixels
   claim every x: Int, y: Int {
     if (old self).has(x, y) or area.has(x, y) { @has(x, y) }
   }
@@ -62,6 +67,7 @@ fn Groups.root(edit self, member: Int) -> Int {
 }
 
 fn Groups.join(edit self, a: Int, b: Int) {
+  claim total_pixels(@areas) == total_pixels(old @areas)
   claim every x: Int, y: Int {
     if (old self).has(x, y) { @has(x, y) }
   }
@@ -70,6 +76,7 @@ fn Groups.join(edit self, a: Int, b: Int) {
   if first == second { return }
   @parents[second] = first
   @areas[first] = @areas[first].joined(@areas[second])
+  @areas[second].pixels = 0
 }
 
 data Piece { span: Span, area_index: Int }
@@ -90,6 +97,9 @@ pub type Survey {
     }
   }
 
+// How many pixels it has taken, and not yet given out in an area.
+pub spec fn Survey.held_pixels(self) -> Int { total_pixels(@open_areas) }
+
 // Every pixel of the rows is in the box of one of the areas.
 pub spec fn are_all_boxed(rows: [List<Span>], areas: [Area]) -> Bool {
   every y, row in rows {
@@ -101,6 +111,7 @@ pub spec fn are_all_boxed(rows: [List<Span>], areas: [Area]) -> Bool {
 
 pub fn Survey.new(kind: Kind) -> Survey {
   claim result.seen.is_empty() and result.ended.is_empty()
+  claim result.held_pixels() == 0
 
   Survey { kind }
 }
@@ -108,6 +119,7 @@ pub fn Survey.new(kind: Kind) -> Survey {
 // Takes the next row's pixels of this kind, and returns the areas that ended just above it.
 pub fn Survey.push(edit self, next: [Span]) -> List<Area> {
   claim @seen == old @seen + [next] and @ended == old @ended + result
+  claim total_pixels(result) + @held_pixels() == (old self).held_pixels() + spans.total_width(next)
 
   y = @rows
   var (groups, pieces) = @grouped_with(next)
@@ -115,6 +127,7 @@ pub fn Survey.push(edit self, next: [Span]) -> List<Area> {
   // Number the areas that go on afresh, so that those that ended take no room.
   var ended = List<Area>(), open = List<Area>(), new_indexes = Map<Int, Int>()
   for member, area in groups.areas {
+    invariant total_pixels(ended) + total_pixels(open) == total_pixels(groups.areas[..member])
     invariant every i in 0..member {
       if groups.parents[i] == i { ended.has(groups.areas[i]) or open.has(groups.areas[i]) }
     }
@@ -143,6 +156,7 @@ pub fn Survey.push(edit self, next: [Span]) -> List<Area> {
 
 // Joins the next row's spans to the open areas that they touch. Each piece has its span's member.
 fn Survey.grouped_with(self, row: [Span]) -> (Groups, List<Piece>) {
+  claim total_pixels(result.0.areas) == @held_pixels() + spans.total_width(row)
   claim every x: Int, y: Int {
     if any_has(@open_areas, x, y) { result.0.has(x, y) }
   }
@@ -153,6 +167,7 @@ fn Survey.grouped_with(self, row: [Span]) -> (Groups, List<Piece>) {
 
   var groups = Groups {}, pieces = List<Piece>()
   for at, area in @open_areas {
+    invariant total_pixels(groups.areas) == total_pixels(@open_areas[..at])
     invariant every x: Int, y: Int {
       if any_has(@open_areas[..at], x, y) { groups.has(x, y) }
     }
@@ -161,6 +176,7 @@ fn Survey.grouped_with(self, row: [Span]) -> (Groups, List<Piece>) {
   }
 
   for at, span in row {
+    invariant total_pixels(groups.areas) == @held_pixels() + spans.total_width(row[..at])
     invariant every x: Int, y: Int {
       if any_has(@open_areas, x, y) { groups.has(x, y) }
     }
@@ -190,6 +206,7 @@ fn Survey.grouped_with(self, row: [Span]) -> (Groups, List<Piece>) {
 // Returns the areas that reach the last row.
 pub fn Survey.finish(take self) -> List<Area> {
   claim are_all_boxed(old @seen, old @ended + result)
+  claim total_pixels(result) == (old self).held_pixels()
 
   @open_areas
 }

@@ -1,6 +1,6 @@
 // Makes the list: divides the pixels that were left alone between the film holder and damage to
 // retouch, and gathers each kind into areas.
-import ./damage { Area, Survey, any_has }
+import ./damage { Area, Survey, any_has, total_pixels }
 import ./detect
 import ./fill { Outcome, Repaired }
 import ./spans { Span, has_column }
@@ -14,6 +14,10 @@ pub spec fn are_all_listed(outcomes: [List<Outcome>], areas: [Area]) -> Bool {
       if outcome == :left_alone { any_has(areas, x, y) }
     }
   }
+}
+
+pub spec fn count_left_alone(outcomes: [List<Outcome>]) -> Int {
+  outcomes.sum(row => row.count(outcome => outcome == :left_alone))
 }
 
 // Each pixel that was left alone is of exactly one kind, and no other pixel is of either.
@@ -56,6 +60,8 @@ pub type Lister {
   claim every x: Int, y: Int {
     any_has(@ended, x, y) == (any_has(@retouch.ended, x, y) or any_has(@holder.ended, x, y))
   }
+  claim total_pixels(@ended) + @retouch.held_pixels() + @holder.held_pixels()
+    == count_left_alone(@outcomes[..@retouch.seen.size])
 
 pub fn Lister.new(detection: detect.Settings, tracing: trace.Settings) -> Lister {
   claim result.outcomes.is_empty() and result.ended.is_empty()
@@ -83,7 +89,9 @@ pub fn Lister.push(edit self, row: Repaired) -> List<Area> {
 
   prove shows_left_alone(@from_body.rows[@retouch.seen.size], @outcomes[@retouch.seen.size])
   prove shows_left_alone(ready, @outcomes[@retouch.seen.size])
-  areas = @retouch.push(spans.difference(ready.open, ready.reached)) + @holder.push(ready.reached)
+  retouch = spans.difference(ready.open, ready.reached)
+  proof kinds_add_up(@outcomes[@retouch.seen.size], retouch, ready.reached)
+  areas = @retouch.push(retouch) + @holder.push(ready.reached)
   @ended = proof_only(@ended + areas)
   areas
 }
@@ -91,11 +99,13 @@ pub fn Lister.push(edit self, row: Repaired) -> List<Area> {
 // Returns the remaining areas, once the scan has ended.
 pub fn Lister.finish(take self) -> List<Area> {
   claim are_all_listed(old @outcomes, old @ended + result)
+  claim total_pixels(old @ended + result) == count_left_alone(old @outcomes)
 
   var areas = List<Area>()
   for blank_rows in 0..@steps {
     invariant @steps == old @steps and @ended == old @ended + areas
     invariant @outcomes.size == old @outcomes.size + blank_rows
+    invariant @outcomes[..old @outcomes.size] == old @outcomes
 
     areas.append(@push(Repaired { pixels: [], outcomes: [] }))
   }
@@ -143,4 +153,32 @@ fn spans_left_alone(outcomes: [Outcome]) -> List<Span> {
   }
 
   found
+}
+
+proof fn kinds_add_up(outcomes: [Outcome], retouch: [Span], holder: [Span]) {
+  require is_divided(outcomes, retouch, holder), spans.are_apart(retouch), spans.are_apart(holder)
+  require outcomes.size <= Int.max_value()
+  claim spans.total_width(retouch) + spans.total_width(holder)
+    == outcomes.count(outcome => outcome == :left_alone)
+
+  spans.width_lies_in_row(retouch, outcomes.size)
+  spans.width_lies_in_row(holder, outcomes.size)
+  kinds_add_up_before(outcomes, retouch, holder, outcomes.size)
+}
+
+proof fn kinds_add_up_before(outcomes: [Outcome], retouch: [Span], holder: [Span], x: Int) {
+  require is_divided(outcomes, retouch, holder), spans.are_apart(retouch), spans.are_apart(holder)
+  require 0 <= x <= outcomes.size <= Int.max_value()
+  decreases x
+  claim spans.width_before(retouch, x) + spans.width_before(holder, x)
+    == outcomes[..x].count(outcome => outcome == :left_alone)
+
+  if x == 0 {
+    spans.width_lies_in_row(retouch, outcomes.size)
+    spans.width_lies_in_row(holder, outcomes.size)
+  } else {
+    kinds_add_up_before(outcomes, retouch, holder, x - 1)
+    spans.column_counts_once(retouch, x - 1)
+    spans.column_counts_once(holder, x - 1)
+  }
 }

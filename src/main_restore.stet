@@ -24,11 +24,7 @@ spec fn Output.is_in_step(self) -> Bool {
   @lister.outcomes == @written.map(row => row.outcomes) and @listed == @lister.ended
 }
 
-spec fn Output.is_masked(self) -> Bool {
-  @masked.size == @written.size
-    and mask.count(@masked, mask.gray) == @totals.filled_pixels
-    and every y, shades in @masked { mask.shows(shades, @written[y].outcomes) }
-}
+spec fn Output.is_masked(self) -> Bool { mask.is_mask_of(@masked, @written, @totals.filled_pixels) }
 
 fn Output.add_rows(
   edit self,
@@ -43,10 +39,14 @@ fn Output.add_rows(
   claim if succeeds and options.mask is not none and (old self).is_masked() { @is_masked() }
 
   for row in rows {
+    invariant if options.mask is not none and (old self).is_masked() { @is_masked() }
+
+    spec earlier = @written
     write(options.encode(row.pixels))
     @written = proof_only(@written + [row])
     if options.mask is not none {
       shades = mask.encode(row.outcomes)
+      proof mask.one_more_row(@masked, earlier, @totals.filled_pixels, shades, row)
       write_mask(shades)
       @masked = proof_only(@masked + [shades])
     }
@@ -98,6 +98,11 @@ fn restore(
   // The mask shows what became of each pixel, and has as many gray ones as the totals call filled.
   claim if succeeds and options.mask is not none { result.output.is_masked() }
 
+  // It has as many white ones as the list's lines add up to.
+  claim if succeeds and options.mask is not none {
+    mask.count(result.output.masked, mask.white) == damage.total_pixels(result.output.listed)
+  }
+
   // It only succeeds on a scan that has the size that the options give.
   claim if succeeds {
     result.filter.scan().size == (options.height else result.filter.scan().size)
@@ -139,5 +144,6 @@ fn restore(
 
   output.add_rows(filter.finish(), options, write, list, write_mask)
   output.list_areas(replace(edit output.lister, options.lister()).finish(), list)
+  proof mask.white_is_left_alone(output.masked, output.written, output.totals.filled_pixels)
   Restored { output, filter: proof_only(filter) }
 }

@@ -147,15 +147,25 @@ pub fn union(a: [Span], b: [Span]) -> List<Span> {
 // Returns the columns of `a` that aren't in `b`.
 pub fn difference(a: [Span], b: [Span]) -> List<Span> {
   proved require are_apart(b)
+  claim if are_apart(a) { are_apart(result) }
   claim every x: Int {
     has_column(result, x) == (has_column(a, x) and not has_column(b, x))
   }
 
   var kept = List<Span>()
-  for span in a {
+  for at, span in a {
+    invariant if are_apart(a) {
+      are_apart(kept) and every piece in kept { at > 0 and piece.end <= a[at - 1].end }
+    }
+
     (first, last) = overlapping(b, span.start, span.end)
     var start = span.start
     for i in first..last {
+      invariant start == if i == first { span.start } else { b[i - 1].end }
+      invariant if are_apart(a) {
+        are_apart(kept) and every piece in kept { piece.end < start and piece.end <= span.end }
+      }
+
       if start < b[i].start { kept.push(Span { start, end: b[i].start }) }
       start = b[i].end
     }
@@ -173,4 +183,32 @@ pub proof fn one_span_holds_chord(row: [Span], chord: Span, left: Int) {
   if row.first_where(span => span.start <= left + chord.start < span.end) is some(span) {
     prove not has_column(row, span.end)
   }
+}
+
+pub spec fn total_width(spans: [Span]) -> Int { spans.sum(span => span.end - span.start) }
+
+// How many of those columns are left of x.
+pub spec fn width_before(spans: [Span], x: Int) -> Int {
+  spans.sum(span => max(min(span.end, x) - span.start, 0))
+}
+
+pub proof fn column_counts_once(spans: [Span], x: Int) {
+  require are_apart(spans)
+  claim width_before(spans, x + 1) == width_before(spans, x) + Int(has_column(spans, x))
+
+  if spans.size > 0 { column_counts_once(spans[..spans.size - 1], x) }
+}
+
+pub proof fn width_lies_in_row(spans: [Span], width: Int) {
+  require every x: Int {
+    if has_column(spans, x) { 0 <= x < width }
+  }
+
+  claim width_before(spans, 0) == 0 and width_before(spans, width) == total_width(spans)
+
+  prove every span in spans {
+    has_column(spans, span.start) and has_column(spans, span.end - 1)
+  }
+
+  prove every span in spans { 0 <= span.start and span.end <= width }
 }
