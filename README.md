@@ -34,11 +34,13 @@ from 0 at the top left:
 | `--leak N` | 10 | How strongly the picture may show in the infrared. At 10, detail that's one stop darker in red may be a tenth of a stop darker in infrared. Raise it if dark detail is taken for dirt. |
 | `--look-ahead N` | 64 | Thin parts of a wide flaw are left alone from this many rows above its wide spot. More rows take more memory. It has no effect with `--split`. |
 | `--split` | off | Fills scratches that run into wide damage or the film holder, and lists the holder apart. See "Uncropped scans". |
+| `--mask FILE` | none | Also saves a picture of what was filled and what was left alone. See "Checking the repairs". |
 
 It exits with 0 when it's done, even if there's damage to retouch. It exits with 1 if the scan is
 empty, ends partway through a row or doesn't match `--height`, and with 2 for a wrong option, a file
-that can't be read or written, an output that could be the scan, or a list or messages that would land
-in the picture, as with `2>&1 |`. Without `--height`, it can't notice that whole rows are missing.
+that can't be read or written, an output that could be the scan, or anything else that would land in the
+picture or the mask, as messages do with `2>&1 |`. Without `--height`, it can't notice that whole rows
+are missing.
 
 On Ctrl-C, TERM or HUP it removes its unfinished files and ends by that signal, within about a second
 at the default options. A file that wasn't yet saved keeps its old contents, or stays absent. A second
@@ -50,6 +52,29 @@ light around the film is fine if it scans as white, and the film takes up over a
 Otherwise crop that out, or some or all of the film will be listed as damage and not cleaned.
 
 Silver blocks infrared, so this doesn't work on ordinary black-and-white film.
+
+## Checking the repairs
+
+The list only says what was left alone. To see where liftdust painted, add `--mask`, which needs
+`--height`:
+
+    ./liftdust scan.raw --width 5760 --height 3840 --ppm --out clean.ppm --mask mask.pgm
+    ./liftdust scan.raw --width 5760 --height 3840 --out clean.raw --mask - | display -
+
+Lay the mask over the result in your photo editor, and look at any gray on a face.
+
+| Shade | Byte | The pixel |
+|-|-|-|
+| Black | 0 | Isn't dirt or margin, and has its value from the scan. |
+| Gray | 1 | Was filled, even if it got the value that it had. |
+| White | 2 | Is dirt or margin that was left alone, and is listed as `retouch` or `holder`. |
+
+The mask is a binary PGM. Its header is three lines: `P5`, the width and height, and `2`. Then comes a
+byte for each pixel, in the scan's order, whatever `--bits`, `--big-endian` and `--ppm` say.
+
+It's saved whole or not at all, and replaces an existing file, unless that could be the scan (see
+"Keeping the scan safe"). `--mask -` sends it to standard output, so the picture then needs `--out`. If
+the viewer quits while the mask is still being sent, the run stops and saves nothing.
 
 ## Uncropped scans
 
@@ -99,10 +124,11 @@ lower `--threshold`, say to 10, and look at the result.
 
 ## Keeping the scan safe
 
-`--out` and `--list` never replace the scan. A pipe or a socket doesn't say which file it came from. So
-when the scan comes through one, even as `<(cat scan.raw)`, they may not lead to an existing file,
-unless it's empty, a device or a pipe. Remove that file, or name the scan. A scan that's named or given
-by `<` may replace an earlier result.
+`--out`, `--list` and `--mask` never replace the scan. A pipe or a socket doesn't say which file it came
+from. So when the scan comes through one, even as `<(cat scan.raw)`, they may not lead to an existing
+file, unless it's empty, a device or a pipe. Remove that file, or name the scan. `--mask` may still
+replace an earlier mask, which it knows by its header and size. A scan that's named or given by `<` may
+replace any earlier result.
 
 liftdust can't stop what the shell's own `>`, `>>` or `2>>` does to a scan that it can't yet know:
 - `> scan.raw` empties the scan before liftdust starts.
@@ -125,16 +151,20 @@ scan and any options, it's proved that:
 - With `--split`, no pixel of wide damage or its fringe is changed, with no exception.
 - Every pixel of dirt or margin that isn't filled is unchanged, and lies in the box of an area that's
   passed on to the list. It's taken for holder or for damage to retouch, and never for both.
+- The mask has a byte for each pixel, which is gray just where it was filled, and white just where it
+  was left alone. A pixel that's black or white has its exact value from the scan.
+- The mask has as many gray pixels as the totals call filled, and as many white ones as the list's areas
+  add up to.
 - A run only succeeds if the scan is a whole number of rows, and as many as `--height` says. That
   assumes that nothing changes the scan while it's being read.
 - The raw encoder spells an unchanged sample with the bytes that it was read from.
 
-The proofs stop where finished rows and areas are handed over to be written, and don't cover how the
-options are read. Nor do they rule out a crash: indexes and sums are checked as the program runs.
-The claims to read are `pixel_keeps_the_rules` in src/filter.stet and those on `restore` in
-src/main_restore.stet. src/flaws.stet defines their terms.
+The proofs stop where finished rows, areas and totals are handed over to be written, and don't cover
+how the options are read. Nor do they rule out a crash: indexes and sums are checked as the program
+runs. The claims to read are `pixel_keeps_the_rules` in src/filter.stet and those on `restore` in
+src/main_restore.stet. src/flaws.stet and src/mask.stet define their terms.
 
-Each run checks that no output leads to the scan, and that `--out` and `--list` couldn't be a piped one.
+Each run checks that no output leads to the scan, and that no file that it saves could be a piped one.
 It's proved that nothing is saved until that check has passed, but the check itself is only tested. So
 is the second check, for a piped scan that reaches the disk during the run.
 
@@ -147,14 +177,16 @@ The rest is only tested, on made-up scans and not yet on a real scanner's:
   whole scan, at limits up to 25, with and without `--split`.
 - That a pixel gets the same fill with and without `--split`. It's only proved that a fill from the same
   rows doesn't depend on which of their flaws are wide.
+- That the picture, the list and the totals are the same with and without `--mask`.
 - Which pixels are holder, and the order of the list's lines.
 - That fills follow edges, even at the scan's sides, and that the moving band fills as the whole scan
   would.
 - That a listed box is no larger than its area, and that each pixel is counted on exactly one line.
 - That a whole scan is accepted.
-- Writing the rows, the list and PPM, and that `--out` is saved whole or not at all.
-- That the list and the messages never land in the picture, and the picture never replaces the list.
+- Writing the rows, the list, PPM and the mask, and that `--out` and `--mask` are each saved whole or
+  not at all.
+- That the list and the messages never land in the picture or the mask, and no output replaces another.
 - That a signal ends a run soon and leaves no unfinished file, whether it's busy, waiting for input or
   waiting for a pipe's reader.
 - That memory doesn't grow with height, on an 85-megapixel strip, and with `--split` on an 88-megapixel
-  one in its holder.
+  one in its holder, with and without `--mask`.
