@@ -88,7 +88,6 @@ pub fn Lister.push(edit self, row: Repaired) -> List<Area> {
   }
 
   prove shows_left_alone(@from_body.rows[@retouch.seen.size], @outcomes[@retouch.seen.size])
-  prove shows_left_alone(ready, @outcomes[@retouch.seen.size])
   retouch = spans.difference(ready.open, ready.reached)
   proof kinds_add_up(@outcomes[@retouch.seen.size], retouch, ready.reached)
   areas = @retouch.push(retouch) + @holder.push(ready.reached)
@@ -178,6 +177,8 @@ proof fn kinds_add_up_before(outcomes: [Outcome], retouch: [Span], holder: [Span
     spans.width_lies_in_row(holder, outcomes.size)
   } else {
     kinds_add_up_before(outcomes, retouch, holder, x - 1)
+
+    // The last column adds one to the kind that has it, and nothing to the other.
     spans.column_counts_once(retouch, x - 1)
     spans.column_counts_once(holder, x - 1)
   }

@@ -39,8 +39,6 @@ fn Output.add_rows(
   claim if succeeds and options.mask is not none and (old self).is_masked() { @is_masked() }
 
   for row in rows {
-    invariant if options.mask is not none and (old self).is_masked() { @is_masked() }
-
     spec earlier = @written
     write(options.encode(row.pixels))
     @written = proof_only(@written + [row])
