@@ -137,32 +137,35 @@ liftdust can't stop what the shell's own `>`, `>>` or `2>>` does to a scan that 
 
 ## What's proved and what's tested
 
-The proofs start from the dirt and stains that the detector reports, whether or not it's right. For any
-scan and any options, it's proved that:
+The proofs start from the dirt and stains that liftdust finds, whether or not it's right. So they don't
+protect picture detail that it takes for dirt. For any scan and any options, it's proved that:
 - A pixel that's outside that dirt and its margin keeps its exact value.
 - There's a finished row for each of the scan's rows, in order and as wide as it was.
 - A fill comes out the same whatever the dirt and margins hold, so it draws only on clean pixels.
   Each of its channels lies between those of clean pixels nearby, which is within 40 pixels by default.
-- Without `--split`, a flaw that covers a disc wider than `--max-width` is left alone, with all that's
-  joined to it. The exception is a part that you can only reach from the disc by climbing a whole
-  band's height, which is `--look-ahead` rows more than the disc and its margins.
-- Dirt in such a disc of stained pixels is always left alone. Without `--split`, so is the rest of its
-  flaw, with the same exception.
+- Without `--split`, dirt that covers a disc wider than `--max-width` is left alone, with all the dirt
+  and margin that's joined to it. The exception is a part that's far above the disc, or is only joined
+  to it by a long climb. By default, that's a climb of 85 rows from the bottom of the disc's margin, or
+  from any lower point on the way. A higher `--look-ahead` adds to that.
+- Dirt in a wide stain is always left alone. Without `--split`, so is all that's joined to it, with the
+  same exception.
 - With `--split`, no pixel of wide damage or its fringe is changed, with no exception.
-- Every pixel of dirt or margin that isn't filled is unchanged, and lies in the box of an area that's
-  passed on to the list. It's taken for holder or for damage to retouch, and never for both.
-- The mask has a byte for each pixel, which is gray just where it was filled, and white just where it
-  was left alone. A pixel that's black or white has its exact value from the scan.
+- Every pixel of dirt or margin that isn't filled is unchanged, and lies in the box of an area on the
+  list. It's taken for holder or for damage to retouch, and never for both.
+- The mask has a byte for each pixel: gray if it was filled, white if it's dirt or margin that was left
+  alone, and otherwise black. A pixel that's black or white has its exact value from the scan.
 - The mask has as many gray pixels as the totals call filled, and as many white ones as the list's areas
   add up to.
 - A run only succeeds if the scan is a whole number of rows, and as many as `--height` says. That
   assumes that nothing changes the scan while it's being read.
-- The raw encoder spells an unchanged sample with the bytes that it was read from.
+- In raw output, a sample that keeps its value keeps its bytes. For `--ppm`, turning values into bytes
+  is only tested.
 
-The proofs stop where finished rows, areas and totals are handed over to be written, and don't cover
-how the options are read. Nor do they rule out a crash: indexes and sums are checked as the program
-runs. The claims to read are `pixel_keeps_the_rules` in src/filter.stet and those on `restore` in
-src/main_restore.stet. src/flaws.stet and src/mask.stet define their terms.
+Those rules are about the picture, the mask and the list as liftdust works them out. That they're then
+written out faithfully is only tested, and so is how the options are read. Nor do the proofs rule out a
+crash: indexes and sums are checked as the program runs. The claims to read are `pixel_keeps_the_rules`
+in src/filter.stet and those on `restore` in src/main_restore.stet. src/flaws.stet and src/mask.stet
+define their terms.
 
 Each run checks that no output leads to the scan, and that no file that it saves could be a piped one.
 It's proved that nothing is saved until that check has passed, but the check itself is only tested. So
@@ -170,7 +173,9 @@ is the second check, for a piped scan that reaches the disk during the run.
 
 The rest is only tested, on made-up scans and not yet on a real scanner's:
 - Finding dirt, under noise, an uneven lamp and dyes that show in the infrared, and beside bare light
-  that's up to 2.5 times as bright as the film.
+  that's up to 2.5 times as bright as the film. It's known to go wrong in a dense part of the picture
+  that's beside bare light or where the lamp is dim. Clean detail there can be painted over, as
+  REVIEWS.md shows, so check those parts with `--mask`.
 - Finding stains, and that noise and an uneven lamp aren't taken for a wide one.
 - That the rim of wide damage is found as wide, so that none of it is filled.
 - That thin flaws do get filled. Telling them from wide ones is compared with a model that sees the
