@@ -101,3 +101,111 @@ README.md or NOTES.md names each of these, so they aren't counted as bugs. I tri
 - A scanner or a viewer that stalls for five and a half minutes.
 - INT, TERM and HUP in a busy run with three outputs. Each ended it in 0.3 s and left no file.
 - 22-megapixel frames with dust, noise and a mask, in under a second and 20 MB.
+
+## 2027-01-08, at cb11292
+
+The code is as it was in the review above, so its two bugs are still open. Here are three more, all in
+finding dirt and stains. All the scans were made up.
+
+### Bugs
+
+This Python makes the three inputs.
+
+```python
+def save(name, width, height, pixel):
+    with open(name, "wb") as file:
+        file.write(bytes(round(v) for y in range(height) for x in range(width) for v in pixel(x, y)))
+
+def face(x, y, dye=1 / 8):
+    stain = 0.75 if (x - 128) ** 2 + (y - 140) ** 2 < 70**2 else 1
+    is_eye = (abs(x - 128) - 16) ** 2 + (y - 135) ** 2 < 16
+    if is_eye or (x - 128) ** 2 + (y - 140) ** 2 >= 45**2: dye = 1
+    return [v * stain for v in (200 * dye, 120 * dye, 72 * dye, 220)]
+
+def pale(x, y, fade=0.25, color=(200, 190, 180)):
+    lamp = 1 - fade * (1 - x / 1023)
+    dust = 0.72 if 40 <= y < 46 and (40 <= x < 46 or 980 <= x < 986) else 1
+    return [v * lamp * dust for v in (*((100, 60, 30) if x < 300 else color), 200)]
+
+def soft(x, y, blur=12):
+    film = max(0, min(1, (x - 42) / blur))
+    dust = 0.5 if 40 <= y < 46 and 76 <= x < 82 else 1
+    return [(v * film + 200 * (1 - film)) * dust for v in (80, 48, 24, 100)]
+
+save("face.raw", 256, 256, face)
+save("pale.raw", 1024, 128, pale)
+save("soft.raw", 256, 128, soft)
+```
+
+**1. The eyes of a face under a wide stain are painted over.**
+
+    liftdust face.raw --width 256 --bits 8 --out clean.raw
+
+- Input: an even stain with a hard edge, 140 pixels across, that blocks 25% of every channel. Under it is
+  a face that's three stops denser than its background, with two eyes that are as clear as the
+  background. The lamp is even, and there's no noise and no dye in the infrared.
+- Right answer: nothing filled, and the stain listed. SPEC.md leaves a wide flaw alone "so nobody's face
+  gets invented", and rule 9 says that dirt in a wide stain is never painted over. README.md excuses a
+  stain that's faint, narrow, patchy or soft. This one blocks more than the whole threshold, and every
+  pixel of it has the same infrared.
+- What it did: it erased both eyes, said "234 pixels filled, 1 area left to retouch", and exited with 0.
+  Pixel (144, 135) went from 150, 90, 54 to 19, 11, 7. `--split` does the same. The listed box takes in
+  the face, but whoever retouches it finds the eyes gone. With `dye=1 / 4`, nothing is filled.
+- A 20% stain does it to a face of two stops, and a 30% one to a face of four. With a little noise, and
+  the stain wholly inside the face, an eye was filled in five of eight random places.
+- README.md's advice, `--threshold 10`, saves this input, but failed in four of those eight places.
+
+**2. Dust on a pale part of the film is missed under an uneven lamp.**
+
+    liftdust pale.raw --width 1024 --bits 8 --out clean.raw
+
+- Input: film that's colored at the left and nearly neutral elsewhere, as clear film is when the scanner
+  balances out the orange mask. The lamp is 25% dimmer at the left, which is under 1% in 32 pixels. Each
+  part has a speck, 6 pixels across, that blocks 28%. There's no bare light.
+- Right answer: both specks filled, which is 200 pixels. Rule 10 covers an uneven lamp, and the specks
+  block nearly twice the threshold. Both are filled with `fade=0`, and with `color=(200, 120, 70)`.
+- What it did: it said "100 pixels filled, 0 areas left to retouch", and exited with 0. The speck at
+  (980, 40) is neither filled nor listed, and is black in the mask. Its infrared is 143, on film of 198.
+  `--split` and `--leak 0` do the same.
+
+**3. Clean film beside a soft edge of white bare light is listed, and its dust isn't filled.**
+
+    liftdust soft.raw --width 256 --bits 8 --out clean.raw
+
+- Input: plain film beside white bare light that's twice as bright in infrared. The film's edge is
+  blurred over 12 pixels. There's one speck, 22 pixels further in, that blocks 50%.
+- Right answer: the speck filled, and an empty list, as with `blur=8`. README.md says that white bare
+  light is fine, and tested up to 2.5 times as bright as the film. This film has no dense part, so the
+  first bug of the review above doesn't cover it.
+- What it did: `retouch x=52 y=0 width=46 height=128 pixels=5888`, and "0 pixels filled". `--split` does
+  the same.
+- It depends on where the edge falls. Of 32 neighboring columns, it happened at 1 with this blur, at 8
+  with `blur=16`, and at 18 with `blur=24`. At 1.25 times the film's infrared, it happened at none.
+- Of 48 random, slightly skewed frames of low contrast in bare light, 8 had clean film listed. All of
+  those had a 12-pixel blur.
+
+### For the owner to decide
+
+These could be deliberate, so they aren't counted as bugs.
+
+- **A scratch can be left in where it crosses dense detail,** with nothing listed. One that blocks 30% was
+  filled on clear film, but not across a 20-pixel stripe that's three stops denser. The same went for 35%
+  at four stops, and 40% at five. It follows from `--leak`, but README.md only says when to raise that.
+- **A thin line frays under a speck** at some slants. A line about 3 pixels wide, under an 11-pixel speck,
+  was whole at 0, 45 and 90 degrees, but thinned to one pixel at 10 and 30.
+- **`--list log 2>> log` replaces the log,** so its earlier lines and the totals are lost, with exit 0.
+  `--list /dev/stderr 2>> log` keeps them.
+
+### What held
+
+- 208 random 16-bit frames with 1% noise and no bare light, under `--split`, checked against the dirt
+  that was put in. They had up to four stops of contrast, orange or pale film, a skewed holder with a soft
+  edge, and an uneven lamp or dyes in the infrared, but not both. No clean film was filled or listed as
+  `retouch`, and no wide blot that blocks 45% or more was filled. Specks that block 50% were all filled,
+  but for one beside the holder, which was listed with it.
+- Scans from 1 to 65 pixels wide and 1 to 129 tall, with a speck in a corner or the middle, and with
+  12-bit or 14-bit values in 16-bit samples.
+- Fills across ramps and soft edges, at slants from 0 to 60 degrees.
+- A scan from a named pipe that opens late or is cut short, and standard streams that don't block. Shared
+  pipes still block after a run. An `--out` file keeps its mode, and its other hard link isn't touched.
+- Empty, malformed and option-like arguments, and a `--width` or `--look-ahead` of a billion.
