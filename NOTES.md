@@ -1,10 +1,5 @@
 # Notes
 
-## Open questions
-- Should a piped scan's `--mask` replace a file that isn't a mask? The ticket says to replace any file,
-  but `cat scan.raw | liftdust --mask scan.raw` would then break rule 7. So an earlier mask is replaced,
-  and any other file with contents is refused.
-
 ## Rules that must always hold
 1. A pixel outside a detected flaw and its margin keeps its exact value.
 2. The picture that comes out is as wide and as tall as the one that went in.
@@ -91,6 +86,7 @@
   file once the first is saved, the run is refused then, and what was saved stays.
 - A piped scan's `--out`, `--list` and `--mask` are checked again once the scan has ended. If one could
   now be the scan, as with `scanner | tee scan.raw | liftdust --out scan.raw`, the run is refused then.
+- With a piped scan, `--mask` replaces an earlier mask, and refuses any other file with contents.
 - An earlier mask is a file with a mask's header, for any width and height, and a byte for each of those
   pixels. One that has exactly as many bytes as the piped scan could be that scan, and isn't replaced.
 - Standard input counts as a pipe if the system can't say what it is.
