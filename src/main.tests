@@ -1,4 +1,5 @@
 // These tests run the real main on a simulated machine.
+import arrays
 import random
 import server/scenarios {
   CommandResult, check_all_or_nothing, read_file, read_file_bytes, run_command, start_command,
@@ -737,5 +738,67 @@ test "the mask agrees with the picture, the totals and the list, and changes non
     grays = shades.count(shade => shade == 1)
     expect result.stderr.contains(", {grays.with_noun("pixel", "pixels")} filled")
     expect shades.count(shade => shade == 2) == listed_pixels(list)
+  })
+}
+
+// Red, green, blue and infrared, before they're rounded.
+type Light = [F64; 4]
+
+fn rounded_to_even(value: F64) -> Int {
+  nearest = value.round().to_int_clamped(0, 255)
+  if F64(nearest) - value == 0.5 { nearest - nearest % 2 } else { nearest }
+}
+
+// Draws an 8-bit scan. Its samples have to be under 128, so that it's text.
+fn exposed(width: Int, height: Int, light_at: fn(Int, Int) -> Light) -> Text {
+  lettered(width, height, (x, y) => {
+    light_at(x, y).map(value => "{Char(u8(rounded_to_even(value)))}").join("")
+  })
+}
+
+fn times(light: Light, share: F64) -> Light { arrays.map(light, value => value * share) }
+
+// Expects that just the dust and its margin are filled, and that nothing is listed.
+fn expect_only_filled(scan: Str, width: Int, dust_squares: [Square]) {
+  height = scan.size / 4 / width
+  filled = dust_squares.map(square => square.with_margin())
+  mask = List.filled_by(height, y => lettered(width, 1, (x, _) => {
+    if filled.any(square => square.has(x, y)) { "+" } else { "." }
+  }))
+
+  count = filled.sum(square => square.size * square.size)
+  split = each("", "--split")
+  with_tool(() => {
+    command = "-w {width} --height {height} --bits 8 --out out --mask - {split}"
+    expect run_command(command, input: scan)
+      == success(mask_of(mask.join("\n")), "{height} rows read, {count} pixels filled, 0 areas")
+  })
+}
+
+test "only dust is filled in a dense sky at the lamp's dim end" with scenarios {
+  (spot, speck) = (Square { left: 452, top: 5, size: 6 }, Square { left: 496, top: 6, size: 3 })
+  fade = each(0.25, 0.35)
+  scan = exposed(512, 16, (x, y) => {
+    dye = if x >= 352 and not spot.has(x, y) { 0.125 } else { 1.0 }
+    film = [100.0 * dye, 60.0 * dye, 30.0 * dye, 126.0 * dye.pow(0.05)]
+    times(film, (1.0 - fade * F64(x) / 511.0) * if speck.has(x, y) { 0.3 } else { 1.0 })
+  })
+
+  expect_only_filled(scan, 512, [speck])
+}
+
+test "the film beyond a holder's bar isn't listed where the lamp is dim" with scenarios {
+  scan = exposed(512, 20, (x, _) => if 352 <= x < 384 {
+    [1.0; 4]
+  } else {
+    times([100.0, 60.0, 30.0, 126.0], 1.0 - 0.3 * F64(x) / 511.0)
+  })
+
+  with_tool(() => {
+    expect run_command("-w 512 --bits 8", input: scan) == success(
+      scan,
+      "20 rows read, 0 pixels filled, 1 area",
+      "retouch x=350 y=0 width=36 height=20 pixels=720\n",
+    )
   })
 }
