@@ -1,0 +1,120 @@
+// These tests draw whole scenes, so they know where the dirt is, and what should become of every
+// pixel. They don't know how it's found.
+import random
+import ./detect
+import ./fill { Outcome, Repaired }
+import ./filter { Filter }
+import ./pictures { dimmed, draw, places }
+import ./raw { Pixel }
+import ./trace
+
+const margin = 2
+const negative: Pixel = [32000, 19000, 10000, 24000]
+
+data Patch { left: Int, top: Int, width: Int, height: Int }
+
+fn Patch.has(self, x: Int, y: Int, around: Int = 0) -> Bool {
+  -around <= x - @left < @width + around and -around <= y - @top < @height + around
+}
+
+// It lets `share` of the light through.
+data Dirt { patch: Patch, share: F64 }
+
+fn float_between(edit rng: random.Rng, low: F64, high: F64) -> F64 {
+  low + (high - low) * rng.float()
+}
+
+// A speck of up to 6 pixels each way, which blocks from 28% to all of the light.
+fn speck_at(edit rng: random.Rng, left: Int, top: Int) -> Dirt {
+  patch = Patch { left, top, width: rng.between(1, 6), height: rng.between(1, 6) }
+  Dirt { patch, share: 0.72 * (1.0 - rng.float().powi(3)) }
+}
+
+// Makes film this many stops denser. Its dyes take `leak` of a stop of infrared for each.
+fn denser(pixel: Pixel, stops: F64, leak: F64) -> Pixel {
+  var result = dimmed(pixel, F64(0.5).pow(stops))
+  result[3] = dimmed(pixel, F64(0.5).pow(stops * leak))[3]
+  result
+}
+
+data Scene {
+  width: Int,
+  height: Int,
+  // The share of the light that's lost from the left to the right, or gained if negative.
+  fade: F64,
+  dirt: List<Dirt>,
+}
+
+// Scans the scene one of four ways round, perhaps with noise, and with or without --split. Returns
+// what became of each of the scene's pixels.
+fn Scene.outcomes(
+  self,
+  edit rng: random.Rng,
+  film_at: fn(Int, Int) -> Pixel,
+) -> List<List<Outcome>> {
+  (is_mirrored, is_turned) = (rng.chance(0.5), rng.chance(0.5))
+  noise = if rng.chance(0.5) { 0.0 } else { 0.005 }
+  scan = draw(
+    if is_turned { @height } else { @width },
+    if is_turned { @width } else { @height },
+    (column, row) => {
+      (along, y) = if is_turned { (row, column) } else { (column, row) }
+      x = if is_mirrored { @width - 1 - along } else { along }
+      var light = 1.0 + min(@fade, 0.0) - @fade * F64(x) / F64(@width)
+      for dirt in @dirt {
+        if dirt.patch.has(x, y) { light *= dirt.share }
+      }
+
+      dimmed(film_at(x, y), light * (1.0 + noise * rng.normal()))
+    },
+  )
+
+  var rows = List<Repaired>()
+  var filter = Filter(
+    detect.Settings { brightest: 65535, threshold: 15.0, leak: 0.1 },
+    trace.Settings { max_width: 16, margin, look_ahead: 64, split: rng.chance(0.5) },
+  )
+  for pixels in scan { rows.append(filter.push(pixels)) }
+  rows.append(filter.finish())
+
+  List.filled_by(@height, y => List.filled_by(@width, x => {
+    along = if is_mirrored { @width - 1 - x } else { x }
+    if is_turned { rows[along].outcomes[y] } else { rows[y].outcomes[along] }
+  }))
+}
+
+// Expects that thin dirt is filled, that wide dirt is left alone, and that the rest is kept.
+fn Scene.expect_right(self, edit rng: random.Rng, film_at: fn(Int, Int) -> Pixel) {
+  for y, row in @outcomes(edit rng, film_at) {
+    for x, outcome in row {
+      right: Outcome = match @dirt.first_where(dirt => dirt.patch.has(x, y, margin)) {
+        none => :kept
+        some(dirt) => if dirt.patch.width > 16 { :left_alone } else { :filled }
+      }
+
+      expect (x, y, outcome) == (x, y, right)
+    }
+  }
+}
+
+test "under an uneven lamp, only dirt is filled or listed, on dense film and beyond wide damage" (
+  seed: u32,
+) {
+  set_time_limit(120s)
+  var rng = random.new(seed)
+  (stops, leak) = (float_between(edit rng, 1.0, 4.0), [0.0, 0.05, 0.05, 0.1][rng.below(4)])
+  sky = Patch { left: rng.between(60, 500), top: 0, width: rng.between(100, 700), height: 48 }
+  spot = Patch { left: sky.left + rng.below(90), top: 4, width: 6, height: 6 }
+
+  // The bar is a holder's, or wide damage. It stays clear of the specks.
+  var dirt = List.filled_by(5, i => speck_at(edit rng, 20 + 150 * i + rng.below(10), 20))
+  bar = Patch { left: 45 + 150 * rng.below(4) + rng.below(40), top: 0, width: 64, height: 48 }
+  if rng.chance(0.6) {
+    dirt.push(Dirt { patch: bar, share: [0.0, 0.5][rng.below(2)] })
+  }
+
+  scene = Scene { width: 640, height: 48, fade: float_between(edit rng, 0.2, 0.35), dirt }
+  scene.expect_right(edit rng, (x, y) => {
+    if sky.has(x, y) and not spot.has(x, y) { denser(negative, stops, leak) } else { negative }
+  })
+}
