@@ -24,6 +24,8 @@
 12. The mask has as many gray pixels as the totals call filled, and as many white ones as the list's
     lines add up to.
 13. A pixel is filled or listed in the same way with and without `--mask`.
+14. Within the limits that README.md gives, an uneven lamp or white bare light doesn't get clean film
+    filled or listed, or keep its dust from being filled.
 
 ## Other rules
 - A scan is rows with no header or padding, with red, green, blue and infrared for each pixel, as
@@ -72,6 +74,8 @@
 - Dirt on bare light is only found if it's darker than clean film, once film has been seen.
 - Infrared that fades gradually is taken for an uneven lamp, and not for damage. That's by up to a
   third of `--threshold` in 32 pixels, or a little less under noise.
+- Film that's much darker than the rest of the scan is judged by the nearest clean film above or beside
+  it, and not by the scan as a whole.
 - A listed box includes the margin, and areas are listed in the order of their last rows. On a tie,
   `retouch` comes before `holder`.
 - A successful run ends with a line of totals on standard error.

@@ -6,8 +6,9 @@
 //
 // Bare light beside the film would make a reference that all the film falls short of. Its infrared
 // alone can't tell it from clean film beside wide damage, so it's known by its lack of color.
-part detect_steps
+part detect_references, detect_steps
 
+import arrays
 import ./raw { Pixel }
 import ./soiling { Soil }
 import ./spans { Span }
@@ -41,13 +42,15 @@ fn Settings.is_stained(self, pixel: Pixel, reference: Pixel) -> Bool {
 fn Settings.is_darker(self, pixel: Pixel, reference: Pixel, percent: F64) -> Bool {
   // These are exact for a whole or half percentage, so rounding doesn't decide a tie.
   (level, cutoff) = (100.0 * F64(pixel[infrared]), (100.0 - percent) * F64(reference[infrared]))
-  if level >= cutoff { return false }
+  level < cutoff and level < cutoff * @dye_allowance(pixel, reference)
+}
 
-  // Cyan dye blocks a little infrared, so detail that's much darker in red gets an allowance. Dirt
-  // darkens both about equally. The offset keeps a red of zero from excusing anything at all.
-  offset = F64(@brightest) / 256.0
+// Cyan dye blocks a little infrared, so detail that's much darker in red gets an allowance. Dirt
+// darkens both about equally. Returns the least share of the infrared that the dyes could leave.
+fn Settings.dye_allowance(self, pixel: Pixel, reference: Pixel) -> F64 {
+  offset = F64(@brightest) / 256.0  // This keeps a red of zero from excusing anything at all.
   red_share = (F64(pixel[red]) + offset) / (F64(reference[red]) + offset)
-  level < cutoff * min(red_share, 1.0).pow(@leak)
+  min(red_share, 1.0).pow(@leak)
 }
 
 // The percentage by which an uneven lamp may fade from one tile to the next.
@@ -114,41 +117,6 @@ fn tile_samples(strip: [List<Pixel>], left: Int) -> List<Pixel> {
 // This is clean unless dirt covers most of the samples.
 fn upper_quartile(samples: [Pixel]) -> Pixel { samples[samples.size * 3 / 4] }
 
-// Chooses a reference for each tile of a strip. `film` stands for the whole scan so far, and
-// `above` has the references of the strip above, if there's one.
-fn choose_references(
-  quartiles: [Pixel],
-  film: Pixel,
-  above: [Pixel],
-  settings: Settings,
-) -> List<Pixel> {
-  // A tile that's much darker than the film may be damaged, or just badly lit. A lamp fades
-  // gradually, so the tile is trusted if it's nearly as bright as a trusted neighbor.
-  fade = settings.fade()
-  var is_trusted = List.filled_by(quartiles.size, i => {
-    is_as_bright(quartiles[i], film, settings.threshold)
-      or (above.get(i) is some(upper) and is_as_bright(quartiles[i], upper, fade))
-  })
-
-  for i in 1..quartiles.size {
-    if is_trusted[i - 1] and is_as_bright(quartiles[i], quartiles[i - 1], fade) {
-      is_trusted[i] = true
-    }
-  }
-
-  for i in reverse 1..quartiles.size {
-    if is_trusted[i] and is_as_bright(quartiles[i - 1], quartiles[i], fade) {
-      is_trusted[i - 1] = true
-    }
-  }
-
-  List.filled_by(quartiles.size, i => if is_trusted[i] {
-    quartiles[i]
-  } else {
-    above.get(i) else film
-  })
-}
-
 pub data Row { pixels: List<Pixel>, soil: Soil }
 
 pub type Detector {
@@ -157,7 +125,7 @@ pub type Detector {
   film_tint: Tint = :glaring,  // A pixel that's paler than this may be bare light.
   film: Histogram,  // The pixels since that was last changed, unless they're paler or opaque.
   waiting: List<List<Pixel>> = [],
-  references: List<Pixel> = [],  // Those of the strip that was judged last.
+  leads: List<Lead> = [],  // Those of the strip that was judged last.
   strips_above: List<OwnFilm> = [],  // The last `wide_tiles` strips that were judged.
   pub readonly scan: ProofOnly<List<List<Pixel>>> = proof_only([]),  // Every row that came in.
   pub readonly judged: ProofOnly<List<Row>> = proof_only([]),  // Every row that went out.
@@ -219,7 +187,7 @@ fn Detector.notice_film(edit self) {
   @film_tint = tint
   @film = Histogram(@settings.brightest)
   for pixels in @waiting { @film.add_row(pixels, @settings, tint) }
-  @references.clear()
+  @leads.clear()
   @strips_above.clear()
 }
 
@@ -259,12 +227,13 @@ fn Detector.judge_strip(edit self) -> List<Row> {
   // Until some film has been seen, every pixel is opaque and no reference is needed.
   if @film.upper_quartile() is some(film) {
     quartiles = strips[0].map(samples => @tile_quartile(samples, film))
-    @references = choose_references(quartiles, film, @references, @settings)
+    @leads = @settings.choose_leads(quartiles, film, @leads)
   }
 
   ahead = strips.map(strip => strip.map(samples => @own_film(samples)))
+  nearest = @leads.map(lead => lead.reference())
   references =
-    @settings.across_steps(@references, @strips_above + ahead, @strips_above.size, @wide_tiles)
+    @settings.across_steps(nearest, @strips_above + ahead, @strips_above.size, @wide_tiles)
   @strips_above.push(ahead[0])
   if @strips_above.size > @wide_tiles { @strips_above.remove(0) }
 

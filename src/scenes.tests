@@ -24,10 +24,14 @@ fn float_between(edit rng: random.Rng, low: F64, high: F64) -> F64 {
   low + (high - low) * rng.float()
 }
 
-// A speck of up to 6 pixels each way, which blocks from 28% to all of the light.
-fn speck_at(edit rng: random.Rng, left: Int, top: Int) -> Dirt {
+// Dust can pass for dye unless it blocks enough more than the threshold, and that's more in dense
+// detail. This is the most that it lets through.
+const on_dense_film = 0.55
+
+// A speck of up to 6 pixels each way, which lets at most this share of the light through.
+fn speck_at(edit rng: random.Rng, left: Int, top: Int, most: F64) -> Dirt {
   patch = Patch { left, top, width: rng.between(1, 6), height: rng.between(1, 6) }
-  Dirt { patch, share: 0.72 * (1.0 - rng.float().powi(3)) }
+  Dirt { patch, share: most * (1.0 - rng.float().powi(3)) }
 }
 
 // Makes film this many stops denser. Its dyes take `leak` of a stop of infrared for each.
@@ -92,7 +96,8 @@ fn Scene.expect_right(self, edit rng: random.Rng, film_at: fn(Int, Int) -> Pixel
         some(dirt) => if dirt.patch.width > 16 { :left_alone } else { :filled }
       }
 
-      expect (x, y, outcome) == (x, y, right)
+      if outcome != right { Log.line("at {(x, y)}") }
+      expect outcome == right
     }
   }
 }
@@ -107,7 +112,8 @@ test "under an uneven lamp, only dirt is filled or listed, on dense film and bey
   spot = Patch { left: sky.left + rng.below(90), top: 4, width: 6, height: 6 }
 
   // The bar is a holder's, or wide damage. It stays clear of the specks.
-  var dirt = List.filled_by(5, i => speck_at(edit rng, 20 + 150 * i + rng.below(10), 20))
+  var dirt =
+    List.filled_by(5, i => speck_at(edit rng, 20 + 150 * i + rng.below(10), 20, on_dense_film))
   bar = Patch { left: 45 + 150 * rng.below(4) + rng.below(40), top: 0, width: 64, height: 48 }
   if rng.chance(0.6) {
     dirt.push(Dirt { patch: bar, share: [0.0, 0.5][rng.below(2)] })
