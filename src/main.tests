@@ -802,3 +802,33 @@ test "the film beyond a holder's bar isn't listed where the lamp is dim" with sc
     )
   })
 }
+
+const clear_spot = Square { left: 20, top: 9, size: 6 }
+
+// Dense film with a clearer spot, beside 12 columns of bare light.
+fn beside_bare_light(x: Int, y: Int) -> Light {
+  if x < 12 { return [120.0; 4] }
+  if clear_spot.has(x, y) { [75.0, 45.0, 25.0, 95.0] } else { [15.0, 10.0, 5.0, 95.0] }
+}
+
+test "a clear spot in dense film beside bare light is kept" with scenarios {
+  expect_only_filled(exposed(64, 24, beside_bare_light), 64, [])
+}
+
+fn soiled_beside_bare_light(squares: [Square]) -> Text {
+  exposed(96, 36, (x, y) => {
+    times(beside_bare_light(x, y), if squares.any(square => square.has(x, y)) { 0.4 } else { 1.0 })
+  })
+}
+
+test "dense film beside bare light still has its dust filled and its damage listed" with scenarios {
+  (speck, blot) = (Square { left: 20, top: 24, size: 3 }, Square { left: 60, top: 6, size: 20 })
+  with_tool(() => {
+    expect run_command("-w 96 --bits 8 --split", input: soiled_beside_bare_light([speck, blot]))
+      == success(
+        soiled_beside_bare_light([blot]),
+        "36 rows read, 49 pixels filled, 1 area",
+        blot.with_margin().line(),
+      )
+  })
+}
