@@ -124,3 +124,31 @@ test "under an uneven lamp, only dirt is filled or listed, on dense film and bey
     if sky.has(x, y) and not spot.has(x, y) { denser(negative, stops, leak) } else { negative }
   })
 }
+
+const white_film: Pixel = [24000, 23000, 22000, 24000]
+
+// Film with clear spots and dust in it, which has bare light at its left and perhaps above it.
+fn expect_right_in_bare_light(edit rng: random.Rng) {
+  bare = dimmed([24000; 4], float_between(edit rng, 1.05, 2.5))
+  (left, top) = (rng.between(1, 70), if rng.chance(0.5) { 0 } else { rng.between(1, 40) })
+  film = denser(negative, float_between(edit rng, 0.0, 4.0), [0.0, 0.05][rng.below(2)])
+  clear = [negative, white_film][rng.below(2)]
+  spots = List.filled_by(4, i => {
+    Patch { left: left + 20 * i + rng.below(9), top: top + rng.below(9), width: 6, height: 6 }
+  })
+
+  dirt = List.filled_by(4, i => {
+    speck_at(edit rng, left + 20 * i + rng.below(9), top + 20, on_dense_film)
+  })
+
+  scene = Scene { width: 320, height: top + 64, fade: 0.0, dirt }
+  scene.expect_right(edit rng, (x, y) => {
+    if x < left or y < top { return bare }
+    if spots.any(spot => spot.has(x, y)) { clear } else { film }
+  })
+}
+
+test "beside bare light, only dirt is filled, however dense the film is" (seed: u32) {
+  var rng = random.new(seed)
+  expect_right_in_bare_light(edit rng)
+}
