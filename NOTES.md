@@ -48,6 +48,8 @@
 - Bare light is taken to be white: its red, green and blue each reach four fifths of its infrared, or
   95% of full scale. Light with a stronger cast gets no option, and should be cropped out. So should
   bare light beside film that's as white all over.
+- Colored film is never judged by white pixels that are a step brighter. White pixels are, if dyes could
+  explain the step, but they also have to fall half of `--threshold` short of the colored film.
 - A stain is measured by the same disc as dirt, which is one pixel over `--max-width` across. For
   rule 4, the wide spot is that disc and the room for a margin around it.
 - A flaw isn't wide just because its margin reaches into a wide stain.

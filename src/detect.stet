@@ -117,6 +117,18 @@ fn tile_samples(strip: [List<Pixel>], left: Int) -> List<Pixel> {
 // This is clean unless dirt covers most of the samples.
 fn upper_quartile(samples: [Pixel]) -> Pixel { samples[samples.size * 3 / 4] }
 
+// What a tile's pixels are judged by. Pale pixels that are only as much brighter than the film as
+// its dyes explain may be clearer film or bare light, so they never judge the colored ones.
+data Reference { film: Pixel, film_tint: Tint, pale: Pixel? }
+
+fn Reference.for_pixel(self, pixel: Pixel, settings: Settings) -> Pixel {
+  pale = @pale else return @film
+
+  // A pale pixel that's about as bright as the film may be film beside bare light.
+  is_level = is_as_bright(pixel, @film, settings.threshold / 2.0)
+  if is_level or not settings.is_paler(pixel, @film_tint) { @film } else { pale }
+}
+
 pub data Row { pixels: List<Pixel>, soil: Soil }
 
 pub type Detector {
@@ -213,7 +225,18 @@ fn Detector.tile_quartile(self, samples: [Pixel], film: Pixel) -> Pixel {
   local = if is_sliver and film[infrared] < own[infrared] { film } else { own }
 
   // The paler pixels are only bare light if the film looks dark beside them.
-  if @settings.is_darker(local, overall, @settings.fade()) { local } else { overall }
+  if is_as_bright(local, overall, @settings.fade()) { overall } else { local }
+}
+
+fn Detector.tile_reference(self, samples: [Pixel], film: Pixel) -> Reference {
+  paler = samples.filter(pixel => @settings.is_paler(pixel, @film_tint))
+  alone = Reference { film, film_tint: @film_tint, pale: none }
+  if paler.is_empty() { return alone }
+
+  pale = upper_quartile(paler)
+  could_be_film =
+    pale[infrared] > film[infrared] and not @settings.is_darker(film, pale, @settings.fade())
+  if could_be_film { Reference { ..alone, pale } } else { alone }
 }
 
 fn Detector.judge_strip(edit self) -> List<Row> {
@@ -232,8 +255,8 @@ fn Detector.judge_strip(edit self) -> List<Row> {
 
   ahead = strips.map(strip => strip.map(samples => @own_film(samples)))
   nearest = @leads.map(lead => lead.reference())
-  references =
-    @settings.across_steps(nearest, @strips_above + ahead, @strips_above.size, @wide_tiles)
+  judges = @settings.across_steps(nearest, @strips_above + ahead, @strips_above.size, @wide_tiles)
+  references = List.filled_by(judges.size, i => @tile_reference(strips[0][i], judges[i]))
   @strips_above.push(ahead[0])
   if @strips_above.size > @wide_tiles { @strips_above.remove(0) }
 
@@ -243,7 +266,11 @@ fn Detector.judge_strip(edit self) -> List<Row> {
   rows
 }
 
-fn judge_rows(take strip: List<List<Pixel>>, references: [Pixel], settings: Settings) -> List<Row> {
+fn judge_rows(
+  take strip: List<List<Pixel>>,
+  references: [Reference],
+  settings: Settings,
+) -> List<Row> {
   claim result.size == (old strip).size and every i, row in result { row.pixels == (old strip)[i] }
 
   var rows = List<Row>()
@@ -255,18 +282,26 @@ fn judge_rows(take strip: List<List<Pixel>>, references: [Pixel], settings: Sett
   rows
 }
 
-fn find_soil(pixels: [Pixel], references: [Pixel], settings: Settings) -> Soil {
+fn find_soil(pixels: [Pixel], references: [Reference], settings: Settings) -> Soil {
   // The spans have just the pixels that were judged to be dirty, or to be stained.
   claim every x: Int {
     spans.has_column(result.dirt, x)
       == (0 <= x < pixels.size
-        and (references.is_empty() or settings.is_dirty(pixels[x], references[x / tile_size])))
+        and (references.is_empty()
+          or settings.is_dirty(
+            pixels[x],
+            references[x / tile_size].for_pixel(pixels[x], settings),
+          )))
   }
 
   claim every x: Int {
     spans.has_column(result.stains, x)
       == (0 <= x < pixels.size
-        and (references.is_empty() or settings.is_stained(pixels[x], references[x / tile_size])))
+        and (references.is_empty()
+          or settings.is_stained(
+            pixels[x],
+            references[x / tile_size].for_pixel(pixels[x], settings),
+          )))
   }
 
   if references.is_empty() {
@@ -276,7 +311,8 @@ fn find_soil(pixels: [Pixel], references: [Pixel], settings: Settings) -> Soil {
 
   var dirt = List<Span>(), stains = List<Span>()
   for x, pixel in pixels {
-    (reference, column) = (references[x / tile_size], Span { start: x, end: x + 1 })
+    reference = references[x / tile_size].for_pixel(pixel, settings)
+    column = Span { start: x, end: x + 1 }
     if settings.is_dirty(pixel, reference) {
       spans.add(edit dirt, column)
       spans.add(edit stains, column)
