@@ -832,3 +832,14 @@ test "dense film beside bare light still has its dust filled and its damage list
       )
   })
 }
+
+test "dust is filled and nothing is listed by a soft edge of bare light" with scenarios {
+  speck = Square { left: 76, top: 13, size: 6 }
+  scan = exposed(192, 32, (x, y) => {
+    covered = F64((x - 42).clamp(0, 12)) / 12.0
+    light = arrays.map([48.0, 28.0, 14.0, 60.0], film => film * covered + 120.0 * (1.0 - covered))
+    times(light, if speck.has(x, y) { 0.5 } else { 1.0 })
+  })
+
+  expect_only_filled(scan, 192, [speck])
+}
