@@ -125,12 +125,20 @@ test "under an uneven lamp, only dirt is filled or listed, on dense film and bey
   })
 }
 
+fn mixed(pixel: Pixel, other: Pixel, share_of_other: F64) -> Pixel {
+  var result = dimmed(pixel, 1.0 - share_of_other)
+  for channel, sample in dimmed(other, share_of_other) { result[channel] += sample }
+  result
+}
+
 const white_film: Pixel = [24000, 23000, 22000, 24000]
 
 // Film with clear spots and dust in it, which has bare light at its left and perhaps above it.
-fn expect_right_in_bare_light(edit rng: random.Rng) {
+// Its edges are blurred over `blur` pixels.
+fn expect_right_in_bare_light(edit rng: random.Rng, blur: Int, fade: F64) {
   bare = dimmed([24000; 4], float_between(edit rng, 1.05, 2.5))
-  (left, top) = (rng.between(1, 70), if rng.chance(0.5) { 0 } else { rng.between(1, 40) })
+  left = blur + rng.between(1, 70)
+  top = if rng.chance(0.5) { 0 } else { blur + rng.between(1, 40) }
   film = denser(negative, float_between(edit rng, 0.0, 4.0), [0.0, 0.05][rng.below(2)])
   clear = [negative, white_film][rng.below(2)]
   spots = List.filled_by(4, i => {
@@ -141,14 +149,27 @@ fn expect_right_in_bare_light(edit rng: random.Rng) {
     speck_at(edit rng, left + 20 * i + rng.below(9), top + 20, on_dense_film)
   })
 
-  scene = Scene { width: 320, height: top + 64, fade: 0.0, dirt }
+  scene = Scene { width: 320, height: top + 64, fade, dirt }
   scene.expect_right(edit rng, (x, y) => {
-    if x < left or y < top { return bare }
+    outside = max(left - x, top - y)
+    if outside > 0 {
+      return mixed(film, bare, min(F64(outside) / F64(max(blur, 1)), 1.0))
+    }
+
     if spots.any(spot => spot.has(x, y)) { clear } else { film }
   })
 }
 
 test "beside bare light, only dirt is filled, however dense the film is" (seed: u32) {
   var rng = random.new(seed)
-  expect_right_in_bare_light(edit rng)
+  expect_right_in_bare_light(edit rng, 0, 0.0)
+}
+
+test "by a soft edge of bare light, only dirt is filled, wherever it falls and however it's lit" (
+  seed: u32,
+) {
+  var rng = random.new(seed)
+  blur = if rng.chance(0.5) { 16 } else { rng.between(0, 15) }
+  fade = float_between(edit rng, -0.25, 0.25)
+  expect_right_in_bare_light(edit rng, blur, fade)
 }
