@@ -50,6 +50,8 @@
   bare light beside film that's as white all over.
 - Colored film is never judged by white pixels that are a step brighter. White pixels are, if dyes could
   explain the step, but they also have to fall half of `--threshold` short of the colored film.
+- Within 32 to 64 pixels of white that's a step brighter, film is judged by the dimmest film there, since
+  its soft edge is brighter than the rest. So faint dust can be missed there beside dense detail.
 - A stain is measured by the same disc as dirt, which is one pixel over `--max-width` across. For
   rule 4, the wide spot is that disc and the room for a margin around it.
 - A flaw isn't wide just because its margin reaches into a wide stain.

@@ -6,7 +6,7 @@
 //
 // Bare light beside the film would make a reference that all the film falls short of. Its infrared
 // alone can't tell it from clean film beside wide damage, so it's known by its lack of color.
-part detect_references, detect_steps
+part detect_references, detect_steps, detect_survey
 
 import arrays
 import ./raw { Pixel }
@@ -72,6 +72,11 @@ fn is_as_bright(pixel: Pixel, other: Pixel, within_percent: F64) -> Bool {
   100.0 * F64(pixel[infrared]) >= (100.0 - within_percent) * F64(other[infrared])
 }
 
+// Whether a pixel has less infrared than one in the next tile, by more than the lamp explains.
+fn Settings.is_beyond_fade(self, pixel: Pixel, other: Pixel) -> Bool {
+  not is_as_bright(pixel, other, @fade())
+}
+
 // For each infrared value, how many pixels have had it so far, and the latest of them.
 type Histogram { counts: List<Int>, examples: List<Pixel>, total: Int = 0 }
 
@@ -103,20 +108,6 @@ fn Histogram.upper_quartile(self) -> Pixel? {
   none
 }
 
-// Returns about a hundred of a tile's pixels, from the darkest in infrared to the brightest.
-fn tile_samples(strip: [List<Pixel>], left: Int) -> List<Pixel> {
-  width = min(tile_size, strip[0].size - left)
-  area = width * strip.size
-  step = (area / 96) | 1  // An odd step visits every column of a whole tile.
-  var samples =
-    List.filled_by(area.ceil_div(step), i => strip[i * step / width][left + i * step % width])
-  samples.sort_by(pixel => pixel[infrared])
-  samples
-}
-
-// This is clean unless dirt covers most of the samples.
-fn upper_quartile(samples: [Pixel]) -> Pixel { samples[samples.size * 3 / 4] }
-
 // What a tile's pixels are judged by. Pale pixels that are only as much brighter than the film as
 // its dyes explain may be clearer film or bare light, so they never judge the colored ones.
 data Reference { film: Pixel, film_tint: Tint, pale: Pixel? }
@@ -139,6 +130,7 @@ pub type Detector {
   waiting: List<List<Pixel>> = [],
   leads: List<Lead> = [],  // Those of the strip that was judged last.
   strips_above: List<OwnFilm> = [],  // The last `wide_tiles` strips that were judged.
+  surveys_above: List<List<Survey>> = [],  // The last strip, if there's one.
   pub readonly scan: ProofOnly<List<List<Pixel>>> = proof_only([]),  // Every row that came in.
   pub readonly judged: ProofOnly<List<Row>> = proof_only([]),  // Every row that went out.
 }
@@ -162,11 +154,10 @@ pub fn Detector.push(edit self, take pixels: List<Pixel>) -> List<Row> {
   @film.add_row(pixels, @settings, @film_tint)
   @scan = proof_only(@scan + [pixels])
   @waiting.push(pixels)
-  if @waiting.size == max(learning_rows, (1 + @wide_tiles) * tile_size) {
-    @judge_strip()
-  } else {
-    []
-  }
+
+  // A step's judge is up to `wide_tiles` strips below, and the light by its soft edge one more.
+  // That's never fewer than `learning_rows`.
+  if @waiting.size == (2 + @wide_tiles) * tile_size { @judge_strip() } else { [] }
 }
 
 // Returns the remaining rows, once the scan has ended.
@@ -201,65 +192,67 @@ fn Detector.notice_film(edit self) {
   for pixels in @waiting { @film.add_row(pixels, @settings, tint) }
   @leads.clear()
   @strips_above.clear()
-}
-
-fn Detector.tinted(self, samples: [Pixel]) -> List<Pixel> {
-  samples.filter(pixel => not @settings.is_paler(pixel, @film_tint))
-}
-
-// Returns none if the tile has just a sliver of film, which may be mostly its soft edge.
-fn Detector.own_film(self, samples: [Pixel]) -> Pixel? {
-  tinted = @tinted(samples)
-  if 2 * tinted.size < samples.size { none } else { upper_quartile(tinted) }
+  @surveys_above.clear()
 }
 
 // Returns the pixel that stands for a tile's clean film, unless the tile is mostly damage.
-fn Detector.tile_quartile(self, samples: [Pixel], film: Pixel) -> Pixel {
-  overall = upper_quartile(samples)
-  tinted = @tinted(samples)
-  if tinted.size == samples.size { return overall }
-
-  // A sliver of film may be mostly its soft edge, so it can't be brighter than film elsewhere.
-  own = if tinted.is_empty() { film } else { upper_quartile(tinted) }
-  is_sliver = 2 * tinted.size < samples.size
-  local = if is_sliver and film[infrared] < own[infrared] { film } else { own }
-
-  // The paler pixels are only bare light if the film looks dark beside them.
-  if is_as_bright(local, overall, @settings.fade()) { overall } else { local }
+fn Detector.tile_quartile(self, own: Pixel?, tile: Survey, film: Pixel) -> Pixel {
+  own else if @settings.is_beyond_fade(film, tile.overall) { film } else { tile.overall }
 }
 
-fn Detector.tile_reference(self, samples: [Pixel], film: Pixel) -> Reference {
-  paler = samples.filter(pixel => @settings.is_paler(pixel, @film_tint))
+fn Detector.tile_reference(self, tile: Survey, film: Pixel) -> Reference {
   alone = Reference { film, film_tint: @film_tint, pale: none }
-  if paler.is_empty() { return alone }
-
-  pale = upper_quartile(paler)
+  pale = tile.pale else return alone
   could_be_film =
     pale[infrared] > film[infrared] and not @settings.is_darker(film, pale, @settings.fade())
   if could_be_film { Reference { ..alone, pale } } else { alone }
+}
+
+// Returns a reference for each tile of the first strip that's waiting, and moves on to the next.
+fn Detector.next_references(edit self) -> List<Reference> {
+  surveys = @surveys_above + @waiting.chunks(tile_size).map(strip => {
+    List.filled_by(strip[0].size.ceil_div(tile_size), i => {
+      @settings.survey(tile_samples(strip, i * tile_size), @film_tint)
+    })
+  })
+
+  first = @surveys_above.size
+  tiles = surveys[first]
+
+  // A tile with no film of its own may have only a soft edge beside it, so it judges no other.
+  ahead = List.filled_by(min(1 + @wide_tiles, surveys.size - first), y => {
+    List.filled_by(tiles.size, x => {
+      if surveys[first + y][x].film is none {
+        none
+      } else {
+        @settings.own_film(surveys, x, first + y)
+      }
+    })
+  })
+
+  // Until some film has been seen, every pixel is opaque and no reference is needed.
+  if @film.upper_quartile() is some(film) {
+    quartiles = List.filled_by(tiles.size, x => {
+      @tile_quartile(@settings.own_film(surveys, x, first), tiles[x], film)
+    })
+
+    @leads = @settings.choose_leads(quartiles, film, @leads)
+  }
+
+  nearest = @leads.map(lead => lead.reference())
+  judges = @settings.across_steps(nearest, @strips_above + ahead, @strips_above.size, @wide_tiles)
+  @surveys_above = [tiles]
+  @strips_above.push(ahead[0])
+  if @strips_above.size > @wide_tiles { @strips_above.remove(0) }
+
+  List.filled_by(judges.size, x => @tile_reference(tiles[x], judges[x]))
 }
 
 fn Detector.judge_strip(edit self) -> List<Row> {
   claim @scan == old @scan and @judged == old @judged + result
 
   @notice_film()
-  strips = @waiting.first_items((1 + @wide_tiles) * tile_size).chunks(tile_size).map(strip => {
-    List.filled_by(strip[0].size.ceil_div(tile_size), i => tile_samples(strip, i * tile_size))
-  })
-
-  // Until some film has been seen, every pixel is opaque and no reference is needed.
-  if @film.upper_quartile() is some(film) {
-    quartiles = strips[0].map(samples => @tile_quartile(samples, film))
-    @leads = @settings.choose_leads(quartiles, film, @leads)
-  }
-
-  ahead = strips.map(strip => strip.map(samples => @own_film(samples)))
-  nearest = @leads.map(lead => lead.reference())
-  judges = @settings.across_steps(nearest, @strips_above + ahead, @strips_above.size, @wide_tiles)
-  references = List.filled_by(judges.size, i => @tile_reference(strips[0][i], judges[i]))
-  @strips_above.push(ahead[0])
-  if @strips_above.size > @wide_tiles { @strips_above.remove(0) }
-
+  references = @next_references()
   later = @waiting.split_off(min(tile_size, @waiting.size))
   rows = judge_rows(replace(edit @waiting, later), references, @settings)
   @judged = proof_only(@judged + rows)

@@ -23,7 +23,7 @@ fn infrared_share(pixel: Pixel, other: Pixel) -> F64 { F64(pixel[infrared]) / F6
 
 // Whether just the lamp could make two neighboring tiles differ so.
 fn Settings.is_gradual(self, pixel: Pixel, other: Pixel) -> Bool {
-  is_as_bright(pixel, other, @fade()) and is_as_bright(other, pixel, @fade())
+  not (@is_beyond_fade(pixel, other) or @is_beyond_fade(other, pixel))
 }
 
 // Returns the lead of a tile that shows `own`, by way of one neighbor.
@@ -33,7 +33,7 @@ fn Settings.follow(self, neighbor: Lead, own: Pixel) -> Lead {
   if @is_opaque(own) { return borrowed }
 
   // The lamp can fade unseen behind whatever is dark, so the film may be dimmer where that ends.
-  is_step_up = not is_as_bright(neighbor.own, own, @fade())
+  is_step_up = @is_beyond_fade(neighbor.own, own)
   is_explained = not @is_darker(own, reference, @fade())
   if is_as_bright(own, reference, @threshold) and (is_explained or is_step_up) {
     return Lead { film: own, own }

@@ -1,0 +1,62 @@
+// Finds the film that each tile shows, apart from any bare light and its soft edge.
+part of detect
+
+// What a tile's samples show. It has no film of its own if most of them could be bare light.
+data Survey {
+  overall: Pixel,  // The upper quartile of them all.
+  pale: Pixel?,    // That of those that could be bare light.
+  film: Pixel?,    // That of the rest.
+  median: Pixel?,  // The median of the rest, which a soft edge is too narrow to reach.
+}
+
+// Returns about a hundred of a tile's pixels, from the darkest in infrared to the brightest.
+fn tile_samples(strip: [List<Pixel>], left: Int) -> List<Pixel> {
+  width = min(tile_size, strip[0].size - left)
+  area = width * strip.size
+  step = (area / 96) | 1  // An odd step visits every column of a whole tile.
+  var samples =
+    List.filled_by(area.ceil_div(step), i => strip[i * step / width][left + i * step % width])
+  samples.sort_by(pixel => pixel[infrared])
+  samples
+}
+
+// This is clean unless dirt covers most of the samples.
+fn upper_quartile(samples: [Pixel]) -> Pixel { samples[samples.size * 3 / 4] }
+
+fn Settings.survey(self, samples: [Pixel], film_tint: Tint) -> Survey {
+  var paler = List<Pixel>(), rest = List<Pixel>()
+  for pixel in samples {
+    if @is_paler(pixel, film_tint) and not @is_opaque(pixel) {
+      paler.push(pixel)
+    } else {
+      rest.push(pixel)
+    }
+  }
+
+  has_film = rest.size >= paler.size
+  Survey {
+    overall: upper_quartile(samples),
+    pale: if paler.is_empty() { none } else { upper_quartile(paler) },
+    film: if has_film { upper_quartile(rest) } else { none },
+    median: if has_film { rest[rest.size / 2] } else { none },
+  }
+}
+
+// Returns the film that a tile shows, or none if there's only what could be bare light.
+//
+// The film's soft edge is colored, but brighter than the film. So where there's brighter light in
+// or beside the tile, the dimmest film there stands in for its own.
+fn Settings.own_film(self, strips: [List<Survey>], column: Int, row: Int) -> Pixel? {
+  tile = strips[row][column]
+  own = tile.film else tile.overall
+  var dimmest = own, is_by_light = tile.film is none
+  for strip in strips[max(row - 1, 0)..min(row + 2, strips.size)] {
+    for other in strip[max(column - 1, 0)..min(column + 2, strip.size)] {
+      if other.pale is some(pale) and @is_beyond_fade(own, pale) { is_by_light = true }
+      median = other.median else continue
+      if median[infrared] < dimmest[infrared] and not @is_opaque(median) { dimmest = median }
+    }
+  }
+
+  if is_by_light and @is_beyond_fade(dimmest, own) { dimmest } else { tile.film }
+}
