@@ -843,3 +843,15 @@ test "dust is filled and nothing is listed by a soft edge of bare light" with sc
 
   expect_only_filled(scan, 192, [speck])
 }
+
+test "dust on pale film is filled where the lamp is brighter than on the colored film"
+    with scenarios {
+  specks = [Square { left: 40, top: 5, size: 6 }, Square { left: 490, top: 5, size: 6 }]
+  scan = exposed(512, 16, (x, y) => {
+    film = if x < 150 { [60.0, 36.0, 18.0, 120.0] } else { [120.0, 114.0, 108.0, 120.0] }
+    share = if specks.any(speck => speck.has(x, y)) { 0.72 } else { 1.0 }
+    times(film, (1.0 - 0.25 * (1.0 - F64(x) / 511.0)) * share)
+  })
+
+  expect_only_filled(scan, 512, specks)
+}
