@@ -25,7 +25,8 @@ fn float_between(edit rng: random.Rng, low: F64, high: F64) -> F64 {
 }
 
 // Dust can pass for dye unless it blocks enough more than the threshold, and that's more in dense
-// detail. This is the most that it lets through.
+// detail. These are the most that it lets through.
+const on_clear_film = 0.72
 const on_dense_film = 0.55
 
 // A speck of up to 6 pixels each way, which lets at most this share of the light through.
@@ -47,6 +48,7 @@ data Scene {
   // The share of the light that's lost from the left to the right, or gained if negative.
   fade: F64,
   dirt: List<Dirt>,
+  may_turn: Bool = true,
 }
 
 // Scans the scene one of four ways round, perhaps with noise, and with or without --split. Returns
@@ -56,7 +58,7 @@ fn Scene.outcomes(
   edit rng: random.Rng,
   film_at: fn(Int, Int) -> Pixel,
 ) -> List<List<Outcome>> {
-  (is_mirrored, is_turned) = (rng.chance(0.5), rng.chance(0.5))
+  (is_mirrored, is_turned) = (rng.chance(0.5), rng.chance(0.5) and @may_turn)
   noise = if rng.chance(0.5) { 0.0 } else { 0.005 }
   scan = draw(
     if is_turned { @height } else { @width },
@@ -172,4 +174,27 @@ test "by a soft edge of bare light, only dirt is filled, wherever it falls and h
   blur = if rng.chance(0.5) { 16 } else { rng.between(0, 15) }
   fade = float_between(edit rng, -0.25, 0.25)
   expect_right_in_bare_light(edit rng, blur, fade)
+}
+
+test "on pale film, dust is filled and wide damage is listed, whichever end the lamp is dim at" (
+  seed: u32,
+) {
+  var rng = random.new(seed)
+  (edge, bare_from) =
+    (rng.between(150, 300), if rng.chance(0.5) { 640 } else { rng.between(560, 639) })
+  bare = dimmed([24000; 4], float_between(edit rng, 1.25, 2.5))
+  colored = denser(negative, float_between(edit rng, 0.0, 2.0), [0.0, 0.05][rng.below(2)])
+  var dirt =
+    List.filled_by(4, i => speck_at(edit rng, 30 + 170 * i + rng.below(10), 20, on_clear_film))
+  if rng.chance(0.5) {
+    blot = Patch { left: rng.between(400, 440), top: 6, width: rng.between(20, 80), height: 50 }
+    dirt.push(Dirt { patch: blot, share: float_between(edit rng, 0.3, on_clear_film) })
+  }
+
+  // White film can't be told from bare light until there's some color, so both can't come first.
+  fade = float_between(edit rng, -0.3, 0.3)
+  scene = Scene { width: 640, height: 64, fade, dirt, may_turn: bare_from == 640 }
+  scene.expect_right(edit rng, (x, _) => {
+    if x < edge { colored } else if x < bare_from { white_film } else { bare }
+  })
 }
