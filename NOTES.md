@@ -75,7 +75,8 @@
 - Film is told from bare light once colored pixels, with over a third of its infrared, make up an
   eighth of the lit pixels in 96 rows. Its infrared is then learned afresh, from colored pixels alone.
   So on film that's white all over, a colored stain of that size is taken for film.
-- Dirt on bare light is only found if it's darker than clean film, once film has been seen.
+- Once there's colored film, a white part is film if its infrared goes on from that film's with no step
+  up. Otherwise it's bare light, where dirt is only found if it's darker than the nearest film.
 - Infrared that fades gradually is taken for an uneven lamp, and not for damage. That's by up to a
   third of `--threshold` in 32 pixels, or a little less under noise.
 - Film that's much darker than the rest of the scan is judged by the nearest clean film above or beside

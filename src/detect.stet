@@ -128,7 +128,7 @@ pub type Detector {
   film_tint: Tint = :glaring,  // A pixel that's paler than this may be bare light.
   film: Histogram,  // The pixels since that was last changed, unless they're paler or opaque.
   waiting: List<List<Pixel>> = [],
-  leads: List<Lead> = [],  // Those of the strip that was judged last.
+  leads: List<Lead?> = [],  // Those of the strip that was judged last.
   strips_above: List<OwnFilm> = [],  // The last `wide_tiles` strips that were judged.
   surveys_above: List<List<Survey>> = [],  // The last strip, if there's one.
   pub readonly scan: ProofOnly<List<List<Pixel>>> = proof_only([]),  // Every row that came in.
@@ -195,11 +195,6 @@ fn Detector.notice_film(edit self) {
   @surveys_above.clear()
 }
 
-// Returns the pixel that stands for a tile's clean film, unless the tile is mostly damage.
-fn Detector.tile_quartile(self, own: Pixel?, tile: Survey, film: Pixel) -> Pixel {
-  own else if @settings.is_beyond_fade(film, tile.overall) { film } else { tile.overall }
-}
-
 fn Detector.tile_reference(self, tile: Survey, film: Pixel) -> Reference {
   alone = Reference { film, film_tint: @film_tint, pale: none }
   pale = tile.pale else return alone
@@ -231,15 +226,22 @@ fn Detector.next_references(edit self) -> List<Reference> {
   })
 
   // Until some film has been seen, every pixel is opaque and no reference is needed.
+  var nearest = List<Pixel>()
   if @film.upper_quartile() is some(film) {
-    quartiles = List.filled_by(tiles.size, x => {
-      @tile_quartile(@settings.own_film(surveys, x, first), tiles[x], film)
+    candidates = List.filled_by(tiles.size, x => {
+      own = @settings.own_film(surveys, x, first)
+      pixel = own else tiles[x].overall
+      Candidate {
+        pixel,
+        may_be_bare: own is none,
+        is_usual: is_as_bright(pixel, film, @settings.threshold),
+      }
     })
 
-    @leads = @settings.choose_leads(quartiles, film, @leads)
+    @leads = @settings.choose_leads(candidates, film, @leads)
+    nearest = @leads.map(lead => lead?.reference() else film)
   }
 
-  nearest = @leads.map(lead => lead.reference())
   judges = @settings.across_steps(nearest, @strips_above + ahead, @strips_above.size, @wide_tiles)
   @surveys_above = [tiles]
   @strips_above.push(ahead[0])

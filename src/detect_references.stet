@@ -1,19 +1,26 @@
 // Chooses the reference that each tile is judged by.
 //
-// A tile that's much darker than the film elsewhere may be damaged, or just badly lit. So it's
-// compared with the nearest film that's trusted, and borrows that if it can't be trusted itself.
+// A tile that's much darker than the film elsewhere may be damaged, or just badly lit. A pale one
+// may be film or bare light. So each is compared with the nearest film that's trusted, and borrows
+// that if it can't be trusted itself.
 part of detect
+
+// The pixel that stands for a tile's clean film, unless the tile is mostly damage or bare light.
+data Candidate {
+  pixel: Pixel,
+  may_be_bare: Bool,
+  is_usual: Bool,  // It's within the threshold of the whole scan's film, or brighter.
+}
 
 // What a tile passes on to those beside and below it.
 data Lead {
   film: Pixel,        // The nearest trusted film.
   distance: Int = 0,  // How many tiles away that is.
   lamp: F64 = 1.0,    // How bright the lamp is here, compared with there.
-  own: Pixel,         // This tile's own quartile.
+  own: Pixel,         // This tile's candidate.
 }
 
-// The distance of a lead that's only the film of the whole scan. No scan has this many tiles.
-const nowhere = 1 << 48
+fn Lead.trusting(own: Pixel) -> Lead { Lead { film: own, own } }
 
 fn Lead.reference(self) -> Pixel {
   arrays.map(@film, sample => u16((F64(sample) * @lamp).round().to_int_clamped(0, 65535)))
@@ -21,22 +28,26 @@ fn Lead.reference(self) -> Pixel {
 
 fn infrared_share(pixel: Pixel, other: Pixel) -> F64 { F64(pixel[infrared]) / F64(other[infrared]) }
 
-// Whether just the lamp could make two neighboring tiles differ so.
-fn Settings.is_gradual(self, pixel: Pixel, other: Pixel) -> Bool {
-  not (@is_beyond_fade(pixel, other) or @is_beyond_fade(other, pixel))
-}
-
-// Returns the lead of a tile that shows `own`, by way of one neighbor.
-fn Settings.follow(self, neighbor: Lead, own: Pixel) -> Lead {
-  reference = neighbor.reference()
+// Returns the lead of a tile, by way of one neighbor.
+fn Settings.follow(self, neighbor: Lead, tile: Candidate) -> Lead {
+  (own, reference) = (tile.pixel, neighbor.reference())
   borrowed = Lead { ..neighbor, distance: neighbor.distance + 1, own }
   if @is_opaque(own) { return borrowed }
 
-  // The lamp can fade unseen behind whatever is dark, so the film may be dimmer where that ends.
-  is_step_up = @is_beyond_fade(neighbor.own, own)
+  // The lamp can change unseen behind damage or glaring light, so film may differ more beyond it.
+  is_step = @is_beyond_fade(own, neighbor.own) or @is_beyond_fade(neighbor.own, own)
+  is_beyond_gap = is_step and neighbor.distance > 0
+
+  // A pale tile that's brighter than that is taken for bare light, which still shows the lamp.
+  slack = if is_beyond_gap { @threshold } else { @fade() }
+  if tile.may_be_bare and not is_as_bright(reference, own, slack) {
+    if is_step { return borrowed }
+    return Lead { ..borrowed, lamp: neighbor.lamp * infrared_share(own, neighbor.own) }
+  }
+
   is_explained = not @is_darker(own, reference, @fade())
-  if is_as_bright(own, reference, @threshold) and (is_explained or is_step_up) {
-    return Lead { film: own, own }
+  if is_as_bright(own, reference, @threshold) and (is_explained or is_beyond_gap or tile.is_usual) {
+    return Lead.trusting(own)
   }
 
   is_past_damage = @is_dirty(neighbor.own, own) and not @is_dirty(own, reference)
@@ -44,37 +55,42 @@ fn Settings.follow(self, neighbor: Lead, own: Pixel) -> Lead {
 
   // Dyes explain this tile, but so would a stain, so it isn't trusted. It still shows the lamp
   // fading. It never makes the reference brighter, since the dyes may be thinning out instead.
-  change = if @is_gradual(own, neighbor.own) {
-    infrared_share(own, neighbor.own)
-  } else {
+  change = if is_step {
     min(infrared_share(own, reference) / @dye_allowance(own, reference), 1.0)
+  } else {
+    infrared_share(own, neighbor.own)
   }
 
   Lead { ..borrowed, lamp: min(neighbor.lamp * change, 1.0) }
 }
 
-// Returns a lead for each tile of a strip. `film` stands for the whole scan so far, and `above` has
-// the leads of the strip above, if there's one.
-fn Settings.choose_leads(self, quartiles: [Pixel], film: Pixel, above: [Lead]) -> List<Lead> {
-  var leads = List.filled_by(quartiles.size, i => {
-    own = quartiles[i]
-    if is_as_bright(own, film, @threshold) { return Lead { film: own, own } }
-    if above.get(i) is some(upper) {
-      @follow(upper, own)
-    } else {
-      Lead { film, distance: nowhere, own }
-    }
+// Returns a tile's lead, or the one by way of its neighbor if that's from nearer film.
+fn Settings.nearer(self, lead: Lead?, neighbor: Lead?, tile: Candidate) -> Lead? {
+  followed = @follow(neighbor else return lead, tile)
+  if lead is some(known) and known.distance <= followed.distance { lead } else { followed }
+}
+
+// Returns a lead for each tile of a strip, or none for each if no film has been trusted yet. `film`
+// stands for the whole scan so far, and `above` has the leads of the strip above.
+fn Settings.choose_leads(self, tiles: [Candidate], film: Pixel, above: [Lead?]) -> List<Lead?> {
+  var leads = List.filled_by(tiles.size, i => {
+    if tiles[i].is_usual and not tiles[i].may_be_bare { return some(Lead.trusting(tiles[i].pixel)) }
+    @nearer(none, above.get(i) else none, tiles[i])
   })
 
-  for i in 1..leads.size {
-    from_left = @follow(leads[i - 1], quartiles[i])
-    if from_left.distance < leads[i].distance { leads[i] = from_left }
+  // With nothing else to go by, a pale tile is film if it's as bright as film is elsewhere.
+  if leads.all(lead => lead is none) {
+    leads = tiles.map(tile => {
+      if tile.is_usual and not @is_beyond_fade(film, tile.pixel) {
+        some(Lead.trusting(tile.pixel))
+      } else {
+        none
+      }
+    })
   }
 
-  for i in reverse 1..leads.size {
-    from_right = @follow(leads[i], quartiles[i - 1])
-    if from_right.distance < leads[i - 1].distance { leads[i - 1] = from_right }
-  }
+  for i in 1..leads.size { leads[i] = @nearer(leads[i], leads[i - 1], tiles[i]) }
+  for i in reverse 1..leads.size { leads[i - 1] = @nearer(leads[i - 1], leads[i], tiles[i - 1]) }
 
   leads
 }
