@@ -855,3 +855,26 @@ test "dust on pale film is filled where the lamp is brighter than on the colored
 
   expect_only_filled(scan, 512, specks)
 }
+
+// A stain of this radius blocks 25%. Under it is a face that's three stops denser than the rest.
+fn stained_face(stain_radius: Int, face_radius: Int) -> Text {
+  exposed(160, 128, (x, y) => {
+    from_middle = (x - 80).pow(2) + (y - 70).pow(2)
+    is_eye = 66 <= y < 71 and 7 <= (x - 80).abs() <= 11
+    dye = if from_middle < face_radius.pow(2) and not is_eye { 0.125 } else { 1.0 }
+    share = if from_middle < stain_radius.pow(2) { 0.75 } else { 1.0 }
+    times([120.0 * dye, 72.0 * dye, 48.0 * dye, 124.0], share)
+  })
+}
+
+test "a wide stain over a dense face is listed, and the eyes are kept" with scenarios {
+  (stain_radius, face_radius, box) =
+    each((46, 23, "x=33 y=23 width=95 height=95"), (38, 26, "x=41 y=31 width=79 height=79"))
+  split = each("", "--split")
+  scan = stained_face(stain_radius, face_radius)
+  with_tool(() => {
+    result = run_command("-w 160 --bits 8 {split}", input: scan)
+    expect result.exit_code == 0 and result.stderr.contains("retouch {box}")
+    expect result.stderr.contains(" 0 pixels filled") and result.stdout == scan
+  })
+}
