@@ -4,7 +4,7 @@ import random
 import ./detect
 import ./fill { Outcome, Repaired }
 import ./filter { Filter }
-import ./pictures { dimmed, draw, places }
+import ./pictures { dimmed, draw, is_in_disc }
 import ./raw { Pixel }
 import ./trace
 
@@ -197,4 +197,64 @@ test "on pale film, dust is filled and wide damage is listed, whichever end the 
   scene.expect_right(edit rng, (x, _) => {
     if x < edge { colored } else if x < bare_from { white_film } else { bare }
   })
+}
+
+test "nothing under a wide stain is filled and the stain is listed, however dense the face is" (
+  seed: u32,
+) {
+  var rng = random.new(seed)
+  size = rng.between(40, 110)
+  stain = Patch { left: rng.between(64, 95), top: rng.between(64, 95), width: size, height: size }
+  (x0, y0) = (stain.left + size / 2, stain.top + size / 2)
+
+  // The face may be smaller or larger than the stain, and may reach out of it on one side.
+  (face_x, radius) = (x0 + rng.between(-4, 4), rng.between(17, size))
+  face = denser(negative, float_between(edit rng, 1.0, 5.0), [0.0, 0.02, 0.05][rng.below(3)])
+  eye_radius = rng.between(0, 4)
+  dirt = [
+    Dirt { patch: stain, share: float_between(edit rng, 0.55, 0.8) },
+    speck_at(edit rng, x0 - 3, y0 + 8, on_dense_film),
+  ]
+
+  scene = Scene { width: 320, height: 240, fade: float_between(edit rng, 0.0, 0.1), dirt }
+  outcomes = scene.outcomes(edit rng, (x, y) => {
+    is_eye = is_in_disc((x - x0).abs(), y, (8, y0), eye_radius)
+    if is_in_disc(x, y, (face_x, y0), radius) and not is_eye { face } else { negative }
+  })
+
+  expect not outcomes.any(row => row.has(:filled))
+  expect outcomes[y0 + 8][x0 - 3] == :left_alone
+}
+
+test "detail isn't filled if it has as much infrared as the film all round it" (seed: u32) {
+  var rng = random.new(seed)
+  (size, rim) =
+    (rng.between(1, 14), if rng.chance(0.5) { rng.between(1, 4) } else { rng.between(5, 40) })
+  detail = Patch { left: rng.between(50, 81), top: rng.between(50, 81), width: size, height: size }
+
+  // The film round it is as dark in the infrared as its dyes could make it, or a little less.
+  around = denser(negative, float_between(edit rng, 2.5, 5.0), float_between(edit rng, 0.07, 0.1))
+  scene = Scene { width: 256, height: 160, fade: 0.0, dirt: [] }
+  outcomes = scene.outcomes(edit rng, (x, y) => {
+    if detail.has(x, y) { return [negative[0], negative[1], negative[2], around[3]] }
+    if detail.has(x, y, rim) { around } else { negative }
+  })
+
+  expect not outcomes.any(row => row.has(:filled))
+}
+
+test "soft dust and scratches are filled where they cross into dense film" (seed: u32) {
+  var rng = random.new(seed)
+  edge = rng.between(64, 95)
+  dense = denser(negative, float_between(edit rng, 1.0, 4.0), float_between(edit rng, 0.0, 0.1))
+  (speck_x, darkest) = (edge + rng.between(-6, 6), float_between(edit rng, 0.1, 0.5))
+  scene = Scene { width: 192, height: 64, fade: 0.0, dirt: [] }
+  outcomes = scene.outcomes(edit rng, (x, y) => {
+    from_dirt = min(F64((x - speck_x).pow(2) + (y - 16).pow(2)).sqrt(), 2.0 * F64((y - 40).abs()))
+    share = darkest + (1.0 - darkest) * min(from_dirt / 6.0, 1.0)
+    dimmed(if x < edge { negative } else { dense }, share)
+  })
+
+  expect not outcomes.any(row => row.has(:left_alone))
+  expect outcomes[16][speck_x] == :filled and outcomes[40].all(outcome => outcome == :filled)
 }
