@@ -26,6 +26,8 @@
 13. A pixel is filled or listed in the same way with and without `--mask`.
 14. Within the limits that README.md gives, an uneven lamp or white bare light doesn't get clean film
     filled or listed, or keep its dust from being filled.
+15. Picture detail that has as much infrared as the film all round it is never painted over as dirt,
+    however dense that film is.
 
 ## Other rules
 - A scan is rows with no header or padding, with red, green, blue and infrared for each pixel, as
@@ -54,6 +56,11 @@
   its soft edge is brighter than the rest. So faint dust can be missed there beside dense detail.
 - A stain is measured by the same disc as dirt, which is one pixel over `--max-width` across. For
   rule 4, the wide spot is that disc and the room for a margin around it.
+- A stain spreads from dirt through the dense film that joins it, if the dirt is within half of
+  `--threshold` of that film's infrared. It spreads at least 32 rows upward, and any distance otherwise.
+  It doesn't start from dirt that has much darker dirt within two pixels, which is a speck's soft edge.
+- For rule 15, the film all round a pixel is the nearest to its left and right, and above and below it,
+  within 32 pixels. Such detail is listed if a wide stain lies above it, and otherwise counts as clean.
 - A flaw isn't wide just because its margin reaches into a wide stain.
 - A pixel that blocks exactly `--threshold` isn't dirt, and one that blocks exactly half isn't stained.
 - A flaw's width is that of the largest disc that fits inside it, so a slanted scratch is measured
@@ -71,7 +78,8 @@
   near its edge.
 - Where the infrared drops in one step, the darker side is judged by the brighter for far enough to
   count as wide, which is 32 to 64 pixels by default. So the rim of wide damage is listed and not
-  filled, even if its middle passes for film.
+  filled, even if its middle passes for film. That goes for dense film too, if the step is over
+  `--threshold`, though its pixels keep their allowance for dyes.
 - Film is told from bare light once colored pixels, with over a third of its infrared, make up an
   eighth of the lit pixels in 96 rows. Its infrared is then learned afresh, from colored pixels alone.
   So on film that's white all over, a colored stain of that size is taken for film.

@@ -6,7 +6,7 @@
 //
 // Bare light beside the film would make a reference that all the film falls short of. Its infrared
 // alone can't tell it from clean film beside wide damage, so it's known by its lack of color.
-part detect_references, detect_steps, detect_survey
+part detect_references, detect_stains, detect_steps, detect_survey
 
 import arrays
 import ./raw { Pixel }
@@ -28,14 +28,18 @@ pub data Settings {
 }
 
 // Film always lets some infrared through, so this is dirt or the film holder, whatever is near it.
-pub fn Settings.is_opaque(self, pixel: Pixel) -> Bool { pixel[infrared] <= @brightest / 64 }
+pub fn Settings.is_opaque(self, pixel: Pixel) -> Bool { @is_opaque_level(pixel[infrared]) }
 
-fn Settings.is_dirty(self, pixel: Pixel, reference: Pixel) -> Bool {
-  @is_opaque(pixel) or @is_darker(pixel, reference, @threshold)
-}
+fn Settings.is_opaque_level(self, level: u16) -> Bool { level <= @brightest / 64 }
 
-fn Settings.is_stained(self, pixel: Pixel, reference: Pixel) -> Bool {
-  @is_dirty(pixel, reference) or @is_darker(pixel, reference, @threshold / 2.0)
+// A shaded pixel would be stained, but for its dyes.
+type Grade = clean | shaded | stained | dirty
+
+fn Settings.grade(self, pixel: Pixel, reference: Pixel) -> Grade {
+  if @is_opaque(pixel) { return :dirty }
+  if @is_level(pixel[infrared], reference[infrared]) { return :clean }
+  if not @is_darker(pixel, reference, @threshold / 2.0) { return :shaded }
+  if @is_darker(pixel, reference, @threshold) { :dirty } else { :stained }
 }
 
 // Returns true if more than this percentage of the infrared is missing, beyond what dyes explain.
@@ -116,7 +120,7 @@ fn Reference.for_pixel(self, pixel: Pixel, settings: Settings) -> Pixel {
   pale = @pale else return @film
 
   // A pale pixel that's about as bright as the film may be film beside bare light.
-  is_level = is_as_bright(pixel, @film, settings.threshold / 2.0)
+  is_level = settings.is_level(pixel[infrared], @film[infrared])
   if is_level or not settings.is_paler(pixel, @film_tint) { @film } else { pale }
 }
 
@@ -124,6 +128,7 @@ pub data Row { pixels: List<Pixel>, soil: Soil }
 
 pub type Detector {
   settings: Settings,
+  max_width: Size,
   wide_tiles: Int,  // Damage that darkens this many tiles in a row is too wide to fill.
   film_tint: Tint = :glaring,  // A pixel that's paler than this may be bare light.
   film: Histogram,  // The pixels since that was last changed, unless they're paler or opaque.
@@ -131,6 +136,7 @@ pub type Detector {
   leads: List<Lead?> = [],  // Those of the strip that was judged last.
   strips_above: List<OwnFilm> = [],  // The last `wide_tiles` strips that were judged.
   surveys_above: List<List<Survey>> = [],  // The last strip, if there's one.
+  cells_above: List<List<Cell>> = [],  // Its pixels, as they were judged.
   pub readonly scan: ProofOnly<List<List<Pixel>>> = proof_only([]),  // Every row that came in.
   pub readonly judged: ProofOnly<List<Row>> = proof_only([]),  // Every row that went out.
 }
@@ -144,7 +150,7 @@ pub fn Detector.new(settings: Settings, max_width: Size) -> Detector {
 
   // The tile beside a step may be up to a quarter clean, and its samples may miss a little more.
   wide_tiles = (max_width + tile_size / 3) / tile_size + 1
-  Detector { settings, wide_tiles, film: Histogram(settings.brightest) }
+  Detector { settings, max_width, wide_tiles, film: Histogram(settings.brightest) }
 }
 
 // Takes the scan's next row, and returns any earlier rows that can now be judged.
@@ -250,70 +256,92 @@ fn Detector.next_references(edit self) -> List<Reference> {
   List.filled_by(judges.size, x => @tile_reference(tiles[x], judges[x]))
 }
 
+// Returns the cells of the first `height` rows that are waiting.
+fn Detector.next_cells(edit self, height: Int) -> List<List<Cell>> {
+  claim result.size == height
+
+  references = @next_references()
+  top = @cells_above.size
+  var window = Window { settings: @settings, rows: replace(edit @cells_above, []), top }
+
+  // A stain may spread up from the next strip. That has no references yet, so these stand in.
+  // Nothing spreads through a clean row.
+  for pixels in @waiting.first_items(2 * tile_size) {
+    cells = grade_row(pixels, references, @settings)
+    is_far_enough = window.rows.size >= top + height and cells.all(cell => cell.grade == :clean)
+    window.rows.push(cells)
+    if is_far_enough { break }
+  }
+
+  window.spread_stains()
+  window.spare_detail(height, @max_width)
+  window.rows.truncate(top + height)
+  window.rows.split_off(top)
+}
+
 fn Detector.judge_strip(edit self) -> List<Row> {
   claim @scan == old @scan and @judged == old @judged + result
 
   @notice_film()
-  references = @next_references()
-  later = @waiting.split_off(min(tile_size, @waiting.size))
-  rows = judge_rows(replace(edit @waiting, later), references, @settings)
+  height = min(tile_size, @waiting.size)
+  @cells_above = @next_cells(height)
+  later = @waiting.split_off(height)
+  rows = judge_rows(replace(edit @waiting, later), @cells_above)
   @judged = proof_only(@judged + rows)
   rows
 }
 
-fn judge_rows(
-  take strip: List<List<Pixel>>,
-  references: [Reference],
-  settings: Settings,
-) -> List<Row> {
+// With no references, no film has been seen yet, and every pixel is dirt.
+fn grade_row(pixels: [Pixel], references: [Reference], settings: Settings) -> List<Cell> {
+  claim result.size == pixels.size and every x, cell in result {
+    cell.grade
+      == if references.get(x / tile_size) is some(reference) {
+        settings.grade(pixels[x], reference.for_pixel(pixels[x], settings))
+      } else {
+        Grade.dirty
+      }
+  }
+
+  var cells = pixels.map(pixel => Cell { infrared: pixel[infrared], grade: :dirty })
+  for x in 0..min(pixels.size, references.size * tile_size) {
+    reference = references[x / tile_size]
+
+    // Nearly every pixel is as bright as its film, and this saves choosing what to judge it by.
+    is_plain = settings.is_level(pixels[x][infrared], reference.film[infrared])
+      and not settings.is_opaque(pixels[x])
+    cells[x].grade = if is_plain {
+      :clean
+    } else {
+      settings.grade(pixels[x], reference.for_pixel(pixels[x], settings))
+    }
+  }
+
+  cells
+}
+
+fn judge_rows(take strip: List<List<Pixel>>, cells: [List<Cell>]) -> List<Row> {
   claim result.size == (old strip).size and every i, row in result { row.pixels == (old strip)[i] }
 
   var rows = List<Row>()
-  for pixels in take strip {
-    soil = find_soil(pixels, references, settings)
-    rows.push(Row { pixels, soil })
-  }
-
+  for pixels in take strip { rows.push(Row { pixels, soil: find_soil(cells[rows.size]) }) }
   rows
 }
 
-fn find_soil(pixels: [Pixel], references: [Reference], settings: Settings) -> Soil {
+fn find_soil(cells: [Cell]) -> Soil {
   // The spans have just the pixels that were judged to be dirty, or to be stained.
   claim every x: Int {
-    spans.has_column(result.dirt, x)
-      == (0 <= x < pixels.size
-        and (references.is_empty()
-          or settings.is_dirty(
-            pixels[x],
-            references[x / tile_size].for_pixel(pixels[x], settings),
-          )))
+    spans.has_column(result.dirt, x) == (0 <= x < cells.size and cells[x].grade == :dirty)
   }
 
   claim every x: Int {
-    spans.has_column(result.stains, x)
-      == (0 <= x < pixels.size
-        and (references.is_empty()
-          or settings.is_stained(
-            pixels[x],
-            references[x / tile_size].for_pixel(pixels[x], settings),
-          )))
-  }
-
-  if references.is_empty() {
-    whole_row = Span { start: 0, end: pixels.size }
-    return Soil([whole_row], [whole_row])
+    spans.has_column(result.stains, x) == (0 <= x < cells.size and cells[x].is_in_stain())
   }
 
   var dirt = List<Span>(), stains = List<Span>()
-  for x, pixel in pixels {
-    reference = references[x / tile_size].for_pixel(pixel, settings)
+  for x, cell in cells {
     column = Span { start: x, end: x + 1 }
-    if settings.is_dirty(pixel, reference) {
-      spans.add(edit dirt, column)
-      spans.add(edit stains, column)
-    } else if settings.is_stained(pixel, reference) {
-      spans.add(edit stains, column)
-    }
+    if cell.grade == :dirty { spans.add(edit dirt, column) }
+    if cell.is_in_stain() { spans.add(edit stains, column) }
   }
 
   Soil(dirt, stains)

@@ -50,7 +50,7 @@ fn Settings.follow(self, neighbor: Lead, tile: Candidate) -> Lead {
     return Lead.trusting(own)
   }
 
-  is_past_damage = @is_dirty(neighbor.own, own) and not @is_dirty(own, reference)
+  is_past_damage = @grade(neighbor.own, own) == :dirty and @grade(own, reference) != :dirty
   if not (is_explained or is_past_damage) { return borrowed }
 
   // Dyes explain this tile, but so would a stain, so it isn't trusted. It still shows the lamp

@@ -1,0 +1,138 @@
+// Finds the part of a stain that passes for dye.
+//
+// Dense film is allowed less infrared, so a stain may only show on the clear film in and around a
+// face. Those parts would then look like thin dirt. But dyes darken just the dense film, while a
+// stain leaves both with the same infrared. So dyes are no excuse for film that joins dirt, and has
+// about as little infrared as that dirt.
+part of detect
+
+data Cell {
+  infrared: u16,
+  grade: Grade,
+  stain: u16 = 0,  // The infrared of the dirt whose stain has spread here, if any has.
+}
+
+fn Cell.is_in_stain(self) -> Bool { @grade is :stained | :dirty or @stain > 0 }
+
+// Whether `level` falls short of `other` by no more than half of the threshold.
+fn Settings.is_level(self, level: u16, other: u16) -> Bool {
+  100.0 * F64(level) >= (100.0 - @threshold / 2.0) * F64(other)
+}
+
+const sides = [(-1, 0), (1, 0), (0, -1), (0, 1)]
+
+// The strip that's being judged, which starts at row `top`, with the rows above and below it.
+data Window { settings: Settings, rows: List<List<Cell>>, top: Int }
+
+fn Window.cell(self, x: Int, y: Int) -> Cell? {
+  row = try @rows.get(y)
+  try row.get(x)
+}
+
+// Whether a stain that leaves this much infrared can spread to (x, y).
+fn Window.can_spread(self, x: Int, y: Int, stain: u16) -> Bool {
+  y >= @top
+    and @cell(x, y) is some(cell)
+    and cell.grade is :shaded | :stained
+    and cell.stain < stain
+    and @settings.is_level(stain, cell.infrared)
+}
+
+// Whether this dirt is just the soft edge of darker dirt, which has every level somewhere.
+fn Window.is_soft_edge(self, x: Int, y: Int) -> Bool {
+  for near_y in y - 2..=y + 2 {
+    for near_x in x - 2..=x + 2 {
+      near = @cell(near_x, near_y) else continue
+      if near.grade == :dirty and not @settings.is_level(near.infrared, @rows[y][x].infrared) {
+        return true
+      }
+    }
+  }
+
+  false
+}
+
+data Spread { x: Int, y: Int, stain: u16 }
+
+// Spreads stains from the dirt, and from the last row above the strip.
+fn Window.spread_stains(edit self) {
+  var pending = List<Spread>()
+  for y in max(@top - 1, 0)..@rows.size {
+    for x, cell in @rows[y] {
+      stain = if cell.grade == :dirty { cell.infrared } else { cell.stain }
+      if stain > 0
+          and sides.any(((dx, dy)) => @can_spread(x + dx, y + dy, stain))
+          and not (cell.grade == :dirty and @is_soft_edge(x, y)) {
+        pending.push(Spread { x, y, stain })
+      }
+    }
+  }
+
+  // The faintest stain spreads furthest, so if it goes first, no pixel is reached twice.
+  pending.sort_by(spread => spread.stain)
+  while pending.pop() is some(from) {
+    for (dx, dy) in sides {
+      (x, y) = (from.x + dx, from.y + dy)
+      if @can_spread(x, y, from.stain) {
+        @rows[y][x].stain = from.stain
+        pending.push(Spread { x, y, stain: from.stain })
+      }
+    }
+  }
+}
+
+// Whether the dirt at (x, y) has as much infrared as the film on every side of it that's in the
+// scan. That film has to be within a tile's size.
+fn Window.is_level_all_round(self, x: Int, y: Int) -> Bool {
+  own = @rows[y][x].infrared
+  var has_film = false
+  for (dx, dy) in sides {
+    for steps in 1..=tile_size {
+      cell = @cell(x + steps * dx, y + steps * dy) else break
+      is_unstained = cell.grade is :clean | :shaded
+      if (is_unstained and @settings.is_level(own, cell.infrared))
+          or (cell.grade == :stained and own >= cell.infrared) {
+        has_film = true
+        break
+      }
+
+      if is_unstained or steps == tile_size { return false }
+    }
+  }
+
+  has_film
+}
+
+// Whether a disc that's too wide to fill surely fits in the stain, with (x, y) at its bottom. Only
+// the rows above are settled, so the disc can't be any lower.
+fn Window.ends_wide_stain(self, x: Int, y: Int, max_width: Size) -> Bool {
+  left = x - (max_width + 1) / 2
+  for near_y in y - max_width..=y {
+    for near_x in left..=left + max_width {
+      if not (@cell(near_x, near_y) is some(cell) and cell.is_in_stain()) { return false }
+    }
+  }
+
+  true
+}
+
+// Dirt that's level with the film all round it is the picture's detail. It only stays dirt where
+// it's sure to be left alone, so that its stain is listed.
+fn Window.spare_detail(edit self, height: Int, max_width: Size) {
+  var details = List<(Int, Int)>()
+  for y in @top..@top + height {
+    for x, cell in @rows[y] {
+      if cell.grade == :dirty
+          and not @settings.is_opaque_level(cell.infrared)
+          and @is_level_all_round(x, y)
+          and not @ends_wide_stain(x, y, max_width) {
+        details.push((x, y))
+      }
+    }
+  }
+
+  for (x, y) in details {
+    edit cell = @rows[y][x]
+    cell = Cell { infrared: cell.infrared, grade: :shaded, stain: cell.infrared }
+  }
+}
