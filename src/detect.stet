@@ -32,6 +32,11 @@ pub fn Settings.is_opaque(self, pixel: Pixel) -> Bool { @is_opaque_level(pixel[i
 
 fn Settings.is_opaque_level(self, level: u16) -> Bool { level <= @brightest / 64 }
 
+// Whether `level` falls short of `other` by no more than half of the threshold.
+fn Settings.is_level(self, level: u16, other: u16) -> Bool {
+  100.0 * F64(level) >= (100.0 - @threshold / 2.0) * F64(other)
+}
+
 // A shaded pixel would be stained, but for its dyes.
 type Grade = clean | shaded | stained | dirty
 
@@ -219,31 +224,14 @@ fn Detector.next_references(edit self) -> List<Reference> {
 
   first = @surveys_above.size
   tiles = surveys[first]
-
-  // A tile with no film of its own may have only a soft edge beside it, so it judges no other.
   ahead = List.filled_by(min(1 + @wide_tiles, surveys.size - first), y => {
-    List.filled_by(tiles.size, x => {
-      if surveys[first + y][x].film is none {
-        none
-      } else {
-        @settings.own_film(surveys, x, first + y)
-      }
-    })
+    List.filled_by(tiles.size, x => @settings.judging_film(surveys, x, first + y))
   })
 
   // Until some film has been seen, every pixel is opaque and no reference is needed.
   var nearest = List<Pixel>()
   if @film.upper_quartile() is some(film) {
-    candidates = List.filled_by(tiles.size, x => {
-      own = @settings.own_film(surveys, x, first)
-      pixel = own else tiles[x].overall
-      Candidate {
-        pixel,
-        may_be_bare: own is none,
-        is_usual: is_as_bright(pixel, film, @settings.threshold),
-      }
-    })
-
+    candidates = List.filled_by(tiles.size, x => @settings.candidate(surveys, x, first, film))
     @leads = @settings.choose_leads(candidates, film, @leads)
     nearest = @leads.map(lead => lead?.reference() else film)
   }

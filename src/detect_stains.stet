@@ -14,11 +14,6 @@ data Cell {
 
 fn Cell.is_in_stain(self) -> Bool { @grade is :stained | :dirty or @stain > 0 }
 
-// Whether `level` falls short of `other` by no more than half of the threshold.
-fn Settings.is_level(self, level: u16, other: u16) -> Bool {
-  100.0 * F64(level) >= (100.0 - @threshold / 2.0) * F64(other)
-}
-
 const sides = [(-1, 0), (1, 0), (0, -1), (0, 1)]
 
 // The strip that's being judged, which starts at row `top`, with the rows above and below it.

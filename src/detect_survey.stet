@@ -60,3 +60,22 @@ fn Settings.own_film(self, strips: [List<Survey>], column: Int, row: Int) -> Pix
 
   if is_by_light and @is_beyond_fade(dimmest, own) { dimmest } else { tile.film }
 }
+
+// Returns the film by which a tile may judge darker ones. If it has none of its own, what stands in
+// may be a soft edge.
+fn Settings.judging_film(self, strips: [List<Survey>], column: Int, row: Int) -> Pixel? {
+  if strips[row][column].film is none { none } else { @own_film(strips, column, row) }
+}
+
+// `film` stands for the whole scan so far.
+fn Settings.candidate(
+  self,
+  strips: [List<Survey>],
+  column: Int,
+  row: Int,
+  film: Pixel,
+) -> Candidate {
+  own = @own_film(strips, column, row)
+  pixel = own else strips[row][column].overall
+  Candidate { pixel, may_be_bare: own is none, is_usual: is_as_bright(pixel, film, @threshold) }
+}

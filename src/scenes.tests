@@ -24,8 +24,7 @@ fn float_between(edit rng: random.Rng, low: F64, high: F64) -> F64 {
   low + (high - low) * rng.float()
 }
 
-// Dust can pass for dye unless it blocks enough more than the threshold, and that's more in dense
-// detail. These are the most that it lets through.
+// The most light that a speck lets through. In dense detail, a fainter one could pass for dye.
 const on_clear_film = 0.72
 const on_dense_film = 0.55
 
