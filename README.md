@@ -5,7 +5,7 @@ infrared while the picture mostly doesn't, so liftdust finds it there. It fills 
 scratches from the clean film around them, following nearby edges, and lists wider damage for you to
 retouch by hand.
 
-A 21-megapixel frame takes a few seconds and about 25 MB of memory, and a taller scan takes no more
+A 21-megapixel frame takes a few seconds and about 30 MB of memory, and a taller scan takes no more
 memory.
 
 ## Running it
@@ -49,7 +49,8 @@ name. If it's writing to a terminal that you've paused, it only stops once that 
 
 Pass `--split` or crop out the film holder, or else a scratch that reaches it is left alone with it. Bare
 light around the film is fine if it scans as white, and the film takes up over an eighth of the width.
-Otherwise crop that out, or some or all of the film will be listed as damage and not cleaned.
+Otherwise crop that out, or some or all of the film will be listed as damage and not cleaned. See
+"Uneven lamps and bare light" for the limits.
 
 Silver blocks infrared, so this doesn't work on ordinary black-and-white film.
 
@@ -107,6 +108,24 @@ It has limits:
 - Filling takes two or three seconds for each million pixels, so a frame that's covered in specks can
   take most of a minute. Under a very high `--max-width` and `--margin`, it can take far longer.
 
+## Uneven lamps and bare light
+
+Film is judged by the nearest clean film, so the lamp may be uneven. Colored film is never judged by
+brighter white light. Within these limits, neither gets clean film filled or listed, or hides its dust.
+The percentages are for the default `--threshold`.
+- The lamp changes by under 5% in 32 pixels, and by under 15% across a holder's bar, wide damage or
+  overexposed light. If it fades faster, the film on the dim side can be listed.
+- Bare light is white, and up to 2.5 times as bright as the film in infrared. The film's edge may be
+  blurred over up to 16 pixels, with at least 32 pixels of film inside that.
+- White film is told from bare light by having the same infrared as the colored film that it joins. So
+  if there's bare light too, the film's first 96 rows have to be an eighth colored. Otherwise crop it.
+- Dust on white film has to block 7.5% of the infrared of the colored film nearby, as well as 15% of its
+  own. Anything brighter could be clean film beside bare light, so it's left in and isn't listed. That
+  only matters beside dense dyes that show in the infrared: at three stops and the whole of `--leak`,
+  the dust has to block 25%. Of a wide stain that's as faint there, parts can be missed or filled.
+
+Dust on the bare light itself may or may not be filled.
+
 ## Faint stains
 
 Under a faint stain, only some of the picture's details may count as dirt, and filling those would
@@ -116,8 +135,18 @@ flaw with any dirt in such a disc is left alone and listed, with the box of its 
 with no dirt in it isn't listed, and stained pixels outside a flaw count as clean. With `--split`, just
 the dirt in the disc is left alone, with its margin and fringe.
 
-That can't settle every stain. Detail that's taken for dirt is still filled where the stain around it
-blocks no more than half of the threshold, or is too narrow or patchy to hold the disc. A stain is also
+Dense film is allowed less infrared, by `--leak`, so a stain may only show on the clear film in and
+around a face. The rule for that is that dyes are no excuse for film that joins dirt, and has no more
+than half of `--threshold` more infrared than the dirt. Such film is stained too, so a face under a wide
+stain is left alone. And a spot that has as much infrared as the film on all four sides, within 32
+pixels, is never filled, whatever its color. The rule has limits:
+- A faint speck or scratch that touches dense film with as little infrared looks the same as a stain.
+  It's listed and left in, and so is other dust on that dense film.
+- A stain that lies wholly on dense detail can pass for dye, and go unlisted. So can faint dust there.
+
+That can't settle every stain. Detail that's darker in infrared than the film around it is still filled
+where the stain blocks no more than half of the threshold, or is too narrow or patchy to hold the disc.
+So is a sharp corner of a stain, or a lone pixel of its rim, that no disc reaches. A stain is also
 measured against the film nearby, and a soft one's outskirts can pass for that film, so it seems fainter
 than it is. A few small spots in a soft smudge can be filled that way. If there's a smudge over a face,
 lower `--threshold`, say to 10, and look at the result.
@@ -172,11 +201,10 @@ It's proved that nothing is saved until that check has passed, but the check its
 is the second check, for a piped scan that reaches the disk during the run.
 
 The rest is only tested, on made-up scans and not yet on a real scanner's:
-- Finding dirt, under noise, an uneven lamp and dyes that show in the infrared, and beside bare light
-  that's up to 2.5 times as bright as the film. It's known to go wrong in a dense part of the picture
-  that's beside bare light or where the lamp is dim. Clean detail there can be painted over, as
-  REVIEWS.md shows, so check those parts with `--mask`.
-- Finding stains, and that noise and an uneven lamp aren't taken for a wide one.
+- Finding dirt, under noise, an uneven lamp and dyes that show in the infrared, on dense or white film,
+  and beside bare light. src/scenes.tests mixes those at random, and checks what becomes of every pixel.
+- Finding stains, even over a dense face, and that noise and an uneven lamp aren't taken for a wide one.
+- That detail with as much infrared as the film all round it isn't filled.
 - That the rim of wide damage is found as wide, so that none of it is filled.
 - That thin flaws do get filled. Telling them from wide ones is compared with a model that sees the
   whole scan, at limits up to 25, with and without `--split`.

@@ -1,5 +1,7 @@
 # Reviews
 
+The five bugs in these two reviews have since been fixed.
+
 ## 2027-01-08, at bd0d943
 
 There are two bugs. Both take clean film for dirt, and can erase picture detail with nothing on the
