@@ -8,7 +8,6 @@
 // alone can't tell it from clean film beside wide damage, so it's known by its lack of color.
 part detect_references, detect_stains, detect_steps, detect_survey
 
-import arrays
 import ./raw { Pixel }
 import ./soiling { Soil }
 import ./spans { Span }

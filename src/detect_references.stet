@@ -23,7 +23,12 @@ data Lead {
 fn Lead.trusting(own: Pixel) -> Lead { Lead { film: own, own } }
 
 fn Lead.reference(self) -> Pixel {
-  arrays.map(@film, sample => u16((F64(sample) * @lamp).round().to_int_clamped(0, 65535)))
+  var lit = @film
+  for edit sample in lit {
+    sample = u16((F64(sample) * @lamp).round().to_int_clamped(0, 65535))
+  }
+
+  lit
 }
 
 fn infrared_share(pixel: Pixel, other: Pixel) -> F64 { F64(pixel[infrared]) / F64(other[infrared]) }

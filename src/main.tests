@@ -1,5 +1,4 @@
 // These tests run the real main on a simulated machine.
-import arrays
 import random
 import server/scenarios {
   CommandResult, check_all_or_nothing, read_file, read_file_bytes, run_command, start_command,
@@ -742,7 +741,7 @@ test "the mask agrees with the picture, the totals and the list, and changes non
 }
 
 // Red, green, blue and infrared, before they're rounded.
-type Light = [F64; 4]
+type Light = List<F64>
 
 fn rounded_to_even(value: F64) -> Int {
   nearest = value.round().to_int_clamped(0, 255)
@@ -756,7 +755,7 @@ fn exposed(width: Int, height: Int, light_at: fn(Int, Int) -> Light) -> Text {
   })
 }
 
-fn times(light: Light, share: F64) -> Light { arrays.map(light, value => value * share) }
+fn times(light: Light, share: F64) -> Light { light.map(value => value * share) }
 
 // Expects that just the dust and its margin are filled, and that nothing is listed.
 fn expect_only_filled(scan: Str, width: Int, dust_squares: [Square]) {
@@ -789,7 +788,7 @@ test "only dust is filled in a dense sky at the lamp's dim end" with scenarios {
 
 test "the film beyond a holder's bar isn't listed where the lamp is dim" with scenarios {
   scan = exposed(512, 20, (x, _) => if 352 <= x < 384 {
-    [1.0; 4]
+    List.filled(4, 1.0)
   } else {
     times([100.0, 60.0, 30.0, 126.0], 1.0 - 0.3 * F64(x) / 511.0)
   })
@@ -807,7 +806,7 @@ const clear_spot = Square { left: 20, top: 9, size: 6 }
 
 // Dense film with a clearer spot, beside 12 columns of bare light.
 fn beside_bare_light(x: Int, y: Int) -> Light {
-  if x < 12 { return [120.0; 4] }
+  if x < 12 { return List.filled(4, 120.0) }
   if clear_spot.has(x, y) { [75.0, 45.0, 25.0, 95.0] } else { [15.0, 10.0, 5.0, 95.0] }
 }
 
@@ -837,7 +836,7 @@ test "dust is filled and nothing is listed by a soft edge of bare light" with sc
   speck = Square { left: 76, top: 13, size: 6 }
   scan = exposed(192, 32, (x, y) => {
     covered = F64((x - 42).clamp(0, 12)) / 12.0
-    light = arrays.map([48.0, 28.0, 14.0, 60.0], film => film * covered + 120.0 * (1.0 - covered))
+    light = [48.0, 28.0, 14.0, 60.0].map(film => film * covered + 120.0 * (1.0 - covered))
     times(light, if speck.has(x, y) { 0.5 } else { 1.0 })
   })
 

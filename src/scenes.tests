@@ -220,7 +220,7 @@ test "nothing under a wide stain is filled and the stain is listed, however dens
   // No disc reaches every pixel of a stain's jagged rim, so a lone one there can be a thin flaw.
   for y, row in outcomes {
     for x, outcome in row {
-      if outcome == :filled { expect not is_in_disc(x, y, (x0, y0), stain_radius - 4) }
+      if is_in_disc(x, y, (x0, y0), stain_radius - 4) { expect outcome != :filled }
     }
   }
 
