@@ -60,7 +60,7 @@
   `--threshold` of that film's infrared. It spreads at least 32 rows upward, and any distance otherwise.
   It doesn't start from dirt that has much darker dirt within two pixels, which is a speck's soft edge.
 - For rule 15, the film all round a pixel is the nearest to its left and right, and above and below it,
-  within 32 pixels. Such detail is listed if a wide stain lies above it, and otherwise counts as clean.
+  within 32 pixels. Such detail is listed if it's well inside a wide stain, and otherwise counts as clean.
 - A flaw isn't wide just because its margin reaches into a wide stain.
 - A pixel that blocks exactly `--threshold` isn't dirt, and one that blocks exactly half isn't stained.
 - A flaw's width is that of the largest disc that fits inside it, so a slanted scratch is measured

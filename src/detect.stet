@@ -249,7 +249,7 @@ fn Detector.next_cells(edit self, height: Int) -> List<List<Cell>> {
 
   references = @next_references()
   top = @cells_above.size
-  var window = Window { settings: @settings, rows: replace(edit @cells_above, []), top }
+  var window = Window { settings: @settings, rows: replace(edit @cells_above, []), top, height }
 
   // A stain may spread up from the next strip. That has no references yet, so these stand in.
   // Nothing spreads through a clean row.
@@ -261,7 +261,7 @@ fn Detector.next_cells(edit self, height: Int) -> List<List<Cell>> {
   }
 
   window.spread_stains()
-  window.spare_detail(height, @max_width)
+  window.spare_detail(@max_width)
   window.rows.truncate(top + height)
   window.rows.split_off(top)
 }

@@ -17,7 +17,7 @@ fn Cell.is_in_stain(self) -> Bool { @grade is :stained | :dirty or @stain > 0 }
 const sides = [(-1, 0), (1, 0), (0, -1), (0, 1)]
 
 // The strip that's being judged, which starts at row `top`, with the rows above and below it.
-data Window { settings: Settings, rows: List<List<Cell>>, top: Int }
+data Window { settings: Settings, rows: List<List<Cell>>, top: Int, height: Int }
 
 fn Window.cell(self, x: Int, y: Int) -> Cell? {
   row = try @rows.get(y)
@@ -98,29 +98,38 @@ fn Window.is_level_all_round(self, x: Int, y: Int) -> Bool {
   has_film
 }
 
-// Whether a disc that's too wide to fill surely fits in the stain, with (x, y) at its bottom. Only
-// the rows above are settled, so the disc can't be any lower.
-fn Window.ends_wide_stain(self, x: Int, y: Int, max_width: Size) -> Bool {
-  left = x - (max_width + 1) / 2
-  for near_y in y - max_width..=y {
-    for near_x in left..=left + max_width {
-      if not (@cell(near_x, near_y) is some(cell) and cell.is_in_stain()) { return false }
+// Whether the stain fills a square of this size, in rows that are settled. Those below the strip
+// will be graded again.
+fn Window.has_stained_square(self, left: Int, top: Int, size: Int) -> Bool {
+  if top + size > @top + @height { return false }
+  for y in top..top + size {
+    for x in left..left + size {
+      if not (@cell(x, y) is some(cell) and cell.is_in_stain()) { return false }
     }
   }
 
   true
 }
 
+// Whether (x, y) is surely in a disc of stain that's too wide to fill. A disc touches the middle of
+// each side of its square.
+fn Window.is_in_wide_stain(self, x: Int, y: Int, max_width: Size) -> Bool {
+  middle = (max_width + 1) / 2
+  [(middle, max_width), (middle, 0), (0, middle), (max_width, middle)].any(((across, down)) => {
+    @has_stained_square(x - across, y - down, max_width + 1)
+  })
+}
+
 // Dirt that's level with the film all round it is the picture's detail. It only stays dirt where
 // it's sure to be left alone, so that its stain is listed.
-fn Window.spare_detail(edit self, height: Int, max_width: Size) {
+fn Window.spare_detail(edit self, max_width: Size) {
   var details = List<(Int, Int)>()
-  for y in @top..@top + height {
+  for y in @top..@top + @height {
     for x, cell in @rows[y] {
       if cell.grade == :dirty
           and not @settings.is_opaque_level(cell.infrared)
           and @is_level_all_round(x, y)
-          and not @ends_wide_stain(x, y, max_width) {
+          and not @is_in_wide_stain(x, y, max_width) {
         details.push((x, y))
       }
     }

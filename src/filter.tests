@@ -308,3 +308,15 @@ test "noise and an uneven lamp aren't a stain, so dust and scratches are still f
   expect places_with(rows, :left_alone) == []
   for (x, y) in differences(film, scan) { expect rows[y].outcomes[x] == :filled }
 }
+
+test "clear detail in a wide stain on dense film is listed, near the stain's top or side too" {
+  (eye_x, eye_y) = each((50, 36), (32, 52), (50, 60))
+  scan = draw(96, 96, (x, y) => {
+    if not (28 <= x < 80 and 33 <= y < 80) { return negative }
+    is_eye = is_in_disc(x, y, (eye_x, eye_y), 1)
+    dimmed(if is_eye { negative } else { [2000, 1200, 800, 42000] }, 0.8)
+  })
+
+  rows = filter_rows(scan, usual)
+  expect places_with(rows, :filled) == [] and rows[eye_y].outcomes[eye_x] == :left_alone
+}
