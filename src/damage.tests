@@ -1,5 +1,5 @@
 import random
-import ./points { spans_of }
+import ./points { Point, spans_of }
 
 // In a drawing, # was left alone and f was filled.
 fn surveyed(drawing: [Text]) -> List<Area> {
@@ -22,10 +22,10 @@ test "branches that meet further down are one area, and areas are listed as they
 
 // Floods each area of the whole drawing, a pixel at a time.
 fn model(drawing: [Text]) -> List<Area> {
-  var seen = Set<(Int, Int)>(), areas = List<Area>()
+  var seen = Set<Point>(), areas = List<Area>()
   for start_y, line in drawing {
     for start_x in 0..line.size {
-      var pending: List<(Int, Int)> = [(start_x, start_y)], xs = List<Int>(), ys = List<Int>()
+      var pending: List<Point> = [(start_x, start_y)], xs = List<Int>(), ys = List<Int>()
       while pending.pop() is some((x, y)) {
         if drawing.get(y)?.get(x) != '#' or seen.has((x, y)) { continue }
         seen.add((x, y))

@@ -1,14 +1,16 @@
 import random
-import ./pictures { Picture, differences, dimmed, draw, gray, is_in_disc, places, soiled }
+import ./defaults
+import ./pictures { Picture, differences, dimmed, draw, gray, is_in_disc, negative, places, soiled }
+import ./points { Point }
 
-fn dirty_places(picture: Picture, max_width: Size = 16) -> List<(Int, Int)> {
-  var detector = Detector(Settings { brightest: 65535, threshold: 15.0, leak: 0.1 }, max_width)
+fn dirty_places(picture: Picture, max_width: Size = 16) -> List<Point> {
+  var detector = Detector(defaults.detection, max_width)
   var rows = List<Row>()
   for pixels in picture { rows.append(detector.push(pixels)) }
   rows.append(detector.finish())
   expect rows.map(row => row.pixels) == picture
 
-  var found = List<(Int, Int)>()
+  var found = List<Point>()
   for y, row in rows {
     for span in row.soil.dirt {
       for x in span.start..span.end { found.push((x, y)) }
@@ -229,7 +231,7 @@ test "dark detail doesn't hide faint dirt on the pale film around it" {
 
 test "faint dirt is found beside a little bare light, where the lamp is brightest" {
   film = draw(320, 100, (x, _) => {
-    pixel: Pixel = if x < 10 { [65535; 4] } else { [20000, 12000, 8000, 42000] }
+    pixel: Pixel = if x < 10 { [65535; 4] } else { negative }
     dimmed(pixel, 1.0 - F64(x) / 1000.0)
   })
 
@@ -239,7 +241,7 @@ test "faint dirt is found beside a little bare light, where the lamp is brightes
 test "bare light with a strong cast only makes the film next to it look dirty" {
   (max_width, end) = each((16, 64), (40, 96), (100, 160))
   scan = draw(300, 40, (x, _) => {
-    if x < 20 { [45000, 62000, 60000, 62000] } else { [20000, 12000, 8000, 42000] }
+    if x < 20 { [45000, 62000, 60000, 62000] } else { negative }
   })
 
   expect dirty_places(scan, max_width) == places(scan, (x, _) => 20 <= x < end)
@@ -252,13 +254,13 @@ test "a holder doesn't carry the lamp's brightest film to its dimmest, however h
 }
 
 test "film isn't judged by the bare light above it, however high the limit" {
-  scan = draw(40, 600, (_, y) => if y < 400 { [65535; 4] } else { [20000, 12000, 8000, 42000] })
+  scan = draw(40, 600, (_, y) => if y < 400 { [65535; 4] } else { negative })
   expect dirty_places(scan, each(16, 100, 1000)) == []
 }
 
 // Judges a row that has these pixels, and then plenty of clean film.
 fn soil_of(pixels: List<Pixel>, film: Pixel, threshold: Int) -> Soil {
-  var detector = Detector(Settings { brightest: 65535, threshold: F64(threshold), leak: 0.1 }, 16)
+  var detector = Detector(Settings { ..defaults.detection, threshold: F64(threshold) }, 16)
   _ = detector.push(pixels + List.filled(20, film))
   detector.finish()[0].soil
 }

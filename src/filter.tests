@@ -1,16 +1,16 @@
 import random
-import ./pictures { Picture, differences, dimmed, draw, gray, is_in_disc, places, soiled }
+import ./defaults
+import ./pictures { Picture, differences, dimmed, draw, gray, is_in_disc, negative, places, soiled }
+import ./points { Point }
+import ./rectangles { Rectangle, between }
 
-const detection = detect.Settings { brightest: 65535, threshold: 15.0, leak: 0.1 }
-const usual = trace.Settings { max_width: 16, margin: 2, look_ahead: 64 }
-
-fn filter_rows(scan: Picture, tracing: trace.Settings) -> List<Repaired> {
-  var filter = Filter(detection, tracing), rows = List<Repaired>()
+pub fn filter_rows(scan: Picture, tracing: trace.Settings) -> List<Repaired> {
+  var filter = Filter(defaults.detection, tracing), rows = List<Repaired>()
   for pixels in scan { rows.append(filter.push(pixels)) }
   rows + filter.finish()
 }
 
-fn filtered(scan: Picture, tracing: trace.Settings = usual) -> Picture {
+fn filtered(scan: Picture, tracing: trace.Settings = defaults.tracing) -> Picture {
   filter_rows(scan, tracing).map(row => row.pixels)
 }
 
@@ -27,11 +27,11 @@ test "wide damage is left alone, with its tail, while a speck beside it is lifte
   expect differences(filtered(scan), damaged) == []
 }
 
-data Case { scan: Picture, dirt: Set<(Int, Int)>, tracing: trace.Settings }
+data Case { scan: Picture, dirt: Set<Point>, tracing: trace.Settings }
 
 // Makes a scan of random colors with a few opaque rectangles, so it's known which pixels are dirty.
 fn random_case(seed: u32, split: Bool) -> Case {
-  var rng = random.new(seed), dirt = Set<(Int, Int)>()
+  var rng = random.new(seed), dirt = Set<Point>()
   (width, height) = (rng.between(1, 14), rng.between(1, if rng.chance(0.3) { 170 } else { 14 }))
   for _ in 0..rng.below(3 + height / 5) {
     (left, top, right) = (rng.below(width), rng.below(height), rng.between(1, 5))
@@ -111,7 +111,7 @@ fn expect_fills_of_whole_scan(case: Case) {
     }),
   })
 
-  reach = Filter(detection, case.tracing).repairer.reach
+  reach = Filter(defaults.detection, case.tracing).repairer.reach
   for y, row in rows { expect row == fill.repair_row(whole, y, reach) }
 }
 
@@ -122,18 +122,18 @@ test "the moving band gives the same fills as the whole scan would" (seed: u32) 
 // From one end of the shorter scratches, the clean film at the other is just in or out of reach.
 test "the band is deep enough for a fill's whole reach, at the default limit" {
   length = each(35, 36, 37, 38, 120)
-  var rng = random.new(1), dirt = Set<(Int, Int)>()
+  var rng = random.new(1), dirt = Set<Point>()
   scan = draw(30, 400, (x, y) => {
     if 10 <= x < 14 and 150 <= y < 150 + length { dirt.add((x, y)) }
     [u16(rng.below(30000)), 9000, 9000, if dirt.has((x, y)) { 0 } else { 50000 }]
   })
 
-  expect_fills_of_whole_scan(Case { scan, dirt, tracing: usual })
+  expect_fills_of_whole_scan(Case { scan, dirt, tracing: defaults.tracing })
 }
 
 test "rows come out while the scan is still going in" {
-  tracing = trace.Settings { ..usual, split: each(false, true) }
-  var filter = Filter(detection, tracing), finished = 0
+  tracing = trace.Settings { ..defaults.tracing, split: each(false, true) }
+  var filter = Filter(defaults.detection, tracing), finished = 0
   for rows_in in 1..=1000 {
     finished += filter.push([gray(30000), [0, 0, 0, 0]]).size
     expect rows_in - finished <= 223
@@ -142,16 +142,14 @@ test "rows come out while the scan is still going in" {
 
 test "a fill reaches twice the width of the widest thin flaw and its margins, and no further" {
   scan = soiled(draw(1, 100, (_, _) => gray(30000)), 0.0, (_, y) => y >= 12)
-  outcomes = filter_rows(scan, usual).map(row => row.outcomes[0])
+  outcomes = filter_rows(scan, defaults.tracing).map(row => row.outcomes[0])
   expect outcomes == List.filled_by(100, y => {
     if y < 10 { fill.Outcome.kept } else if y < 10 + 40 { :filled } else { :left_alone }
   })
 }
 
-const negative: Pixel = [20000, 12000, 8000, 42000]
-
 // Returns the pixels that have this outcome.
-fn places_with(rows: [Repaired], outcome: fill.Outcome) -> List<(Int, Int)> {
+fn places_with(rows: [Repaired], outcome: fill.Outcome) -> List<Point> {
   places(rows.map(row => row.pixels), (x, y) => rows[y].outcomes[x] == outcome)
 }
 
@@ -162,21 +160,23 @@ fn under_dense_sky(width: Int, height: Int, horizon: Int) -> Picture {
 
 test "a wide stain is left alone where the film is clearer than the rest of the scan" {
   scan = soiled(under_dense_sky(128, 700, 540), 0.75, (x, y) => 24 <= x < 104 and 600 <= y < 680)
-  rows = filter_rows(scan, usual)
+  rows = filter_rows(scan, defaults.tracing)
   expect places_with(rows, :filled).size == 0
   expect places_with(rows, :left_alone) == places(scan, (x, y) => 22 <= x < 106 and 598 <= y < 682)
 }
 
 test "the lower edge of wide damage across the top of the scan isn't filled" {
   scan = soiled(draw(40, 200, (_, _) => negative), 0.5, (_, y) => y < 110)
-  outcomes = filter_rows(scan, usual).map(row => row.outcomes[0])
+  outcomes = filter_rows(scan, defaults.tracing).map(row => row.outcomes[0])
   expect not outcomes.has(:filled) and outcomes[109] == :left_alone
 }
 
 test "wide damage that covers most of its last tile is still measured as wide" {
   scan = soiled(draw(185, 100, (_, _) => negative), 0.8, (x, _) => x < 153)
-  expect places_with(filter_rows(scan, trace.Settings { ..usual, max_width: 31 }), :filled).size
-    == 0
+  expect places_with(
+    filter_rows(scan, trace.Settings { ..defaults.tracing, max_width: 31 }),
+    :filled,
+  ).size == 0
 }
 
 test "film isn't painted over with bare light that has a strong cast" {
@@ -184,18 +184,9 @@ test "film isn't painted over with bare light that has a strong cast" {
   expect differences(filtered(scan), scan).size == 0
 }
 
-// Damage that reaches past the scan's sides, top or bottom has only some of its edges in sight.
-data Damage { left: Int, top: Int, right: Int, bottom: Int, corner_radius: Int = 0 }
-
-fn Damage.has(self, x: Int, y: Int) -> Bool {
-  radius = @corner_radius
-  center =
-    (x.clamp(@left + radius, @right - 1 - radius), y.clamp(@top + radius, @bottom - 1 - radius))
-  is_in_disc(x, y, center, radius)
-}
-
-fn Damage.has_on_rim(self, x: Int, y: Int) -> Bool {
-  @has(x, y) and not (@has(x - 1, y - 1) and @has(x + 1, y + 1))
+fn is_on_rim(damage: Rectangle, radius: Int, x: Int, y: Int) -> Bool {
+  damage.has_rounded(x, y, radius)
+    and not (damage.has_rounded(x - 1, y - 1, radius) and damage.has_rounded(x + 1, y + 1, radius))
 }
 
 test "wide damage is never filled and its rim is listed, whatever the rest of the scan is like" (
@@ -208,14 +199,15 @@ test "wide damage is never filled and its rim is listed, whatever the rest of th
   (right, bottom) = (left + rng.between(71, 140), top + rng.between(71, 140))
   (width, height) = (right + 32, bottom + 32)
 
-  // It's surrounded by clean film, or else it covers most of the scan from one side.
-  damage = [
-    Damage { left, top, right, bottom },
-    Damage { left, top, right, bottom, corner_radius: 35 },
-    Damage { left: -9, top: -9, right: 999, bottom },
-    Damage { left: -9, top, right: 999, bottom: 999 },
-    Damage { left: -9, top: -9, right, bottom: 999 },
-    Damage { left, top: -9, right: 999, bottom: 999 },
+  // It's surrounded by clean film, or else it covers most of the scan from one side. Then it
+  // reaches past the scan's other edges, so only one of its own is in sight.
+  (damage, corner_radius) = [
+    (between(left, top, right, bottom), 0),
+    (between(left, top, right, bottom), 35),
+    (between(-9, -9, 999, bottom), 0),
+    (between(-9, top, 999, 999), 0),
+    (between(-9, -9, right, 999), 0),
+    (between(left, -9, 999, 999), 0),
   ][rng.below(6)]
 
   sky = if damage.top > 0 { [0, 640][rng.below(2)] } else { 0 }
@@ -223,17 +215,15 @@ test "wide damage is never filled and its rim is listed, whatever the rest of th
   (share, lamp_fade) = (0.8 - 0.7 * rng.float().powi(3), rng.float() / 4000.0)
   scan = draw(width, film.size, (x, y) => {
     lit = dimmed(film[y][x], 1.0 - lamp_fade * F64(x))
-    if damage.has(x, y - sky) { dimmed(lit, share) } else { lit }
+    if damage.has_rounded(x, y - sky, corner_radius) { dimmed(lit, share) } else { lit }
   })
 
   rows = filter_rows(scan, trace.Settings { max_width, margin: rng.below(3), look_ahead: 64 })
   expect places_with(rows, :filled).size == 0
-  for (x, y) in places(scan, (x, y) => damage.has_on_rim(x, y - sky)) {
+  for (x, y) in places(scan, (x, y) => is_on_rim(damage, corner_radius, x, y - sky)) {
     expect rows[y].outcomes[x] == :left_alone
   }
 }
-
-type Point = (Int, Int)
 
 // Returns the pixels of each disc that's one pixel over the limit, and lies wholly in `area`.
 fn in_wide_discs(area: Set<Point>, limit: Int) -> Set<Point> {
@@ -304,7 +294,7 @@ test "noise and an uneven lamp aren't a stain, so dust and scratches are still f
   })
 
   scan = soiled(film, 0.6, (x, y) => is_in_disc(x % 60, y % 50, (20, 20), 7) or y == 95 or x == 1)
-  rows = filter_rows(scan, usual)
+  rows = filter_rows(scan, defaults.tracing)
   expect places_with(rows, :left_alone) == []
   for (x, y) in differences(film, scan) { expect rows[y].outcomes[x] == :filled }
 }
@@ -317,6 +307,6 @@ test "clear detail in a wide stain on dense film is listed, near the stain's top
     dimmed(if is_eye { negative } else { [2000, 1200, 800, 42000] }, 0.8)
   })
 
-  rows = filter_rows(scan, usual)
+  rows = filter_rows(scan, defaults.tracing)
   expect places_with(rows, :filled) == [] and rows[eye_y].outcomes[eye_x] == :left_alone
 }

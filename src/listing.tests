@@ -1,8 +1,8 @@
 import random
+import ./defaults
 import ./points { Point, drawn, points_of, reachable }
 
-const detection = detect.Settings { brightest: 65535, threshold: 15.0, leak: 0.1 }
-const usual = trace.Settings { max_width: 16, margin: 2, look_ahead: 64, split: true }
+const splitting = trace.Settings { ..defaults.tracing, split: true }
 
 // In a drawing, # and H were left alone, and f was filled. H and f are opaque, and # nearly is.
 fn row_of(line: Str) -> Repaired {
@@ -17,7 +17,7 @@ fn row_of(line: Str) -> Repaired {
 }
 
 fn listed(tracing: trace.Settings, drawing: Str) -> List<Area> {
-  var lister = Lister(detection, tracing), areas = List<Area>()
+  var lister = Lister(defaults.detection, tracing), areas = List<Area>()
   for line in drawing.lines() { areas.append(lister.push(row_of(line))) }
   areas + lister.finish()
 }
@@ -29,7 +29,7 @@ test "lines go by their last rows, with retouch before holder on a tie" {
     H###.#...H
     """
     + each("", "\n..........")
-  expect listed(trace.Settings { ..usual, max_width: 1, margin: 1 }, drawing)
+  expect listed(trace.Settings { ..splitting, max_width: 1, margin: 1 }, drawing)
       .map(area => area.description())
     == [
       "retouch x=9 y=0 width=1 height=1 pixels=1",
@@ -74,7 +74,7 @@ fn in_order(areas: [Area]) -> List<Area> {
 test "the list agrees with a model, and counts each pixel that's left alone once" (seed: u32) {
   var rng = random.new(seed)
   (max_width, margin) = (rng.between(1, 5), rng.below(3))
-  tracing = trace.Settings { ..usual, max_width, margin, split: each(false, true) }
+  tracing = trace.Settings { ..splitting, max_width, margin, split: each(false, true) }
   (gaps, opaque_share) = (0.7 * rng.float(), rng.float())
   drawing = drawn(rng.between(1, 25), rng.between(1, 25), (_, _) => {
     if rng.chance(gaps) { return [".", "f"][rng.below(2)] }
@@ -88,7 +88,7 @@ test "the list agrees with a model, and counts each pixel that's left alone once
 }
 
 test "a holder that hasn't ended doesn't hold up the lines for damage that touches it" {
-  var lister = Lister(detection, usual), lines = 0
+  var lister = Lister(defaults.detection, splitting), lines = 0
   for y in 0..1000 {
     lines += lister.push(row_of("H" + ["#", "."][y % 2].repeat(30))).size
     expect lines >= y / 2 - 9

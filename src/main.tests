@@ -4,8 +4,10 @@ import server/scenarios {
   CommandResult, check_all_or_nothing, read_file, read_file_bytes, run_command, start_command,
   write_file,
 }
+import ./defaults
 import ./pictures { Picture, differences, dimmed, draw, places }
 import ./points { drawn }
+import ./rectangles { Rectangle, any_has, square }
 
 // Two clean rows of two 8-bit pixels. They're letters so that the tests can compare text.
 const tiny_scan = "abczdefzghizjklz"
@@ -20,6 +22,22 @@ fn refusal(exit_code: Int, message: Str) -> CommandResult {
 
 fn success(stdout: Str, summary: Str, list: Str = "") -> CommandResult {
   CommandResult { stdout, stderr: "{list}liftdust: {summary} left to retouch\n" }
+}
+
+test "the other tests' default settings are the command's" {
+  options = Options {
+    width: 1,
+    scan: none,
+    out: none,
+    list: none,
+    mask: none,
+    height: none,
+    big_endian: false,
+    ppm: false,
+    split: false,
+  }
+
+  expect options.detection() == defaults.detection and options.tracing() == defaults.tracing
 }
 
 test "a clean scan comes out as it went in" with scenarios {
@@ -627,19 +645,15 @@ test "a reader that goes away ends the tool with 141" with scenarios {
   })
 }
 
-data Square { left: Int, top: Int, size: Int }
-
-fn Square.has(self, x: Int, y: Int) -> Bool { 0 <= x - @left < @size and 0 <= y - @top < @size }
-
-fn Square.with_margin(self) -> Square { Square { left: @left - 2, top: @top - 2, size: @size + 4 } }
-
-fn Square.line(self) -> Text {
-  "retouch x={@left} y={@top} width={@size} height={@size} pixels={@size * @size}\n"
+// The list's line for damage that fills this rectangle.
+fn line_for(area: Rectangle) -> Text {
+  box = "x={area.left} y={area.top} width={area.width} height={area.height}"
+  "retouch {box} pixels={area.area()}\n"
 }
 
 // Film with bare light above and beside it. It's taller than all the stages hold, and no two of the
 // film's pixels are alike.
-fn dusty_scan(squares: [Square], seed: u32) -> Picture {
+fn dusty_scan(squares: [Rectangle], seed: u32) -> Picture {
   var rng = random.new(seed)
   draw(80, 400, (x, y) => {
     if x < 20 or y < 100 { return [65535; 4] }
@@ -649,7 +663,7 @@ fn dusty_scan(squares: [Square], seed: u32) -> Picture {
       u16(50 * y),
       u16(rng.between(42000, 43000)),
     ]
-    if squares.any(square => square.has(x, y)) { dimmed(film, 0.4) } else { film }
+    if any_has(squares, x, y) { dimmed(film, 0.4) } else { film }
   })
 }
 
@@ -659,25 +673,22 @@ test "with the default options, thin flaws are filled, wide ones are listed, and
   set_time_limit(120s)
   var rng = random.new(seed)
   sizes = [1, 16, 17, rng.between(2, 15), rng.between(18, 30), 17]
-  specks = List.filled_by(6, i => Square {
-    left: rng.between(23, 47),
-    top: 103 + 50 * i + rng.below(10),
-    size: sizes[i],
-  })
+  specks =
+    List.filled_by(6, i => square(rng.between(23, 47), 103 + 50 * i + rng.below(10), sizes[i]))
 
-  thin = specks.filter(speck => speck.size <= 16).map(speck => speck.with_margin())
-  wide = specks.filter(speck => speck.size > 16).map(speck => speck.with_margin())
+  thin = specks.filter(speck => speck.width <= 16).map(speck => speck.grown(2))
+  wide = specks.filter(speck => speck.width > 16).map(speck => speck.grown(2))
   scan = dusty_scan(specks, seed)
   with_tool(() => {
     input = Format.little_endian.encode(scan.flatten())
     expect run_command("-w 80 -o out --list list", input: input).exit_code == 0
-    expect read_file("list") == wide.map(square => square.line()).join("")
+    expect read_file("list") == wide.map(line_for).join("")
 
     pixels = Format.little_endian.decode(read_file_bytes("out") else [])
     expect pixels.size == 80 * 400
     picture = draw(80, 400, (x, y) => pixels[80 * y + x])
-    for (x, y) in differences(scan, picture) { expect thin.any(square => square.has(x, y)) }
-    for (x, y) in places(scan, (x, y) => thin.any(square => square.has(x, y))) {
+    for (x, y) in differences(scan, picture) { expect any_has(thin, x, y) }
+    for (x, y) in places(scan, (x, y) => any_has(thin, x, y)) {
       expect picture[y][x][3] >= 42000  // No dirt shows in the fill's infrared.
     }
   })
@@ -758,14 +769,14 @@ fn exposed(width: Int, height: Int, light_at: fn(Int, Int) -> Light) -> Text {
 fn times(light: Light, share: F64) -> Light { light.map(value => value * share) }
 
 // Expects that just the dust and its margin are filled, and that nothing is listed.
-fn expect_only_filled(scan: Str, width: Int, dust_squares: [Square]) {
+fn expect_only_filled(scan: Str, width: Int, dust_squares: [Rectangle]) {
   height = scan.size / 4 / width
-  filled = dust_squares.map(square => square.with_margin())
+  filled = dust_squares.map(speck => speck.grown(2))
   mask = List.filled_by(height, y => lettered(width, 1, (x, _) => {
-    if filled.any(square => square.has(x, y)) { "+" } else { "." }
+    if any_has(filled, x, y) { "+" } else { "." }
   }))
 
-  count = filled.sum(square => square.size * square.size)
+  count = filled.sum(speck => speck.area())
   split = each("", "--split")
   with_tool(() => {
     command = "-w {width} --height {height} --bits 8 --out out --mask - {split}"
@@ -775,7 +786,7 @@ fn expect_only_filled(scan: Str, width: Int, dust_squares: [Square]) {
 }
 
 test "only dust is filled in a dense sky at the lamp's dim end" with scenarios {
-  (spot, speck) = (Square { left: 452, top: 5, size: 6 }, Square { left: 496, top: 6, size: 3 })
+  (spot, speck) = (square(452, 5, 6), square(496, 6, 3))
   fade = each(0.25, 0.35)
   scan = exposed(512, 16, (x, y) => {
     dye = if x >= 352 and not spot.has(x, y) { 0.125 } else { 1.0 }
@@ -802,7 +813,7 @@ test "the film beyond a holder's bar isn't listed where the lamp is dim" with sc
   })
 }
 
-const clear_spot = Square { left: 20, top: 9, size: 6 }
+const clear_spot = square(20, 9, 6)
 
 // Dense film with a clearer spot, beside 12 columns of bare light.
 fn beside_bare_light(x: Int, y: Int) -> Light {
@@ -814,26 +825,26 @@ test "a clear spot in dense film beside bare light is kept" with scenarios {
   expect_only_filled(exposed(64, 24, beside_bare_light), 64, [])
 }
 
-fn soiled_beside_bare_light(squares: [Square]) -> Text {
+fn soiled_beside_bare_light(squares: [Rectangle]) -> Text {
   exposed(96, 36, (x, y) => {
-    times(beside_bare_light(x, y), if squares.any(square => square.has(x, y)) { 0.4 } else { 1.0 })
+    times(beside_bare_light(x, y), if any_has(squares, x, y) { 0.4 } else { 1.0 })
   })
 }
 
 test "dense film beside bare light still has its dust filled and its damage listed" with scenarios {
-  (speck, blot) = (Square { left: 20, top: 24, size: 3 }, Square { left: 60, top: 6, size: 20 })
+  (speck, blot) = (square(20, 24, 3), square(60, 6, 20))
   with_tool(() => {
     expect run_command("-w 96 --bits 8 --split", input: soiled_beside_bare_light([speck, blot]))
       == success(
         soiled_beside_bare_light([blot]),
         "36 rows read, 49 pixels filled, 1 area",
-        blot.with_margin().line(),
+        line_for(blot.grown(2)),
       )
   })
 }
 
 test "dust is filled and nothing is listed by a soft edge of bare light" with scenarios {
-  speck = Square { left: 76, top: 13, size: 6 }
+  speck = square(76, 13, 6)
   scan = exposed(192, 32, (x, y) => {
     covered = F64((x - 42).clamp(0, 12)) / 12.0
     light = [48.0, 28.0, 14.0, 60.0].map(film => film * covered + 120.0 * (1.0 - covered))
@@ -845,10 +856,10 @@ test "dust is filled and nothing is listed by a soft edge of bare light" with sc
 
 test "dust on pale film is filled where the lamp is brighter than on the colored film"
     with scenarios {
-  specks = [Square { left: 40, top: 5, size: 6 }, Square { left: 490, top: 5, size: 6 }]
+  specks = [square(40, 5, 6), square(490, 5, 6)]
   scan = exposed(512, 16, (x, y) => {
     film = if x < 150 { [60.0, 36.0, 18.0, 120.0] } else { [120.0, 114.0, 108.0, 120.0] }
-    share = if specks.any(speck => speck.has(x, y)) { 0.72 } else { 1.0 }
+    share = if any_has(specks, x, y) { 0.72 } else { 1.0 }
     times(film, (1.0 - 0.25 * (1.0 - F64(x) / 511.0)) * share)
   })
 

@@ -1,4 +1,5 @@
 // Helpers for tests that hold a whole picture in memory.
+import ./points { Point }
 import ./raw { Pixel }
 
 pub type Picture = List<List<Pixel>>
@@ -9,6 +10,9 @@ pub fn draw(width: Int, height: Int, pixel_at: fn(Int, Int) -> Pixel) -> Picture
 
 // Clean film, which the infrared sees straight through.
 pub fn gray(level: Int) -> Pixel { [u16(level), u16(level), u16(level), 50000] }
+
+// Clean film with an orange mask.
+pub const negative: Pixel = [20000, 12000, 8000, 42000]
 
 // Lets this share of the light through, in every channel, as dirt does.
 pub fn dimmed(pixel: Pixel, share: F64) -> Pixel {
@@ -24,13 +28,13 @@ pub fn soiled(picture: Picture, share: F64, is_covered: fn(Int, Int) -> Bool) ->
   })
 }
 
-pub fn is_in_disc(x: Int, y: Int, center: (Int, Int), radius: Int) -> Bool {
+pub fn is_in_disc(x: Int, y: Int, center: Point, radius: Int) -> Bool {
   (x - center.0).pow(2) + (y - center.1).pow(2) <= radius.pow(2)
 }
 
 // Returns the (x, y) of the pixels that `is_picked` picks, in reading order.
-pub fn places(picture: Picture, is_picked: fn(Int, Int) -> Bool) -> List<(Int, Int)> {
-  var found = List<(Int, Int)>()
+pub fn places(picture: Picture, is_picked: fn(Int, Int) -> Bool) -> List<Point> {
+  var found = List<Point>()
   for y, row in picture {
     for x in 0..row.size {
       if is_picked(x, y) { found.push((x, y)) }
@@ -40,6 +44,6 @@ pub fn places(picture: Picture, is_picked: fn(Int, Int) -> Bool) -> List<(Int, I
   found
 }
 
-pub fn differences(a: Picture, b: Picture) -> List<(Int, Int)> {
+pub fn differences(a: Picture, b: Picture) -> List<Point> {
   places(a, (x, y) => a[y][x] != b[y][x])
 }

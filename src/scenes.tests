@@ -1,24 +1,19 @@
 // These tests draw whole scenes, so they know where the dirt is, and what should become of every
 // pixel. They don't know how it's found.
 import random
-import ./detect
-import ./fill { Outcome, Repaired }
-import ./filter { Filter }
+import ./defaults
+import ./fill { Outcome }
+import ./filter { filter_rows }
 import ./pictures { dimmed, draw, is_in_disc }
 import ./raw { Pixel }
+import ./rectangles { Rectangle, square }
 import ./trace
 
-const margin = 2
-const negative: Pixel = [32000, 19000, 10000, 24000]
-
-data Patch { left: Int, top: Int, width: Int, height: Int }
-
-fn Patch.has(self, x: Int, y: Int, around: Int = 0) -> Bool {
-  -around <= x - @left < @width + around and -around <= y - @top < @height + around
-}
+// Its infrared is low enough that bare light can be 2.5 times as bright.
+const dim_film: Pixel = [32000, 19000, 10000, 24000]
 
 // It lets `share` of the light through.
-data Dirt { patch: Patch, share: F64 }
+data Dirt { place: Rectangle, share: F64 }
 
 fn float_between(edit rng: random.Rng, low: F64, high: F64) -> F64 {
   low + (high - low) * rng.float()
@@ -30,8 +25,8 @@ const on_dense_film = 0.55
 
 // A speck of up to 6 pixels each way, which lets at most this share of the light through.
 fn speck_at(edit rng: random.Rng, left: Int, top: Int, most: F64) -> Dirt {
-  patch = Patch { left, top, width: rng.between(1, 6), height: rng.between(1, 6) }
-  Dirt { patch, share: most * (1.0 - rng.float().powi(3)) }
+  place = Rectangle { left, top, width: rng.between(1, 6), height: rng.between(1, 6) }
+  Dirt { place, share: most * (1.0 - rng.float().powi(3)) }
 }
 
 // Makes film this many stops denser. Its dyes take `leak` of a stop of infrared for each.
@@ -67,21 +62,14 @@ fn Scene.outcomes(
       x = if is_mirrored { @width - 1 - along } else { along }
       var light = 1.0 + min(@fade, 0.0) - @fade * F64(x) / F64(@width)
       for dirt in @dirt {
-        if dirt.patch.has(x, y) { light *= dirt.share }
+        if dirt.place.has(x, y) { light *= dirt.share }
       }
 
       dimmed(film_at(x, y), light * (1.0 + noise * rng.normal()))
     },
   )
 
-  var rows = List<Repaired>()
-  var filter = Filter(
-    detect.Settings { brightest: 65535, threshold: 15.0, leak: 0.1 },
-    trace.Settings { max_width: 16, margin, look_ahead: 64, split: rng.chance(0.5) },
-  )
-  for pixels in scan { rows.append(filter.push(pixels)) }
-  rows.append(filter.finish())
-
+  rows = filter_rows(scan, trace.Settings { ..defaults.tracing, split: rng.chance(0.5) })
   List.filled_by(@height, y => List.filled_by(@width, x => {
     along = if is_mirrored { @width - 1 - x } else { x }
     if is_turned { rows[along].outcomes[y] } else { rows[y].outcomes[along] }
@@ -90,11 +78,12 @@ fn Scene.outcomes(
 
 // Expects that thin dirt is filled, that wide dirt is left alone, and that the rest is kept.
 fn Scene.expect_right(self, edit rng: random.Rng, film_at: fn(Int, Int) -> Pixel) {
+  margin = defaults.tracing.margin
   for y, row in @outcomes(edit rng, film_at) {
     for x, outcome in row {
-      right: Outcome = match @dirt.first_where(dirt => dirt.patch.has(x, y, margin)) {
+      right: Outcome = match @dirt.first_where(dirt => dirt.place.grown(margin).has(x, y)) {
         none => :kept
-        some(dirt) => if dirt.patch.width > 16 { :left_alone } else { :filled }
+        some(dirt) => if dirt.place.width > 16 { :left_alone } else { :filled }
       }
 
       if outcome != right { Log.line("at {(x, y)}") }
@@ -109,20 +98,20 @@ test "under an uneven lamp, only dirt is filled or listed, on dense film and bey
   set_time_limit(120s)
   var rng = random.new(seed)
   (stops, leak) = (float_between(edit rng, 1.0, 4.0), [0.0, 0.05, 0.05, 0.1][rng.below(4)])
-  sky = Patch { left: rng.between(60, 500), top: 0, width: rng.between(100, 700), height: 48 }
-  spot = Patch { left: sky.left + rng.below(90), top: 4, width: 6, height: 6 }
+  sky = Rectangle { left: rng.between(60, 500), top: 0, width: rng.between(100, 700), height: 48 }
+  spot = square(sky.left + rng.below(90), 4, 6)
 
   // The bar is a holder's, or wide damage. It stays clear of the specks.
   var dirt =
     List.filled_by(5, i => speck_at(edit rng, 20 + 150 * i + rng.below(10), 20, on_dense_film))
-  bar = Patch { left: 45 + 150 * rng.below(4) + rng.below(40), top: 0, width: 64, height: 48 }
+  bar = Rectangle { left: 45 + 150 * rng.below(4) + rng.below(40), top: 0, width: 64, height: 48 }
   if rng.chance(0.6) {
-    dirt.push(Dirt { patch: bar, share: [0.0, 0.5][rng.below(2)] })
+    dirt.push(Dirt { place: bar, share: [0.0, 0.5][rng.below(2)] })
   }
 
   scene = Scene { width: 640, height: 48, fade: float_between(edit rng, 0.2, 0.35), dirt }
   scene.expect_right(edit rng, (x, y) => {
-    if sky.has(x, y) and not spot.has(x, y) { denser(negative, stops, leak) } else { negative }
+    if sky.has(x, y) and not spot.has(x, y) { denser(dim_film, stops, leak) } else { dim_film }
   })
 }
 
@@ -140,11 +129,9 @@ fn expect_right_in_bare_light(edit rng: random.Rng, blur: Int, fade: F64) {
   bare = dimmed([24000; 4], float_between(edit rng, 1.05, 2.5))
   left = blur + rng.between(1, 70)
   top = if rng.chance(0.5) { 0 } else { blur + rng.between(1, 40) }
-  film = denser(negative, float_between(edit rng, 0.0, 4.0), [0.0, 0.05][rng.below(2)])
-  clear = [negative, white_film][rng.below(2)]
-  spots = List.filled_by(4, i => {
-    Patch { left: left + 20 * i + rng.below(9), top: top + rng.below(9), width: 6, height: 6 }
-  })
+  film = denser(dim_film, float_between(edit rng, 0.0, 4.0), [0.0, 0.05][rng.below(2)])
+  clear = [dim_film, white_film][rng.below(2)]
+  spots = List.filled_by(4, i => { square(left + 20 * i + rng.below(9), top + rng.below(9), 6) })
 
   dirt = List.filled_by(4, i => {
     speck_at(edit rng, left + 20 * i + rng.below(9), top + 20, on_dense_film)
@@ -157,7 +144,7 @@ fn expect_right_in_bare_light(edit rng: random.Rng, blur: Int, fade: F64) {
       return mixed(film, bare, min(F64(outside) / F64(max(blur, 1)), 1.0))
     }
 
-    if spots.any(spot => spot.has(x, y)) { clear } else { film }
+    if rectangles.any_has(spots, x, y) { clear } else { film }
   })
 }
 
@@ -182,12 +169,12 @@ test "on pale film, dust is filled and wide damage is listed, whichever end the 
   (edge, bare_from) =
     (rng.between(150, 300), if rng.chance(0.5) { 640 } else { rng.between(560, 639) })
   bare = dimmed([24000; 4], float_between(edit rng, 1.25, 2.5))
-  colored = denser(negative, float_between(edit rng, 0.0, 2.0), [0.0, 0.05][rng.below(2)])
+  colored = denser(dim_film, float_between(edit rng, 0.0, 2.0), [0.0, 0.05][rng.below(2)])
   var dirt =
     List.filled_by(4, i => speck_at(edit rng, 30 + 170 * i + rng.below(10), 20, on_clear_film))
   if rng.chance(0.5) {
-    blot = Patch { left: rng.between(400, 440), top: 6, width: rng.between(20, 80), height: 50 }
-    dirt.push(Dirt { patch: blot, share: float_between(edit rng, 0.3, on_clear_film) })
+    blot = Rectangle { left: rng.between(400, 440), top: 6, width: rng.between(20, 80), height: 50 }
+    dirt.push(Dirt { place: blot, share: float_between(edit rng, 0.3, on_clear_film) })
   }
 
   // White film can't be told from bare light until there's some color, so both can't come first.
@@ -207,13 +194,13 @@ test "nothing under a wide stain is filled and the stain is listed, however dens
 
   // The face may be smaller or larger than the stain, and may reach out of it on one side.
   (face_x, radius) = (x0 + rng.between(-4, 4), rng.between(17, 2 * stain_radius))
-  face = denser(negative, float_between(edit rng, 1.0, 5.0), [0.0, 0.02, 0.05][rng.below(3)])
+  face = denser(dim_film, float_between(edit rng, 1.0, 5.0), [0.0, 0.02, 0.05][rng.below(3)])
   eye_radius = rng.between(0, 4)
   dirt = [speck_at(edit rng, x0 - 3, y0 + 8, on_dense_film)]
   scene = Scene { width: 320, height: 240, fade: float_between(edit rng, 0.0, 0.1), dirt }
   outcomes = scene.outcomes(edit rng, (x, y) => {
     is_eye = is_in_disc((x - x0).abs(), y, (8, y0), eye_radius)
-    film = if is_in_disc(x, y, (face_x, y0), radius) and not is_eye { face } else { negative }
+    film = if is_in_disc(x, y, (face_x, y0), radius) and not is_eye { face } else { dim_film }
     if is_in_disc(x, y, (x0, y0), stain_radius) { dimmed(film, share) } else { film }
   })
 
@@ -231,14 +218,14 @@ test "detail isn't filled if it has as much infrared as the film all round it" (
   var rng = random.new(seed)
   (size, rim) =
     (rng.between(1, 14), if rng.chance(0.5) { rng.between(1, 4) } else { rng.between(5, 40) })
-  detail = Patch { left: rng.between(50, 81), top: rng.between(50, 81), width: size, height: size }
+  detail = square(rng.between(50, 81), rng.between(50, 81), size)
 
   // The film round it is as dark in the infrared as its dyes could make it, or a little less.
-  around = denser(negative, float_between(edit rng, 2.5, 5.0), float_between(edit rng, 0.07, 0.1))
+  around = denser(dim_film, float_between(edit rng, 2.5, 5.0), float_between(edit rng, 0.07, 0.1))
   scene = Scene { width: 256, height: 160, fade: 0.0, dirt: [] }
   outcomes = scene.outcomes(edit rng, (x, y) => {
-    if detail.has(x, y) { return [negative[0], negative[1], negative[2], around[3]] }
-    if detail.has(x, y, rim) { around } else { negative }
+    if detail.has(x, y) { return [dim_film[0], dim_film[1], dim_film[2], around[3]] }
+    if detail.grown(rim).has(x, y) { around } else { dim_film }
   })
 
   expect not outcomes.any(row => row.has(:filled))
@@ -247,13 +234,13 @@ test "detail isn't filled if it has as much infrared as the film all round it" (
 test "soft dust and scratches are filled where they cross into dense film" (seed: u32) {
   var rng = random.new(seed)
   edge = rng.between(64, 95)
-  dense = denser(negative, float_between(edit rng, 1.0, 4.0), float_between(edit rng, 0.0, 0.1))
+  dense = denser(dim_film, float_between(edit rng, 1.0, 4.0), float_between(edit rng, 0.0, 0.1))
   (speck_x, darkest) = (edge + rng.between(-6, 6), float_between(edit rng, 0.1, 0.5))
   scene = Scene { width: 192, height: 64, fade: 0.0, dirt: [] }
   outcomes = scene.outcomes(edit rng, (x, y) => {
     from_dirt = min(F64((x - speck_x).pow(2) + (y - 16).pow(2)).sqrt(), 2.0 * F64((y - 40).abs()))
     share = darkest + (1.0 - darkest) * min(from_dirt / 6.0, 1.0)
-    dimmed(if x < edge { negative } else { dense }, share)
+    dimmed(if x < edge { dim_film } else { dense }, share)
   })
 
   expect not outcomes.any(row => row.has(:left_alone))
