@@ -8,6 +8,7 @@ import ./defaults
 import ./pictures { Picture, differences, dimmed, draw, places }
 import ./points { drawn }
 import ./rectangles { Rectangle, any_has, square }
+import ./scans { Light, exposed, mask_of, scan_of, times }
 
 // Two clean rows of two 8-bit pixels. They're letters so that the tests can compare text.
 const tiny_scan = "abczdefzghizjklz"
@@ -119,96 +120,71 @@ test "--look-ahead decides how much of a wide flaw's tail is left alone" with sc
   })
 }
 
-// Draws an 8-bit scan, whose pixels are four letters each.
-fn lettered(width: Int, height: Int, pixel_at: fn(Int, Int) -> Text) -> Text {
-  List.filled_by(width * height, i => pixel_at(i % width, i / width)).join("")
-}
-
-// The stain blocks 12% of the infrared. Over the eye it blocks 18%, which makes that dirt.
-const skin = "P@0z"
-const stained_skin = "F8*k"
-const stained_eye = "p`Hd"
-const dust = "###!"
+const limit_of_three = "--bits 8 --max-width 3 --margin 0"
 
 test "an eye under a faint, wide stain is left alone and listed" with scenarios {
-  scan = lettered(32, 32, (x, y) => {
-    if 14 <= x < 17 and 14 <= y < 17 { return stained_eye }
-    if 6 <= x < 26 and 6 <= y < 26 { stained_skin } else { skin }
-  })
-
+  (eye, stain) = (square(14, 14, 3), square(6, 6, 20))
+  scan =
+    drawn(32, 32, (x, y) => if eye.has(x, y) { "e" } else if stain.has(x, y) { "~" } else { "." })
   with_tool(() => {
-    expect run_command("-w 32 --bits 8", input: scan) == success(
-      scan,
+    expect run_on(scan, "") == success(
+      scan_of(scan),
       "32 rows read, 0 pixels filled, 1 area",
       "retouch x=12 y=12 width=7 height=7 pixels=49\n",
     )
   })
 }
 
-// Six rows of twelve pixels, with a stain of this size at (1, 1).
-fn stained_scan(
-  width: Int,
-  height: Int,
-  eye: (Int, Int)? = none,
-  speck: (Int, Int)? = none,
-) -> Text {
-  lettered(12, 6, (x, y) => {
-    if eye == (x, y) { return stained_eye }
-    if speck == (x, y) { return dust }
-    if 1 <= x <= width and 1 <= y <= height { stained_skin } else { skin }
-  })
-}
-
-const limit_of_three = "--bits 8 --max-width 3 --margin 0"
+const eye_and_dust = """
+  ............
+  .~~~~.......
+  .~e~~.......
+  .~~~~....#..
+  .~~~~.......
+  ............
+  """
 
 test "dirt in a stain that's just over the limit is left alone, and dust beside it is lifted"
     with scenarios {
   with_tool(() => {
-    expect run_command(
-      "-w 12 {limit_of_three}",
-      input: stained_scan(4, 4, eye: (2, 2), speck: (9, 3)),
+    expect run_on(eye_and_dust, "--max-width 3 --margin 0") == success(
+      scan_of(eye_and_dust.replace("#", ".")),
+      "6 rows read, 1 pixel filled, 1 area",
+      "retouch x=2 y=2 width=1 height=1 pixels=1\n",
     )
-      == success(
-        stained_scan(4, 4, eye: (2, 2)),
-        "6 rows read, 1 pixel filled, 1 area",
-        "retouch x=2 y=2 width=1 height=1 pixels=1\n",
-      )
   })
 }
 
 test "dirt in a stain that's as wide as the limit is filled from the stain" with scenarios {
+  scan = """
+    ............
+    .~~~~~~~~~~.
+    .~~~~e~~~~~.
+    .~~~~~~~~~~.
+    ............
+    ............
+    """
   with_tool(() => {
-    expect run_command("-w 12 {limit_of_three}", input: stained_scan(10, 3, eye: (5, 2)))
-      == success(stained_scan(10, 3), "6 rows read, 1 pixel filled, 0 areas")
+    expect run_on(scan, "--max-width 3 --margin 0")
+      == success(scan_of(scan.replace("e", "~")), "6 rows read, 1 pixel filled, 0 areas")
   })
 }
 
 test "a wide stain with no dirt in it isn't listed" with scenarios {
+  scan = eye_and_dust.replace("e", "~").replace("#", ".")
   with_tool(() => {
-    expect run_command("-w 12 {limit_of_three}", input: stained_scan(4, 4))
-      == success(stained_scan(4, 4), "6 rows read, 0 pixels filled, 0 areas")
+    expect run_on(scan, "--max-width 3 --margin 0")
+      == success(scan_of(scan), "6 rows read, 0 pixels filled, 0 areas")
   })
 }
 
 test "blocking exactly half of the threshold isn't a stain" with scenarios {
   row = "P@0x" + "P@0l".repeat(13) + "P@0x".repeat(10)
-  scan = lettered(24, 13, (x, y) => if (x, y) == (7, 6) { dust } else { row[4 * x..4 * x + 4] })
+  with_dust = row[..4 * 7] + scan_of("#") + row[4 * 8..]
+  scan = row.repeat(6) + with_dust + row.repeat(6)
   with_tool(() => {
     expect run_command("-w 24 {limit_of_three} --threshold 20", input: scan)
       == success(row.repeat(13), "13 rows read, 1 pixel filled, 0 areas")
-  })
-}
-
-// Turns a drawing into an 8-bit scan, with # for dust and ~ for a stain. H is opaque, and h lets
-// just too much infrared through to be.
-fn scan_of(drawing: Str) -> Text {
-  lines = drawing.lines()
-  lettered(lines[0].size, lines.size, (x, y) => match lines[y][x] {
-    '#' => dust
-    '~' => stained_skin
-    'H' => "\u{1}\u{1}\u{1}\u{3}"
-    'h' => "\u{1}\u{1}\u{1}\u{4}"
-    else => skin
   })
 }
 
@@ -293,7 +269,7 @@ test "a scratch that reaches the holder is filled, and a blot that does gets its
     write_file("scan", scan_of(scan))
     expect run_command("scan -w 28 --bits 8 --height 20 --ppm -o out --list list {options}")
       == success("", summary)
-    colors = lettered(28, 20, (x, y) => restored[4 * (28 * y + x)..][..3])
+    colors = List.filled_by(28 * 20, i => restored[4 * i..][..3]).join("")
     expect read_file("out") == "P6\n28 20\n255\n{colors}" and read_file("list") == list
   })
 }
@@ -345,13 +321,6 @@ test "at the default limits, a scratch's stub is all holder" with scenarios {
   })
 }
 
-// Turns a drawing into a mask, with . for black, + for gray and # for white.
-fn mask_of(drawing: Str) -> Text {
-  lines = drawing.lines()
-  shades = lines.join("").replace(".", "\u{0}").replace("+", "\u{1}").replace("#", "\u{2}")
-  "P5\n{lines[0].size} {lines.size}\n2\n{shades}"
-}
-
 const speck_and_blot = """
   ............
   .......####.
@@ -381,7 +350,9 @@ test "the mask is gray for a speck and white for a blot, and replaces a file" wi
 
 test "a filled margin is gray though its value stays, and the mask ignores the scan's format"
     with scenarios {
-  scan = lettered(8, 6, (x, y) => if (x, y) is (0, 0) | (5, 3) { "######!!" } else { "PP@@00zz" })
+  // Each byte is doubled, to make 16-bit samples.
+  dusty = scan_of(drawn(8, 6, (x, y) => if (x, y) is (0, 0) | (5, 3) { "#" } else { "." }))
+  scan = dusty.bytes.flat_map(byte => [byte, byte])
   shades = """
     ++......
     ++......
@@ -561,7 +532,7 @@ test "the scan isn't overwritten" with scenarios {
   })
 }
 
-const specked_row = skin.repeat(3) + dust + skin.repeat(3)
+const specked_row = scan_of("...#...")
 
 test "a piped scan isn't overwritten" with scenarios {
   option = each("--out", "--list", "--mask")
@@ -590,7 +561,7 @@ test "a piped scan's mask replaces an earlier one, even another frame's" with sc
 test "the mask doesn't replace a piped scan that has a header, or that looks like a mask"
     with scenarios {
   (file, piped) =
-    each(("header" + skin.repeat(3), skin.repeat(3)), (mask_of("..+"), mask_of("..+")))
+    each(("header" + scan_of("..."), scan_of("...")), (mask_of("..+"), mask_of("..+")))
   with_tool(() => {
     write_file("scan", file)
     expect run_command("-w 3 --height 1 --bits 8 --mask scan", input: piped) == refusal(
@@ -605,7 +576,7 @@ test "a piped scan's output may replace an empty file" with scenarios {
   with_tool(() => {
     write_file("empty", "")
     expect run_command("-w 7 --bits 8 --list empty", input: specked_row)
-      == success(skin.repeat(7), "1 row read, 5 pixels filled, 0 areas")
+      == success(scan_of("......."), "1 row read, 5 pixels filled, 0 areas")
   })
 }
 
@@ -751,37 +722,17 @@ test "the mask agrees with the picture, the totals and the list, and changes non
   })
 }
 
-// Red, green, blue and infrared, before they're rounded.
-type Light = List<F64>
-
-fn rounded_to_even(value: F64) -> Int {
-  nearest = value.round().to_int_clamped(0, 255)
-  if F64(nearest) - value == 0.5 { nearest - nearest % 2 } else { nearest }
-}
-
-// Draws an 8-bit scan. Its samples have to be under 128, so that it's text.
-fn exposed(width: Int, height: Int, light_at: fn(Int, Int) -> Light) -> Text {
-  lettered(width, height, (x, y) => {
-    light_at(x, y).map(value => "{Char(u8(rounded_to_even(value)))}").join("")
-  })
-}
-
-fn times(light: Light, share: F64) -> Light { light.map(value => value * share) }
-
 // Expects that just the dust and its margin are filled, and that nothing is listed.
 fn expect_only_filled(scan: Str, width: Int, dust_squares: [Rectangle]) {
   height = scan.size / 4 / width
   filled = dust_squares.map(speck => speck.grown(2))
-  mask = List.filled_by(height, y => lettered(width, 1, (x, _) => {
-    if any_has(filled, x, y) { "+" } else { "." }
-  }))
-
+  mask = drawn(width, height, (x, y) => if any_has(filled, x, y) { "+" } else { "." })
   count = filled.sum(speck => speck.area())
   split = each("", "--split")
   with_tool(() => {
     command = "-w {width} --height {height} --bits 8 --out out --mask - {split}"
     expect run_command(command, input: scan)
-      == success(mask_of(mask.join("\n")), "{height} rows read, {count} pixels filled, 0 areas")
+      == success(mask_of(mask), "{height} rows read, {count} pixels filled, 0 areas")
   })
 }
 
