@@ -3,7 +3,7 @@
 import server/scenarios { CommandResult, read_file, read_file_bytes, run_command, write_file }
 import ./defaults
 import ./rectangles { Rectangle }
-import ./scans { scan_of }
+import ./scans { orange_film, scan_of }
 
 // Two clean rows of two 8-bit pixels. They're letters so that the tests can compare text.
 pub const tiny_scan = "abczdefzghizjklz"
@@ -99,6 +99,15 @@ test "--ppm writes the colors after a header, with their high bytes first" with 
   })
 }
 
+test "--ppm shows a speck as filled" with scenarios {
+  film = "1P2@304z"
+  scan = film.repeat(17) + `a(b$c"d0` + film.repeat(17)
+  with_tool(() => {
+    expect run_command("--width 7 --height 5 --margin 1 --ppm", input: scan)
+      == success("P6\n7 5\n65535\n" + "P1@203".repeat(35), "5 rows read, 9 pixels filled, 0 areas")
+  })
+}
+
 test "a scan of the wrong size is refused, and the old output is kept" with scenarios {
   with_tool(() => {
     write_file("out", "old")
@@ -114,6 +123,16 @@ test "a scan of the wrong size is refused, and the old output is kept" with scen
     expect run_command("scan -o out -w 1 --height 1")
       == refusal(1, "the scan has more rows than --height")
     expect read_file("out") == "old"
+  })
+}
+
+test "a piped scan that's cut short is refused, and no output appears" with scenarios {
+  with_tool(() => {
+    expect run_command("--width 3 --bits 8 --out clean", input: orange_film.repeat(10) + "x")
+      == refusal(1, "the scan ends 5 bytes into row 3. Check --width and --bits")
+    expect run_command("--width 3 --height 4 --bits 8 --out clean", input: orange_film.repeat(9))
+      == refusal(1, "the scan has only 3 rows, fewer than --height")
+    expect read_file("clean") is none
   })
 }
 

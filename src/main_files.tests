@@ -2,7 +2,7 @@
 // The scripts in test/ try the links, pipes and signals that a simulated machine can't show.
 import server/scenarios { check_all_or_nothing, read_file, run_command, start_command, write_file }
 import ./main { limit_of_three, refusal, success, tiny_scan, with_tool }
-import ./scans { mask_of, scan_of }
+import ./scans { mask_of, orange_film, scan_of }
 
 test "the scan isn't overwritten" with scenarios {
   with_tool(() => {
@@ -10,6 +10,11 @@ test "the scan isn't overwritten" with scenarios {
     expect run_command("scan --list scan -w 1") == refusal(2, "--list is the scan itself")
     expect run_command("scan -o new --list ./new -w 1") == refusal(2, "--list is the same as --out")
     expect read_file("scan") == tiny_scan
+
+    write_file("scan", orange_film.repeat(9))
+    expect run_command("scan --width 3 --bits 8 --out ./scan")
+      == refusal(2, "--out is the scan itself")
+    expect read_file("scan") == orange_film.repeat(9)
   })
 }
 

@@ -3,8 +3,10 @@ import random
 import server/scenarios { read_file, read_file_bytes, run_command, write_file }
 import ./main { line_for, success, with_tool }
 import ./pictures { Picture, differences, dimmed, draw, places }
+import ./points { drawn }
 import ./raw { Format, Pixel }
 import ./rectangles { Rectangle, any_has, square }
+import ./scans { orange_dust, orange_film, scan_of }
 
 // One row of 8-bit pixels. The fourth blocks about half of the infrared.
 const dusty_row = "aaazbbbzxxxz###Axxxzfffzgggz"
@@ -29,6 +31,38 @@ test "--leak is a percentage" with scenarios {
   with_tool(() => {
     expect run_command("-w 7 --bits 8 --leak 17", input: row).stdout == "xaaz".repeat(7)
     expect run_command("-w 7 --bits 8 --leak 18", input: row).stdout == row
+  })
+}
+
+// Both are two stops denser in red than the film, and # has one level less infrared than d.
+test "dense detail is kept down to just what --leak allows" with scenarios {
+  legend: List<(u8, Str)> = [('.', "xaaz"), ('d', "\u{1e}\u{14}\nZ"), ('#', "\u{1e}\u{14}\nY")]
+  clean = "................\n".repeat(3)
+  scan = clean + "...d........#...\n" + clean
+  with_tool(() => {
+    expect run_command("--width 16 --bits 8 --margin 0 --leak 11", input: scan_of(scan, legend))
+      == success(scan_of(scan.replace("#", "."), legend), "7 rows read, 1 pixel filled, 0 areas")
+  })
+}
+
+test "a speck on an edge is filled from each side of it" with scenarios {
+  legend: List<(u8, Str)> = [
+    ('d', "(\u{18}\u{10}|"),
+    ('.', orange_film),
+    ('#', "\u{5}\u{3}\u{2}\u{14}"),
+  ]
+  film = drawn(20, 20, (x, _) => if x < 10 { "d" } else { "." })
+  scan = drawn(20, 20, (x, y) => if square(9, 9, 3).has(x, y) {
+    "#"
+  } else if x < 10 {
+    "d"
+  } else {
+    "."
+  })
+
+  with_tool(() => {
+    expect run_command("--width 20 --bits 8 --margin 1", input: scan_of(scan, legend))
+      == success(scan_of(film, legend), "20 rows read, 25 pixels filled, 0 areas")
   })
 }
 
@@ -64,6 +98,21 @@ test "--look-ahead decides how much of a wide flaw's tail is left alone" with sc
       run_command("-w 6 --bits 8 --margin 0 --max-width 1 --look-ahead {kept_rows}", input: scan)
     expect result.stdout
       == clean_row.repeat(3 - kept_rows) + tail_row.repeat(kept_rows) + blotted_row.repeat(2)
+  })
+}
+
+test "a wide flaw's tail is left alone from --look-ahead above it, and all the way below"
+    with scenarios {
+  legend: List<(u8, Str)> = [('.', orange_film), ('#', orange_dust)]
+  (clean, tail) = ("............\n", ".....#......\n")
+  spared = tail.repeat(2) + "....####....\n".repeat(4) + tail.repeat(6)
+  command = "--width 12 --bits 8 --margin 0 --max-width 3 --look-ahead 2"
+  with_tool(() => {
+    expect run_command(command, input: scan_of(tail.repeat(4) + spared, legend)) == success(
+      scan_of(clean.repeat(4) + spared, legend),
+      "16 rows read, 4 pixels filled, 1 area",
+      "retouch x=4 y=4 width=4 height=12 pixels=24\n",
+    )
   })
 }
 

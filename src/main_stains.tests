@@ -3,7 +3,7 @@ import server/scenarios { run_command }
 import ./main { limit_of_three, run_on, success, with_tool }
 import ./points { drawn }
 import ./rectangles { square }
-import ./scans { exposed, scan_of, times }
+import ./scans { exposed, orange_dust, orange_film, scan_of, times }
 
 test "an eye under a faint, wide stain is left alone and listed" with scenarios {
   (eye, stain) = (square(14, 14, 3), square(6, 6, 20))
@@ -68,6 +68,26 @@ test "blocking exactly half of the threshold isn't a stain" with scenarios {
   with_tool(() => {
     expect run_command("-w 24 {limit_of_three} --threshold 20", input: scan)
       == success(row.repeat(13), "13 rows read, 1 pixel filled, 0 areas")
+  })
+}
+
+// The clear detail, c, has as little infrared as the dense film, d, so alone it would be dirt.
+test "clear detail that's level with the dense film round it is kept, and dust is filled"
+    with scenarios {
+  legend: List<(u8, Str)> = [
+    ('.', orange_film),
+    ('d', "\u{8}\u{5}\u{3}`"),
+    ('c', "xH0`"),
+    ('#', orange_dust),
+  ]
+  scan = drawn(32, 15, (x, y) => {
+    if (x, y) == (24, 7) { return "#" }
+    if square(6, 6, 3).has(x, y) { "c" } else if square(4, 4, 7).has(x, y) { "d" } else { "." }
+  })
+
+  with_tool(() => {
+    expect run_command("--width 32 --bits 8", input: scan_of(scan, legend))
+      == success(scan_of(scan.replace("#", "."), legend), "15 rows read, 25 pixels filled, 0 areas")
   })
 }
 

@@ -15,9 +15,19 @@ table pixel_for(letter: u8) -> Str {
   else => panic("no pixel has that letter")
 }
 
-pub fn scan_of(drawing: Str) -> Text {
-  drawing.lines().join("").bytes.map(letter => pixel_for(letter)).join("")
+// `legend` gives other pixels for some of the letters.
+pub fn scan_of(drawing: Str, legend: [(u8, Str)] = []) -> Text {
+  var scan = ""
+  for letter in drawing.lines().join("").bytes {
+    scan.add(legend.first_where(entry => entry.0 == letter)?.1 else pixel_for(letter))
+  }
+
+  scan
 }
+
+// For a legend. The dust lets a quarter of the light through the film.
+pub const orange_film = "xH0|"
+pub const orange_dust = "\u{1e}\u{12}\u{c}\u{1f}"
 
 // Red, green, blue and infrared, before they're rounded.
 pub type Light = List<F64>
