@@ -1,12 +1,21 @@
 // Finds dirt and stains, by comparing each pixel's infrared with that of clean film nearby.
 //
-// The scan is cut into square tiles, and each has a reference: a pixel that stands for its clean
-// film. That's usually one of its own, so that an uneven lamp doesn't look like dirt. A tile in
-// the middle of large damage has no clean pixel, and borrows a reference.
+// The scan is cut into square tiles, and is judged a strip of tiles at a time. Each tile needs a
+// pixel that stands for its clean film. That's usually one of its own, so that an uneven lamp
+// doesn't look like dirt. A strip goes through five stages, each of which has a file:
 //
-// Bare light beside the film would make a reference that all the film falls short of. Its infrared
-// alone can't tell it from clean film beside wide damage, so it's known by its lack of color.
-part detect_references, detect_stains, detect_steps, detect_survey
+// 1. detect_samples: A `Sample` sums up each tile, and gives a `Candidate` for its film.
+// 2. detect_leads: A `Lead` has the nearest candidate that's trusted, since a tile in the middle of
+//    damage or bare light has to borrow its film.
+// 3. detect_steps: Where the infrared drops in one step, the brighter side's film takes over.
+// 4. detect_grades: That film goes in the tile's `Reference`, which gives each pixel a `Grade`.
+// 5. detect_stains: In a `Window` of graded cells, stains spread and detail is spared.
+//
+// Then `find_soil` gathers each row's dirt and stains into spans.
+//
+// All the film would fall short of any bare light beside it. Infrared alone can't tell that light
+// from clean film beside wide damage, so it's known by its lack of color. That's its `Tint`.
+part detect_grades, detect_leads, detect_samples, detect_stains, detect_steps
 
 import ./raw { Pixel }
 import ./soiling { Soil }
@@ -36,28 +45,18 @@ fn Settings.is_level(self, level: u16, other: u16) -> Bool {
   100.0 * F64(level) >= (100.0 - @threshold / 2.0) * F64(other)
 }
 
-// A shaded pixel would be stained, but for its dyes.
-type Grade = clean | shaded | stained | dirty
-
-fn Settings.grade(self, pixel: Pixel, reference: Pixel) -> Grade {
-  if @is_opaque(pixel) { return :dirty }
-  if @is_level(pixel[infrared], reference[infrared]) { return :clean }
-  if not @is_darker(pixel, reference, @threshold / 2.0) { return :shaded }
-  if @is_darker(pixel, reference, @threshold) { :dirty } else { :stained }
-}
-
 // Returns true if more than this percentage of the infrared is missing, beyond what dyes explain.
-fn Settings.is_darker(self, pixel: Pixel, reference: Pixel, percent: F64) -> Bool {
+fn Settings.is_darker(self, pixel: Pixel, film: Pixel, percent: F64) -> Bool {
   // These are exact for a whole or half percentage, so rounding doesn't decide a tie.
-  (level, cutoff) = (100.0 * F64(pixel[infrared]), (100.0 - percent) * F64(reference[infrared]))
-  level < cutoff and level < cutoff * @dye_allowance(pixel, reference)
+  (level, cutoff) = (100.0 * F64(pixel[infrared]), (100.0 - percent) * F64(film[infrared]))
+  level < cutoff and level < cutoff * @dye_allowance(pixel, film)
 }
 
 // Cyan dye blocks a little infrared, so detail that's much darker in red gets an allowance. Dirt
 // darkens both about equally. Returns the least share of the infrared that the dyes could leave.
-fn Settings.dye_allowance(self, pixel: Pixel, reference: Pixel) -> F64 {
+fn Settings.dye_allowance(self, pixel: Pixel, film: Pixel) -> F64 {
   offset = F64(@brightest) / 256.0  // This keeps a red of zero from excusing anything at all.
-  red_share = (F64(pixel[red]) + offset) / (F64(reference[red]) + offset)
+  red_share = (F64(pixel[red]) + offset) / (F64(film[red]) + offset)
   min(red_share, 1.0).pow(@leak)
 }
 
@@ -116,18 +115,6 @@ fn Histogram.upper_quartile(self) -> Pixel? {
   none
 }
 
-// What a tile's pixels are judged by. Pale pixels that are only as much brighter than the film as
-// its dyes explain may be clearer film or bare light, so they never judge the colored ones.
-data Reference { film: Pixel, film_tint: Tint, pale: Pixel? }
-
-fn Reference.for_pixel(self, pixel: Pixel, settings: Settings) -> Pixel {
-  pale = @pale else return @film
-
-  // A pale pixel that's about as bright as the film may be film beside bare light.
-  is_level = settings.is_level(pixel[infrared], @film[infrared])
-  if is_level or not settings.is_paler(pixel, @film_tint) { @film } else { pale }
-}
-
 pub data Row { pixels: List<Pixel>, soil: Soil }
 
 pub type Detector {
@@ -135,11 +122,11 @@ pub type Detector {
   max_width: Size,
   wide_tiles: Int,  // Damage that darkens this many tiles in a row is too wide to fill.
   film_tint: Tint = :glaring,  // A pixel that's paler than this may be bare light.
-  film: Histogram,  // The pixels since that was last changed, unless they're paler or opaque.
+  histogram: Histogram,  // The pixels since that was last changed, unless they're paler or opaque.
   waiting: List<List<Pixel>> = [],
   leads: List<Lead?> = [],  // Those of the strip that was judged last.
-  strips_above: List<OwnFilm> = [],  // The last `wide_tiles` strips that were judged.
-  surveys_above: List<List<Survey>> = [],  // The last strip, if there's one.
+  films_above: List<List<Pixel?>> = [],  // The last `wide_tiles` strips that were judged.
+  samples_above: List<List<Sample>> = [],  // The last strip, if there's one.
   cells_above: List<List<Cell>> = [],  // Its pixels, as they were judged.
   pub readonly scan: ProofOnly<List<List<Pixel>>> = proof_only([]),  // Every row that came in.
   pub readonly judged: ProofOnly<List<Row>> = proof_only([]),  // Every row that went out.
@@ -154,14 +141,14 @@ pub fn Detector.new(settings: Settings, max_width: Size) -> Detector {
 
   // The tile beside a step may be up to a quarter clean, and its samples may miss a little more.
   wide_tiles = (max_width + tile_size / 3) / tile_size + 1
-  Detector { settings, max_width, wide_tiles, film: Histogram(settings.brightest) }
+  Detector { settings, max_width, wide_tiles, histogram: Histogram(settings.brightest) }
 }
 
 // Takes the scan's next row, and returns any earlier rows that can now be judged.
 pub fn Detector.push(edit self, take pixels: List<Pixel>) -> List<Row> {
   claim @scan == old @scan + [old pixels] and @judged == old @judged + result
 
-  @film.add_row(pixels, @settings, @film_tint)
+  @histogram.add_row(pixels, @settings, @film_tint)
   @scan = proof_only(@scan + [pixels])
   @waiting.push(pixels)
 
@@ -182,7 +169,7 @@ pub fn Detector.finish(edit self) -> List<Row> {
 // Returns true if an eighth of the lit pixels in the next rows could be film that's no paler than
 // `tint`. That's more than dust covers. Film passes over a third of the infrared that reaches it.
 fn Detector.shows_film(self, tint: Tint) -> Bool {
-  light = @film.upper_quartile() else return false
+  light = @histogram.upper_quartile() else return false
   rows = @waiting.first_items(learning_rows)
   lit = rows.sum(row => row.count(pixel => not @settings.is_opaque(pixel)))
   tinted = rows.sum(row => row.count(pixel => {
@@ -198,49 +185,41 @@ fn Detector.shows_film(self, tint: Tint) -> Bool {
 fn Detector.notice_film(edit self) {
   tint = Tint.all[..Int(@film_tint)].first_where(tint => @shows_film(tint)) else return
   @film_tint = tint
-  @film = Histogram(@settings.brightest)
-  for pixels in @waiting { @film.add_row(pixels, @settings, tint) }
+  @histogram = Histogram(@settings.brightest)
+  for pixels in @waiting { @histogram.add_row(pixels, @settings, tint) }
   @leads.clear()
-  @strips_above.clear()
-  @surveys_above.clear()
-}
-
-fn Detector.tile_reference(self, tile: Survey, film: Pixel) -> Reference {
-  alone = Reference { film, film_tint: @film_tint, pale: none }
-  pale = tile.pale else return alone
-  could_be_film =
-    pale[infrared] > film[infrared] and not @settings.is_darker(film, pale, @settings.fade())
-  if could_be_film { Reference { ..alone, pale } } else { alone }
+  @films_above.clear()
+  @samples_above.clear()
 }
 
 // Returns a reference for each tile of the first strip that's waiting, and moves on to the next.
 fn Detector.next_references(edit self) -> List<Reference> {
-  surveys = @surveys_above + @waiting.chunks(tile_size).map(strip => {
+  samples = @samples_above + @waiting.chunks(tile_size).map(strip => {
     List.filled_by(strip[0].size.ceil_div(tile_size), i => {
-      @settings.survey(tile_samples(strip, i * tile_size), @film_tint)
+      @settings.sample(some_pixels(strip, i * tile_size), @film_tint)
     })
   })
 
-  first = @surveys_above.size
-  tiles = surveys[first]
-  ahead = List.filled_by(min(1 + @wide_tiles, surveys.size - first), y => {
-    List.filled_by(tiles.size, x => @settings.judging_film(surveys, x, first + y))
+  first = @samples_above.size
+  tiles = samples[first]
+  ahead = List.filled_by(min(1 + @wide_tiles, samples.size - first), y => {
+    List.filled_by(tiles.size, x => @settings.judging_film(samples, x, first + y))
   })
 
   // Until some film has been seen, every pixel is opaque and no reference is needed.
   var nearest = List<Pixel>()
-  if @film.upper_quartile() is some(film) {
-    candidates = List.filled_by(tiles.size, x => @settings.candidate(surveys, x, first, film))
+  if @histogram.upper_quartile() is some(film) {
+    candidates = List.filled_by(tiles.size, x => @settings.candidate(samples, x, first, film))
     @leads = @settings.choose_leads(candidates, film, @leads)
-    nearest = @leads.map(lead => lead?.reference() else film)
+    nearest = @leads.map(lead => lead?.lit_film() else film)
   }
 
-  judges = @settings.across_steps(nearest, @strips_above + ahead, @strips_above.size, @wide_tiles)
-  @surveys_above = [tiles]
-  @strips_above.push(ahead[0])
-  if @strips_above.size > @wide_tiles { @strips_above.remove(0) }
+  judges = @settings.across_steps(nearest, @films_above + ahead, @films_above.size, @wide_tiles)
+  @samples_above = [tiles]
+  @films_above.push(ahead[0])
+  if @films_above.size > @wide_tiles { @films_above.remove(0) }
 
-  List.filled_by(judges.size, x => @tile_reference(tiles[x], judges[x]))
+  List.filled_by(judges.size, x => @settings.reference(judges[x], tiles[x], @film_tint))
 }
 
 // Returns the cells of the first `height` rows that are waiting.
@@ -276,34 +255,6 @@ fn Detector.judge_strip(edit self) -> List<Row> {
   rows = judge_rows(replace(edit @waiting, later), @cells_above)
   @judged = proof_only(@judged + rows)
   rows
-}
-
-// With no references, no film has been seen yet, and every pixel is dirt.
-fn grade_row(pixels: [Pixel], references: [Reference], settings: Settings) -> List<Cell> {
-  claim result.size == pixels.size and every x, cell in result {
-    cell.grade
-      == if references.get(x / tile_size) is some(reference) {
-        settings.grade(pixels[x], reference.for_pixel(pixels[x], settings))
-      } else {
-        Grade.dirty
-      }
-  }
-
-  var cells = pixels.map(pixel => Cell { infrared: pixel[infrared], grade: :dirty })
-  for x in 0..min(pixels.size, references.size * tile_size) {
-    reference = references[x / tile_size]
-
-    // Nearly every pixel is as bright as its film, and this saves choosing what to judge it by.
-    is_plain = settings.is_level(pixels[x][infrared], reference.film[infrared])
-      and not settings.is_opaque(pixels[x])
-    cells[x].grade = if is_plain {
-      :clean
-    } else {
-      settings.grade(pixels[x], reference.for_pixel(pixels[x], settings))
-    }
-  }
-
-  cells
 }
 
 fn judge_rows(take strip: List<List<Pixel>>, cells: [List<Cell>]) -> List<Row> {

@@ -1,18 +1,10 @@
-// Finds the part of a stain that passes for dye.
+// Stage 5: finds the part of a stain that passes for dye, and the detail that passes for dirt.
 //
 // Dense film is allowed less infrared, so a stain may only show on the clear film in and around a
 // face. Those parts would then look like thin dirt. But dyes darken just the dense film, while a
 // stain leaves both with the same infrared. So dyes are no excuse for film that joins dirt, and has
 // about as little infrared as that dirt.
 part of detect
-
-data Cell {
-  infrared: u16,
-  grade: Grade,
-  stain: u16 = 0,  // The infrared of the dirt whose stain has spread here, if any has.
-}
-
-fn Cell.is_in_stain(self) -> Bool { @grade is :stained | :dirty or @stain > 0 }
 
 const sides = [(-1, 0), (1, 0), (0, -1), (0, 1)]
 
@@ -47,30 +39,31 @@ fn Window.is_soft_edge(self, x: Int, y: Int) -> Bool {
   false
 }
 
-data Spread { x: Int, y: Int, stain: u16 }
+// A stained place whose neighbors are still to be tried.
+data Source { x: Int, y: Int, stain: u16 }
 
 // Spreads stains from the dirt, and from the last row above the strip.
 fn Window.spread_stains(edit self) {
-  var pending = List<Spread>()
+  var pending = List<Source>()
   for y in max(@top - 1, 0)..@rows.size {
     for x, cell in @rows[y] {
       stain = if cell.grade == :dirty { cell.infrared } else { cell.stain }
       if stain > 0
           and sides.any(((dx, dy)) => @can_spread(x + dx, y + dy, stain))
           and not (cell.grade == :dirty and @is_soft_edge(x, y)) {
-        pending.push(Spread { x, y, stain })
+        pending.push(Source { x, y, stain })
       }
     }
   }
 
   // The faintest stain spreads furthest, so if it goes first, no pixel is reached twice.
-  pending.sort_by(spread => spread.stain)
+  pending.sort_by(source => source.stain)
   while pending.pop() is some(from) {
     for (dx, dy) in sides {
       (x, y) = (from.x + dx, from.y + dy)
       if @can_spread(x, y, from.stain) {
         @rows[y][x].stain = from.stain
-        pending.push(Spread { x, y, stain: from.stain })
+        pending.push(Source { x, y, stain: from.stain })
       }
     }
   }

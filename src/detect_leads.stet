@@ -1,16 +1,9 @@
-// Chooses the reference that each tile is judged by.
+// Stage 2: decides which tiles' candidates to trust, and what the other tiles borrow.
 //
 // A tile that's much darker than the film elsewhere may be damaged, or just badly lit. A pale one
 // may be film or bare light. So each is compared with the nearest film that's trusted, and borrows
 // that if it can't be trusted itself.
 part of detect
-
-// The pixel that stands for a tile's clean film, unless the tile is mostly damage or bare light.
-data Candidate {
-  pixel: Pixel,
-  may_be_bare: Bool,
-  is_usual: Bool,  // It's within the threshold of the whole scan's film, or brighter.
-}
 
 // What a tile passes on to those beside and below it.
 data Lead {
@@ -22,7 +15,8 @@ data Lead {
 
 fn Lead.trusting(own: Pixel) -> Lead { Lead { film: own, own } }
 
-fn Lead.reference(self) -> Pixel {
+// Returns the trusted film, as the lamp would show it here.
+fn Lead.lit_film(self) -> Pixel {
   var lit = @film
   for edit sample in lit {
     sample = u16((F64(sample) * @lamp).round().to_int_clamped(0, 65535))
@@ -35,7 +29,7 @@ fn infrared_share(pixel: Pixel, other: Pixel) -> F64 { F64(pixel[infrared]) / F6
 
 // Returns the lead of a tile, by way of one neighbor.
 fn Settings.follow(self, neighbor: Lead, tile: Candidate) -> Lead {
-  (own, reference) = (tile.pixel, neighbor.reference())
+  (own, film) = (tile.pixel, neighbor.lit_film())
   borrowed = Lead { ..neighbor, distance: neighbor.distance + 1, own }
   if @is_opaque(own) { return borrowed }
 
@@ -45,23 +39,23 @@ fn Settings.follow(self, neighbor: Lead, tile: Candidate) -> Lead {
 
   // A pale tile that's brighter than that is taken for bare light, which still shows the lamp.
   slack = if is_beyond_gap { @threshold } else { @fade() }
-  if tile.may_be_bare and not is_as_bright(reference, own, slack) {
+  if tile.may_be_bare and not is_as_bright(film, own, slack) {
     if is_step { return borrowed }
     return Lead { ..borrowed, lamp: neighbor.lamp * infrared_share(own, neighbor.own) }
   }
 
-  is_explained = not @is_darker(own, reference, @fade())
-  if is_as_bright(own, reference, @threshold) and (is_explained or is_beyond_gap or tile.is_usual) {
+  is_explained = not @is_darker(own, film, @fade())
+  if is_as_bright(own, film, @threshold) and (is_explained or is_beyond_gap or tile.is_usual) {
     return Lead.trusting(own)
   }
 
-  is_past_damage = @grade(neighbor.own, own) == :dirty and @grade(own, reference) != :dirty
+  is_past_damage = @grade(neighbor.own, own) == :dirty and @grade(own, film) != :dirty
   if not (is_explained or is_past_damage) { return borrowed }
 
   // Dyes explain this tile, but so would a stain, so it isn't trusted. It still shows the lamp
-  // fading. It never makes the reference brighter, since the dyes may be thinning out instead.
+  // fading. It never makes the film brighter, since the dyes may be thinning out instead.
   change = if is_step {
-    min(infrared_share(own, reference) / @dye_allowance(own, reference), 1.0)
+    min(infrared_share(own, film) / @dye_allowance(own, film), 1.0)
   } else {
     infrared_share(own, neighbor.own)
   }

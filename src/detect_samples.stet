@@ -1,8 +1,8 @@
-// Finds the film that each tile shows, apart from any bare light and its soft edge.
+// Stage 1: finds the film that each tile shows, apart from any bare light and its soft edge.
 part of detect
 
-// What a tile's samples show. It has no film of its own if most of them could be bare light.
-data Survey {
+// What some of a tile's pixels show. It has no film of its own if most of them could be bare light.
+data Sample {
   overall: Pixel,  // The upper quartile of them all.
   pale: Pixel?,    // That of those that could be bare light.
   film: Pixel?,    // That of the rest.
@@ -10,22 +10,22 @@ data Survey {
 }
 
 // Returns about a hundred of a tile's pixels, from the darkest in infrared to the brightest.
-fn tile_samples(strip: [List<Pixel>], left: Int) -> List<Pixel> {
+fn some_pixels(strip: [List<Pixel>], left: Int) -> List<Pixel> {
   width = min(tile_size, strip[0].size - left)
   area = width * strip.size
   step = (area / 96) | 1  // An odd step visits every column of a whole tile.
-  var samples =
+  var pixels =
     List.filled_by(area.ceil_div(step), i => strip[i * step / width][left + i * step % width])
-  samples.sort_by(pixel => pixel[infrared])
-  samples
+  pixels.sort_by(pixel => pixel[infrared])
+  pixels
 }
 
-// This is clean unless dirt covers most of the samples.
-fn upper_quartile(samples: [Pixel]) -> Pixel { samples[samples.size * 3 / 4] }
+// This is clean unless dirt covers most of the pixels.
+fn upper_quartile(pixels: [Pixel]) -> Pixel { pixels[pixels.size * 3 / 4] }
 
-fn Settings.survey(self, samples: [Pixel], film_tint: Tint) -> Survey {
+fn Settings.sample(self, pixels: [Pixel], film_tint: Tint) -> Sample {
   var paler = List<Pixel>(), rest = List<Pixel>()
-  for pixel in samples {
+  for pixel in pixels {
     if @is_paler(pixel, film_tint) and not @is_opaque(pixel) {
       paler.push(pixel)
     } else {
@@ -34,8 +34,8 @@ fn Settings.survey(self, samples: [Pixel], film_tint: Tint) -> Survey {
   }
 
   has_film = rest.size >= paler.size
-  Survey {
-    overall: upper_quartile(samples),
+  Sample {
+    overall: upper_quartile(pixels),
     pale: if paler.is_empty() { none } else { upper_quartile(paler) },
     film: if has_film { upper_quartile(rest) } else { none },
     median: if has_film { rest[rest.size / 2] } else { none },
@@ -46,7 +46,7 @@ fn Settings.survey(self, samples: [Pixel], film_tint: Tint) -> Survey {
 //
 // The film's soft edge is colored, but brighter than the film. So where there's brighter light in
 // or beside the tile, the dimmest film there stands in for its own.
-fn Settings.own_film(self, strips: [List<Survey>], column: Int, row: Int) -> Pixel? {
+fn Settings.own_film(self, strips: [List<Sample>], column: Int, row: Int) -> Pixel? {
   tile = strips[row][column]
   own = tile.film else tile.overall
   var dimmest = own, is_by_light = tile.film is none
@@ -63,14 +63,21 @@ fn Settings.own_film(self, strips: [List<Survey>], column: Int, row: Int) -> Pix
 
 // Returns the film by which a tile may judge darker ones. If it has none of its own, what stands in
 // may be a soft edge.
-fn Settings.judging_film(self, strips: [List<Survey>], column: Int, row: Int) -> Pixel? {
+fn Settings.judging_film(self, strips: [List<Sample>], column: Int, row: Int) -> Pixel? {
   if strips[row][column].film is none { none } else { @own_film(strips, column, row) }
+}
+
+// The pixel that stands for a tile's clean film, unless the tile is mostly damage or bare light.
+data Candidate {
+  pixel: Pixel,
+  may_be_bare: Bool,
+  is_usual: Bool,  // It's within the threshold of the whole scan's film, or brighter.
 }
 
 // `film` stands for the whole scan so far.
 fn Settings.candidate(
   self,
-  strips: [List<Survey>],
+  strips: [List<Sample>],
   column: Int,
   row: Int,
   film: Pixel,
