@@ -40,9 +40,27 @@ pub fn Settings.is_opaque(self, pixel: Pixel) -> Bool { @is_opaque_level(pixel[i
 
 fn Settings.is_opaque_level(self, level: u16) -> Bool { level <= @brightest / 64 }
 
-// Whether `level` falls short of `other` by no more than half of the threshold.
+// Whether `level` falls short of `other` by no more than this percentage.
+fn is_as_bright(level: u16, other: u16, within_percent: F64) -> Bool {
+  100.0 * F64(level) >= (100.0 - within_percent) * F64(other)
+}
+
+// Whether `level` is too close to `other` for a stain, or is brighter.
 fn Settings.is_level(self, level: u16, other: u16) -> Bool {
-  100.0 * F64(level) >= (100.0 - @threshold / 2.0) * F64(other)
+  is_as_bright(level, other, @threshold / 2.0)
+}
+
+// Whether a pixel's infrared is too close to the other's for dirt, or is brighter.
+fn Settings.is_within_threshold(self, pixel: Pixel, other: Pixel) -> Bool {
+  is_as_bright(pixel[infrared], other[infrared], @threshold)
+}
+
+// The percentage by which an uneven lamp may fade from one tile to the next.
+fn Settings.fade(self) -> F64 { @threshold / 3.0 }
+
+// Whether a pixel has less infrared than one in the next tile, by more than the lamp explains.
+fn Settings.is_beyond_fade(self, pixel: Pixel, other: Pixel) -> Bool {
+  not is_as_bright(pixel[infrared], other[infrared], @fade())
 }
 
 // Returns true if more than this percentage of the infrared is missing, beyond what dyes explain.
@@ -60,9 +78,6 @@ fn Settings.dye_allowance(self, pixel: Pixel, film: Pixel) -> F64 {
   min(red_share, 1.0).pow(@leak)
 }
 
-// The percentage by which an uneven lamp may fade from one tile to the next.
-fn Settings.fade(self) -> F64 { @threshold / 3.0 }
-
 // From the most like film to the most like bare light. Dyes block far more color than infrared,
 // while dirt and a dim lamp take about as much of each, and so don't make a pale pixel look dyed.
 type Tint = dyed | pale | glaring
@@ -74,15 +89,6 @@ fn Settings.tint(self, pixel: Pixel) -> Tint {
 }
 
 fn Settings.is_paler(self, pixel: Pixel, tint: Tint) -> Bool { Int(@tint(pixel)) > Int(tint) }
-
-fn is_as_bright(pixel: Pixel, other: Pixel, within_percent: F64) -> Bool {
-  100.0 * F64(pixel[infrared]) >= (100.0 - within_percent) * F64(other[infrared])
-}
-
-// Whether a pixel has less infrared than one in the next tile, by more than the lamp explains.
-fn Settings.is_beyond_fade(self, pixel: Pixel, other: Pixel) -> Bool {
-  not is_as_bright(pixel, other, @fade())
-}
 
 // For each infrared value, how many pixels have had it so far, and the latest of them.
 type Histogram { counts: List<Int>, examples: List<Pixel>, total: Int = 0 }

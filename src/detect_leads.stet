@@ -27,40 +27,77 @@ fn Lead.lit_film(self) -> Pixel {
 
 fn infrared_share(pixel: Pixel, other: Pixel) -> F64 { F64(pixel[infrared]) / F64(other[infrared]) }
 
-// Returns the lead of a tile, by way of one neighbor.
+// Whether the infrared changes between two tiles by more than the lamp explains.
+fn Settings.is_jump(self, tile: Candidate, neighbor: Lead) -> Bool {
+  @is_beyond_fade(tile.pixel, neighbor.own) or @is_beyond_fade(neighbor.own, tile.pixel)
+}
+
+// The lamp can change unseen behind damage or glaring light, so film may differ more beyond it.
+fn Settings.is_beyond_gap(self, tile: Candidate, neighbor: Lead) -> Bool {
+  neighbor.distance > 0 and @is_jump(tile, neighbor)
+}
+
+// Whether the tile is pale, and brighter than film could be.
+fn Settings.is_bare_light(self, tile: Candidate, neighbor: Lead, film: Pixel) -> Bool {
+  tile.may_be_bare
+    and if @is_beyond_gap(tile, neighbor) {
+      not @is_within_threshold(film, tile.pixel)
+    } else {
+      @is_beyond_fade(film, tile.pixel)
+    }
+}
+
+// Whether the lamp and the tile's dyes could explain all the infrared that it lacks.
+fn Settings.is_explained(self, tile: Candidate, film: Pixel) -> Bool {
+  not @is_darker(tile.pixel, film, @fade())
+}
+
+fn Settings.is_trusted(self, tile: Candidate, neighbor: Lead, film: Pixel) -> Bool {
+  @is_within_threshold(tile.pixel, film)
+    and (tile.is_usual or @is_beyond_gap(tile, neighbor) or @is_explained(tile, film))
+}
+
+// Whether the neighbor is dirt compared with this tile, and this one isn't compared with the film.
+fn Settings.is_past_damage(self, tile: Candidate, neighbor: Lead, film: Pixel) -> Bool {
+  @grade(neighbor.own, tile.pixel) == :dirty and @grade(tile.pixel, film) != :dirty
+}
+
+// What a tile is taken for. Dyes explain dense film, but so would a stain, so it isn't trusted.
+type Verdict = trusted_film | dense_film | bare_light | damage
+
+// `film` is the neighbor's lit film.
+fn Settings.verdict(self, tile: Candidate, neighbor: Lead, film: Pixel) -> Verdict {
+  if @is_opaque(tile.pixel) { return :damage }
+  if @is_bare_light(tile, neighbor, film) { return :bare_light }
+  if @is_trusted(tile, neighbor, film) { return :trusted_film }
+  could_be_dye = @is_explained(tile, film) or @is_past_damage(tile, neighbor, film)
+  if could_be_dye { :dense_film } else { :damage }
+}
+
+// Returns the factor by which the lamp changes from the neighbor to a tile of dense film.
+fn Settings.change_in_dense_film(self, tile: Candidate, neighbor: Lead, film: Pixel) -> F64 {
+  if not @is_jump(tile, neighbor) { return infrared_share(tile.pixel, neighbor.own) }
+  min(infrared_share(tile.pixel, film) / @dye_allowance(tile.pixel, film), 1.0)
+}
+
+// Returns the factor by which the lamp changes from the neighbor to a tile of bare light.
+fn Settings.change_in_bare_light(self, tile: Candidate, neighbor: Lead) -> F64 {
+  if @is_jump(tile, neighbor) { 1.0 } else { infrared_share(tile.pixel, neighbor.own) }
+}
+
+// Returns the lead of a tile, by way of one neighbor. A tile that isn't trusted borrows the
+// neighbor's film, but it may still show how the lamp changes.
 fn Settings.follow(self, neighbor: Lead, tile: Candidate) -> Lead {
-  (own, film) = (tile.pixel, neighbor.lit_film())
-  borrowed = Lead { ..neighbor, distance: neighbor.distance + 1, own }
-  if @is_opaque(own) { return borrowed }
-
-  // The lamp can change unseen behind damage or glaring light, so film may differ more beyond it.
-  is_step = @is_beyond_fade(own, neighbor.own) or @is_beyond_fade(neighbor.own, own)
-  is_beyond_gap = is_step and neighbor.distance > 0
-
-  // A pale tile that's brighter than that is taken for bare light, which still shows the lamp.
-  slack = if is_beyond_gap { @threshold } else { @fade() }
-  if tile.may_be_bare and not is_as_bright(film, own, slack) {
-    if is_step { return borrowed }
-    return Lead { ..borrowed, lamp: neighbor.lamp * infrared_share(own, neighbor.own) }
+  film = neighbor.lit_film()
+  lamp = match @verdict(tile, neighbor, film) {
+    :trusted_film => return Lead.trusting(tile.pixel)
+    // This never makes the film brighter, since the dyes may be thinning out instead.
+    :dense_film => min(neighbor.lamp * @change_in_dense_film(tile, neighbor, film), 1.0)
+    :bare_light => neighbor.lamp * @change_in_bare_light(tile, neighbor)
+    :damage => neighbor.lamp
   }
 
-  is_explained = not @is_darker(own, film, @fade())
-  if is_as_bright(own, film, @threshold) and (is_explained or is_beyond_gap or tile.is_usual) {
-    return Lead.trusting(own)
-  }
-
-  is_past_damage = @grade(neighbor.own, own) == :dirty and @grade(own, film) != :dirty
-  if not (is_explained or is_past_damage) { return borrowed }
-
-  // Dyes explain this tile, but so would a stain, so it isn't trusted. It still shows the lamp
-  // fading. It never makes the film brighter, since the dyes may be thinning out instead.
-  change = if is_step {
-    min(infrared_share(own, film) / @dye_allowance(own, film), 1.0)
-  } else {
-    infrared_share(own, neighbor.own)
-  }
-
-  Lead { ..borrowed, lamp: min(neighbor.lamp * change, 1.0) }
+  Lead { film: neighbor.film, distance: neighbor.distance + 1, lamp, own: tile.pixel }
 }
 
 // Returns a tile's lead, or the one by way of its neighbor if that's from nearer film.

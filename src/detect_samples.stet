@@ -84,5 +84,5 @@ fn Settings.candidate(
 ) -> Candidate {
   own = @own_film(strips, column, row)
   pixel = own else strips[row][column].overall
-  Candidate { pixel, may_be_bare: own is none, is_usual: is_as_bright(pixel, film, @threshold) }
+  Candidate { pixel, may_be_bare: own is none, is_usual: @is_within_threshold(pixel, film) }
 }

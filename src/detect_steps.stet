@@ -12,7 +12,7 @@ data Side { own: Pixel, judge: Pixel }
 // This is more than a lamp fades, even to the tile across a corner. Dyes don't explain a step
 // that's as deep as dirt, since it may be the edge of a stain over dense film.
 fn Settings.is_step_below(self, pixel: Pixel, other: Pixel) -> Bool {
-  @is_darker(pixel, other, 2.0 * @fade()) or not is_as_bright(pixel, other, @threshold)
+  @is_darker(pixel, other, 2.0 * @fade()) or not @is_within_threshold(pixel, other)
 }
 
 // Returns the brightest judge of the tiles around (column, row) that `pixel` is a step below, or
