@@ -123,6 +123,20 @@ fn Histogram.upper_quartile(self) -> Pixel? {
 
 pub data Row { pixels: List<Pixel>, soil: Soil }
 
+// What the tiles of the strips that have been judged pass on to the next.
+data Above {
+  samples: List<List<Sample>> = [],  // The last strip's, if there's one.
+  leads: List<Lead?> = [],           // The last strip's.
+  films: List<List<Pixel?>> = [],    // The judging films of the last few strips.
+}
+
+fn Above.add_strip(edit self, tiles: Tiles, take leads: List<Lead?>, strips_to_keep: Int) {
+  @samples = [tiles.strips[tiles.row]]
+  @leads = leads
+  @films.push(tiles.judging_films(tiles.row))
+  if @films.size > strips_to_keep { @films.remove(0) }
+}
+
 pub type Detector {
   settings: Settings,
   max_width: Size,
@@ -130,10 +144,8 @@ pub type Detector {
   film_tint: Tint = :glaring,  // A pixel that's paler than this may be bare light.
   histogram: Histogram,  // The pixels since that was last changed, unless they're paler or opaque.
   waiting: List<List<Pixel>> = [],
-  leads: List<Lead?> = [],  // Those of the strip that was judged last.
-  films_above: List<List<Pixel?>> = [],  // The last `wide_tiles` strips that were judged.
-  samples_above: List<List<Sample>> = [],  // The last strip, if there's one.
-  cells_above: List<List<Cell>> = [],  // Its pixels, as they were judged.
+  above: Above = Above {},
+  cells_above: List<List<Cell>> = [],  // The last strip's pixels, as they were judged.
   pub readonly scan: ProofOnly<List<List<Pixel>>> = proof_only([]),  // Every row that came in.
   pub readonly judged: ProofOnly<List<Row>> = proof_only([]),  // Every row that went out.
 }
@@ -193,70 +205,54 @@ fn Detector.notice_film(edit self) {
   @film_tint = tint
   @histogram = Histogram(@settings.brightest)
   for pixels in @waiting { @histogram.add_row(pixels, @settings, tint) }
-  @leads.clear()
-  @films_above.clear()
-  @samples_above.clear()
+  @above = Above {}
 }
 
-// Returns a reference for each tile of the first strip that's waiting, and moves on to the next.
-fn Detector.next_references(edit self) -> List<Reference> {
-  samples = @samples_above + @waiting.chunks(tile_size).map(strip => {
-    List.filled_by(strip[0].size.ceil_div(tile_size), i => {
-      @settings.sample(some_pixels(strip, i * tile_size), @film_tint)
-    })
-  })
-
-  first = @samples_above.size
-  tiles = samples[first]
-  ahead = List.filled_by(min(1 + @wide_tiles, samples.size - first), y => {
-    List.filled_by(tiles.size, x => @settings.judging_film(samples, x, first + y))
-  })
-
-  // Until some film has been seen, every pixel is opaque and no reference is needed.
-  var nearest = List<Pixel>()
-  if @histogram.upper_quartile() is some(film) {
-    candidates = List.filled_by(tiles.size, x => @settings.candidate(samples, x, first, film))
-    @leads = @settings.choose_leads(candidates, film, @leads)
-    nearest = @leads.map(lead => lead?.lit_film() else film)
-  }
-
-  judges = @settings.across_steps(nearest, @films_above + ahead, @films_above.size, @wide_tiles)
-  @samples_above = [tiles]
-  @films_above.push(ahead[0])
-  if @films_above.size > @wide_tiles { @films_above.remove(0) }
-
-  List.filled_by(judges.size, x => @settings.reference(judges[x], tiles[x], @film_tint))
+// Samples all the strips that are waiting, of which the first is to be judged.
+fn Detector.sample_tiles(self) -> Tiles {
+  waiting = @waiting.chunks(tile_size).map(strip => @settings.sample_strip(strip, @film_tint))
+  Tiles { settings: @settings, strips: @above.samples + waiting, row: @above.samples.size }
 }
 
-// Returns the cells of the first `height` rows that are waiting.
-fn Detector.next_cells(edit self, height: Int) -> List<List<Cell>> {
-  claim result.size == height
-
-  references = @next_references()
-  top = @cells_above.size
-  var window = Window { settings: @settings, rows: replace(edit @cells_above, []), top, height }
-
-  // A stain may spread up from the next strip. That has no references yet, so these stand in.
-  // Nothing spreads through a clean row.
-  for pixels in @waiting.first_items(2 * tile_size) {
-    cells = grade_row(pixels, references, @settings)
-    is_far_enough = window.rows.size >= top + height and cells.all(cell => cell.grade == :clean)
-    window.rows.push(cells)
-    if is_far_enough { break }
-  }
-
-  window.spread_stains()
-  window.spare_detail(@max_width)
-  window.rows.truncate(top + height)
-  window.rows.split_off(top)
+// Returns a reference for each tile of the strip, given the trusted film that's nearest to each.
+fn Detector.references(self, tiles: Tiles, nearest: [Pixel]) -> List<Reference> {
+  count = min(1 + @wide_tiles, tiles.strips.size - tiles.row)
+  shown = @above.films + List.filled_by(count, y => tiles.judging_films(tiles.row + y))
+  films = @settings.across_steps(nearest, shown, @above.films.size, @wide_tiles)
+  samples = tiles.strips[tiles.row]
+  List.filled_by(films.size, x => @settings.reference(films[x], samples[x], @film_tint))
 }
 
+// Returns the strip's leads and references. Until some film has been seen, every pixel is opaque,
+// and there are none of either.
+fn Detector.choose_film(self, tiles: Tiles) -> (List<Lead?>, List<Reference>) {
+  usual = @histogram.upper_quartile() else return ([], [])
+  leads = @settings.choose_leads(tiles.candidates(usual), usual, @above.leads)
+  (leads, @references(tiles, leads.map(lead => lead?.lit_film() else usual)))
+}
+
+// Takes the first strip that's waiting through all the stages.
 fn Detector.judge_strip(edit self) -> List<Row> {
   claim @scan == old @scan and @judged == old @judged + result
 
   @notice_film()
+  tiles = @sample_tiles()
+  (leads, references) = @choose_film(tiles)
+  @above.add_strip(tiles, leads, @wide_tiles)
+  @judge_by(references)
+}
+
+// Judges the pixels of the first strip that's waiting, and returns its rows.
+fn Detector.judge_by(edit self, references: [Reference]) -> List<Row> {
+  claim @scan == old @scan and @judged == old @judged + result
+
   height = min(tile_size, @waiting.size)
-  @cells_above = @next_cells(height)
+  var window =
+    graded_window(replace(edit @cells_above, []), @waiting, height, references, @settings)
+  window.spread_stains()
+  window.spare_detail(@max_width)
+  @cells_above = window.into_strip()
+
   later = @waiting.split_off(height)
   rows = judge_rows(replace(edit @waiting, later), @cells_above)
   @judged = proof_only(@judged + rows)

@@ -106,9 +106,9 @@ fn Settings.nearer(self, lead: Lead?, neighbor: Lead?, tile: Candidate) -> Lead?
   if lead is some(known) and known.distance <= followed.distance { lead } else { followed }
 }
 
-// Returns a lead for each tile of a strip, or none for each if no film has been trusted yet. `film`
-// stands for the whole scan so far, and `above` has the leads of the strip above.
-fn Settings.choose_leads(self, tiles: [Candidate], film: Pixel, above: [Lead?]) -> List<Lead?> {
+// Returns a lead for each tile of a strip, or none for each if no film has been trusted yet.
+// `usual` stands for the whole scan so far, and `above` has the leads of the strip above.
+fn Settings.choose_leads(self, tiles: [Candidate], usual: Pixel, above: [Lead?]) -> List<Lead?> {
   var leads = List.filled_by(tiles.size, i => {
     if tiles[i].is_usual and not tiles[i].may_be_bare { return some(Lead.trusting(tiles[i].pixel)) }
     @nearer(none, above.get(i) else none, tiles[i])
@@ -117,7 +117,7 @@ fn Settings.choose_leads(self, tiles: [Candidate], film: Pixel, above: [Lead?]) 
   // With nothing else to go by, a pale tile is film if it's as bright as film is elsewhere.
   if leads.all(lead => lead is none) {
     leads = tiles.map(tile => {
-      if tile.is_usual and not @is_beyond_fade(film, tile.pixel) {
+      if tile.is_usual and not @is_beyond_fade(usual, tile.pixel) {
         some(Lead.trusting(tile.pixel))
       } else {
         none

@@ -42,29 +42,42 @@ fn Settings.sample(self, pixels: [Pixel], film_tint: Tint) -> Sample {
   }
 }
 
+fn Settings.sample_strip(self, strip: [List<Pixel>], film_tint: Tint) -> List<Sample> {
+  List.filled_by(strip[0].size.ceil_div(tile_size), column => {
+    @sample(some_pixels(strip, column * tile_size), film_tint)
+  })
+}
+
+// The samples of the strip that's being judged, which is at `row`, with the strips around it.
+data Tiles { settings: Settings, strips: List<List<Sample>>, row: Int }
+
 // Returns the film that a tile shows, or none if there's only what could be bare light.
 //
 // The film's soft edge is colored, but brighter than the film. So where there's brighter light in
 // or beside the tile, the dimmest film there stands in for its own.
-fn Settings.own_film(self, strips: [List<Sample>], column: Int, row: Int) -> Pixel? {
-  tile = strips[row][column]
+fn Tiles.own_film(self, column: Int, row: Int) -> Pixel? {
+  tile = @strips[row][column]
   own = tile.film else tile.overall
   var dimmest = own, is_by_light = tile.film is none
-  for strip in strips[max(row - 1, 0)..min(row + 2, strips.size)] {
+  for strip in @strips[max(row - 1, 0)..min(row + 2, @strips.size)] {
     for other in strip[max(column - 1, 0)..min(column + 2, strip.size)] {
-      if other.pale is some(pale) and @is_beyond_fade(own, pale) { is_by_light = true }
+      if other.pale is some(pale) and @settings.is_beyond_fade(own, pale) { is_by_light = true }
       median = other.median else continue
-      if median[infrared] < dimmest[infrared] and not @is_opaque(median) { dimmest = median }
+      if median[infrared] < dimmest[infrared] and not @settings.is_opaque(median) {
+        dimmest = median
+      }
     }
   }
 
-  if is_by_light and @is_beyond_fade(dimmest, own) { dimmest } else { tile.film }
+  if is_by_light and @settings.is_beyond_fade(dimmest, own) { dimmest } else { tile.film }
 }
 
-// Returns the film by which a tile may judge darker ones. If it has none of its own, what stands in
-// may be a soft edge.
-fn Settings.judging_film(self, strips: [List<Sample>], column: Int, row: Int) -> Pixel? {
-  if strips[row][column].film is none { none } else { @own_film(strips, column, row) }
+// Returns the film by which each tile of a strip may judge darker ones. A tile with none of its own
+// judges nothing, since what stands in for that may be a soft edge.
+fn Tiles.judging_films(self, row: Int) -> List<Pixel?> {
+  List.filled_by(@strips[row].size, column => {
+    if @strips[row][column].film is none { none } else { @own_film(column, row) }
+  })
 }
 
 // The pixel that stands for a tile's clean film, unless the tile is mostly damage or bare light.
@@ -74,15 +87,12 @@ data Candidate {
   is_usual: Bool,  // It's within the threshold of the whole scan's film, or brighter.
 }
 
-// `film` stands for the whole scan so far.
-fn Settings.candidate(
-  self,
-  strips: [List<Sample>],
-  column: Int,
-  row: Int,
-  film: Pixel,
-) -> Candidate {
-  own = @own_film(strips, column, row)
-  pixel = own else strips[row][column].overall
-  Candidate { pixel, may_be_bare: own is none, is_usual: @is_within_threshold(pixel, film) }
+// `usual` stands for the film of the whole scan so far.
+fn Tiles.candidates(self, usual: Pixel) -> List<Candidate> {
+  List.filled_by(@strips[@row].size, column => {
+    own = @own_film(column, @row)
+    pixel = own else @strips[@row][column].overall
+    is_usual = @settings.is_within_threshold(pixel, usual)
+    Candidate { pixel, may_be_bare: own is none, is_usual }
+  })
 }

@@ -11,6 +11,37 @@ const sides = [(-1, 0), (1, 0), (0, -1), (0, 1)]
 // The strip that's being judged, which starts at row `top`, with the rows above and below it.
 data Window { settings: Settings, rows: List<List<Cell>>, top: Int, height: Int }
 
+// Grades the strip, which is the first `height` of `rows`, and as many of the rest as it needs.
+fn graded_window(
+  take above: List<List<Cell>>,
+  rows: [List<Pixel>],
+  height: Int,
+  references: [Reference],
+  settings: Settings,
+) -> Window {
+  top = above.size
+  var window = Window { settings, rows: above, top, height }
+
+  // A stain may spread up from the next strip. That has no references yet, so these stand in.
+  // Nothing spreads through a clean row.
+  for pixels in rows.first_items(2 * tile_size) {
+    cells = grade_row(pixels, references, settings)
+    is_far_enough = window.rows.size >= top + height and cells.all(cell => cell.grade == :clean)
+    window.rows.push(cells)
+    if is_far_enough { break }
+  }
+
+  window
+}
+
+// Returns just the strip's rows.
+fn Window.into_strip(take self) -> List<List<Cell>> {
+  claim result.size == old @height
+
+  @rows.truncate(@top + @height)
+  @rows.split_off(@top)
+}
+
 fn Window.cell(self, x: Int, y: Int) -> Cell? {
   row = try @rows.get(y)
   try row.get(x)
