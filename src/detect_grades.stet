@@ -20,8 +20,12 @@ fn Settings.reference(self, film: Pixel, sample: Sample, film_tint: Tint) -> Ref
   if could_be_film { Reference { ..alone, pale } } else { alone }
 }
 
-// A shaded pixel would be stained, but for its dyes.
-type Grade = clean | shaded | stained | dirty
+type Grade =
+  | clean
+  | shaded  // It would be stained, but for its dyes.
+  | stained
+  | dirty
+  | detail  // It was graded dirty, and then `spare_detail` found it to be part of the picture.
 
 fn Settings.grade(self, pixel: Pixel, film: Pixel) -> Grade {
   if @is_opaque(pixel) { return :dirty }

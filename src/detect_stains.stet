@@ -108,7 +108,7 @@ fn Window.is_level_all_round(self, x: Int, y: Int) -> Bool {
   for (dx, dy) in sides {
     for steps in 1..=tile_size {
       cell = @cell(x + steps * dx, y + steps * dy) else break
-      is_unstained = cell.grade is :clean | :shaded
+      is_unstained = cell.grade is :clean | :shaded | :detail
       if (is_unstained and @settings.is_level(own, cell.infrared))
           or (cell.grade == :stained and own >= cell.infrared) {
         has_film = true
@@ -145,7 +145,8 @@ fn Window.is_in_wide_stain(self, x: Int, y: Int, max_width: Size) -> Bool {
 }
 
 // Dirt that's level with the film all round it is the picture's detail. It only stays dirt where
-// it's sure to be left alone, so that its stain is listed.
+// it's sure to be left alone, so that its stain is listed. Elsewhere it still counts toward a
+// stain.
 fn Window.spare_detail(edit self, max_width: Size) {
   var details = List<(Int, Int)>()
   for y in @top..@top + @height {
@@ -161,6 +162,6 @@ fn Window.spare_detail(edit self, max_width: Size) {
 
   for (x, y) in details {
     edit cell = @rows[y][x]
-    cell = Cell { infrared: cell.infrared, grade: :shaded, stain: cell.infrared }
+    cell = Cell { infrared: cell.infrared, grade: :detail, stain: cell.infrared }
   }
 }
