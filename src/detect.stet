@@ -40,6 +40,11 @@ pub fn Settings.is_opaque(self, pixel: Pixel) -> Bool { @is_opaque_level(pixel[i
 
 fn Settings.is_opaque_level(self, level: u16) -> Bool { level <= @brightest / 64 }
 
+// Whether this is under 1/64 of full infrared. It shares no code with `is_opaque`.
+spec fn is_opaque_at(level: u16, settings: Settings) -> Bool {
+  64 * Int(level) <= settings.brightest
+}
+
 // Whether `level` falls short of `other` by no more than this percentage.
 fn is_as_bright(level: u16, other: u16, within_percent: F64) -> Bool {
   100.0 * F64(level) >= (100.0 - within_percent) * F64(other)
@@ -123,6 +128,22 @@ fn Histogram.upper_quartile(self) -> Pixel? {
 
 pub data Row { pixels: List<Pixel>, soil: Soil }
 
+// Only a pixel that was graded dirty has ended as dirt.
+spec fn Row.has_only_graded_dirt(self, references: [Reference], settings: Settings) -> Bool {
+  every x: Int {
+    if spans.has_column(@soil.dirt, x) {
+      0 <= x < @pixels.size and first_grade(@pixels[x], x, references, settings) == :dirty
+    }
+  }
+}
+
+// Every opaque pixel has ended as dirt.
+spec fn Row.has_all_opaque_dirt(self, settings: Settings) -> Bool {
+  every x, pixel in @pixels {
+    if is_opaque_at(pixel[infrared], settings) { spans.has_column(@soil.dirt, x) }
+  }
+}
+
 // What the tiles of the strips that have been judged pass on to the next.
 data Above {
   samples: List<List<Sample>> = [],  // The last strip's, if there's one.
@@ -153,6 +174,7 @@ pub type Detector {
   claim @scan.size == @judged.size + @waiting.size
   claim every y, row in @judged { row.pixels == @scan[y] }
   claim every i, pixels in @waiting { pixels == @scan[@judged.size + i] }
+  claim every row in @judged { row.has_all_opaque_dirt(@settings) }
 
 pub fn Detector.new(settings: Settings, max_width: Size) -> Detector {
   claim result.scan.is_empty() and result.judged.is_empty()
@@ -245,6 +267,9 @@ fn Detector.judge_strip(edit self) -> List<Row> {
 // Judges the pixels of the first strip that's waiting, and returns its rows.
 fn Detector.judge_by(edit self, references: [Reference]) -> List<Row> {
   claim @scan == old @scan and @judged == old @judged + result
+  claim every row in result {
+    row.has_only_graded_dirt(references, @settings) and row.has_all_opaque_dirt(@settings)
+  }
 
   height = min(tile_size, @waiting.size)
   var window =
@@ -261,21 +286,23 @@ fn Detector.judge_by(edit self, references: [Reference]) -> List<Row> {
 
 fn judge_rows(take strip: List<List<Pixel>>, cells: [List<Cell>]) -> List<Row> {
   claim result.size == (old strip).size and every i, row in result { row.pixels == (old strip)[i] }
+  claim every i, row in result { is_soil_of(row.soil, cells[i]) }
 
   var rows = List<Row>()
   for pixels in take strip { rows.push(Row { pixels, soil: find_soil(cells[rows.size]) }) }
   rows
 }
 
-fn find_soil(cells: [Cell]) -> Soil {
-  // The spans have just the pixels that were judged to be dirty, or to be stained.
-  claim every x: Int {
-    spans.has_column(result.dirt, x) == (0 <= x < cells.size and cells[x].grade == :dirty)
+// The spans have just the pixels that were judged to be dirty, or to be stained.
+spec fn is_soil_of(soil: Soil, cells: [Cell]) -> Bool {
+  every x: Int {
+    spans.has_column(soil.dirt, x) == (0 <= x < cells.size and cells[x].grade == :dirty)
+      and spans.has_column(soil.stains, x) == (0 <= x < cells.size and cells[x].is_in_stain())
   }
+}
 
-  claim every x: Int {
-    spans.has_column(result.stains, x) == (0 <= x < cells.size and cells[x].is_in_stain())
-  }
+fn find_soil(cells: [Cell]) -> Soil {
+  claim is_soil_of(result, cells)
 
   var dirt = List<Span>(), stains = List<Span>()
   for x, cell in cells {

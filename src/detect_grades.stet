@@ -42,16 +42,27 @@ data Cell {
 
 fn Cell.is_in_stain(self) -> Bool { @grade is :stained | :dirty or @stain > 0 }
 
-// With no references, no film has been seen yet, and every pixel is dirt.
-fn grade_row(pixels: [Pixel], references: [Reference], settings: Settings) -> List<Cell> {
-  claim result.size == pixels.size and every x, cell in result {
-    cell.grade
-      == if references.get(x / tile_size) is some(reference) {
-        settings.grade(pixels[x], reference.film_for(pixels[x], settings))
-      } else {
-        Grade.dirty
-      }
+// The grade that the pixel in column x starts with. With no references, no film has been seen yet,
+// and every pixel is dirt.
+spec fn first_grade(pixel: Pixel, x: Int, references: [Reference], settings: Settings) -> Grade {
+  reference = references.get(x / tile_size) else return :dirty
+  settings.grade(pixel, reference.film_for(pixel, settings))
+}
+
+spec fn are_graded(
+  cells: [Cell],
+  pixels: [Pixel],
+  references: [Reference],
+  settings: Settings,
+) -> Bool {
+  cells.size == pixels.size and every x, cell in cells {
+    cell.infrared == pixels[x][infrared]
+      and cell.grade == first_grade(pixels[x], x, references, settings)
   }
+}
+
+fn grade_row(pixels: [Pixel], references: [Reference], settings: Settings) -> List<Cell> {
+  claim are_graded(result, pixels, references, settings)
 
   var cells = pixels.map(pixel => Cell { infrared: pixel[infrared], grade: :dirty })
   for x in 0..min(pixels.size, references.size * tile_size) {

@@ -19,6 +19,15 @@ fn graded_window(
   references: [Reference],
   settings: Settings,
 ) -> Window {
+  proved require 0 <= height <= min(rows.size, tile_size)
+  claim result.top == (old above).size
+    and result.height == height
+    and result.top + height <= result.rows.size
+  claim identical(result.settings, settings)
+  claim every y in 0..height {
+    are_graded(result.rows[result.top + y], rows[y], references, settings)
+  }
+
   top = above.size
   var window = Window { settings, rows: above, top, height }
 
@@ -34,9 +43,26 @@ fn graded_window(
   window
 }
 
+// No cell has become dirt, and none that's opaque has stopped being dirt.
+spec fn Window.has_dirt_from(self, before: Window) -> Bool {
+  identical(@settings, before.settings)
+    and @top == before.top
+    and @height == before.height
+    and @rows.size == before.rows.size
+    and every y, row in @rows {
+      row.size == before.rows[y].size and every x, cell in row {
+        was = before.rows[y][x]
+        cell.infrared == was.infrared
+          and (cell.grade == was.grade
+            or (cell.grade == :detail and not is_opaque_at(cell.infrared, @settings)))
+      }
+    }
+}
+
 // Returns just the strip's rows.
 fn Window.into_strip(take self) -> List<List<Cell>> {
-  claim result.size == old @height
+  proved require 0 <= @top <= @top + @height <= @rows.size
+  claim result == (old @rows)[old @top..old @top + old @height]
 
   @rows.truncate(@top + @height)
   @rows.split_off(@top)
@@ -75,6 +101,8 @@ data Source { x: Int, y: Int, stain: u16 }
 
 // Spreads stains from the dirt, and from the last row above the strip.
 fn Window.spread_stains(edit self) {
+  claim @has_dirt_from(old self)
+
   var pending = List<Source>()
   for y in max(@top - 1, 0)..@rows.size {
     for x, cell in @rows[y] {
@@ -145,22 +173,32 @@ fn Window.is_in_wide_stain(self, x: Int, y: Int, max_width: Size) -> Bool {
 }
 
 // Dirt that's level with the film all round it is the picture's detail. It only stays dirt where
-// it's sure to be left alone, so that its stain is listed. Elsewhere it still counts toward a
-// stain.
-fn Window.spare_detail(edit self, max_width: Size) {
-  var details = List<(Int, Int)>()
+// it's sure to be left alone, so that its stain is listed.
+fn Window.find_detail(self, max_width: Size) -> List<(Int, Int)> {
+  claim every (x, y) in result {
+    @cell(x, y) is some(cell) and not is_opaque_at(cell.infrared, @settings)
+  }
+
+  var found = List<(Int, Int)>()
   for y in @top..@top + @height {
     for x, cell in @rows[y] {
       if cell.grade == :dirty
           and not @settings.is_opaque_level(cell.infrared)
           and @is_level_all_round(x, y)
           and not @is_in_wide_stain(x, y, max_width) {
-        details.push((x, y))
+        found.push((x, y))
       }
     }
   }
 
-  for (x, y) in details {
+  found
+}
+
+// Detail isn't dirt, but it still counts toward a stain.
+fn Window.spare_detail(edit self, max_width: Size) {
+  claim @has_dirt_from(old self)
+
+  for (x, y) in @find_detail(max_width) {
     edit cell = @rows[y][x]
     cell = Cell { infrared: cell.infrared, grade: :detail, stain: cell.infrared }
   }
