@@ -7,14 +7,14 @@ import io
 import sockets { Signals }
 import system
 import tasks
-import ./clashes { Clash }
+import ./clashes { Clash, Places }
 import ./damage { Area }
 import ./detect
 import ./fill { Repaired }
 import ./filter { Filter }
 import ./listing { Lister }
 import ./mask
-import ./outputs { Target }
+import ./outputs { Destination }
 import ./ppm
 import ./raw { Format, Pixel }
 import ./trace
@@ -22,17 +22,22 @@ import ./trace
 // Nothing is saved or printed to a place that wasn't checked against the scan that's read.
 claim never uses files except [files.read, io.save_or_print, exec.Exec.open_stream]
 
-claim before io.save_or_print(path, _) {
-  any clashes.refuse(checked, out, list, mask_target, _) returned _ {
-    (path == out or path == list or (mask_target is some(target) and path == target.path))
-      and any io.reader_or_stdin(scan) returned _ { scan == checked }
+claim before io.save_or_print(path, _) { was_checked(path) }
+claim before exec.Exec.open_stream(path, _) { was_checked(path) }
+
+// As for `io.save_or_print`, a path that's none is standard output.
+spec fn leads_to(output: Destination, path: Path?) -> Bool {
+  match output {
+    :file(named, _) => path == named
+    :stdout => path is none
+    :stderr | :nowhere => false
   }
 }
 
-claim before exec.Exec.open_stream(path, _) {
-  any clashes.refuse(checked, out, list, mask_target, _) returned _ {
-    (path == out or path == list or (mask_target is some(target) and path == target.path))
-      and any io.reader_or_stdin(scan) returned _ { scan == checked }
+spec fn was_checked(path: Path?) -> Bool {
+  any clashes.refuse(places) returned _ {
+    (leads_to(places.picture, path) or leads_to(places.list, path) or leads_to(places.mask, path))
+      and any io.reader_or_stdin(scan) returned _ { scan == places.scan }
   }
 }
 
@@ -85,7 +90,20 @@ fn Options.encode(self, pixels: [Pixel]) -> List<u8> {
   if @ppm { ppm.encode(@format(), pixels) } else { @format().encode(pixels) }
 }
 
-fn Options.mask_target(self) -> Target? { Target { path: (try @mask).path() } }
+// `-` stands for standard output.
+fn file_or_stdout(file: cli.FileOrDash, option: Str) -> Destination {
+  if file.path() is some(path) { :file(path, option) } else { :stdout }
+}
+
+fn Options.places(self) -> Places {
+  Places(
+    @scan?.path(),
+    @scan_bytes(),
+    picture: if @out is some(file) { file_or_stdout(file, "--out") } else { :stdout },
+    list: if @list is some(file) { :file(file.path(), "--list") } else { :stderr },
+    mask: if @mask is some(file) { file_or_stdout(file, "--mask") } else { :nowhere },
+  )
+}
 
 fn Options.tracing(self) -> trace.Settings {
   trace.Settings { max_width: @max_width, margin: @margin, look_ahead: @look_ahead, split: @split }
@@ -113,17 +131,13 @@ fn run(options: Options) -> Totals {
   // A scan that `restore` refuses never passes for a whole one.
   claim if succeeds { restore returned _ and restore never failed }
 
-  scan_path = options.scan?.path()
-  out_path = options.out?.path()
-  list_path = options.list?.path()
-  mask_target = options.mask_target()
-  clashes.refuse(scan_path, out_path, list_path, mask_target, options.scan_bytes())
-  is_piped = clashes.is_piped(scan_path)
+  places = options.places()
+  clashes.refuse(places)
 
   // The list and the mask are saved first, so that a new picture never appears without them.
-  var scan = io.reader_or_stdin(scan_path), totals = Totals {}
-  outputs.write_or_print(out_path, write => {
-    totals = restore_and_save_mask(edit scan, is_piped, options, write)
+  var scan = io.reader_or_stdin(places.scan), totals = Totals {}
+  outputs.write_to(places.picture, write => {
+    totals = restore_and_save_mask(edit scan, options, places, write)
   })
 
   totals
@@ -132,49 +146,41 @@ fn run(options: Options) -> Totals {
 // Each output is opened by a function of its own, since nesting them in one makes it slow to prove.
 fn restore_and_save_mask(
   edit scan: io.Reader,
-  is_piped: Bool,
   options: Options,
+  places: Places,
   write: fn([u8]) fails io.Error,
 ) -> Totals {
   claim if succeeds { restore returned _ and restore never failed }
 
-  mask_target = options.mask_target()
   var totals = Totals {}
-  outputs.write_if_wanted(mask_target, write_mask => {
-    totals = restore_and_save_list(edit scan, is_piped, options, write, write_mask)
+  outputs.write_to(places.mask, write_mask => {
+    totals = restore_and_save_list(edit scan, options, places, write, write_mask)
   })
 
   // Now that the mask exists, a link or a second spelling may turn out to lead to it.
-  if mask_target is not none {
-    clashes.refuse_on_picture(options.out?.path(), options.list?.path(), mask_target)
-  }
+  if places.mask is not :nowhere { clashes.refuse_shared_place(places) }
 
   totals
 }
 
 fn restore_and_save_list(
   edit scan: io.Reader,
-  is_piped: Bool,
   options: Options,
+  places: Places,
   write: fn([u8]) fails io.Error,
   write_mask: fn([u8]) fails io.Error,
 ) -> Totals {
   claim if succeeds { restore returned _ and restore never failed }
 
-  out_path = options.out?.path()
-  list_path = options.list?.path()
-  mask_target = options.mask_target()
   var totals = Totals {}
-  outputs.write_or_log(list_path, list => {
+  outputs.write_to(places.list, list => {
     totals = restore(edit scan, options, write, list, write_mask).output.totals
     notice_signal()
-    if is_piped {
-      clashes.refuse_late_scan(out_path, list_path, mask_target, options.scan_bytes())
-    }
+    clashes.refuse_late_scan(places)
   })
 
   // Now that the list exists, a link or a second spelling may turn out to lead to it.
-  clashes.refuse_on_picture(out_path, list_path, mask_target)
+  clashes.refuse_shared_place(places)
   totals
 }
 
@@ -188,6 +194,10 @@ fn report(exit_code: u8, message: Str) -> u8 {
 // signal.
 const stopped_code: u8 = 2
 
+// A run whose reader has gone ends by SIGPIPE, as other filters do. A shell shows that as 128 plus
+// the signal's number, which is 13, so main returns the same.
+const reader_gone_code: u8 = 128 + 13
+
 // When this runs out, the program ends and leaves its unfinished files. Under a high --max-width,
 // the last rows can take minutes.
 const time_to_stop = 1h
@@ -196,7 +206,7 @@ fn report_io_error(problem: io.Error) -> u8 {
   if problem.reason is :canceled { return stopped_code }
   if not outputs.is_reader_gone(problem) { return report(2, "{problem}") }
   Signals.exit_with_signal(:pipe)
-  141
+  reader_gone_code
 }
 
 fn main() -> u8 {

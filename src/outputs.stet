@@ -1,9 +1,6 @@
 // Writes the picture, the list and the mask in ways that a signal can interrupt. An ordinary write
 // to a reader that has stalled would block the whole program, which then couldn't remove its
 // unfinished files.
-//
-// The functions that take `produce` are inline so that proofs see that it runs, and that its
-// failure is passed on.
 import exec { Exec }
 import io
 import net { Net }
@@ -13,6 +10,22 @@ import unix { Stderr }
 
 const stdout_name = "standard output"
 const stderr_name = "standard error"
+
+// Where an output goes. A file has the option that named it, for messages.
+pub type Destination = file(path: Path, option: Text) | stdout | stderr | nowhere
+
+pub fn Destination.path(self) -> Path? {
+  if self is :file(path, _) { path } else { none }
+}
+
+pub fn Destination.name(self) -> Str {
+  match self {
+    :file(_, option) => option
+    :stdout => stdout_name
+    :stderr => stderr_name
+    :nowhere => "nowhere"
+  }
+}
 
 // The ways to write that don't go through `io.save_or_print`. They're one type because `produce` is
 // compiled and proved again for each function that it's passed, and that multiplies for each
@@ -40,11 +53,11 @@ fn pipe_at(path: Path) -> io.Stat? {
   if file.kind is :pipe | :socket { file } else { none }
 }
 
-fn open_pipe(path: Path?) -> Stream? {
-  pipe = try pipe_at(path else "/dev/stdout")
+fn open_pipe(path: Path) -> Stream? {
+  pipe = try pipe_at(path)
   if io.stat("/dev/stdout") is some(stream) and stream.is_same_file(pipe) { return :piped_stdout }
   if io.stat("/dev/stderr") is some(stream) and stream.is_same_file(pipe) { return open_stderr() }
-  open_other_pipe(try path)
+  open_other_pipe(path)
 }
 
 fn open_stderr() -> Stream {
@@ -67,45 +80,27 @@ fn open_other_pipe(path: Path) -> Stream {
   }
 }
 
-// Uses the stream if there is one, and otherwise the path.
-inline fn write_to<E>(
-  stream: Stream?,
-  path: Path?,
-  produce: fn(fn([u8]) fails io.Error) fails E | io.Error,
-) {
-  if stream is some(open) {
-    produce(bytes => open.write(bytes))
-  } else {
-    io.save_or_print(path, produce)
+// Returns none if `io.save_or_print` can do the writing.
+fn open_stream(destination: Destination) -> Stream? {
+  match destination {
+    :file(path, _) => open_pipe(path)
+    :stdout => if pipe_at("/dev/stdout") is none { none } else { :piped_stdout }
+    :stderr => open_stderr()
+    :nowhere => :nowhere
   }
 }
 
-// Saves what `produce` writes, or prints it if there's no path.
-pub inline fn write_or_print<E>(
-  path: Path?,
+// Sends what `produce` writes to the destination. This is inline so that proofs see that `produce`
+// runs, and that its failure is passed on.
+pub inline fn write_to<E>(
+  destination: Destination,
   produce: fn(fn([u8]) fails io.Error) fails E | io.Error,
 ) {
-  write_to(open_pipe(path), path, produce)
-}
-
-// The same, but to standard error if there's no path.
-pub inline fn write_or_log<E>(
-  path: Path?,
-  produce: fn(fn([u8]) fails io.Error) fails E | io.Error,
-) {
-  write_to(if path is none { open_stderr() } else { open_pipe(path) }, path, produce)
-}
-
-// Where an optional output goes, which is standard output if there's no path.
-pub data Target { path: Path? }
-
-// Like `write_or_print`, but what's written is dropped if there's no target.
-pub inline fn write_if_wanted<E>(
-  target: Target?,
-  produce: fn(fn([u8]) fails io.Error) fails E | io.Error,
-) {
-  path = target?.path
-  write_to(if target is none { Stream.nowhere } else { open_pipe(path) }, path, produce)
+  if open_stream(destination) is some(stream) {
+    produce(bytes => stream.write(bytes))
+  } else {
+    io.save_or_print(destination.path(), produce)
+  }
 }
 
 // Returns true if nothing reads standard output any more, as after `| head`.
