@@ -68,7 +68,7 @@ pub fn Fitter.push(edit self, take row: List<Span>) -> (List<Span>, List<Span>) 
   @rows = proof_only(@rows + [row])
   @recent.remove(0)
   @recent.push(row)
-  newest = lefts_in(@recent, @shape)
+  newest = lefts_in(@recent, @shape, recent => recent)
   prove has_lefts(newest, @rows, @shape, y)
   prove every down, lefts in @lefts { has_lefts(lefts, @rows, @shape, y - 1 - down) }
   _ = @lefts.pop()
@@ -76,15 +76,20 @@ pub fn Fitter.push(edit self, take row: List<Span>) -> (List<Span>, List<Span>) 
   (@recent[0], covered_by(@shape, @lefts))
 }
 
-// Returns each column that the shape can start at, and lie wholly in the rows.
-fn lefts_in(rows: [List<Span>], shape: [Span]) -> List<Span> {
-  proved require is_shape(shape), rows.size == shape.size
-  proved require every row in rows { spans.are_apart(row) }
-  claim has_lefts(result, rows, shape, 0)
+// Returns each column that the shape can start at, and lie wholly in the spans of the first rows.
+pub fn lefts_in<T>(rows: [T], shape: [Span], spans_of: fn(T) -> [Span]) -> List<Span> {
+  proved require is_shape(shape), rows.size >= shape.size
+  proved require every row in rows { spans.are_apart(spans_of(row)) }
+  claim spans.are_apart(result)
+  claim every left: Int {
+    if every y, chord in shape { holds_chord(spans_of(rows[y]), chord, left) } {
+      has_column(result, left)
+    }
+  }
 
   middle = shape.size / 2
-  var lefts = rows[middle].filter(span => span.end - span.start >= shape[middle].end)
-  for y, chord in shape { lefts = spans.narrowed(lefts, rows[y], chord) }
+  var lefts = spans_of(rows[middle]).filter(span => span.end - span.start >= shape[middle].end)
+  for y, chord in shape { lefts = spans.narrowed(lefts, spans_of(rows[y]), chord) }
   lefts
 }
 

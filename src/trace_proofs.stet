@@ -57,15 +57,6 @@ proof fn band_shows_next_row(
   claim band.shows(longer, margin)
 }
 
-proof fn one_patch_has_run(patches: [Patch], start: Int, end: Int) {
-  require are_apart(patches), start < end, every x in start..end { in_patch(patches, x) }
-  claim has_run(patches, start, end)
-
-  if patches.first_where(patch => patch.span.start <= start < patch.span.end) is some(patch) {
-    prove not in_patch(patches, patch.span.end)
-  }
-}
-
 proof fn width_spreads(band: Band, x: Int, y: Int, next_x: Int, next_y: Int) {
   require band.is_in_order(), band.is_even()
   require 0 <= y < band.rows.size, 0 <= next_y < band.rows.size
@@ -141,7 +132,7 @@ proof fn newest_spot_is_wide(
       prove in_gauge(settings, x - corner.x, y)
     }
 
-    one_patch_has_run(band.rows[top + y], corner.x + span.start, corner.x + span.end)
+    spans.one_span_holds_chord(band.rows[top + y].map(patch => patch.span), span, corner.x)
   }
 
   whole_spot_is_wide(band, gauge, top, corner.x, end.x - corner.x, end.y - corner.y)

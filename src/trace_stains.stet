@@ -30,18 +30,6 @@ spec fn has_stained_dirt(runs: [Run], rows: [Soil], disc: [Span], top: Int) -> B
   }
 }
 
-// Returns each column that the disc can start at, and lie wholly in the stains of the first rows.
-fn disc_lefts(rows: [Soil], disc: [Span]) -> List<Span> {
-  proved require is_disc(disc)
-  claim every left: Int {
-    if holds_disc(rows, disc, left) { spans.has_column(result, left) }
-  }
-
-  var lefts = rows[disc.size / 2].stains.filter(stain => stain.end - stain.start >= disc.size)
-  for y, chord in disc { lefts = spans.narrowed(lefts, rows[y].stains, chord) }
-  lefts
-}
-
 // Returns the spans of dirt that a disc's row, `chord`, meets at any of `lefts`.
 fn dirt_under(dirt: [Span], lefts: [Span], chord: Span) -> List<Span> {
   proved require spans.are_apart(dirt)
@@ -61,10 +49,10 @@ fn dirt_under(dirt: [Span], lefts: [Span], chord: Span) -> List<Span> {
 // Returns the dirt that reaches into a disc of stain. `top` is the band's row for the first of
 // `rows`.
 fn dirt_in_discs(rows: [Soil], disc: [Span], top: Int) -> List<Run> {
-  proved require is_disc(disc)
+  proved require is_disc(disc), rows.size >= disc.size
   claim has_stained_dirt(result, rows, disc, top)
 
-  lefts = disc_lefts(rows, disc)
+  lefts = fit.lefts_in(rows, disc, row => row.stains)
   var runs = List<Run>()
   for y, chord in disc {
     invariant every row in 0..y {
