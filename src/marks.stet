@@ -28,9 +28,13 @@ spec fn are_right_patches(
   }
 }
 
-// How many rows have been traced, once this many have come in.
-spec fn rows_out(settings: trace.Settings, rows_in: Int) -> Int {
-  if settings.split { max(rows_in - settings.split_delay(), 0) } else { settings.rows_out(rows_in) }
+// How many rows have their marks, with or without --split, once this many have come in.
+spec fn rows_marked(settings: trace.Settings, rows_in: Int) -> Int {
+  if settings.split {
+    max(rows_in - settings.split_delay(), 0)
+  } else {
+    settings.rows_traced(rows_in)
+  }
 }
 
 type Tracing = whole_flaws(Tracer) | split(Splitter)
@@ -61,10 +65,10 @@ fn Tracing.new(settings: trace.Settings) -> Tracing {
 
 fn Tracing.push(edit self, take soil: Soil) -> List<Patch>? {
   spec settings = (old self).settings()
-  spec y = rows_out(settings, (old self).soil().size)
+  spec y = rows_marked(settings, (old self).soil().size)
   proved require @is_for(settings)
   claim @is_for(settings) and @soil() == (old self).soil() + [old soil]
-  claim (result is not none) == (rows_out(settings, @soil().size) > y)
+  claim (result is not none) == (rows_marked(settings, @soil().size) > y)
   claim if result is some(patches) { are_right_patches(patches, @soil(), settings, y) }
 
   match edit self {
@@ -76,7 +80,7 @@ fn Tracing.push(edit self, take soil: Soil) -> List<Patch>? {
 fn Tracing.finish(edit self) -> List<List<Patch>> {
   spec settings = (old self).settings()
   spec soil = (old self).soil()
-  spec first = rows_out(settings, soil.size)
+  spec first = rows_marked(settings, soil.size)
   proved require @is_for(settings)
   claim @is_for(settings) and first + result.size == soil.size
   claim every i, patches in result { are_right_patches(patches, soil, settings, first + i) }
@@ -103,7 +107,8 @@ pub type Marker {
   claim every y, row in @marked { are_right(row.marks, @soil, @settings, y) }
   claim every i in 0..@untraced.size { @untraced[i] == @judged[@marked.size + i].pixels }
   claim @tracer.is_for(@settings)
-  claim @has_ended or (@tracer.soil() == @soil and @marked.size == rows_out(@settings, @soil.size))
+  claim @has_ended
+    or (@tracer.soil() == @soil and @marked.size == rows_marked(@settings, @soil.size))
 
 pub fn Marker.new(settings: trace.Settings) -> Marker {
   claim result.settings == settings and result.judged.is_empty() and not result.has_ended
@@ -212,7 +217,7 @@ proof fn marks_are_settled(
   y: Int,
 ) {
   require are_right(marks, soil, settings, y)
-  require soil.is_prefix_of(longer), 0 <= y < rows_out(settings, soil.size)
+  require soil.is_prefix_of(longer), 0 <= y < rows_marked(settings, soil.size)
   claim are_right(marks, longer, settings, y)
 
   prove every x in 0..marks.size {

@@ -26,7 +26,9 @@ pub data Settings {
   split: Bool = false,    // Whether a Splitter takes the place of the Tracer.
 }
 
-// Where one flaw crosses one row.
+// Part of a flaw in one row. A Tracer's patches are apart, with one wherever a flaw crosses the
+// row. A Splitter's overlap, since it lays wide patches on top of thin ones, and the wide one
+// counts.
 pub data Patch { span: Span, is_wide: Bool }
 
 pub spec fn in_patch(patches: [Patch], x: Int) -> Bool {
@@ -99,14 +101,14 @@ spec fn is_disc(rows: [Span]) -> Bool {
 }
 
 // Returns all the columns that are within `margin` of the dirt in any of the rows.
-fn widened(rows: [Soil], margin: Margin) -> List<Span> {
+fn widened<T>(rows: [T], margin: Margin, dirt_of: fn(T) -> [Span]) -> List<Span> {
   claim spans.are_apart(result)
   claim every x: Int {
-    spans.has_column(result, x) == any row in rows { is_near(row.dirt, margin, x) }
+    spans.has_column(result, x) == any row in rows { is_near(dirt_of(row), margin, x) }
   }
 
   var joined = List<Span>()
-  for span in rows.flat_map(row => row.dirt).sorted_by(span => span.start) {
+  for span in rows.flat_map(row => dirt_of(row)).sorted_by(span => span.start) {
     spans.add(edit joined, Span { start: span.start - margin, end: span.end + margin })
   }
 
@@ -170,8 +172,8 @@ pub type Tracer {
   claim @rows_above_scan == max(@settings.margin - (@soil.size - @band.rows.size), 0)
   claim @band.is_even() and @band.shows(@soil, @settings.margin) and @band.follows(@soil, @settings)
 
-// How many rows have been returned, once this many have come in.
-pub spec fn Settings.rows_out(self, rows_in: Int) -> Int {
+// How many rows a Tracer has returned, once this many have come in.
+pub spec fn Settings.rows_traced(self, rows_in: Int) -> Int {
   max(rows_in + 1 - @depth() - @margin, 0)
 }
 
@@ -189,16 +191,16 @@ pub fn Tracer.new(settings: Settings) -> Tracer {
 // Takes the soil in the scan's next row. Once the band is full, returns the patches of the earliest
 // row that hasn't been returned.
 pub fn Tracer.push(edit self, take soil: Soil) -> List<Patch>? {
-  spec y = (old @settings).rows_out(old @soil.size)
+  spec y = (old @settings).rows_traced(old @soil.size)
   claim @settings == old @settings and @soil == old @soil + [old soil]
-  claim (result is not none) == (@settings.rows_out(@soil.size) > y)
+  claim (result is not none) == (@settings.rows_traced(@soil.size) > y)
   claim if result is some(patches) { is_traced(patches, @soil, @settings, y) }
 
   @soil = proof_only(@soil + [soil])
   @recent.push(soil)
   if @recent.size > @gauge.size { @recent.remove(0) }
   within_margin = @recent.last_items(2 * @settings.margin + 1)
-  flawed = widened(within_margin, @settings.margin)
+  flawed = widened(within_margin, @settings.margin, row => row.dirt)
 
   // A stain is measured in the middle of the gauge, once the band has room for its margin too. So
   // the look-ahead reaches as far above a disc of stain as above one of dirt.
@@ -229,7 +231,7 @@ pub fn Tracer.push(edit self, take soil: Soil) -> List<Patch>? {
 // Returns the patches of the remaining rows, once the scan has ended.
 pub fn Tracer.finish(edit self) -> List<List<Patch>> {
   spec soil = old @soil
-  spec first = (old @settings).rows_out(soil.size)
+  spec first = (old @settings).rows_traced(soil.size)
   claim @settings == old @settings and first + result.size == soil.size
   claim every i, patches in result { is_traced(patches, soil, @settings, first + i) }
 
@@ -239,7 +241,7 @@ pub fn Tracer.finish(edit self) -> List<List<Patch>> {
   for blank_rows in 0..2 * margin {
     invariant @settings == old @settings and @soil.size == soil.size + blank_rows
     invariant is_padded(@soil, soil)
-    invariant first + rows.size == @settings.rows_out(@soil.size)
+    invariant first + rows.size == @settings.rows_traced(@soil.size)
 
     if @push(Soil([], [])) is some(patches) {
       proof tracing_is_settled(patches, soil, @soil, @settings, first + rows.size)

@@ -16,10 +16,11 @@ pub spec fn is_split(patches: [Patch], soil: [Soil], settings: Settings, y: Int)
 
 pub type Splitter {
   pub readonly settings: Settings,
-  recent: List<Soil>,     // The latest rows, as many as the gauge has.
-  spots: Fitter,          // Fits the gauge in flawed pixels.
-  stains: Fitter,         // Fits the disc in stained ones.
-  in_stains: List<Soil>,  // What that covers, in the rows within a margin of the next to spread.
+  recent: List<Soil>,  // The latest rows, as many as the gauge has.
+  spots: Fitter,       // Fits the gauge in flawed pixels.
+  stains: Fitter,      // Fits the disc in stained ones.
+  // The dirt that the disc covers, in the rows within a margin of the next to spread.
+  in_stains: List<List<Span>>,
   fringe: Spread,
   rows_above_scan: Int,  // How many rows will still come out before row 0.
   pub readonly soil: ProofOnly<List<Soil>> = proof_only([]),  // Every row that came in.
@@ -48,7 +49,7 @@ pub fn Splitter.new(settings: Settings) -> Splitter {
     recent: List.filled(spots.shape.size, Soil([], [])),
     spots,
     stains: Fitter(bare_disc(settings)),
-    in_stains: List.filled(2 * settings.margin + 1, Soil([], [])),
+    in_stains: List.filled(2 * settings.margin + 1, List<Span>()),
     fringe: Spread(settings.fringe_steps()),
     rows_above_scan: settings.split_delay(),
   }
@@ -67,7 +68,7 @@ pub fn Splitter.push(edit self, take soil: Soil) -> List<Patch>? {
   slide(edit @recent, soil)
   prove are_last_rows(@recent, @soil)
   within_margin = @recent.last_items(2 * margin + 1)
-  newest = widened(within_margin, margin)
+  newest = widened(within_margin, margin, row => row.dirt)
   proof flawed_rows_go_on(@spots.rows, newest, within_margin, old @soil, @soil, margin)
   (flawed, in_spots) = @spots.push(newest)
   proof gauges_cover_wide_spots(in_spots, @spots.rows, @spots.shape, @soil, @settings)
@@ -77,9 +78,9 @@ pub fn Splitter.push(edit self, take soil: Soil) -> List<Patch>? {
   (_, in_discs) = @stains.push(@recent[@settings.max_width].stains)
   dirt = spans.intersection(in_discs, @recent[0].dirt)
   proof discs_cover_their_dirt(dirt, in_discs, @stains.rows, @stains.shape, @soil, @settings)
-  slide(edit @in_stains, Soil(dirt, in_discs))
+  slide(edit @in_stains, dirt)
   proof dirt_in_stains_goes_on(old @in_stains, @in_stains, old @soil, @soil, @settings)
-  by_stained_dirt = widened(@in_stains, margin)
+  by_stained_dirt = widened(@in_stains, margin, row => row)
   proof margins_cover_dirt_in_stains(by_stained_dirt, @in_stains, @soil, @settings)
 
   wide_damage = spread.Row(flawed, spans.union(in_spots, by_stained_dirt))
@@ -113,8 +114,8 @@ pub fn Splitter.finish(edit self) -> List<List<Patch>> {
   rows
 }
 
-fn slide(edit rows: List<Soil>, take newest: Soil) {
-  rows.remove(0)
+fn slide<T>(edit rows: List<T>, take newest: T) {
+  _ = rows.remove(0)
   rows.push(newest)
 }
 

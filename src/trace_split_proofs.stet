@@ -36,10 +36,10 @@ spec fn has_dirt_in_stains(dirt: [Span], soil: [Soil], settings: Settings, y: In
   }
 }
 
-spec fn have_dirt_in_stains(rows: [Soil], soil: [Soil], settings: Settings) -> Bool {
+spec fn have_dirt_in_stains(rows: [List<Span>], soil: [Soil], settings: Settings) -> Bool {
   first = soil.size - settings.gauge_size() - 2 * settings.margin
   rows.size == 2 * settings.margin + 1
-    and every i, row in rows { has_dirt_in_stains(row.dirt, soil, settings, first + i) }
+    and every i, row in rows { has_dirt_in_stains(row, soil, settings, first + i) }
 }
 
 spec fn has_wide_damage(row: spread.Row, soil: [Soil], settings: Settings, y: Int) -> Bool {
@@ -123,8 +123,8 @@ proof fn discs_cover_their_dirt(
 }
 
 proof fn dirt_in_stains_goes_on(
-  before: [Soil],
-  rows: [Soil],
+  before: [List<Span>],
+  rows: [List<Span>],
   soil: [Soil],
   longer: [Soil],
   settings: Settings,
@@ -132,7 +132,7 @@ proof fn dirt_in_stains_goes_on(
   require has_one_more_row(soil, longer), have_dirt_in_stains(before, soil, settings)
   require rows.size == before.size, every i in 0..rows.size - 1 { rows[i] == before[i + 1] }
   require has_dirt_in_stains(
-    rows[rows.size - 1].dirt,
+    rows[rows.size - 1],
     longer,
     settings,
     longer.size - settings.gauge_size(),
@@ -141,7 +141,7 @@ proof fn dirt_in_stains_goes_on(
 
   spec first = longer.size - settings.gauge_size() - 2 * settings.margin
   prove every i in 0..rows.size - 1 {
-    has_dirt_in_stains(rows[i].dirt, longer, settings, first + i)
+    has_dirt_in_stains(rows[i], longer, settings, first + i)
   } by {
     prove every corner: Place, pixel: Place {
       if pixel.y == first + i and flaws.is_dirt_in_stain(longer, settings, corner, pixel) {
@@ -207,7 +207,7 @@ proof fn gauges_cover_wide_spots(
 
 proof fn margins_cover_dirt_in_stains(
   near: [Span],
-  rows: [Soil],
+  rows: [List<Span>],
   soil: [Soil],
   settings: Settings,
 ) {
@@ -215,7 +215,7 @@ proof fn margins_cover_dirt_in_stains(
 
   require have_dirt_in_stains(rows, soil, settings)
   require every x: Int {
-    spans.has_column(near, x) == any row in rows { is_near(row.dirt, settings.margin, x) }
+    spans.has_column(near, x) == any row in rows { is_near(row, settings.margin, x) }
   }
 
   claim every x: Int {
@@ -225,7 +225,7 @@ proof fn margins_cover_dirt_in_stains(
   prove every corner: Place, pixel: Place {
     if flaws.is_dirt_in_stain(soil, settings, corner, pixel)
         and -settings.margin <= y - pixel.y <= settings.margin {
-      spans.has_column(rows[pixel.y - y + settings.margin].dirt, pixel.x)
+      spans.has_column(rows[pixel.y - y + settings.margin], pixel.x)
     }
   }
 }
