@@ -1,17 +1,14 @@
 #!/usr/bin/env python3
 # Pipes a scan of a whole 35 mm frame at 4000 dpi, and then one of a strip of four, through the built
 # program. Checks every byte that comes out, the list of damage, and that memory doesn't grow.
-import os
 import struct
-import subprocess
-import threading
+
+from large import DIRT, FILM, check_memory_is_flat, pipe_through
 
 WIDTH = 5600
 FRAME_ROWS = 3800
 PERIOD = 200  # The pattern of dirt repeats after this many rows.
 
-FILM = struct.pack("<4H", 30000, 20000, 10000, 50000)
-DIRT = struct.pack("<4H", 9000, 6000, 3000, 15000)
 STAIN = struct.pack("<4H", 26400, 17600, 8800, 44000)
 
 
@@ -38,34 +35,17 @@ SCANNED = [row_with(blots(y) + specks_and_scratch(y)) for y in range(PERIOD)]
 RESTORED = [row_with(blots(y)) for y in range(PERIOD)]
 
 
-def peak_memory(height):
-    command = [os.environ["PROGRAM"], "--width", str(WIDTH), "--list", f"list{height}"]
-    process = subprocess.Popen(command, stdin=subprocess.PIPE, stdout=subprocess.PIPE)
-
-    def feed():
-        for y in range(height):
-            process.stdin.write(SCANNED[y % PERIOD])
-        process.stdin.close()
-
-    threading.Thread(target=feed, daemon=True).start()
-    for y in range(height):
-        assert process.stdout.read(8 * WIDTH) == RESTORED[y % PERIOD], f"row {y} is wrong"
-    assert process.stdout.read() == b""
-
-    _, status, usage = os.wait4(process.pid, 0)
-    assert status == 0
-    with open(f"list{height}") as listed:
-        assert listed.read().splitlines() == [
-            line
-            for y in range(0, height, PERIOD)
-            for line in [
-                f"retouch x=2998 y={y + 98} width=64 height=44 pixels=2816",
-                f"retouch x=4488 y={y + 158} width=7 height=7 pixels=49",
-            ]
+def check(height):
+    run = pipe_through(WIDTH, height, [], lambda y: SCANNED[y % PERIOD], lambda y: RESTORED[y % PERIOD])
+    assert run.listed == [
+        line
+        for y in range(0, height, PERIOD)
+        for line in [
+            f"retouch x=2998 y={y + 98} width=64 height=44 pixels=2816",
+            f"retouch x=4488 y={y + 158} width=7 height=7 pixels=49",
         ]
-    return usage.ru_maxrss
+    ]
+    return run
 
 
-frame = peak_memory(FRAME_ROWS)
-strip = peak_memory(4 * FRAME_ROWS)
-assert strip < 1.25 * frame, f"peak memory grew from {frame} to {strip}"
+check_memory_is_flat(check, FRAME_ROWS)

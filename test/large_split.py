@@ -2,10 +2,9 @@
 # Pipes a 22-megapixel frame in its holder, and then a strip of four, through the built program with
 # --split. Checks every byte that comes out, the list, any mask, and that memory doesn't grow.
 import functools
-import os
 import struct
-import subprocess
-import threading
+
+from large import DIRT, FILM, check_memory_is_flat, pipe_through
 
 WIDTH = 5760
 FRAME_ROWS = 3840
@@ -13,8 +12,6 @@ EDGE = 100  # The holder is this wide on all four sides.
 STUB = 2 + 8  # Its margin and its fringe.
 PERIOD = 480  # The pattern of dirt repeats after this many rows.
 
-FILM = struct.pack("<4H", 30000, 20000, 10000, 50000)
-DIRT = struct.pack("<4H", 9000, 6000, 3000, 15000)
 HOLDER = struct.pack("<4H", 300, 300, 300, 1023)
 
 
@@ -60,47 +57,28 @@ def check_mask(height, totals, lines):
     assert white == sum(int(line.split("=")[-1]) for line in lines)
 
 
-def peak_memory(height, has_mask):
-    command = [os.environ["PROGRAM"], "--width", str(WIDTH), "--split", "--list", f"list{height}"]
-    command += ["--height", str(height), "--mask", "mask"] if has_mask else []
-    process = subprocess.Popen(command, stdin=subprocess.PIPE, stdout=subprocess.PIPE, stderr=subprocess.PIPE)
-
-    def feed():
-        for y in range(height):
-            process.stdin.write(row(y, height, False))
-        process.stdin.close()
-
-    threading.Thread(target=feed, daemon=True).start()
-    for y in range(height):
-        assert process.stdout.read(8 * WIDTH) == row(y, height, True), f"row {y} is wrong"
-    assert process.stdout.read() == b""
-
-    _, status, usage = os.wait4(process.pid, 0)
-    assert status == 0
-    assert usage.ru_utime < 20 * height / FRAME_ROWS, f"it took {usage.ru_utime} s"
+def check(height, has_mask):
+    options = ["--split", "--height", str(height), "--mask", "mask"] if has_mask else ["--split"]
+    run = pipe_through(WIDTH, height, options, lambda y: row(y, height, False), lambda y: row(y, height, True))
+    assert run.seconds < 20 * height / FRAME_ROWS, f"it took {run.seconds} s"
 
     # The holder takes in two stubs of each scratch, and 16 columns of each blot that touches it.
     stubs = 2 * 9 * 5
     border = WIDTH * height - (WIDTH - 2 * EDGE - 4) * (height - 2 * EDGE - 4)
     holder_pixels = border + stubs + height // PERIOD * (stubs + 16 * 44)
-    with open(f"list{height}") as listed:
-        lines = listed.read().splitlines()
-        assert lines == [
-            line
-            for y in range(0, height, PERIOD)
-            for line in [
-                f"retouch x=2998 y={y + 198} width=64 height=44 pixels=2816",
-                f"retouch x=5598 y={y + 198} width=44 height=44 pixels=1936",
-            ]
-        ] + [f"holder x=0 y=0 width={WIDTH} height={height} pixels={holder_pixels}"]
-    os.remove(f"list{height}")
+    assert run.listed == [
+        line
+        for y in range(0, height, PERIOD)
+        for line in [
+            f"retouch x=2998 y={y + 198} width=64 height=44 pixels=2816",
+            f"retouch x=5598 y={y + 198} width=44 height=44 pixels=1936",
+        ]
+    ] + [f"holder x=0 y=0 width={WIDTH} height={height} pixels={holder_pixels}"]
 
     if has_mask:
-        check_mask(height, process.stderr.read().decode(), lines)
-    return usage.ru_maxrss
+        check_mask(height, run.messages, run.listed)
+    return run
 
 
 for has_mask in [False, True]:
-    frame = peak_memory(FRAME_ROWS, has_mask)
-    strip = peak_memory(4 * FRAME_ROWS, has_mask)
-    assert strip < 1.25 * frame, f"peak memory grew from {frame} to {strip}"
+    check_memory_is_flat(lambda height: check(height, has_mask), FRAME_ROWS)

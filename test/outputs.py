@@ -6,8 +6,9 @@ import itertools
 import os
 import socket
 import subprocess
-import tempfile
 import time
+
+from folders import new_folder
 
 CLEAN = b"aaaz" * 6
 BLOTTED = b"aaazaaaz###!###!###!aaaz"
@@ -30,6 +31,7 @@ def mask_options(mask):
     return ["--height", "5", "--mask", mask] if mask else []
 
 
+@new_folder()
 def check(kind, is_joined, out, listing, mask):
     streams = {"1": open_stream(kind, "1")}
     if not is_joined:
@@ -63,15 +65,13 @@ def check(kind, is_joined, out, listing, mask):
 names = [None, "/dev/stdout", "/dev/stderr", "a", "b"]
 masks = [*names, "-", "c"]
 for case in itertools.product(["file", "pipe", "socket"], [False, True], names, names, masks):
-    os.chdir(tempfile.mkdtemp(dir="."))
     check(*case)
-    os.chdir("..")
+
 
 # The same goes for names of a file that doesn't exist yet.
-links = {"link": "a", "chain": "link", "other": "./a", "here": ".", "to_b": "b"}
-spellings = ["a", "b", "link", "chain", "other", "here/link", "to_b"]
-for out, listing, mask in itertools.product(spellings, spellings, [None, "c", *spellings]):
-    os.chdir(tempfile.mkdtemp(dir="."))
+@new_folder()
+def check_spellings(out, listing, mask):
+    links = {"link": "a", "chain": "link", "other": "./a", "here": ".", "to_b": "b"}
     for name, target in links.items():
         os.symlink(target, name)
 
@@ -84,7 +84,11 @@ for out, listing, mask in itertools.product(spellings, spellings, [None, "c", *s
         assert run.returncode == 0, (out, listing, mask, run)
         assert (open(out, "rb").read(), open(listing, "rb").read()) == (SCAN, LINE), (out, listing)
         assert not mask or open(mask, "rb").read() == MASK, (out, listing, mask)
-    os.chdir("..")
+
+
+spellings = ["a", "b", "link", "chain", "other", "here/link", "to_b"]
+for case in itertools.product(spellings, spellings, [None, "c", *spellings]):
+    check_spellings(*case)
 
 # Each may be a pipe that the shell names, as in `--list >(sort)`.
 pipes = [("--list", "--out", LINE), ("--out", "--list", SCAN), ("--mask", "--out", MASK)]

@@ -5,9 +5,10 @@ import itertools
 import os
 import socket
 import subprocess
-import tempfile
 import time
 from pathlib import Path
+
+from folders import files, new_folder
 
 SCAN = b"aaazbbbzxxxz###Axxxzfffzgggz"
 MASK = b"P5\n7 1\n2\n\0\1\1\1\1\1\0"
@@ -34,10 +35,7 @@ def tool_for(option):
     return f"{TOOL} --height 1" if option == "--mask" else TOOL
 
 
-def files():
-    return {path.name: path.read_bytes() for path in Path().iterdir() if path.is_file()}
-
-
+@new_folder()
 def check(source, option, place):
     for name, contents in [("scan", SCAN), ("earlier", b"x"), ("old_mask", OLD_MASK), ("empty", b"")]:
         Path(name).write_bytes(contents)
@@ -70,6 +68,7 @@ def check(source, option, place):
 
 
 # As in `scanner | tee scan | liftdust --out scan`, the scan only reaches the disk during the run.
+@new_folder()
 def check_late_scan(option, other, old_contents):
     if old_contents is not None:
         Path("scan").write_bytes(old_contents)
@@ -84,19 +83,13 @@ def check_late_scan(option, other, old_contents):
     assert process.returncode == 2 and f"{option} already exists" in message.decode(), command
 
 
-def in_new_folder(test, *case):
-    os.chdir(tempfile.mkdtemp(dir="."))
-    test(*case)
-    os.chdir("..")
-
-
 places = THE_SCAN + ["earlier", "old_mask"] + UNUSED
 for case in itertools.product(FROM_FILE + FROM_PIPE, RESULTS, places):
-    in_new_folder(check, *case)
+    check(*case)
 
 for outputs in [("--out", ""), ("--list", ""), ("--out", "--list new"), ("--list", "--out new")]:
     for old_contents in [None, b""]:
-        in_new_folder(check_late_scan, *outputs, old_contents)
+        check_late_scan(*outputs, old_contents)
 
 for case in itertools.product(["", "--out new --list other"], [None, b"", OLD_MASK]):
-    in_new_folder(check_late_scan, "--mask", *case)
+    check_late_scan("--mask", *case)

@@ -7,11 +7,13 @@ import select
 import signal
 import socket
 import subprocess
-import tempfile
 import time
 from pathlib import Path
 
+from folders import files, new_folder
+
 SIGNALS = [signal.SIGINT, signal.SIGTERM, signal.SIGHUP]
+GLIMPSE = 9  # Only this many bytes of each file are compared, since some are huge.
 ROW = b"aaaz" * 6
 TOOL = 'exec "$PROGRAM" --bits 8 --margin 0 --max-width 1'
 
@@ -51,10 +53,6 @@ STALLED_PIPE = [
 ]
 
 
-def files():
-    return {path.name: path.open("rb").read(9) for path in Path().iterdir() if path.is_file()}
-
-
 def sockets():
     return [end.detach() for end in socket.socketpair()]
 
@@ -76,12 +74,12 @@ def start(arguments, stdout, ignored=None):
     return process
 
 
+@new_folder()
 def check(arguments, stop, has_old_files, open_stdout=os.pipe, closes_input=False):
-    os.chdir(tempfile.mkdtemp(dir="."))
     os.mkfifo("fifo")
     for name in ["out", "list", "mask"] if has_old_files else []:
         Path(name).write_bytes(b"old" if "../" in arguments else b"")
-    before = files()
+    before = files(GLIMPSE)
 
     reader, writer = open_stdout()
     process = start(arguments, writer)
@@ -97,11 +95,10 @@ def check(arguments, stop, has_old_files, open_stdout=os.pipe, closes_input=Fals
     finally:
         process.kill()
 
-    outcome = (process.returncode, process.stderr.read(), files())
+    outcome = (process.returncode, process.stderr.read(), files(GLIMPSE))
     assert outcome == (-stop, b"", before), (arguments, stop, open_stdout, outcome)
     os.close(reader)
     os.close(writer)
-    os.chdir("..")
 
 
 for case in itertools.product(BUSY_OR_WAITING, SIGNALS, [False, True]):
@@ -123,8 +120,8 @@ assert process.returncode == 0 and Path("out").read_bytes() == 2 * ROW
 
 # A reader that goes away, as with `| head`, leaves no unfinished file either.
 for outputs in ["--list list", "--height 300000 --out out --list list --mask -"]:
-    before = files()
+    before = files(GLIMPSE)
     reader, writer = os.pipe()
     process = start(f"blots -w 6 {outputs}", writer)
     os.close(reader)
-    assert (process.wait(), process.stderr.read(), files()) == (-signal.SIGPIPE, b"", before)
+    assert (process.wait(), process.stderr.read(), files(GLIMPSE)) == (-signal.SIGPIPE, b"", before)
