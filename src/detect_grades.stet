@@ -20,12 +20,13 @@ fn Settings.reference(self, film: Pixel, sample: Sample, film_tint: Tint) -> Ref
   if could_be_film { Reference { ..alone, pale } } else { alone }
 }
 
+// The three that aren't soiled come first, which makes the test for them quicker.
 type Grade =
   | clean
   | shaded  // It would be stained, but for its dyes.
+  | detail  // It was graded dirty, and then `spare_detail` found it to be part of the picture.
   | stained
   | dirty
-  | detail  // It was graded dirty, and then `spare_detail` found it to be part of the picture.
 
 fn Settings.grade(self, pixel: Pixel, film: Pixel) -> Grade {
   if @is_opaque(pixel) { return :dirty }
