@@ -19,6 +19,12 @@ expect_text() {
   grep -qF -- "$2" "$1" || { echo "expected '$2' in $1, but got: $(cat "$1")"; exit 1; }
 }
 
+# This is the example that README.md begins with.
+printf 'aaazbbbzcccz###Aeeezfffzgggz' > tiny.raw
+expect_exit 0 "$PROGRAM" tiny.raw --width 7 --bits 8 --out clean.raw
+expect_text err 'liftdust: 1 row read, 5 pixels filled, 0 areas left to retouch'
+printf 'aaazbbbzccczdddzeeezfffzgggz' | cmp - clean.raw
+
 printf 'abczdefzghizjklz' > scan
 expect_exit 0 "$PROGRAM" scan --width 2 --bits 8
 cmp scan out
