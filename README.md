@@ -10,13 +10,16 @@ about a second and 30 MB, and a taller scan takes no more memory.
 
 ## Try it
 
-These commands build liftdust, make a scan that's one row of seven pixels, and clean it:
+Build liftdust in the project's folder:
 
-    $ stet build -o liftdust
+    stet build -o liftdust
+
+Then make a scan that's one row of seven pixels, and clean it:
+
     $ printf 'aaazbbbzcccz###Aeeezfffzgggz' > tiny.raw
     $ ./liftdust tiny.raw --width 7 --bits 8 --out clean.raw
     liftdust: 1 row read, 5 pixels filled, 0 areas left to retouch
-    $ cat clean.raw
+    $ cat clean.raw; echo
     aaazbbbzccczdddzeeezfffzgggz
 
 Each four letters are one pixel's red, green, blue and infrared. The film gets brighter from `aaa` to
